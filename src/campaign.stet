@@ -1,0 +1,139 @@
+// Reads one campaign's CSV file, and rescales each row.
+import csv
+import time
+import ./problem { Problem }
+import ./rescaling { Quantities, Rescaling }
+
+// One row. Its efficiency is in percent, and its uncertainty in percentage points.
+pub data Reading {
+  line: Int,
+  id: Text = "",
+  speed: F64,
+  flow: F64,
+  efficiency: F64,
+  uncertainty: F64,
+  time: F64 = 0.0,          // in any unit that the campaign keeps to
+  reference: Text? = none,  // the label that the repeats of a reference point share
+}
+
+pub data Campaign {
+  readings: List<Reading>,
+  calibration: F64 = 0.0,
+  separator: csv.Separator = ',',
+}
+
+pub fn Reading.name(self) -> Text {
+  if @id.is_empty() { "line {@line}" } else { @id }
+}
+
+pub fn parse(text: Str, formulas: Rescaling) -> Campaign {
+  campaign = read_rows(text, formulas) catch csv.ParseError(e) {
+    fail Problem.at(e.line, "{e.kind.message()}")
+  }
+
+  if campaign.readings.is_empty() { fail Problem { message: "there are no readings" } }
+  if campaign.readings.all(reading => reading.efficiency.abs() <= 1.0) {
+    fail Problem { message: "no efficiency is above 1, but it has to be in percent" }
+  }
+
+  campaign
+}
+
+fn read_rows(text: Str, formulas: Rescaling) -> Campaign {
+  separator = csv.guess_separator(text)
+  var rows = csv.named_reader(text, separator)
+  rows.rename_columns(name => name.trim())
+  columns = formulas.columns()
+  if columns.first_where(name => not rows.names.has(name)) is some(name) {
+    fail Problem { message: "the formulas need a column called {name}" }
+  }
+
+  var campaign = Campaign { readings: [], separator }, has_dates: Bool? = none
+  while rows.next() {
+    if rows.row.all(cell => cell.is_blank()) { continue }  // Spreadsheets leave such rows.
+    quantities = formulas.apply(read_numbers(rows, columns, separator), rows.line)
+    check_ranges(quantities, rows.line)
+
+    (moment, is_date) = read_time(rows, separator) else (F64(campaign.readings.size), false)
+    if has_dates is some(had_dates) and had_dates != is_date {
+      fail Problem.at(rows.line, "the times mix dates and numbers")
+    }
+
+    has_dates = is_date
+
+    label = optional_cell(rows, "reference") else ""
+    campaign.calibration = max(campaign.calibration, quantities.calibration)
+    campaign.readings.push(Reading {
+      line: rows.line,
+      id: optional_cell(rows, "id") else "",
+      speed: quantities.speed,
+      flow: quantities.flow,
+      efficiency: quantities.efficiency,
+      uncertainty: quantities.uncertainty,
+      time: moment,
+      reference: if label.is_empty() { none } else { label },
+    })
+  }
+
+  campaign
+}
+
+// Finds the column in any mix of capitals. Returns none if the file has no such column.
+fn optional_cell(rows: csv.Reader, column: Str) -> Text? {
+  at = try rows.names.find_where(name => name.equals_no_case_ascii(column))
+  rows.row[at].trim()
+}
+
+fn read_numbers(rows: csv.Reader, columns: [Text], separator: csv.Separator) -> Map<Text, F64> {
+  var values = Map<Text, F64>()
+  for column in columns {
+    cell = rows.get(column) else panic("the header has the column")
+    values[column] = parse_number(cell.trim(), separator)
+      else fail Problem.at(rows.line, "{column} is \"{cell}\", which isn't a number")
+  }
+
+  values
+}
+
+// Where commas don't separate the cells, one may be a decimal comma.
+fn parse_number(cell: Str, separator: csv.Separator) -> F64? {
+  if separator == ',' { cell.to_float() } else { cell.replace(",", ".").to_float() }
+}
+
+// Returns the row's time and whether it was a date, or none if the file has no times.
+fn read_time(rows: csv.Reader, separator: csv.Separator) -> (F64, Bool)? {
+  cell = try optional_cell(rows, "time")
+  if parse_number(cell, separator) is some(number) { return (number, false) }
+  moment = parse_moment(cell) else fail Problem.at(
+    rows.line,
+    "time is \"{cell}\", which is neither a number nor a time such as 2026-11-03 09:15",
+  )
+
+  ((moment - Moment.epoch()).float_seconds(), true)
+}
+
+// Reads RFC 3339, or a local time such as 2026-11-03 09:15 or 03.11.2026 09:15:30.
+fn parse_moment(cell: Str) -> Moment? {
+  if time.parse(cell) is some(moment) { return moment }
+  (day, clock) = cell.cut(if cell.has('T') { 'T' } else { ' ' })
+  date = try time.Date.parse(day.split('.').list().reversed().join("-"))
+  date.at(try time.TimeOfDay.parse(try clock))
+}
+
+// An efficiency can be negative near runaway.
+fn check_ranges(quantities: Quantities, line: Int) {
+  if quantities.efficiency.abs() > 100.0 {
+    fail Problem.at(
+      line,
+      "the efficiency is {quantities.efficiency}, which isn't from -100 to 100%",
+    )
+  }
+
+  if not (0.0 < quantities.uncertainty <= 100.0) {
+    fail Problem.at(line, "the uncertainty has to be above 0, and at most 100")
+  }
+
+  if not (0.0 <= quantities.calibration <= 100.0) {
+    fail Problem.at(line, "the calibration uncertainty has to be from 0 to 100")
+  }
+}

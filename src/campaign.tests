@@ -1,0 +1,72 @@
+import ./rescaling
+
+fn read(text: Str, uncertainties: Str = "uncertainty = 0.1") -> Campaign {
+  parse(text, rescaling.parse("speed = n / 2\nflow = q\nefficiency = eta\n{uncertainties}").before)
+}
+
+fn times_of(cells: [Str]) -> List<F64> {
+  rows = cells.map(cell => "1,2,90,{cell}\n").join("")
+  readings = read("n,q,eta,time\n{rows}").readings
+  readings.map(reading => reading.time - readings[0].time)
+}
+
+test "each row is rescaled, and other columns are ignored" {
+  readings = read("id,n,q,eta,note,reference\nA1,3,2,90.5,fine,BEP\n,5,4,91,,\n").readings
+  expect readings == [
+    Reading {
+      line: 2,
+      id: "A1",
+      speed: 1.5,
+      flow: 2.0,
+      efficiency: 90.5,
+      uncertainty: 0.1,
+      reference: "BEP",
+    },
+    Reading { line: 3, speed: 2.5, flow: 4.0, efficiency: 91.0, uncertainty: 0.1, time: 1.0 },
+  ]
+  expect readings.map(reading => reading.name()) == ["A1", "line 3"]
+}
+
+test "a file from a Norwegian spreadsheet" {
+  campaign = read("\u{feff}ID; n;q;eta\r\nMåling 1;3,0; 0,25;90,5\r\n;;;\r\n")
+  expect campaign.separator == ';'
+  expect campaign.readings == [
+    Reading { line: 2, id: "Måling 1", speed: 1.5, flow: 0.25, efficiency: 90.5, uncertainty: 0.1 },
+  ]
+}
+
+test "times are numbers or dates" {
+  expect times_of(["10", "12.5", "11"]) == [0.0, 2.5, 1.0]
+  expect times_of(["2026-11-03 09:15", "2026-11-03T09:15:30", "04.11.2026 09:15"])
+    == [0.0, 30.0, 86_400.0]
+  expect times_of(["2026-11-03T09:15:00+01:00", "2026-11-03T09:15:00Z"]) == [0.0, 3600.0]
+  expect times_of(["1", each("", "09:15", "2026-02-30 09:15", "2026-11-03 09:15")]) fails Problem {
+    line: 3,
+    ..,
+  }
+}
+
+test "a campaign's calibration uncertainty is the largest of its rows'" {
+  expect read("n,q,eta\n1,2,90\n1,3,90\n1,1,90", "uncertainty = 1\ncalibration = q").calibration
+    == 3.0
+}
+
+test "a bad row is refused with its line" {
+  row = each("1,2", "1,2,", "1,x,90", "1,nan,90", "1,2,100.1", "1,2,-101", `1,"2,5",90`, `1,2,"90`)
+  expect read("n,q,eta\n1,2,90\n{row}\n") fails Problem { line: 3, .. }
+  expect read(
+    "n,q,eta\n1,2,90\n",
+    each("uncertainty = 0", "uncertainty = 1\ncalibration = -1"),
+  ) fails Problem { line: 2, .. }
+}
+
+test "a file that can't be a campaign is refused" {
+  expect read("n,eta\n1,90\n") fails Problem { message: "the formulas need a column called q", .. }
+  expect read("n,q,eta\n") fails Problem { message: "there are no readings", .. }
+  expect read("n,q,eta\n1,2,0.93\n") fails Problem {
+    message: "no efficiency is above 1, but it has to be in percent",
+    ..,
+  }
+
+  expect read(each("", "n,q,q,eta\n1,2,2,90")) fails Problem { .. }
+}

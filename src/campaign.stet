@@ -12,6 +12,7 @@ pub data Reading {
   flow: F64,
   efficiency: F64,
   uncertainty: F64,
+  drift_uncertainty: F64 = 0.0,  // what the correction for drift adds, once it's been made
   time: F64 = 0.0,          // in any unit that the campaign keeps to
   reference: Text? = none,  // the label that the repeats of a reference point share
 }

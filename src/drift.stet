@@ -1,0 +1,115 @@
+// Estimates how the rig drifted during one campaign, from its repeated reference points, and
+// corrects each reading back to the campaign's start.
+import ./campaign { Campaign, Reading }
+import ./problem { Problem }
+
+// How far a repeat may be from the first reading of its reference point, as a fraction of the
+// campaign's largest speed or flow.
+const repeat_tolerance = 0.02
+
+// Repeats that are closer in time than this fraction of the campaign say nothing about drift.
+const shortest_interval = 1e-6
+
+// A straight line through the reference readings, in percentage points.
+pub data Drift {
+  total: F64,        // from the campaign's first reading to its last
+  uncertainty: F64,  // of the total
+  scatter: F64,      // twice the standard deviation of the repeats about the line
+  reading_count: Int,
+}
+
+pub data Corrected { readings: List<Reading>, calibration: F64, drift: Drift? }
+
+pub fn correct(measured: Campaign) -> Corrected {
+  claim if succeeds { result.readings.size == measured.readings.size }
+  claim if succeeds {
+    every i in 0..measured.readings.size { result.readings[i].line == measured.readings[i].line }
+  }
+
+  timed = with_relative_times(measured.readings)
+  drift = fit(repeated_references(timed))
+  Corrected {
+    readings: timed.map(reading => if drift is some(line) {
+      line.remove_from(reading)
+    } else {
+      reading
+    }),
+    calibration: measured.calibration,
+    drift,
+  }
+}
+
+// Repeats that scatter more than the stated uncertainty show that it was too small.
+fn Drift.remove_from(self, reading: Reading) -> Reading {
+  Reading {
+    ..reading,
+    efficiency: reading.efficiency - @total * reading.time,
+    uncertainty: max(reading.uncertainty, @scatter),
+    drift_uncertainty: @uncertainty * reading.time,
+  }
+}
+
+// Makes the times run from 0 to 1. They're halved first, so that no difference can overflow.
+fn with_relative_times(readings: [Reading]) -> List<Reading> {
+  halves = readings.map(reading => reading.time / 2.0)
+  start = halves.min() else return []
+  length = (halves.max() else start) - start
+  readings.map(reading => Reading {
+    ..reading,
+    time: if length > 0.0 { (reading.time / 2.0 - start) / length } else { 0.0 },
+  })
+}
+
+// Returns the readings of each reference point that was measured more than once.
+fn repeated_references(readings: [Reading]) -> List<List<Reading>> {
+  speed_tolerance = repeat_tolerance * (readings.map(reading => reading.speed.abs()).max() else 0.0)
+  flow_tolerance = repeat_tolerance * (readings.map(reading => reading.flow.abs()).max() else 0.0)
+  var by_label = Map<Text, List<Reading>>()
+  for reading in readings {
+    label = reading.reference else continue
+    edit repeats = by_label.get_or_insert(label, [])
+    if repeats.first() is some(first)
+        and not (reading.speed.is_near(first.speed, speed_tolerance)
+          and reading.flow.is_near(first.flow, flow_tolerance)) {
+      fail Problem.at(
+        reading.line,
+        "reference \"{label}\" has another speed or flow on line {first.line}",
+      )
+    }
+
+    repeats.push(reading)
+  }
+
+  by_label.values().filter(repeats => repeats.size > 1)
+}
+
+// Fits one slope by least squares, while each reference point keeps its own level.
+fn fit(references: [List<Reading>]) -> Drift? {
+  repeats = references.flat_map(readings => centered(readings))
+  time_spread = repeats.sum(repeat => repeat.time * repeat.time)
+  if time_spread.sqrt() < shortest_interval { return none }
+
+  total = repeats.sum(repeat => repeat.time * repeat.efficiency) / time_spread
+  squared_misses = repeats.sum(repeat => (repeat.efficiency - total * repeat.time).powi(2))
+  freedom = repeats.size - references.size - 1
+  scatter = if freedom > 0 { 2.0 * (squared_misses / F64(freedom)).sqrt() } else { 0.0 }
+  squared_errors = repeats.sum(repeat => (repeat.time * max(repeat.uncertainty, scatter)).powi(2))
+  Drift {
+    total,
+    uncertainty: squared_errors.sqrt() / time_spread,
+    scatter,
+    reading_count: repeats.size,
+  }
+}
+
+// Subtracts the mean time and the mean efficiency.
+fn centered(readings: [Reading]) -> List<Reading> {
+  count = F64(readings.size)
+  time = readings.sum(reading => reading.time) / count
+  efficiency = readings.sum(reading => reading.efficiency) / count
+  readings.map(reading => Reading {
+    ..reading,
+    time: reading.time - time,
+    efficiency: reading.efficiency - efficiency,
+  })
+}

@@ -1,0 +1,52 @@
+fn at(time: F64, efficiency: F64, reference: Text? = none, speed: F64 = 1.0) -> Reading {
+  Reading { line: 2, speed, flow: 1.0, efficiency, uncertainty: 0.1, time, reference }
+}
+
+fn corrected(readings: List<Reading>) -> Corrected { correct(Campaign { readings }) }
+
+test "steady drift is taken out, back to the start, whatever the order of the rows" {
+  result = corrected([at(30.0, 90.4, "A"), at(20.0, 85.2), at(10.0, 90.0, "A"), at(50.0, 80.8)])
+  drift = result.drift else panic("A was repeated")
+  expect drift.total.is_near(0.8, 1e-9) and drift.reading_count == 2
+  for i, expected in [90.0, 85.0, 90.0, 80.0] {
+    expect result.readings[i].efficiency.is_near(expected, 1e-9)
+  }
+
+  // Two readings of ±0.1 that are half a campaign apart give a slope of ±0.2√2.
+  expect result.readings[2].drift_uncertainty == 0.0
+  expect result.readings[3].drift_uncertainty.is_near(0.28284, 1e-5)
+}
+
+test "reference points at different levels share one slope" {
+  result = corrected([
+    at(0.0, 90.0, "A"),
+    at(1.0, 90.1, "A"),
+    at(2.0, 70.0, "once"),
+    at(3.0, 80.3, "B", speed: 2.0),
+    at(4.0, 80.4, "B", speed: 2.0),
+  ])
+  expect result.drift is some(drift) and drift.total.is_near(0.4, 1e-9) and drift.reading_count == 4
+}
+
+test "repeats that scatter raise every reading's uncertainty" {
+  result = corrected([at(0.0, 90.0, "A"), at(1.0, 90.6, "A"), at(1.5, 85.0), at(2.0, 90.0, "A")])
+  expect result.drift is some(drift) and drift.total.is_near(0.0, 1e-9)
+  expect result.readings.all(reading => reading.uncertainty.is_near(2.0 * 0.24.sqrt(), 1e-9))
+}
+
+test "without repeats at different times, nothing is corrected" {
+  result =
+    corrected([at(5.0, 90.0, "A"), each(at(6.0, 91.0), at(6.0, 91.0, "B"), at(5.0, 91.0, "A"))])
+  expect result.drift is none
+  expect result.readings.map(reading => reading.efficiency) == [90.0, 91.0]
+}
+
+test "extreme times don't overflow" {
+  result = corrected([at(-1.7e308, 90.0, "A"), at(1.7e308, 91.0, "A")])
+  expect result.drift is some(drift) and drift.total == 1.0
+}
+
+test "a label on two different operating points is refused" {
+  expect corrected([at(0.0, 90.0, "no"), at(1.0, 80.0, "no", speed: 1.03)]) fails Problem { .. }
+  expect corrected([at(0.0, 90.0, "A"), at(1.0, 90.0, "A", speed: 1.01)]).drift is not none
+}

@@ -1,0 +1,39 @@
+const step = plane.extent / 20
+
+fn at(x: Int, y: Int) -> Point { Point { x: x * step, y: y * step } }
+
+// A square of 21 by 21 points, without its top right quarter.
+fn l_shape() -> List<Point> {
+  var points = List<Point>()
+  for x in 0..=20 {
+    for y in 0..=20 {
+      if x <= 10 or y <= 10 { points.push(at(x, y)) }
+    }
+  }
+
+  points
+}
+
+test "a point's shares are its weights in the triangle" {
+  location = build([at(0, 0), at(8, 0), at(0, 8)]).locate(at(2, 1)) else panic("it's inside")
+  expect location.shares() == [(0, 0.625), (1, 0.25), (2, 0.125)]
+}
+
+test "edges and corners are inside, and one step beyond them is outside" {
+  mesh = build([at(0, 0), at(8, 0), at(0, 8)])
+  expect mesh.locate(each(at(0, 0), at(8, 0), at(0, 3), at(4, 4))) is not none
+  expect mesh.locate(Point { x: 4 * step, y: 4 * step + 1 }) is none
+  expect mesh.locate(at(9, 0)) is none
+}
+
+test "a hollow in the campaign is outside, though it's inside the convex hull" {
+  mesh = build(l_shape())
+  expect mesh.locate(at(14, 14)) is none
+  expect mesh.left_out > 0
+  expect l_shape().all(point => mesh.locate(point) is not none)
+}
+
+test "the gap that's allowed can be chosen" {
+  expect build(l_shape(), max_gap: 1.0).locate(at(14, 14)) is not none
+  expect build(l_shape(), max_gap: 0.06).triangles.is_empty()
+}

@@ -1,0 +1,19 @@
+fn sampled(columns: Int, rows: Int, spacing: F64) -> List<Sample> {
+  List.filled_by(columns * rows, i => {
+    (x, y) = (F64(i % columns) * spacing, F64(i / columns) * spacing)
+    Sample { x, y, efficiency: 90.0 + 3.0 * x - y - 40.0 * x * x + 7.0 * x * y - 25.0 * y * y }
+  })
+}
+
+test "a quadratic's own curvature is found, at any spacing" {
+  found = fit(sampled(3, 4, each(0.005, 0.3))) else panic("the samples determine it")
+  expect found.xx.is_near(-40.0, 1e-5)
+    and found.xy.is_near(7.0, 1e-5)
+    and found.yy.is_near(-25.0, 1e-5)
+  expect found.rise(1.0, 2.0).is_near(-126.0, 1e-4)
+}
+
+test "too few samples, or samples on two lines, give none" {
+  expect fit(each(sampled(2, 2, 0.1), sampled(9, 1, 0.1), sampled(9, 2, 0.1), sampled(2, 9, 0.1)))
+    is none
+}

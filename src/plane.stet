@@ -54,6 +54,11 @@ pub fn squared_distance(a: Point, b: Point) -> Int {
 // The distance as a fraction of the first campaign's range.
 pub fn distance(a: Point, b: Point) -> F64 { F64(squared_distance(a, b)).sqrt() / F64(extent) }
 
+// The way from a to b in speed and in flow, as fractions of the first campaign's ranges.
+pub fn step(a: Point, b: Point) -> (F64, F64) {
+  (F64(b.x - a.x) / F64(extent), F64(b.y - a.y) / F64(extent))
+}
+
 // Whether p is strictly inside the circle through a, b and c, which run counterclockwise.
 pub fn is_in_circle(a: Point, b: Point, c: Point, p: Point) -> Bool {
   from_a = i128(squared_distance(a, p)) * i128(turn(p, b, c))

@@ -1,0 +1,135 @@
+// The first campaign's efficiency, as a surface over its measured region.
+import ./campaign { Reading }
+import ./curvature { Curvature, Sample }
+import ./mesh { Location, Mesh }
+import ./plane { Axes, Point, Range }
+
+// A node's curvature comes from the nodes within two edges of it, or if need be within this many.
+const max_rings = 4
+
+// An operating point of the first campaign, with its repeats averaged.
+pub data Node { name: Text, at: Point, efficiency: F64, uncertainty: F64, drift_uncertainty: F64 }
+
+pub type Surface {
+  pub readonly axes: Axes,
+  pub readonly nodes: List<Node>,
+  pub readonly mesh: Mesh,
+  curvatures: List<Curvature?>,  // one for each node
+}
+
+// What the first campaign would have measured at a point.
+pub data Estimate {
+  at: Point,
+  shares: [(Size, F64); 3],  // the nodes that it comes from, and the weight of each
+  efficiency: F64,
+  uncertainty: F64,
+  drift_uncertainty: F64,
+  interpolation_uncertainty: F64,
+  knows_curvature: Bool,
+}
+
+pub fn build(readings: [Reading], max_gap: F64? = none) -> Surface {
+  require not readings.is_empty()
+
+  axes = Axes {
+    speed: Range.of(readings.map(reading => reading.speed)),
+    flow: Range.of(readings.map(reading => reading.flow)),
+  }
+
+  places = readings.map(
+    reading => axes.place(reading.speed, reading.flow) else panic("the axes span every reading")
+  )
+  nodes = plane.group_repeats(places)
+    .map(group => average(group.map(i => readings[i]), group.map(i => places[i])))
+  region = mesh.build(nodes.map(node => node.at), max_gap)
+  neighbors = neighbors_in(region, nodes.size)
+  curvatures = List.filled_by(nodes.size, node => curvature_at(node, nodes, neighbors))
+  Surface { axes, nodes, mesh: region, curvatures }
+}
+
+// Repeats that are taken in a row share their errors, so averaging doesn't shrink the uncertainty.
+// It grows if they disagree.
+fn average(repeats: [Reading], places: [Point]) -> Node {
+  count = F64(repeats.size)
+  efficiency = repeats.sum(reading => reading.efficiency) / count
+  variance = repeats.sum(reading => (reading.efficiency - efficiency).powi(2)) / count
+  Node {
+    name: repeats[0].name(),
+    at: Point {
+      x: places.sum(place => Int(place.x)) / places.size,
+      y: places.sum(place => Int(place.y)) / places.size,
+    },
+    efficiency,
+    uncertainty: max(repeats.sum(reading => reading.uncertainty) / count, 2.0 * variance.sqrt()),
+    drift_uncertainty: repeats.sum(reading => reading.drift_uncertainty) / count,
+  }
+}
+
+fn neighbors_in(region: Mesh, node_count: Size) -> List<Set<Size>> {
+  var neighbors = List.filled(node_count, Set<Size>())
+  for triangle in region.triangles {
+    nodes = [triangle.a.node, triangle.b.node, triangle.c.node]
+    for node in nodes { neighbors[node].extend(nodes) }
+  }
+
+  neighbors
+}
+
+fn curvature_at(center: Size, nodes: [Node], neighbors: [Set<Size>]) -> Curvature? {
+  var nearby = copy neighbors[center]
+  for _ in 2..=max_rings {
+    for node in nearby.keys() { nearby.add_all(neighbors[node]) }
+    samples = nearby.keys().map(node => {
+      (x, y) = plane.step(nodes[center].at, nodes[node].at)
+      Sample { x, y, efficiency: nodes[node].efficiency }
+    })
+
+    if curvature.fit(samples) is some(found) { return found }
+  }
+
+  none
+}
+
+// The point is within the first campaign's ranges, and in a triangle of its mesh.
+pub spec fn Surface.covers(self, speed: F64, flow: F64) -> Bool {
+  @axes.place(speed, flow) is some(point)
+    and any triangle in @mesh.triangles { triangle.covers(point) }
+}
+
+pub fn Surface.estimate(self, speed: F64, flow: F64) -> Estimate? {
+  claim (result is not none) == @covers(speed, flow)
+
+  point = try @axes.place(speed, flow)
+  @interpolate(try @mesh.locate(point), point)
+}
+
+fn Surface.interpolate(self, location: Location, point: Point) -> Estimate {
+  shares = location.shares()
+  flat = @blend(shares, node => node.efficiency)
+
+  // Each corner's curvature gives a height of the hill above the flat triangle. Their mean is
+  // added, and the largest counts in full as uncertainty, so a wrong correction can't make a
+  // verdict.
+  bulges = shares.filter_map(
+    ((corner, _)) => @curvatures[corner].map(bend => -@blend(shares, node => {
+      (x, y) = plane.step(point, node.at)
+      bend.rise(x, y)
+    }))
+  )
+
+  Estimate {
+    at: point,
+    shares,
+    efficiency: if bulges.is_empty() { flat } else { flat + bulges.sum() / F64(bulges.size) },
+    uncertainty: @blend(shares, node => node.uncertainty),
+    drift_uncertainty: @blend(shares, node => node.drift_uncertainty),
+    // With no curvature to go by, the slope across the triangle has to stand in for it.
+    interpolation_uncertainty: bulges.map(bulge => bulge.abs()).max()
+      else @blend(shares, node => (node.efficiency - flat).abs()),
+    knows_curvature: not bulges.is_empty(),
+  }
+}
+
+fn Surface.blend(self, shares: [(Size, F64)], value: fn(Node) -> F64) -> F64 {
+  shares.sum(((node, share)) => share * value(@nodes[node]))
+}

@@ -1,0 +1,47 @@
+import ./rig { grid, hill, reading }
+
+fn estimate_at(readings: [Reading], speed: F64, flow: F64) -> Estimate {
+  build(readings).estimate(speed, flow) else panic("the point is inside")
+}
+
+test "a plane is interpolated exactly" {
+  found = estimate_at(grid(5, 0.0, (speed, flow) => 80.0 + 4.0 * speed - 2.0 * flow), 0.3, 0.45)
+  expect found.efficiency.is_near(80.3, 1e-6)
+  expect found.uncertainty.is_near(0.1, 1e-9) and found.interpolation_uncertainty < 1e-6
+}
+
+test "the surface follows a rounded hill between coarse points" (x: u8, y: u8) {
+  (speed, flow) = (F64(x) / 255.0, F64(y) / 255.0)
+  found = estimate_at(grid(5, 0.0, hill), speed, flow)
+  expect found.knows_curvature and found.efficiency.is_near(hill(speed, flow), 1e-6)
+}
+
+test "the correction for curvature counts as uncertainty, and is zero at a node" {
+  // Midway between nodes that are 0.25 apart in speed, the hill is 30 * 0.125² above the edge.
+  expect estimate_at(grid(5, 0.0, hill), 0.375, 0.5).interpolation_uncertainty
+    .is_near(0.46875, 1e-6)
+  expect estimate_at(grid(5, 0.0, hill), 0.25, 0.5).interpolation_uncertainty == 0.0
+}
+
+test "with too few points for a curvature, the slope is the uncertainty" {
+  found = estimate_at(
+    [reading(0.0, 0.0, 90.0), reading(1.0, 0.0, 92.0), reading(0.0, 1.0, 90.0)],
+    0.5,
+    0.0,
+  )
+  expect found.efficiency == 91.0 and found.interpolation_uncertainty == 1.0
+  expect not found.knows_curvature
+}
+
+test "repeats become one node, which is less certain if they disagree" {
+  surface = build(grid(3, 0.0, (_, _) => 90.0) + [reading(0.502, 0.5, 91.0)])
+  expect surface.nodes.size == 9
+  expect surface.nodes[4].at == Point { x: 501_000_000, y: 500_000_000 }
+  expect surface.nodes[4].efficiency == 90.5 and surface.nodes[4].uncertainty == 1.0
+}
+
+test "nothing is estimated outside, however near" {
+  surface = build(grid(5, 0.0, hill))
+  expect surface.estimate(each(-1e-300, 1.0.nextafter(2.0), 1e308), 0.5) is none
+  expect build([reading(0.0, 0.0, 90.0), reading(1.0, 1.0, 90.0)]).estimate(0.5, 0.5) is none
+}

@@ -14,7 +14,7 @@ pub type Direction = above | below
 
 // The last digit that's printed. A difference has to clear its uncertainty by this much, so that
 // neither a rounding error nor two numbers that print the same can pass for a change.
-const resolution = 0.001
+pub const resolution = 0.001
 
 // Returns none if the difference is within the uncertainty.
 pub fn Change.direction(self) -> Direction? {

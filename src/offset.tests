@@ -1,0 +1,49 @@
+import ./campaign { Reading }
+import ./rig { grid, reading }
+import ./surface
+
+fn offset_of(later: [Reading], calibration: F64 = 0.0) -> Offset {
+  before = surface.build(grid(5, 0.0, (_, _) => 90.0))
+  comparisons = later.filter_map(point => comparison.compare(before, point, calibration).comparison)
+  estimate(comparisons) else panic("some points are inside")
+}
+
+test "a uniform shift is the offset, whose uncertainty shrinks with the number of points" {
+  found = offset_of(grid(5, 0.0, (_, _) => 90.4))
+  expect found.difference.is_near(0.4, 1e-9) and found.is_uniform() and found.agreeing == 25
+  expect found.change().uncertainty.is_near(0.02.sqrt() / 5.0, 1e-9)
+}
+
+test "more later points don't make a sparse first campaign more certain" {
+  expect offset_of(grid(30, 0.0, (_, _) => 90.4))
+    .change().uncertainty
+    .is_near(0.02.sqrt() / 5.0, 1e-9)
+}
+
+test "calibration doesn't average out, and has no part in a local change" {
+  found = offset_of(grid(5, 0.0, (_, _) => 90.2), calibration: 0.3)
+  expect found.change().uncertainty > 0.3 and found.change().direction() is none
+
+  point =
+    comparison.compare(surface.build(grid(5, 0.0, (_, _) => 90.0)), reading(0.5, 0.5, 90.4), 0.3)
+  local = found.local_change(point.comparison else panic("it's inside"))
+  expect local.difference.is_near(0.2, 1e-9) and local.uncertainty.is_near(0.0208.sqrt(), 1e-9)
+}
+
+test "a local change over two fifths of the points doesn't move the offset" {
+  found = offset_of(grid(5, 0.0, (speed, _) => if speed < 0.3 { 93.0 } else { 90.4 }))
+  expect found.difference.is_near(0.4, 1e-9) and found.is_uniform() and found.agreeing == 15
+}
+
+test "many repeats of one point count once" {
+  found = offset_of(grid(3, 0.0, (_, _) => 90.0) + List.filled(20, reading(0.2, 0.2, 91.0)))
+  expect found.difference.is_near(0.0, 1e-9) and found.operating_points == 10
+}
+
+test "a tilt, an even split or two points make no uniform offset" {
+  expect not offset_of(grid(5, 0.0, (speed, _) => 89.0 + 2.0 * speed)).is_uniform()
+  expect not offset_of(grid(4, 0.0, (speed, _) => if speed < 0.5 { 91.0 } else { 90.0 }))
+    .is_uniform()
+  expect not offset_of([reading(0.2, 0.2, 91.0), reading(0.7, 0.7, 91.0)]).is_uniform()
+  expect estimate([]) is none
+}

@@ -41,7 +41,7 @@ spec fn Corner.is_one_of(self, points: [Point]) -> Bool {
   @node < points.size and points[@node] == @at
 }
 
-fn usual_gap(triangles: [Triangle]) -> F64 {
+pub fn usual_gap(triangles: [Triangle]) -> F64 {
   lengths = triangles.map(triangle => triangle.longest_side())
   if sorted.quantiles(lengths, [0.5]) is some(median) { gap_factor * median[0] } else { 0.0 }
 }

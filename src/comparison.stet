@@ -24,19 +24,24 @@ pub fn Comparison.change(self) -> Change {
 
 pub fn Outcome.verdict(self) -> Verdict { verdict.judge(@comparison.map(found => found.change())) }
 
+// A point is compared exactly if it's in the measured region, and is only better or worse by more
+// than its combined uncertainty.
+pub spec fn Outcome.is_sound(self, before: Surface) -> Bool {
+  is_inside = before.covers(@reading.speed, @reading.flow)
+  found = @comparison else return not is_inside and @verdict() == :not_comparable
+  gain = @reading.efficiency - found.expected.efficiency
+  is_inside and match @verdict() {
+    :better => gain > found.budget.combined()
+    :worse => -gain > found.budget.combined()
+    :indistinguishable => true
+    :not_comparable => false
+  }
+}
+
 // `calibration` is the uncertainty that all of the differences share.
 pub fn compare(before: Surface, reading: Reading, calibration: F64) -> Outcome {
   claim identical(result.reading, reading)
-  claim (result.verdict() == :not_comparable) == not before.covers(reading.speed, reading.flow)
-  claim if result.verdict() == :better {
-    result.comparison is some(found)
-      and reading.efficiency - found.expected.efficiency > found.budget.combined()
-  }
-
-  claim if result.verdict() == :worse {
-    result.comparison is some(found)
-      and -(reading.efficiency - found.expected.efficiency) > found.budget.combined()
-  }
+  claim result.is_sound(before)
 
   expected = before.estimate(reading.speed, reading.flow)
     else return Outcome { reading, comparison: none }

@@ -1,0 +1,67 @@
+import ./campaign { Campaign, Reading }
+import ./rig { grid, hill, reading }
+
+fn analyzed(before: List<Reading>, after: List<Reading>, calibration: F64 = 0.0) -> Analysis {
+  analyze(
+    drift.correct(Campaign { readings: before, calibration }),
+    drift.correct(Campaign { readings: after, calibration }),
+  )
+}
+
+fn level(efficiency: F64) -> List<Reading> { grid(5, 0.0, (_, _) => efficiency) }
+
+test "a region keeps its own readings when others are outside" {
+  after =
+    [reading(2.0, 2.0, 90.0)] + grid(5, 0.0, (speed, _) => if speed == 1.0 { 91.0 } else { 90.0 })
+  analysis = analyzed(level(90.0), after)
+  expect analysis.tally == Tally { better: 5, indistinguishable: 20, not_comparable: 1 }
+  expect analysis.regions.size == 1 and analysis.regions[0].leans_on is none
+  expect analysis.regions[0].findings.map(finding => finding.outcome.reading.speed) == [1.0; 5]
+  expect analysis.findings.all(
+    finding => (finding.region == 1) == (finding.outcome.reading.speed == 1.0)
+  )
+}
+
+test "a region that only escaped a uniform loss is above the offset, but isn't better" {
+  analysis =
+    analyzed(level(90.0), grid(5, 0.0, (speed, _) => if speed == 1.0 { 90.0 } else { 89.0 }))
+  expect analysis.regions[0].direction == :above
+  expect analysis.tally == Tally { worse: 20, indistinguishable: 5 }
+}
+
+test "both campaigns' calibration counts against a verdict" {
+  expect analyzed(level(90.0), level(90.3), calibration: 0.18).tally == Tally { better: 25 }
+  expect analyzed(level(90.0), level(90.3), calibration: 0.2).tally
+    == Tally { indistinguishable: 25 }
+}
+
+test "each reason to measure again" {
+  extra = [
+    reading(0.25, 0.25, hill(0.25, 0.25) + 1.0),
+    reading(0.375, 0.5, hill(0.375, 0.5) + 0.3),
+    reading(0.75, 0.75, hill(0.75, 0.75) + 0.135),
+    reading(1.1, 0.5, 80.0),
+    reading(0.5, 0.5, hill(0.5, 0.5) + 0.05),
+  ]
+  findings = analyzed(grid(5, 0.0, hill), extra + grid(5, 0.0, hill)).findings
+  for i, reason in Reason.all { expect findings[i].remeasure == reason }
+  expect findings[4..].all(finding => finding.remeasure is none)
+}
+
+test "a region that one bad earlier reading could explain names it" {
+  before = grid(7, 0.0, (_, _) => 90.0).map(old_reading => {
+    if old_reading.line == 26 {
+      Reading { ..old_reading, id: "bad", efficiency: 88.0 }
+    } else {
+      old_reading
+    }
+  })
+
+  analysis = analyzed(before, grid(20, 0.0, (_, _) => 90.0))
+  expect analysis.regions.map(region => region.leans_on else "") == ["bad"]
+}
+
+test "a first campaign without an area compares nothing" {
+  analysis = analyzed([reading(0.0, 0.0, 90.0), reading(1.0, 1.0, 90.0)], level(95.0))
+  expect analysis.tally == Tally { not_comparable: 25 } and analysis.offset is none
+}

@@ -13,8 +13,8 @@ pub data Reading {
   efficiency: F64,
   uncertainty: F64,
   drift_uncertainty: F64 = 0.0,  // what the correction for drift adds, once it's been made
-  time: F64 = 0.0,          // in any unit that the campaign keeps to
-  reference: Text? = none,  // the label that the repeats of a reference point share
+  time: F64 = 0.0,               // in any unit that the campaign keeps to
+  reference: Text? = none,       // the label that the repeats of a reference point share
 }
 
 pub data Campaign {

@@ -15,7 +15,8 @@ pub fn Budget.combined(self) -> F64 {
   verdict.combine([@measurement, @drift, @interpolation, @calibration])
 }
 
-// Calibration moves every point alike, so it has no bearing on how the points differ from each other.
+// Calibration moves every point alike, so it has no bearing on how the points differ from each
+// other.
 pub fn Budget.without_calibration(self) -> F64 { Budget { ..self, calibration: 0.0 }.combined() }
 
 pub fn Comparison.change(self) -> Change {

@@ -1,10 +1,10 @@
 // When a difference in efficiency counts as a change, and how the verdicts are counted.
 
-pub table Verdict | words: Str {
-  better | "better"
-  worse | "worse"
+pub table Verdict   | words: Str {
+  better            | "better"
+  worse             | "worse"
   indistinguishable | "indistinguishable"
-  not_comparable | "not comparable"
+  not_comparable    | "not comparable"
 }
 
 // In percentage points. The uncertainty is at 95%.
@@ -43,11 +43,19 @@ pub fn judge(change: Change?) -> Verdict {
   }
 }
 
-pub data Tally { better: Int = 0, worse: Int = 0, indistinguishable: Int = 0, not_comparable: Int = 0 }
+pub data Tally {
+  better: Int = 0,
+  worse: Int = 0,
+  indistinguishable: Int = 0,
+  not_comparable: Int = 0,
+}
 
 pub fn tally(verdicts: [Verdict]) -> Tally {
-  claim result.better + result.worse + result.indistinguishable + result.not_comparable == verdicts.size
-  claim every verdict: Verdict { result.of(verdict) == verdicts.count(other => other == verdict) }
+  claim result.better + result.worse + result.indistinguishable + result.not_comparable
+    == verdicts.size
+  claim every verdict: Verdict {
+    result.of(verdict) == verdicts.count(other => other == verdict)
+  }
 
   var counts = Tally {}
   for verdict in verdicts {

@@ -7,7 +7,8 @@ test "only a difference beyond the uncertainty is a change" {
 }
 
 test "verdicts are counted" {
-  expect tally([:worse, :better, :worse, :not_comparable]) == Tally { better: 1, worse: 2, not_comparable: 1 }
+  expect tally([:worse, :better, :worse, :not_comparable])
+    == Tally { better: 1, worse: 2, not_comparable: 1 }
 }
 
 test "uncertainties combine by their squares" { expect combine([3.0, 4.0, 12.0]) == 13.0 }

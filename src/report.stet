@@ -1,0 +1,162 @@
+// The report that's printed.
+import printf
+import unicode
+import ./analysis { Analysis, Finding, Region }
+import ./drift { Corrected }
+import ./numbers { coordinate, percent, signed, with_uncertainty }
+import ./offset { Offset }
+import ./plane { Range }
+import ./surface { Surface }
+import ./verdict { Change, Tally, Verdict }
+
+// How many points a list shows, before it says how many more there are.
+const max_listed = 15
+
+pub fn write(before: Corrected, after: Corrected, found: Analysis) -> Text {
+  sections: List<Text> = [
+    campaign_line("Before", before) + campaign_line("After", after) + mesh_lines(found.surface),
+    "Differences are after minus before, in percentage points, with ± at 95%.\n",
+    offset_section(found.offset),
+    tally_section(found.tally, after.readings.size),
+    regions_section(found.regions),
+    remeasure_section(found.findings),
+    cautions("before", before) + cautions("after", after) + curvature_caution(found.findings),
+  ]
+
+  sections.filter(section => not section.is_empty()).join("\n")
+}
+
+fn campaign_line(title: Str, campaign: Corrected) -> Text {
+  start = "{title}: {campaign.readings.size.with_noun("reading", "readings")}"
+  line = campaign.drift else return "{start}\n"
+  total = with_uncertainty(Change { difference: line.total, uncertainty: line.uncertainty })
+  "{start}, corrected for a drift of {total} from {line.reading_count.with_commas()} reference readings\n"
+}
+
+fn mesh_lines(earlier: Surface) -> Text {
+  var text = "Measured region: {earlier.mesh.triangles.size.with_noun("triangle", "triangles")}"
+  text += " within speed {span(earlier.axes.speed)} and flow {span(earlier.axes.flow)}\n"
+  if earlier.mesh.left_out > 0 {
+    text += "  Left out as gaps: {earlier.mesh.left_out.with_commas()} with a side"
+    text += " over {earlier.mesh.max_gap.to_fixed(3)} of the range (--max-gap)\n"
+  }
+
+  text
+}
+
+fn span(range: Range) -> Text { "{coordinate(range.low)} to {coordinate(range.high)}" }
+
+fn offset_section(overall: Offset?) -> Text {
+  found =
+    overall else return "Overall offset: unknown, since no later point is in the measured region\n"
+  judgment: Str = if found.is_uniform() {
+    verdict.judge(found.change()).words
+  } else {
+    "but too few points share it to call it uniform"
+  }
+
+  budget = found.budget
+  points = found.operating_points.with_noun("operating point", "operating points")
+  var text = "Overall offset: {with_uncertainty(found.change())}, {judgment}\n"
+  text += "  Shared by {found.agreeing.with_commas()} of {points}\n"
+  text += "  Uncertainty: measurement {percent(budget.measurement)}, drift {percent(budget.drift)},"
+  text += " interpolation {percent(budget.interpolation)}, calibration {percent(budget.calibration)}\n"
+  text
+}
+
+fn tally_section(tally: Tally, total: Int) -> Text {
+  var rows = List<List<Text>>()
+  for kind in Verdict.all { rows.push([kind.words, "{tally.of(kind).with_commas()}"]) }
+  "Later points: {total.with_commas()}\n{indented_table(rows, [:left, :right])}"
+}
+
+fn regions_section(regions: [Region]) -> Text {
+  if regions.is_empty() { return "Regions of local change: none\n" }
+  var text = "Regions of local change: {regions.size}\n"
+  for index, region in regions { text += region_lines(index + 1, region) }
+  text
+}
+
+fn region_lines(number: Int, region: Region) -> Text {
+  readings = region.findings.map(finding => finding.outcome.reading)
+  changes = region.findings.filter_map(finding => finding.local)
+  mean = changes.sum(change => change.difference) / F64(changes.size)
+  peak = changes.max_by(change => change.difference.abs()) else panic("a region has points")
+  tally = verdict.tally(region.findings.map(finding => finding.outcome.verdict()))
+  counts = Verdict.all
+    .filter(kind => tally.of(kind) > 0)
+    .map(kind => "{tally.of(kind).with_commas()} {kind.words}")
+  var names = readings.first_items(max_listed).map(reading => reading.name()).join(", ")
+  if readings.size > max_listed {
+    names += " and {(readings.size - max_listed).with_commas()} more"
+  }
+
+  size = "{readings.size.with_commas()} points {region.direction.name} the offset"
+  speeds = Range.of(readings.map(reading => reading.speed))
+  flows = Range.of(readings.map(reading => reading.flow))
+  var lines: List<Text> = [
+    "  {number}. {size}, by {signed(mean)} on average and {with_uncertainty(peak)} at the peak",
+    "Speed {span(speeds)}, flow {span(flows)}",
+    "With the offset included: {counts.join(", ")}",
+    "Points: {names}",
+  ]
+  if region.leans_on is some(name) {
+    lines.push("All of them lean on one reading of the first campaign, so check it: {name}")
+  }
+
+  lines.map(line => printf.replace_control_chars(line)).join("\n     ") + "\n"
+}
+
+fn remeasure_section(findings: [Finding]) -> Text {
+  var doubtful = findings.filter_map(finding => finding.remeasure.map(reason => (reason, finding)))
+  if doubtful.is_empty() { return "Worth measuring again: none\n" }
+  doubtful.sort_by(
+    ((reason, finding)) => (Int(reason), -(finding.local?.difference else 0.0).abs())
+  )
+
+  var rows: List<List<Text>> = [["point", "speed", "flow", "difference", "why"]]
+  for (reason, finding) in doubtful.first_items(max_listed) {
+    reading = finding.outcome.reading
+    difference = finding.outcome.comparison.map(found => with_uncertainty(found.change())) else ""
+    rows.push([
+      reading.name(),
+      coordinate(reading.speed),
+      coordinate(reading.flow),
+      difference,
+      reason.words,
+    ])
+  }
+
+  var text = "Worth measuring again: {doubtful.size.with_commas()}\n"
+  text += indented_table(rows, [:left, :right, :right, :right])
+  if doubtful.size > max_listed {
+    text += "  and {(doubtful.size - max_listed).with_commas()} more\n"
+  }
+
+  text
+}
+
+// What the reader should know before trusting the numbers.
+fn cautions(name: Str, campaign: Corrected) -> Text {
+  var text = ""
+  if campaign.drift is none {
+    text += "Caution: the {name} campaign repeats no reference point, so its drift is unknown.\n"
+  }
+
+  if campaign.calibration == 0.0 {
+    text += "Caution: the {name} campaign has no calibration uncertainty, so ± may be too small.\n"
+  }
+
+  text
+}
+
+fn curvature_caution(findings: [Finding]) -> Text {
+  count = findings.count(finding => finding.outcome.comparison?.expected.knows_curvature == false)
+  if count == 0 { return "" }
+  points = count.with_noun("later point", "later points")
+  "Caution: the before campaign is too sparse to show the hill's curvature at {points}.\n"
+}
+
+fn indented_table(rows: [List<Text>], alignments: [unicode.Align]) -> Text {
+  unicode.format_table(rows, alignments).lines().map(line => "  {line}\n").join("")
+}

@@ -10,38 +10,72 @@ import ./drift
 import ./problem { Problem }
 import ./report
 import ./rescaling
+import ./sheet
 
 // Compares a turbine's efficiency in two test campaigns.
 data Options {
   formulas: cli.File,  // defines speed, flow, efficiency and uncertainty from the columns
   before: cli.File,  // the first campaign, as CSV
   after: cli.File,  // the later campaign, as CSV
+  points: cli.File?,  // also write every later point to this CSV file
   max_gap: Gap?,  // the longest side of a triangle, as a fraction of the first campaign's range
 }
 
 Options is cli.Cli {
-  formulas as "FORMULAS", before as "BEFORE", after as "AFTER", max_gap as "--max-gap FRACTION"
+  formulas as "FORMULAS",
+  before as "BEFORE",
+  after as "AFTER",
+  points as "--points FILE",
+  max_gap as "--max-gap FRACTION"
 }
 
 type Gap = F64 where it > 0.0, "must be above 0"
 
 // The ways that a run can fail. Each one holds the message for the user.
-type Failure = invalid_input(Text) | read_failed(Text) | write_failed(Text)
+type Failure = invalid_input(Text) | unusable_file(Text) | write_failed(Text)
 
 // Reads a file, and names it in any problem that `parse` finds.
 fn load<T: Owned>(file: cli.File, parse: fn(Str) -> T fails Problem) -> T {
-  text = io.read_text(file.path()) catch e { fail Failure.read_failed("{e.unquoted()}") }
+  text = io.read_text(file.path()) catch e { fail Failure.unusable_file("{e.unquoted()}") }
   parse(text) catch problem {
     place = if problem.line is some(line) { "{file.text()}:{line}" } else { "{file.text()}" }
     fail Failure.invalid_input("{place}: {problem.message}")
   }
 }
 
+fn is_an_input(file: cli.File, options: Options) -> Bool {
+  io.is_same_file(file.path(), options.formulas.path())
+    or io.is_same_file(file.path(), options.before.path())
+    or io.is_same_file(file.path(), options.after.path())
+}
+
+fn save_points(file: cli.File, text: Str, options: Options) {
+  claim before io.save_or_print { is_an_input returned false }
+
+  {
+    if is_an_input(file, options) {
+      fail Failure.unusable_file("--points would overwrite an input")
+    }
+
+    io.save_or_print(file.path(), add => add(text))
+  } catch io.Error(e) {
+    fail Failure.write_failed("{e.unquoted()}")
+  }
+}
+
 fn run(options: Options) {
   formulas = load(options.formulas, text => rescaling.parse(text))
   before = load(options.before, text => drift.correct(campaign.parse(text, formulas.before)))
-  after = load(options.after, text => drift.correct(campaign.parse(text, formulas.after)))
+  (after, separator) = load(options.after, text => {
+    measured = campaign.parse(text, formulas.after)
+    (drift.correct(measured), measured.separator)
+  })
+
   found = analysis.analyze(before, after, options.max_gap)
+  if options.points is some(file) {
+    save_points(file, sheet.write(found.findings, separator), options)
+  }
+
   io.with_stdout(print => print(report.write(before, after, found))) catch e {
     fail Failure.write_failed("the report is incomplete: {e.text()}")
   }
@@ -56,7 +90,7 @@ fn main() -> u8 {
   run(options) catch failure {
     return match failure {
       :invalid_input(message) => report_error(1, message)
-      :read_failed(message) => report_error(2, message)
+      :unusable_file(message) => report_error(2, message)
       :write_failed(message) => report_error(3, message)
     }
   }

@@ -1,5 +1,6 @@
 // These tests run the real main on a simulated machine.
-import server/scenarios { CommandResult, run_command, write_file }
+import csv
+import server/scenarios { CommandResult, check_all_or_nothing, read_file, run_command, write_file }
 
 const formulas =
   "speed = n / 10\nflow = q\nefficiency = eta\nuncertainty = 0.1\ncalibration = 0.1\n"
@@ -121,4 +122,42 @@ test "a problem names its file and line" with scenarios {
     expect run_command("f before").exit_code == 2
     expect run_command("--help").stdout.contains("usage")
   })
+}
+
+test "--points has one row for each later point" with scenarios {
+  with_tool(() => {
+    expect run_command("f before after --points out") == CommandResult { stdout: expected_report }
+    rows = csv.rows(read_file("out") else "", ',').map(cells => cells.join(","))
+    expect rows.size == 12
+    expect rows[0].starts_with("line,id,speed,flow,after,before,difference,uncertainty,verdict,")
+    expect rows[3]
+      == "4,b,0.10000,3.0000,83.500,84.000,-0.500,0.221,worse,-1.000,0.197,,unconfirmed"
+    expect rows[6] == "7,e,0.30000,1.0000,85.500,84.000,1.500,0.249,better,1.000,0.228,1,"
+    expect rows[9] == "10,h,0.35000,3.0000,89.900,,,,not comparable,,,,outside"
+  })
+}
+
+test "--points follows a file with semicolons and decimal commas" with scenarios {
+  with_tool(() => {
+    write_file("norsk", after.replace(",", ";").replace(".", ","))
+    expect run_command("f before norsk --points out") == CommandResult { stdout: expected_report }
+    saved = read_file("out") else ""
+    expect saved.starts_with("\u{feff}line;id;")
+    expect saved.contains(`"4";"b";"0,10000";"3,0000";"83,500";"84,000";"-0,500";"0,221";"worse";`)
+  })
+}
+
+test "--points never overwrites an input" with scenarios {
+  with_tool(() => {
+    name = each("f", "before", "./after")
+    contents = read_file(name.trim_prefix("./"))
+    expect run_command("f before after --points {name}")
+      == CommandResult { exit_code: 2, stderr: "hilldiff: --points would overwrite an input\n" }
+    expect contents is not none and read_file(name.trim_prefix("./")) == contents
+    expect run_command("f before after --points nowhere/out").exit_code == 3
+  })
+}
+
+test "whatever fails, --points is written whole or not at all" with scenarios {
+  with_tool(() => check_all_or_nothing("f before after --points out"))
 }

@@ -21,7 +21,7 @@ const required_results: List<Text> = ["speed", "flow", "efficiency", "uncertaint
 
 pub fn parse(text: Str) -> FormulaFile {
   var definitions = List<Definition>()
-  for index, line in text.trim_prefix("\u{feff}").lines() {
+  for index, line in text.lines() {
     var input = scan.new(line, scan.Comments { line: "#" })
     if input.skip_to_token() is none { continue }
 

@@ -161,3 +161,69 @@ test "--points never overwrites an input" with scenarios {
 test "whatever fails, --points is written whole or not at all" with scenarios {
   with_tool(() => check_all_or_nothing("f before after --points out"))
 }
+
+// Replaces one byte, or cuts the text there.
+fn damaged(text: Str, position: u16, new_byte: u8?) -> List<u8> {
+  var bytes = copy text.bytes
+  index = Int(position) % bytes.size
+  if new_byte is some(byte) { bytes[index] = byte } else { bytes.truncate(index) }
+  bytes
+}
+
+table Input | contents: Str {
+  f         | formulas
+  before    | before
+  after     | after
+}
+
+test "a damaged file gives a report or one message" (input: Input, position: u16, new_byte: u8?)
+    with scenarios {
+  with_tool(() => {
+    bytes = damaged(input.contents, position, new_byte)
+    write_file(input.name, bytes)
+    result = run_command("f before after --points out")
+    if result.stdout.is_empty() {
+      expect result.exit_code == if bytes.utf8() is none { 2 } else { 1 }
+      expect result.stderr.lines().size == 1
+    } else {
+      expect result.exit_code == 0 and not result.stdout.contains("NaN")
+    }
+  })
+}
+
+table Extreme     | text: Str {
+  zero            | "0"
+  tiny            | "5e-324"
+  small           | "1e-200"
+  one             | "1"
+  almost_one      | "1.000000001"
+  two             | "2"
+  huge            | "1.7e308"
+  hugely_negative | "-1.7e308"
+}
+
+type Extremes = List<(Extreme, Extreme, Extreme, Bool)> where 1 <= it.size <= 30
+
+fn extreme_campaign(rows: Extremes) -> Text {
+  "n,q,time,eta,reference\n"
+    + rows
+      .map(((n, q, time, is_high)) => {
+        "{n.text},{q.text},{time.text},{if is_high { 100 } else { -100 }},{n.name} {q.name}\n"
+      })
+      .join("")
+}
+
+test "extreme numbers give a finite report" (first: Extremes, second: Extremes, is_exact: Bool)
+    with scenarios {
+  with_tool(() => {
+    write_file(
+      "f",
+      "speed = n\nflow = q\nefficiency = eta\nuncertainty = {if is_exact { 5e-324 } else { 100.0 }}",
+    )
+    write_file("before", extreme_campaign(first))
+    write_file("after", extreme_campaign(second))
+    result = run_command("f before after")
+    expect result.exit_code == 0
+    expect not result.stdout.contains("NaN") and not result.stdout.contains("Infinity")
+  })
+}

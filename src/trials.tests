@@ -1,0 +1,140 @@
+// Noisy, drifting campaigns on a made-up turbine, where the truth is known. An uncertainty at 95%
+// may be wrong one time in twenty, so these tests count mistakes over many seeds.
+import random { Rng }
+import ./analysis { Analysis }
+import ./campaign { Campaign, Reading }
+import ./drift
+import ./rig { hill, reading }
+
+// With fewer, chance alone would take a true rate of 3% over the limit of 5%.
+const seed_count = 200
+
+// Where a campaign's points are.
+type Plan = sweeps | coarse | scattered | dense_middle | repeated | two_sweeps | mistyped_speed
+
+fn places(plan: Plan, edit rng: Rng) -> List<(F64, F64)> {
+  match plan {
+    :sweeps => sweeps(8, 14)
+    :coarse => sweeps(4, 5)
+    :scattered => List.filled_by(100, _ => (rng.float(), rng.float()))
+    :dense_middle =>
+      sweeps(6, 6) + List.filled_by(60, _ => (0.4 + 0.2 * rng.float(), 0.4 + 0.2 * rng.float()))
+    :repeated => sweeps(6, 7).flat_map(place => List.filled(5, place))
+    :two_sweeps => sweeps(2, 14).map(((speed, flow)) => (speed, 0.4 + 0.3 * flow))
+    :mistyped_speed => sweeps(8, 14)
+  }
+}
+
+fn sweeps(openings: Int, speeds: Int) -> List<(F64, F64)> {
+  List.filled_by(openings * speeds, i => {
+    speed = F64(i % speeds) / F64(speeds - 1)
+    (speed, F64(i / speeds) / F64(openings - 1) * (1.0 - 0.15 * speed))
+  })
+}
+
+// The hill isn't a quadratic, so the surface can't follow it exactly.
+fn turbine(speed: F64, flow: F64) -> F64 {
+  hill(speed, flow) + 0.8 * (4.0 * flow + 2.0 * speed).sin()
+}
+
+// Every tenth reading is of the reference point. The noise is just what the uncertainty of 0.1
+// says.
+fn measure(
+  plan: Plan,
+  total_drift: F64,
+  edit rng: Rng,
+  gain: fn(F64, F64) -> F64,
+) -> drift.Corrected {
+  var targets = List<((F64, F64), Text?)>()
+  for index, place in places(plan, edit rng) {
+    if index % 9 == 0 { targets.push(((0.52, 0.57), "R")) }
+    targets.push((place, none))
+  }
+
+  var readings = List<Reading>()
+  for index, (place, reference) in targets {
+    (speed, flow) = (place.0 + 0.002 * rng.normal(), place.1 + 0.002 * rng.normal())
+    time = F64(index) / F64(targets.size - 1)
+    efficiency = turbine(speed, flow) + gain(speed, flow) + total_drift * time + 0.05 * rng.normal()
+    readings.push(Reading { ..reading(speed, flow, efficiency), time, reference })
+  }
+
+  if plan == :mistyped_speed { readings[5].speed = 10.0 }
+  drift.correct(Campaign { readings })
+}
+
+fn trials(before: Plan, after: Plan, gain: fn(F64, F64) -> F64) -> List<Analysis> {
+  List.filled_by(seed_count, seed => {
+    var rng = random.new(seed)
+    first = measure(before, 0.5, edit rng, (_, _) => 0.0)
+    analysis.analyze(first, measure(after, -0.4, edit rng, gain))
+  })
+}
+
+fn count_offsets_that_miss(results: [Analysis], truth: F64) -> Int {
+  results.count(result => {
+    found = result.offset else return true
+    not found.difference.is_near(truth, found.change().uncertainty)
+  })
+}
+
+test "an unchanged turbine is seldom called better or worse" {
+  set_time_limit(120s)
+  results = trials(each(Plan.all), :scattered, (_, _) => 0.0)
+  wrong = results.sum(result => result.tally.better + result.tally.worse)
+  right = results.sum(result => result.tally.indistinguishable)
+  expect right > 10 * seed_count and 20 * wrong <= right + wrong
+  expect 20 * count_offsets_that_miss(results, 0.0) <= seed_count
+}
+
+test "a uniform gain is found, and is seldom taken for a region" {
+  set_time_limit(120s)
+  results = trials(each(Plan.all), each(Plan.scattered, Plan.repeated), (_, _) => 0.7)
+  expect 20 * count_offsets_that_miss(results, 0.7) <= seed_count
+  expect 20 * results.count(result => not result.regions.is_empty()) <= seed_count
+}
+
+test "a local loss is found where it is, and stays out of the offset" {
+  set_time_limit(120s)
+  results = trials(:sweeps, each(Plan.scattered, Plan.sweeps, Plan.repeated), (speed, flow) => {
+    if speed > 0.55 and flow < 0.4 { -0.5 } else { 0.3 }
+  })
+
+  expect 20 * count_offsets_that_miss(results, 0.3) <= seed_count
+  for result in results {
+    region = result.regions[0]
+    inside = region.findings.count(
+      found => found.outcome.reading.speed > 0.55 and found.outcome.reading.flow < 0.4
+    )
+    expect region.direction == :below and 10 * inside >= 8 * region.findings.size
+  }
+}
+
+type Cell = Int where 0 <= it <= 12
+
+// A point is outside the convex hull if a line through two earlier points has it alone on one side.
+fn is_beyond(before: [(Cell, Cell)], point: (Cell, Cell)) -> Bool {
+  before.any(a => before.any(b => side(a, b, point) < 0 and before.all(c => side(a, b, c) >= 0)))
+}
+
+fn side(a: (Cell, Cell), b: (Cell, Cell), c: (Cell, Cell)) -> Int {
+  (b.0 - a.0) * (c.1 - a.1) - (b.1 - a.1) * (c.0 - a.0)
+}
+
+fn at_cells(cells: [(Cell, Cell)]) -> drift.Corrected {
+  drift.correct(Campaign { readings: cells.map(((x, y)) => reading(F64(x), F64(y), 90.0)) })
+}
+
+test "no point beyond the earlier ones is compared" (
+  first: (Cell, Cell),
+  others: List<(Cell, Cell)>,
+) {
+  before = others + [first]
+  after: List<(Cell, Cell)> = List.filled_by(13 * 13, i => (i % 13, i / 13))
+  result = analysis.analyze(at_cells(before), at_cells(after), max_gap: 2.0)
+  for index, point in after {
+    if is_beyond(before, point) {
+      expect result.findings[index].outcome.verdict() == :not_comparable
+    }
+  }
+}

@@ -4,8 +4,9 @@ import sorted
 import ./delaunay
 import ./plane { Point }
 
-// By default, a triangle spans a gap if it's this many times as long as the median triangle.
-const gap_factor = 2.5
+// By default, a triangle spans a gap if it's this many times as long as the upper quartile. The
+// median would drop the coarser rim of a campaign that's dense around the best point.
+const gap_factor = 2.0
 
 pub data Corner { node: Size, at: Point }
 pub data Triangle { a: Corner, b: Corner, c: Corner }
@@ -43,7 +44,7 @@ spec fn Corner.is_one_of(self, points: [Point]) -> Bool {
 
 pub fn usual_gap(triangles: [Triangle]) -> F64 {
   lengths = triangles.map(triangle => triangle.longest_side())
-  if sorted.quantiles(lengths, [0.5]) is some(median) { gap_factor * median[0] } else { 0.0 }
+  if sorted.quantiles(lengths, [0.75]) is some(quartile) { gap_factor * quartile[0] } else { 0.0 }
 }
 
 fn Triangle.longest_side(self) -> F64 {

@@ -37,3 +37,14 @@ test "the gap that's allowed can be chosen" {
   expect build(l_shape(), max_gap: 1.0).locate(at(14, 14)) is not none
   expect build(l_shape(), max_gap: 0.06).triangles.is_empty()
 }
+
+test "a campaign that's dense in the middle keeps its coarser rim" {
+  coarse = List.filled_by(36, i => at(4 * (i % 6), 4 * (i / 6)))
+  dense = List.filled_by(49, i => at(7 + i % 7, 7 + i / 7))
+  expect build(coarse + dense).left_out == 0
+}
+
+test "one stray point far away doesn't stretch the region" {
+  square = List.filled_by(49, i => at(i % 7, i / 7))
+  expect build(square + [at(20, 3)]).locate(at(10, 3)) is none
+}

@@ -9,6 +9,8 @@
   of the modification, so it stays in the offset. Drift is estimated within each campaign.
 - **What is the "measured region"?** Not the whole convex hull, which can span places that nobody
   measured, but the mesh without its unusually long triangles.
+- **What if most later points lie in the changed area?** The offset is what most operating points
+  share, so that change becomes the offset, and the rest becomes a region. The data can't tell more.
 - **What of a row that can't be read or rescaled?** The run is refused with its line number, so that
   a typing mistake isn't counted as "not comparable".
 
@@ -17,6 +19,46 @@
 1. A point outside the first campaign's measured region is never compared by extrapolation.
 2. A difference within the combined uncertainty is never called an improvement.
 3. Every later point is counted exactly once: better, worse, indistinguishable or not comparable.
-4. A uniform offset is never reported as a local change, and a local change doesn't become the offset.
+4. A uniform offset isn't reported as a local change, and a change at a minority of the points
+   doesn't become the offset.
 5. Steady drift of the rig, or the curve of the hill between measured points, isn't taken for a change.
 6. My measurement files are never changed.
+
+## Other rules
+
+Input
+- A name that's defined twice, or that no later formula uses, is refused, to catch misspellings.
+- An efficiency is from -100 to 100. A campaign with none above 1 in size is refused as not in percent.
+- `uncertainty` is above 0, and neither uncertainty is above 100. A campaign's `calibration` is the
+  largest that any of its rows gives.
+- Rows that are wholly blank are skipped. A time without a zone is taken as written, so a change to
+  or from summer time isn't seen.
+- A repeat of a reference point is refused if its speed or flow differs from the first reading's by
+  more than 2% of the campaign's largest.
+
+Drift and uncertainty
+- All of a campaign's reference points share one rate of drift, which also applies before their first
+  reading and after their last. With no repeats at different times, the report gives a caution.
+- If twice the references' standard deviation about that line exceeds a reading's stated
+  uncertainty, it takes its place.
+- A difference has to clear its uncertainty by 0.001, the last digit that's printed.
+- Where the first campaign is too sparse to show curvature, the variation across the triangle is the
+  interpolation's uncertainty, and the report gives a caution.
+
+The measured region
+- Speed and flow are each scaled to the first campaign's range, and rounded to a billionth of it.
+- Readings within 0.5% of that range are one operating point. In the first campaign they're averaged,
+  and the uncertainty grows if they disagree. In the later one, each still has its own verdict, as a
+  reference reading does, but together they count once toward the offset.
+- By default, a triangle spans a gap if its longest side is over twice the upper quartile of those.
+- A point on an edge is inside. If the first campaign has no triangle, no point is comparable.
+
+Findings
+- The offset only gets a verdict if at least three operating points share it, and more than half.
+- A repeated operating point joins a region only if most of its readings stand out.
+- A region whose points are all interpolated from one earlier point names that point.
+- A point is worth measuring again if it stands out from the offset but is in no region
+  (`unconfirmed`), if only interpolation hides its change (`coarse_mesh`), if its difference is within
+  15% of its uncertainty's edge (`borderline`), or if it isn't comparable (`outside`), in that order.
+- `--points` has the efficiencies after the correction for drift. It uses the later campaign's
+  separator, with decimal commas if that's a semicolon.

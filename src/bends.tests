@@ -1,0 +1,193 @@
+// Noisy campaigns on turbines with a dip or a hump, whose place, size and direction are drawn. An
+// uncertainty at 95% may be wrong one time in twenty, so these tests count mistakes over many
+// seeds.
+import math { pi }
+import random { Rng }
+import ./analysis { Analysis }
+import ./campaign { Campaign, Reading }
+import ./drift { Corrected }
+import ./rig { reading }
+
+const seed_count = 200
+
+// Where the first campaign's points are. `wobble` is how far the rig misses each place by.
+table Plan     | speeds: Int | flows: Int | wobble: F64 {
+  square       | 10          | 10         | 0.0
+  oblong       | 5           | 11         | 0.0
+  coarse       | 6           | 6          | 0.0
+  uneven       | 10          | 10         | 0.02
+  five_sweeps  | 5           | 11         | 0.002
+  three_sweeps | 3           | 11         | 0.002
+  two_sweeps   | 2           | 11         | 0.002
+  two_lines    | 2           | 7          | 0.0
+}
+
+fn Plan.places(self, edit rng: Rng) -> List<(F64, F64)> {
+  List.filled_by(
+    @speeds * @flows,
+    i => (
+      F64(i % @speeds) / F64(@speeds - 1) + @wobble * rng.normal(),
+      F64(i / @speeds) / F64(@flows - 1) + @wobble * rng.normal(),
+    ),
+  )
+}
+
+// Later places at the plan's own speeds, but at any flow.
+fn Plan.along_sweeps(self, edit rng: Rng) -> List<(F64, F64)> {
+  (@places(edit rng) + @places(edit rng)).map(((speed, _)) => (speed, rng.float()))
+}
+
+fn anywhere(edit rng: Rng) -> List<(F64, F64)> {
+  List.filled_by(100, _ => (rng.float(), rng.float()))
+}
+
+type Course = along_speed | along_flow | slanted
+
+// A rounded hill with one straight bend, which is crossed by going in the direction `across`.
+type Turbine { steepness: F64, center: (F64, F64), across: (F64, F64), width: F64, height: F64 }
+
+// The bend is wide enough for the plan to show it at three successive points.
+fn draw_turbine(plan: Plan, course: Course, edit rng: Rng) -> Turbine {
+  angle = match course {
+    :along_speed => 0.0
+    :along_flow => pi / 2.0
+    :slanted => pi * rng.float()
+  }
+
+  spacing = max(angle.cos().abs() / F64(plan.speeds - 1), angle.sin() / F64(plan.flows - 1))
+  room = 1.0 - 2.0 * spacing
+  Turbine {
+    steepness: rng.float(),
+    center: (spacing + room * rng.float(), spacing + room * rng.float()),
+    across: (angle.cos(), angle.sin()),
+    width: spacing * (0.9 + 0.6 * rng.float()),
+    height: (0.3 + 3.7 * rng.float()) * if rng.below(2) == 0 { 1.0 } else { -1.0 },
+  }
+}
+
+fn Turbine.widths_from_bend(self, speed: F64, flow: F64) -> F64 {
+  ((speed - @center.0) * @across.0 + (flow - @center.1) * @across.1).abs() / @width
+}
+
+fn Turbine.efficiency(self, speed: F64, flow: F64) -> F64 {
+  hill = 93.0 - @steepness * (1.6 * (speed - 0.5).powi(2) + 15.0 * (flow - 0.6).powi(2))
+  hill + @height * (-@widths_from_bend(speed, flow).powi(2)).exp()
+}
+
+// The noise is just what the uncertainty says.
+fn Turbine.measure(self, places: [(F64, F64)], edit rng: Rng, gain: F64 = 0.0) -> Corrected {
+  readings = places.map(((speed, flow)) => {
+    efficiency = @efficiency(speed, flow) + gain + 0.04 * rng.normal()
+    Reading { ..reading(speed, flow, efficiency), uncertainty: 0.08 }
+  })
+
+  drift.correct(Campaign { readings })
+}
+
+fn Turbine.compare(
+  self,
+  before: [(F64, F64)],
+  after: [(F64, F64)],
+  edit rng: Rng,
+  gain: F64 = 0.0,
+) -> Analysis {
+  analysis.analyze(@measure(before, edit rng), @measure(after, edit rng, gain))
+}
+
+fn trials(run: fn(edit Rng) -> Analysis) -> List<Analysis> {
+  List.filled_by(seed_count, seed => {
+    var rng = random.new(seed)
+    run(edit rng)
+  })
+}
+
+fn count_compared(results: [Analysis]) -> Int {
+  results.sum(result => result.findings.size - result.tally.not_comparable)
+}
+
+fn expect_no_change(results: [Analysis]) {
+  compared = count_compared(results)
+  false_verdicts = results.sum(result => result.tally.better + result.tally.worse)
+  false_regions = results.count(result => not result.regions.is_empty())
+  expect compared > 10 * seed_count and 20 * false_verdicts <= compared
+  expect 20 * false_regions <= seed_count
+}
+
+fn expect_gain(results: [Analysis]) {
+  compared = count_compared(results)
+  missed = compared - results.sum(result => result.tally.better)
+  expect compared > seed_count and 20 * missed <= compared
+}
+
+test "a bend that the first campaign shows is seldom taken for a change" {
+  set_time_limit(120s)
+  plan = each(Plan.square, Plan.oblong, Plan.coarse, Plan.uneven, Plan.five_sweeps)
+  course = each(Course.all)
+  expect_no_change(trials((edit rng) => {
+    turbine = draw_turbine(plan, course, edit rng)
+    turbine.compare(plan.places(edit rng), anywhere(edit rng), edit rng)
+  }))
+}
+
+test "a part-load dip is seldom taken for a change midway between the earlier points" {
+  set_time_limit(120s)
+  turbine = Turbine {
+    steepness: each(0.0, 1.0),
+    center: (0.0, 0.3),
+    across: (0.0, 1.0),
+    width: 0.15,
+    height: -2.0,
+  }
+
+  midway = List.filled_by(81, i => ((F64(i % 9) + 0.5) / 9.0, (F64(i / 9) + 0.5) / 9.0))
+  expect_no_change(
+    trials((edit rng) => turbine.compare(Plan.square.places(edit rng), midway, edit rng))
+  )
+}
+
+test "a bend is seldom taken for a change where the outermost points lie on a parabola" {
+  set_time_limit(120s)
+  expect_no_change(trials((edit rng) => {
+    turbine = Turbine { ..draw_turbine(:oblong, :along_flow, edit rng), center: (0.0, 0.15) }
+    turbine.compare(Plan.oblong.places(edit rng), anywhere(edit rng), edit rng)
+  }))
+}
+
+test "a bend is seldom taken for a change among scattered earlier points" {
+  set_time_limit(120s)
+  expect_no_change(trials((edit rng) => {
+    // A hundred scattered points leave holes as wide as the coarse plan's cells.
+    turbine = draw_turbine(:coarse, :slanted, edit rng)
+    turbine.compare(anywhere(edit rng), anywhere(edit rng), edit rng)
+  }))
+}
+
+test "a bend is seldom taken for a change when the same sweeps are run again" {
+  set_time_limit(120s)
+  plan = each(Plan.five_sweeps, Plan.three_sweeps, Plan.two_sweeps, Plan.two_lines)
+  expect_no_change(trials((edit rng) => {
+    turbine = draw_turbine(plan, :along_flow, edit rng)
+    turbine.compare(plan.places(edit rng), plan.along_sweeps(edit rng), edit rng)
+  }))
+}
+
+test "a small gain is still found away from a bend" {
+  set_time_limit(120s)
+  plan = each(Plan.square, Plan.oblong, Plan.uneven, Plan.five_sweeps)
+  expect_gain(trials((edit rng) => {
+    turbine = draw_turbine(plan, :along_flow, edit rng)
+    away = anywhere(edit rng).filter(((speed, flow)) => turbine.widths_from_bend(speed, flow) > 4.0)
+    turbine.compare(plan.places(edit rng), away, edit rng, gain: 0.3)
+  }))
+}
+
+test "a small gain is still found at the earlier points, even in a bend" {
+  set_time_limit(120s)
+  plan = each(Plan.all)
+  expect_gain(trials((edit rng) => {
+    turbine = draw_turbine(plan, :along_flow, edit rng)
+    places = plan.places(edit rng)
+    in_bend = places.filter(((speed, flow)) => turbine.widths_from_bend(speed, flow) < 2.0)
+    turbine.compare(places, in_bend, edit rng, gain: 0.25)
+  }))
+}

@@ -7,6 +7,9 @@ pub data Sample { x: F64, y: F64, efficiency: F64 }
 // The coefficients of x², xy and y² in a quadratic surface.
 pub data Curvature { xx: F64, xy: F64, yy: F64 }
 
+// A surface that was fitted to samples. Any term that they don't determine is 0.
+pub data Quadratic { level: F64, x: F64, y: F64, curvature: Curvature, is_determined: Bool }
+
 const term_count = 6
 
 // A term is undetermined if the terms before it explain all but this fraction of it.
@@ -15,11 +18,19 @@ const least_independence = 1e-9
 // How far the surface is above its tangent plane, at this distance from where they touch.
 pub fn Curvature.rise(self, x: F64, y: F64) -> F64 { @xx * x * x + @xy * x * y + @yy * y * y }
 
-// Fits a quadratic by least squares. Returns none if the samples don't determine one, as when there
-// are fewer than six, or they lie on two lines.
-pub fn fit(samples: [Sample]) -> Curvature? {
-  if samples.size < term_count { return none }
+pub fn Quadratic.at(self, x: F64, y: F64) -> F64 {
+  @level + @x * x + @y * y + @curvature.rise(x, y)
+}
 
+// Returns none if the samples don't determine a quadratic, as when there are fewer than six, or
+// they lie on two lines.
+pub fn fit(samples: [Sample]) -> Curvature? {
+  found = fit_quadratic(samples)
+  if found.is_determined { found.curvature } else { none }
+}
+
+// Fits by least squares.
+pub fn fit_quadratic(samples: [Sample]) -> Quadratic {
   // These are the normal equations, each with its right side last.
   var equations = [[0.0; term_count + 1]; term_count]
   for sample in samples {
@@ -32,8 +43,10 @@ pub fn fit(samples: [Sample]) -> Curvature? {
 
   // The equations are symmetric and positive, so elimination needs no exchange of rows.
   original = equations
+  var determined = List<Size>()
   for pivot in 0..term_count {
-    if equations[pivot][pivot] <= least_independence * original[pivot][pivot] { return none }
+    if equations[pivot][pivot] <= least_independence * original[pivot][pivot] { continue }
+    determined.push(pivot)
     for row in 0..term_count {
       if row == pivot { continue }
       factor = equations[row][pivot] / equations[pivot][pivot]
@@ -43,9 +56,16 @@ pub fn fit(samples: [Sample]) -> Curvature? {
     }
   }
 
-  Curvature {
-    xx: equations[3][term_count] / equations[3][3],
-    xy: equations[4][term_count] / equations[4][4],
-    yy: equations[5][term_count] / equations[5][5],
+  var solution = [0.0; term_count]
+  for term in determined {
+    solution[term] = equations[term][term_count] / equations[term][term]
+  }
+
+  Quadratic {
+    level: solution[0],
+    x: solution[1],
+    y: solution[2],
+    curvature: Curvature { xx: solution[3], xy: solution[4], yy: solution[5] },
+    is_determined: samples.size >= term_count and determined.size == term_count,
   }
 }

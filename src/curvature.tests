@@ -17,3 +17,9 @@ test "too few samples, or samples on two lines, give none" {
   expect fit(each(sampled(2, 2, 0.1), sampled(9, 1, 0.1), sampled(9, 2, 0.1), sampled(2, 9, 0.1)))
     is none
 }
+
+test "a fit passes through a quadratic's samples, even if they don't determine it" {
+  samples = sampled(each(1, 2, 5), each(1, 2, 5), 0.1)
+  found = fit_quadratic(samples)
+  expect samples.all(sample => found.at(sample.x, sample.y).is_near(sample.efficiency, 1e-6))
+}

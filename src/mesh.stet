@@ -8,6 +8,10 @@ import ./plane { Point }
 // median would drop the coarser rim of a campaign that's dense around the best point.
 const gap_factor = 2.0
 
+// A triangle is a sliver if the cosine of one of its angles is below this, which is about 135°.
+// Slivers line the rim wherever the outermost sweep isn't exactly straight.
+const sliver_cosine = -0.7
+
 pub data Corner { node: Size, at: Point }
 pub data Triangle { a: Corner, b: Corner, c: Corner }
 
@@ -52,6 +56,42 @@ fn Triangle.longest_side(self) -> F64 {
 }
 
 pub fn Triangle.corners(self) -> [Corner; 3] { [@a, @b, @c] }
+
+// The nodes at the ends of the long side, if the triangle is a sliver.
+pub fn Triangle.sliver_side(self) -> (Size, Size)? {
+  for (start, end, facing) in [(@a, @b, @c), (@b, @c, @a), (@c, @a, @b)] {
+    (to_start, to_end) = (plane.step(facing.at, start.at), plane.step(facing.at, end.at))
+    lengths = plane.distance(facing.at, start.at) * plane.distance(facing.at, end.at)
+    if to_start.0 * to_end.0 + to_start.1 * to_end.1 < sliver_cosine * lengths {
+      return (start.node, end.node)
+    }
+  }
+
+  none
+}
+
+// For each node, the corners of the triangles that it's in, itself included.
+pub fn Mesh.neighbors(self, node_count: Size) -> List<Set<Size>> {
+  var neighbors = List.filled(node_count, Set<Size>())
+  for triangle in @triangles {
+    nodes = [triangle.a.node, triangle.b.node, triangle.c.node]
+    for node in nodes { neighbors[node].extend(nodes) }
+  }
+
+  neighbors
+}
+
+// The same, without those at the far end of a sliver's long side.
+pub fn Mesh.close_neighbors(self, node_count: Size) -> List<Set<Size>> {
+  var neighbors = @neighbors(node_count)
+  for triangle in @triangles {
+    (start, end) = triangle.sliver_side() else continue
+    neighbors[start].swap_remove(end)
+    neighbors[end].swap_remove(start)
+  }
+
+  neighbors
+}
 
 // Finds a triangle that has the point inside it or on its edge.
 pub fn Mesh.locate(self, point: Point) -> Location? {

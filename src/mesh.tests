@@ -48,3 +48,16 @@ test "one stray point far away doesn't stretch the region" {
   square = List.filled_by(49, i => at(i % 7, i / 7))
   expect build(square + [at(20, 3)]).locate(at(10, 3)) is none
 }
+
+test "the ends of a sliver are neighbors, but not close ones" {
+  points = [
+    Point { x: 0, y: 0 },
+    Point { x: 50, y: 1 },
+    Point { x: 100, y: 0 },
+    Point { x: 50, y: 100 },
+  ]
+  region = build(points)
+  expect region.neighbors(4)[0] == Set.of([0, 1, 2, 3])
+  expect region.close_neighbors(4)[0] == Set.of([0, 1, 3])
+  expect region.close_neighbors(4)[2] == Set.of([1, 2, 3])
+}

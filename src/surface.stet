@@ -3,6 +3,7 @@ import ./campaign { Reading }
 import ./curvature { Curvature, Sample }
 import ./mesh { Location, Mesh }
 import ./plane { Axes, Point, Range }
+import ./roughness { Roughness }
 
 // A node's curvature comes from the nodes within two edges of it, or if need be within this many.
 const max_rings = 4
@@ -10,11 +11,17 @@ const max_rings = 4
 // An operating point of the first campaign, with its repeats averaged.
 pub data Node { name: Text, at: Point, efficiency: F64, uncertainty: F64, drift_uncertainty: F64 }
 
+pub fn Node.seen_from(self, origin: Point) -> Sample {
+  (x, y) = plane.step(origin, @at)
+  Sample { x, y, efficiency: @efficiency }
+}
+
 pub type Surface {
   pub readonly axes: Axes,
   pub readonly nodes: List<Node>,
   pub readonly mesh: Mesh,
   curvatures: List<Curvature?>,  // one for each node
+  roughness: Roughness,
 }
 
 // What the first campaign would have measured at a point.
@@ -47,9 +54,9 @@ pub fn build(readings: [Reading], max_gap: F64? = none) -> Surface {
   nodes = plane.group_repeats(places)
     .map(group => average(group.map(i => readings[i]), group.map(i => places[i])))
   region = mesh.build(nodes.map(node => node.at), max_gap)
-  neighbors = neighbors_in(region, nodes.size)
+  neighbors = region.neighbors(nodes.size)
   curvatures = List.filled_by(nodes.size, node => curvature_at(node, nodes, neighbors))
-  Surface { axes, nodes, mesh: region, curvatures }
+  Surface { axes, nodes, mesh: region, curvatures, roughness: roughness.measure(nodes, region) }
 }
 
 // Repeats that are taken in a row share their errors, so averaging doesn't shrink the uncertainty.
@@ -70,25 +77,11 @@ fn average(repeats: [Reading], places: [Point]) -> Node {
   }
 }
 
-fn neighbors_in(region: Mesh, node_count: Size) -> List<Set<Size>> {
-  var neighbors = List.filled(node_count, Set<Size>())
-  for triangle in region.triangles {
-    nodes = [triangle.a.node, triangle.b.node, triangle.c.node]
-    for node in nodes { neighbors[node].extend(nodes) }
-  }
-
-  neighbors
-}
-
 fn curvature_at(center: Size, nodes: [Node], neighbors: [Set<Size>]) -> Curvature? {
   var nearby = copy neighbors[center]
   for _ in 2..=max_rings {
     for node in nearby.keys() { nearby.add_all(neighbors[node]) }
-    samples = nearby.keys().map(node => {
-      (x, y) = plane.step(nodes[center].at, nodes[node].at)
-      Sample { x, y, efficiency: nodes[node].efficiency }
-    })
-
+    samples = nearby.map(node => nodes[node].seen_from(nodes[center].at))
     if curvature.fit(samples) is some(found) { return found }
   }
 
@@ -113,8 +106,7 @@ fn Surface.interpolate(self, location: Location, point: Point) -> Estimate {
   flat = @blend(shares, node => node.efficiency)
 
   // Each corner's curvature gives a height of the hill above the flat triangle. Their mean is
-  // added, and the largest counts in full as uncertainty, so a wrong correction can't make a
-  // verdict.
+  // added, and the largest counts in full as uncertainty.
   bulges = shares.filter_map(
     ((corner, _)) => @curvatures[corner].map(bend => -@blend(shares, node => {
       (x, y) = plane.step(point, node.at)
@@ -122,15 +114,25 @@ fn Surface.interpolate(self, location: Location, point: Point) -> Estimate {
     }))
   )
 
+  efficiency = if bulges.is_empty() { flat } else { flat + bulges.sum() / F64(bulges.size) }
+
+  // With no curvature to go by, the slope across the triangle has to stand in for it.
+  from_curvature = bulges.map(bulge => bulge.abs()).max()
+    else @blend(shares, node => (node.efficiency - flat).abs())
+
+  var from_roughness = @roughness.between(shares)
+  if location.triangle.sliver_side() is not none {
+    from_roughness += @roughness.in_sliver(@nodes, point, efficiency)
+  }
+
   Estimate {
     at: point,
     shares,
-    efficiency: if bulges.is_empty() { flat } else { flat + bulges.sum() / F64(bulges.size) },
+    efficiency,
     uncertainty: @blend(shares, node => node.uncertainty),
     drift_uncertainty: @blend(shares, node => node.drift_uncertainty),
-    // With no curvature to go by, the slope across the triangle has to stand in for it.
-    interpolation_uncertainty: bulges.map(bulge => bulge.abs()).max()
-      else @blend(shares, node => (node.efficiency - flat).abs()),
+    // Both errors come from the hill's shape, so they aren't independent, and add in full.
+    interpolation_uncertainty: from_curvature + from_roughness,
     knows_curvature: not bulges.is_empty(),
   }
 }

@@ -45,3 +45,12 @@ test "nothing is estimated outside, however near" {
   expect surface.estimate(each(-1e-300, 1.0.nextafter(2.0), 1e308), 0.5) is none
   expect build([reading(0.0, 0.0, 90.0), reading(1.0, 1.0, 90.0)]).estimate(0.5, 0.5) is none
 }
+
+test "a sliver that reaches across a dip is as uncertain as the dip is deep" {
+  // The rim's ends stick out a little, so one edge joins them.
+  readings = grid(21, 0.0, (_, flow) => 90.0 - 2.0 * (-((flow - 0.5) / 0.05).powi(2)).exp())
+    .map(point => Reading { ..point, speed: point.speed - 0.001 * (point.flow - 0.5).powi(2) })
+  found = build(readings, max_gap: 2.0).estimate(-0.000_249, 0.5) else panic("the point is inside")
+  expect found.efficiency > 89.0
+  expect found.efficiency.is_near(88.0, found.interpolation_uncertainty)
+}

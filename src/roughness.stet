@@ -1,0 +1,74 @@
+// The uncertainty of interpolating where the hill isn't a quadratic. A curvature that's fitted
+// across a dip averages its bends away, and can be nearly zero just where the hill bends most. What
+// gives the dip away is how far the fit misses the readings.
+//
+// The factors were chosen by simulation. bends.tests and dip.tests fail if ± is too narrow at a
+// bend, or too wide there or elsewhere.
+import ./curvature { Quadratic }
+import ./mesh { Mesh }
+import ./plane { Point }
+import ./surface { Node }
+
+// The error between nodes is taken to be at most this fraction of what a fit misses them by.
+const error_per_misfit = 0.8
+
+// A node is at least this fraction as rough as its neighbors. On the rim, or beside a hole, its own
+// fit has few readings on one side, and can pass through a dip's flank by chance.
+const neighbor_fraction = 0.5
+
+// How fast the error grows on leaving a node: to its full size in about a fifth of an edge.
+const growth = 6.0
+
+// Each list has an item for each node.
+pub type Roughness {
+  fits: List<Quadratic>,
+  errors: List<F64>,  // how far the hill may be from a quadratic in the triangles around the node
+}
+
+pub fn measure(nodes: [Node], region: Mesh) -> Roughness {
+  // A sliver's long side would carry a dip's roughness far along the rim.
+  neighbors = region.close_neighbors(nodes.size)
+  fits = List.filled_by(nodes.size, center => {
+    var nearby = Set<Size>()
+    for node in neighbors[center] { nearby.add_all(neighbors[node]) }
+    curvature.fit_quadratic(nearby.map(node => nodes[node].seen_from(nodes[center].at)))
+  })
+
+  misfits = List.filled_by(nodes.size, center => largest(neighbors[center].map(node => {
+    sample = nodes[node].seen_from(nodes[center].at)
+    beyond_noise(sample.efficiency - fits[center].at(sample.x, sample.y), nodes[node])
+  })))
+
+  errors = List.filled_by(nodes.size, center => {
+    around = largest(neighbors[center].map(node => misfits[node]))
+    error_per_misfit * max(misfits[center], neighbor_fraction * around)
+  })
+
+  Roughness { fits, errors }
+}
+
+// The uncertainty at a point with these shares of its triangle's corners. It's zero at a node.
+pub fn Roughness.between(self, shares: [(Size, F64)]) -> F64 {
+  largest(shares.map(((node, share)) => @errors[node] * min(1.0, growth * share * (1.0 - share))))
+}
+
+// A sliver can reach right across a dip that none of its corners is near, so the `efficiency` that
+// was interpolated in it is checked against the nearest node, and the shape of the hill there.
+pub fn Roughness.in_sliver(self, nodes: [Node], point: Point, efficiency: F64) -> F64 {
+  nearest = nodes.find_min_by(node => plane.squared_distance(node.at, point))
+    else panic("a sliver has corners")
+  (x, y) = plane.step(nodes[nearest].at, point)
+  rise = @fits[nearest].at(x, y) - @fits[nearest].level
+
+  // The disagreement is the likely error, and not a bound on it, so it's doubled.
+  2.0 * beyond_noise(nodes[nearest].efficiency + rise - efficiency, nodes[nearest])
+}
+
+// Noise is in the budget already, and would otherwise make the whole hill rough.
+fn beyond_noise(miss: F64, node: Node) -> F64 {
+  if miss.abs() <= node.uncertainty { return 0.0 }
+  (miss.powi(2) - node.uncertainty.powi(2)).sqrt()
+}
+
+// A node that's in no triangle has no neighbors, and so no roughness.
+fn largest(errors: [F64]) -> F64 { errors.max() else 0.0 }

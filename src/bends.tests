@@ -37,6 +37,15 @@ fn Plan.along_sweeps(self, edit rng: Rng) -> List<(F64, F64)> {
   (@places(edit rng) + @places(edit rng)).map(((speed, _)) => (speed, rng.float()))
 }
 
+// The middle of each cell of the plan.
+fn Plan.midway(self) -> List<(F64, F64)> {
+  (columns, rows) = (@speeds - 1, @flows - 1)
+  List.filled_by(
+    columns * rows,
+    i => ((F64(i % columns) + 0.5) / F64(columns), (F64(i / columns) + 0.5) / F64(rows)),
+  )
+}
+
 fn anywhere(edit rng: Rng) -> List<(F64, F64)> {
   List.filled_by(100, _ => (rng.float(), rng.float()))
 }
@@ -139,10 +148,21 @@ test "a part-load dip is seldom taken for a change midway between the earlier po
     height: -2.0,
   }
 
-  midway = List.filled_by(81, i => ((F64(i % 9) + 0.5) / 9.0, (F64(i / 9) + 0.5) / 9.0))
+  midway = Plan.square.midway()
   expect_no_change(
     trials((edit rng) => turbine.compare(Plan.square.places(edit rng), midway, edit rng))
   )
+}
+
+test "a bend along the cells' diagonals is seldom taken for a change in their middles" {
+  set_time_limit(120s)
+  plan = each(Plan.square, Plan.oblong, Plan.coarse, Plan.uneven, Plan.five_sweeps)
+  flows_per_speed = each(-1.5, -1.0, -0.5, 0.5, 1.0, 1.5)
+  across = (flows_per_speed * F64(plan.speeds - 1), F64(plan.flows - 1))
+  expect_no_change(trials((edit rng) => {
+    turbine = Turbine { ..draw_turbine(plan, :slanted, edit rng), across, width: 1.0 }
+    turbine.compare(plan.places(edit rng), plan.midway(), edit rng)
+  }))
 }
 
 test "a bend is seldom taken for a change where the outermost points lie on a parabola" {
@@ -168,6 +188,16 @@ test "a bend is seldom taken for a change when the same sweeps are run again" {
   expect_no_change(trials((edit rng) => {
     turbine = draw_turbine(plan, :along_flow, edit rng)
     turbine.compare(plan.places(edit rng), plan.along_sweeps(edit rng), edit rng)
+  }))
+}
+
+test "a rounded crest is seldom taken for a change along two sweeps" {
+  set_time_limit(120s)
+  plan = each(Plan.two_sweeps, Plan.two_lines)
+  expect_no_change(trials((edit rng) => {
+    turbine = Turbine { ..draw_turbine(plan, :along_flow, edit rng), steepness: 3.0, height: 0.0 }
+    crest = List.filled_by(30, _ => (F64(rng.below(2)), 0.4 + 0.4 * rng.float()))
+    turbine.compare(plan.places(edit rng), crest, edit rng)
   }))
 }
 

@@ -22,6 +22,9 @@ pub fn Quadratic.at(self, x: F64, y: F64) -> F64 {
   @level + @x * x + @y * y + @curvature.rise(x, y)
 }
 
+// How far the sample is above the surface.
+pub fn Quadratic.miss(self, sample: Sample) -> F64 { sample.efficiency - @at(sample.x, sample.y) }
+
 // Returns none if the samples don't determine a quadratic, as when there are fewer than six, or
 // they lie on two lines.
 pub fn fit(samples: [Sample]) -> Curvature? {

@@ -129,3 +129,13 @@ test "a plane adds no uncertainty between the earlier points" {
   expect report_on(measure(earlier, tilted), measure(later, (n, q) => tilted(n, q) + 0.2))
     == small_gain_report(40, "0.018")
 }
+
+test "an unchanged turbine is indistinguishable in the middle of a slanted dip" {
+  slant = each(-2.0, -1.5, -1.0, -0.5, 0.5, 1.0, 1.5, 2.0)
+  result = analysis.analyze(
+    measure(earlier, (n, q) => dipped(n, q - slant * (n - 3.0))),
+    measure(later.map(((n, q)) => (n + 0.25, q)), (n, q) => dipped(n, q - slant * (n - 3.0))),
+  )
+  expect result.tally == Tally { indistinguishable: 40 }
+  expect has_only_offset(result, 0.0)
+}

@@ -57,17 +57,18 @@ fn Triangle.longest_side(self) -> F64 {
 
 pub fn Triangle.corners(self) -> [Corner; 3] { [@a, @b, @c] }
 
-// The nodes at the ends of the long side, if the triangle is a sliver.
-pub fn Triangle.sliver_side(self) -> (Size, Size)? {
-  for (start, end, facing) in [(@a, @b, @c), (@b, @c, @a), (@c, @a, @b)] {
-    (to_start, to_end) = (plane.step(facing.at, start.at), plane.step(facing.at, end.at))
-    lengths = plane.distance(facing.at, start.at) * plane.distance(facing.at, end.at)
-    if to_start.0 * to_end.0 + to_start.1 * to_end.1 < sliver_cosine * lengths {
-      return (start.node, end.node)
-    }
-  }
+// The two ends of the longest side, and then the corner that faces it.
+pub fn Triangle.long_side_first(self) -> (Corner, Corner, Corner) {
+  [(@a, @b, @c), (@b, @c, @a), (@c, @a, @b)].max_by(
+    ((start, end, _)) => plane.squared_distance(start.at, end.at)
+  ) else panic("there are three")
+}
 
-  none
+pub fn Triangle.is_sliver(self) -> Bool {
+  (start, end, facing) = @long_side_first()
+  (to_start, to_end) = (plane.step(facing.at, start.at), plane.step(facing.at, end.at))
+  lengths = plane.distance(facing.at, start.at) * plane.distance(facing.at, end.at)
+  to_start.0 * to_end.0 + to_start.1 * to_end.1 < sliver_cosine * lengths
 }
 
 // For each node, the corners of the triangles that it's in, itself included.
@@ -85,9 +86,10 @@ pub fn Mesh.neighbors(self, node_count: Size) -> List<Set<Size>> {
 pub fn Mesh.close_neighbors(self, node_count: Size) -> List<Set<Size>> {
   var neighbors = @neighbors(node_count)
   for triangle in @triangles {
-    (start, end) = triangle.sliver_side() else continue
-    neighbors[start].swap_remove(end)
-    neighbors[end].swap_remove(start)
+    if not triangle.is_sliver() { continue }
+    (start, end, _) = triangle.long_side_first()
+    neighbors[start.node].swap_remove(end.node)
+    neighbors[end.node].swap_remove(start.node)
   }
 
   neighbors

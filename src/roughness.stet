@@ -5,7 +5,7 @@
 // The factors were chosen by simulation. bends.tests and dip.tests fail if ± is too narrow at a
 // bend, or too wide there or elsewhere.
 import ./curvature { Quadratic }
-import ./mesh { Mesh }
+import ./mesh { Location, Mesh }
 import ./plane { Point }
 import ./surface { Node }
 
@@ -21,6 +21,7 @@ const growth = 6.0
 
 // Each list has an item for each node.
 pub type Roughness {
+  neighbors: List<Set<Size>>,
   fits: List<Quadratic>,
   errors: List<F64>,  // how far the hill may be from a quadratic in the triangles around the node
 }
@@ -35,8 +36,7 @@ pub fn measure(nodes: [Node], region: Mesh) -> Roughness {
   })
 
   misfits = List.filled_by(nodes.size, center => largest(neighbors[center].map(node => {
-    sample = nodes[node].seen_from(nodes[center].at)
-    beyond_noise(sample.efficiency - fits[center].at(sample.x, sample.y), nodes[node])
+    beyond_noise(fits[center].miss(nodes[node].seen_from(nodes[center].at)), nodes[node])
   })))
 
   errors = List.filled_by(nodes.size, center => {
@@ -44,17 +44,56 @@ pub fn measure(nodes: [Node], region: Mesh) -> Roughness {
     error_per_misfit * max(misfits[center], neighbor_fraction * around)
   })
 
-  Roughness { fits, errors }
+  Roughness { neighbors, fits, errors }
 }
 
-// The uncertainty at a point with these shares of its triangle's corners. It's zero at a node.
-pub fn Roughness.between(self, shares: [(Size, F64)]) -> F64 {
+// The uncertainty of the `efficiency` that was interpolated at a point. It's zero at a node.
+pub fn Roughness.uncertainty(
+  self,
+  nodes: [Node],
+  location: Location,
+  point: Point,
+  efficiency: F64,
+) -> F64 {
+  from_long_side = if location.triangle.is_sliver() {
+    @in_sliver(nodes, point, efficiency)
+  } else {
+    @across_diagonal(nodes, location)
+  }
+
+  @from_corners(location.shares()) + from_long_side
+}
+
+fn Roughness.from_corners(self, shares: [(Size, F64)]) -> F64 {
   largest(shares.map(((node, share)) => @errors[node] * min(1.0, growth * share * (1.0 - share))))
+}
+
+// A slanted dip can pass between the ends of a cell's diagonal. Then the nodes on either side of
+// the diagonal are lower than its ends, by more than the fit explains.
+fn Roughness.across_diagonal(self, nodes: [Node], location: Location) -> F64 {
+  (start, end, facing) = location.triangle.long_side_first()
+  ends = [start.node, end.node]
+  var beside = @neighbors[start.node].intersection(@neighbors[end.node])
+  beside.retain(node => not ends.has(node))
+  beside.add(facing.node)
+
+  fit = @fits[start.node]
+  end_misses = ends.map(node => fit.miss(nodes[node].seen_from(start.at)))
+  side_misses = beside.map(node => fit.miss(nodes[node].seen_from(start.at)))
+  depth = end_misses.sum() / 2.0 - side_misses.sum() / F64(side_misses.size)
+
+  // This is 1 in the middle of the diagonal, and 0 on the other two sides.
+  var nearness = 4.0
+  for (node, share) in location.shares() {
+    if ends.has(node) { nearness *= share }
+  }
+
+  nearness * beyond_noise(depth, nodes[facing.node])
 }
 
 // A sliver can reach right across a dip that none of its corners is near, so the `efficiency` that
 // was interpolated in it is checked against the nearest node, and the shape of the hill there.
-pub fn Roughness.in_sliver(self, nodes: [Node], point: Point, efficiency: F64) -> F64 {
+fn Roughness.in_sliver(self, nodes: [Node], point: Point, efficiency: F64) -> F64 {
   nearest = nodes.find_min_by(node => plane.squared_distance(node.at, point))
     else panic("a sliver has corners")
   (x, y) = plane.step(nodes[nearest].at, point)

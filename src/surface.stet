@@ -120,11 +120,6 @@ fn Surface.interpolate(self, location: Location, point: Point) -> Estimate {
   from_curvature = bulges.map(bulge => bulge.abs()).max()
     else @blend(shares, node => (node.efficiency - flat).abs())
 
-  var from_roughness = @roughness.between(shares)
-  if location.triangle.sliver_side() is not none {
-    from_roughness += @roughness.in_sliver(@nodes, point, efficiency)
-  }
-
   Estimate {
     at: point,
     shares,
@@ -132,7 +127,8 @@ fn Surface.interpolate(self, location: Location, point: Point) -> Estimate {
     uncertainty: @blend(shares, node => node.uncertainty),
     drift_uncertainty: @blend(shares, node => node.drift_uncertainty),
     // Both errors come from the hill's shape, so they aren't independent, and add in full.
-    interpolation_uncertainty: from_curvature + from_roughness,
+    interpolation_uncertainty: from_curvature
+      + @roughness.uncertainty(@nodes, location, point, efficiency),
     knows_curvature: not bulges.is_empty(),
   }
 }

@@ -8,10 +8,6 @@ import ./plane { Point }
 // median would drop the coarser rim of a campaign that's dense around the best point.
 const gap_factor = 2.0
 
-// A triangle is a sliver if the cosine of one of its angles is below this, which is about 135°.
-// Slivers line the rim wherever the outermost sweep isn't exactly straight.
-const sliver_cosine = -0.7
-
 pub data Corner { node: Size, at: Point }
 pub data Triangle { a: Corner, b: Corner, c: Corner }
 
@@ -64,11 +60,10 @@ pub fn Triangle.long_side_first(self) -> (Corner, Corner, Corner) {
   ) else panic("there are three")
 }
 
+// Slivers line the rim wherever the outermost sweep isn't exactly straight.
 pub fn Triangle.is_sliver(self) -> Bool {
   (start, end, facing) = @long_side_first()
-  (to_start, to_end) = (plane.step(facing.at, start.at), plane.step(facing.at, end.at))
-  lengths = plane.distance(facing.at, start.at) * plane.distance(facing.at, end.at)
-  to_start.0 * to_end.0 + to_start.1 * to_end.1 < sliver_cosine * lengths
+  plane.is_nearly_straight(start.at, facing.at, end.at)
 }
 
 // For each node, the corners of the triangles that it's in, itself included.

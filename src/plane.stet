@@ -7,6 +7,9 @@ pub const extent = 1_000_000_000
 // Readings this close to each other are repeats of one operating point.
 const repeat_radius = extent / 200
 
+// The cosine of an angle that's nearly straight, about 135°.
+const straight_cosine = -0.7
+
 pub type Coordinate = Int where 0 <= it <= extent
 pub data Point { x: Coordinate, y: Coordinate }
 
@@ -57,6 +60,12 @@ pub fn distance(a: Point, b: Point) -> F64 { F64(squared_distance(a, b)).sqrt() 
 // The way from a to b in speed and in flow, as fractions of the first campaign's ranges.
 pub fn step(a: Point, b: Point) -> (F64, F64) {
   (F64(b.x - a.x) / F64(extent), F64(b.y - a.y) / F64(extent))
+}
+
+// Whether b is more or less on the way from a to c. It isn't if it's at either of them.
+pub fn is_nearly_straight(a: Point, b: Point, c: Point) -> Bool {
+  (to_a, to_c) = (step(b, a), step(b, c))
+  to_a.0 * to_c.0 + to_a.1 * to_c.1 < straight_cosine * distance(b, a) * distance(b, c)
 }
 
 // Whether p is strictly inside the circle through a, b and c, which run counterclockwise.

@@ -61,11 +61,35 @@ pub fn Roughness.uncertainty(
     @across_diagonal(nodes, location)
   }
 
-  @from_corners(location.shares()) + from_long_side
+  from_corners(location.shares(), corner => @errors[corner]) + from_long_side
 }
 
-fn Roughness.from_corners(self, shares: [(Size, F64)]) -> F64 {
-  largest(shares.map(((node, share)) => @errors[node] * min(1.0, growth * share * (1.0 - share))))
+// The uncertainty that the bend of each corner's own sweep gives, where no curvature is known.
+pub fn Roughness.along_sweeps(self, nodes: [Node], shares: [(Size, F64)]) -> F64 {
+  from_corners(shares, corner => {
+    var bend = 0.0
+    for start in @neighbors[corner] {
+      for end in @neighbors[corner] {
+        height = above_chord(nodes[start], nodes[corner], nodes[end]) else continue
+        bend = max(bend, beyond_noise(height, nodes[corner]))
+      }
+    }
+
+    // A parabola is a quarter as high over one edge as over two. That's doubled to make it a bound.
+    bend / 2.0
+  })
+}
+
+// How far `middle` is above the straight line from `start` to `end`, if it lies between them.
+fn above_chord(start: Node, middle: Node, end: Node) -> F64? {
+  if not plane.is_nearly_straight(start.at, middle.at, end.at) { return none }
+  (before, after) = (plane.distance(start.at, middle.at), plane.distance(middle.at, end.at))
+  middle.efficiency - (after * start.efficiency + before * end.efficiency) / (before + after)
+}
+
+// The largest of the corners' errors, which each fade out toward the triangle's corners.
+fn from_corners(shares: [(Size, F64)], error: fn(Size) -> F64) -> F64 {
+  largest(shares.map(((corner, share)) => error(corner) * min(1.0, growth * share * (1.0 - share))))
 }
 
 // A slanted dip can pass between the ends of a cell's diagonal. Then the nodes on either side of

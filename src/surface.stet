@@ -116,9 +116,12 @@ fn Surface.interpolate(self, location: Location, point: Point) -> Estimate {
 
   efficiency = if bulges.is_empty() { flat } else { flat + bulges.sum() / F64(bulges.size) }
 
-  // With no curvature to go by, the slope across the triangle has to stand in for it.
-  from_curvature = bulges.map(bulge => bulge.abs()).max()
-    else @blend(shares, node => (node.efficiency - flat).abs())
+  // With no curvature to go by, the slope across the triangle has to stand in for it. At a crest
+  // there's no slope, but a single sweep can show the bend.
+  from_curvature = bulges.map(bulge => bulge.abs()).max() else max(
+    @blend(shares, node => (node.efficiency - flat).abs()),
+    @roughness.along_sweeps(@nodes, shares),
+  )
 
   Estimate {
     at: point,

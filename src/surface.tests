@@ -54,3 +54,11 @@ test "a sliver that reaches across a dip is as uncertain as the dip is deep" {
   expect found.efficiency > 89.0
   expect found.efficiency.is_near(88.0, found.interpolation_uncertainty)
 }
+
+test "two sweeps show a crest between equal readings" {
+  readings = grid(4, 0.0, (_, flow) => 90.0 - 18.0 * (flow - 0.5).powi(2))
+    .filter(point => point.speed == 0.0 or point.speed == 1.0)
+  found = estimate_at(readings, each(0.0, 0.5), 0.5)
+  expect not found.knows_curvature and found.efficiency.is_near(89.5, 1e-6)
+  expect 0.5 < found.interpolation_uncertainty <= 1.0
+}

@@ -191,6 +191,20 @@ test "a bend is seldom taken for a change when the same sweeps are run again" {
   }))
 }
 
+test "a bend is seldom taken for a change near the end of two wobbly sweeps" {
+  set_time_limit(120s)
+  expect_no_change(trials((edit rng) => {
+    turbine = Turbine {
+      ..draw_turbine(:two_sweeps, :along_flow, edit rng),
+      center: (0.0, 0.15),
+      width: 0.1,
+    }
+
+    later = anywhere(edit rng).map(((speed, flow)) => (speed.round(), 0.5 * flow))
+    turbine.compare(Plan.two_sweeps.places(edit rng), later, edit rng)
+  }))
+}
+
 test "a rounded crest is seldom taken for a change along two sweeps" {
   set_time_limit(120s)
   plan = each(Plan.two_sweeps, Plan.two_lines)

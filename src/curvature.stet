@@ -12,8 +12,8 @@ pub data Quadratic { level: F64, x: F64, y: F64, curvature: Curvature, is_determ
 
 const term_count = 6
 
-// A term is undetermined if the terms before it explain all but this fraction of it.
-const least_independence = 1e-9
+// A term with less independence than this only has it from rounding errors.
+const rounding_independence = 1e-9
 
 // How far the surface is above its tangent plane, at this distance from where they touch.
 pub fn Curvature.rise(self, x: F64, y: F64) -> F64 { @xx * x * x + @xy * x * y + @yy * y * y }
@@ -28,12 +28,13 @@ pub fn Quadratic.miss(self, sample: Sample) -> F64 { sample.efficiency - @at(sam
 // Returns none if the samples don't determine a quadratic, as when there are fewer than six, or
 // they lie on two lines.
 pub fn fit(samples: [Sample]) -> Curvature? {
-  found = fit_quadratic(samples)
+  found = fit_quadratic(samples, rounding_independence)
   if found.is_determined { found.curvature } else { none }
 }
 
-// Fits by least squares.
-pub fn fit_quadratic(samples: [Sample]) -> Quadratic {
+// Fits by least squares. A term is undetermined if the terms before it explain all but the fraction
+// `least_independence` of it.
+pub fn fit_quadratic(samples: [Sample], least_independence: F64) -> Quadratic {
   // These are the normal equations, each with its right side last.
   var equations = [[0.0; term_count + 1]; term_count]
   for sample in samples {

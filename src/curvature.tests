@@ -20,6 +20,6 @@ test "too few samples, or samples on two lines, give none" {
 
 test "a fit passes through a quadratic's samples, even if they don't determine it" {
   samples = sampled(each(1, 2, 5), each(1, 2, 5), 0.1)
-  found = fit_quadratic(samples)
+  found = fit_quadratic(samples, rounding_independence)
   expect samples.all(sample => found.at(sample.x, sample.y).is_near(sample.efficiency, 1e-6))
 }

@@ -19,6 +19,10 @@ const neighbor_fraction = 0.5
 // How fast the error grows on leaving a node: to its full size in about a fifth of an edge.
 const growth = 6.0
 
+// The fits leave out a term with less independence than this. Only the wobble of two sweeps would
+// determine it, and it could explain a dip away.
+const wobble_independence = 1e-3
+
 // Each list has an item for each node.
 pub type Roughness {
   neighbors: List<Set<Size>>,
@@ -32,7 +36,8 @@ pub fn measure(nodes: [Node], region: Mesh) -> Roughness {
   fits = List.filled_by(nodes.size, center => {
     var nearby = Set<Size>()
     for node in neighbors[center] { nearby.add_all(neighbors[node]) }
-    curvature.fit_quadratic(nearby.map(node => nodes[node].seen_from(nodes[center].at)))
+    samples = nearby.map(node => nodes[node].seen_from(nodes[center].at))
+    curvature.fit_quadratic(samples, wobble_independence)
   })
 
   misfits = List.filled_by(nodes.size, center => largest(neighbors[center].map(node => {
@@ -87,7 +92,7 @@ fn above_chord(start: Node, middle: Node, end: Node) -> F64? {
   middle.efficiency - (after * start.efficiency + before * end.efficiency) / (before + after)
 }
 
-// The largest of the corners' errors, which each fade out toward the triangle's corners.
+// The largest of the corners' errors, faded so that nothing is left at any corner.
 fn from_corners(shares: [(Size, F64)], error: fn(Size) -> F64) -> F64 {
   largest(shares.map(((corner, share)) => error(corner) * min(1.0, growth * share * (1.0 - share))))
 }

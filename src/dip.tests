@@ -139,3 +139,12 @@ test "an unchanged turbine is indistinguishable in the middle of a slanted dip" 
   expect result.tally == Tally { indistinguishable: 40 }
   expect has_only_offset(result, 0.0)
 }
+
+test "one odd earlier reading hides no small gain over four cells away" {
+  before = measure(earlier, (n, q) => smooth(n, q) - if (n, q) == (3.0, 4.0) { 2.0 } else { 0.0 })
+  result = analysis.analyze(
+    before,
+    measure(later.filter(((_, q)) => q > 8.0), (n, q) => smooth(n, q) + 0.3),
+  )
+  expect result.tally == Tally { better: 12 }
+}

@@ -9,9 +9,9 @@ point, and the points that are worth measuring again.
 
 Its report on that made-up turbine includes:
 
-    Overall offset: +0.400 ± 0.186, better
+    Overall offset: +0.399 ± 0.186, better
       Shared by 71 of 91 operating points
-      Uncertainty: measurement 0.014, drift 0.041, interpolation 0.062, calibration 0.170
+      Uncertainty: measurement 0.014, drift 0.041, interpolation 0.063, calibration 0.170
 
     Later points: 121
       better             100

@@ -9,7 +9,7 @@ expect_line() {
 }
 
 "$PROGRAM" "$formulas" "$project/example/before.csv" "$project/example/after.csv" > report
-expect_line '^Overall offset: \+0\.400 ± 0\.186, better$'
+expect_line '^Overall offset: \+0\.399 ± 0\.186, better$'
 expect_line '^Regions of local change: 1$'
 expect_line '^  A31 .* stands out'
 

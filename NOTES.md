@@ -11,6 +11,9 @@
   measured, but the mesh without its unusually long triangles.
 - **What if most later points lie in the changed area?** The offset is what most operating points
   share, so that change becomes the offset, and the rest becomes a region. The data can't tell more.
+- **Is a slanted dip "shown at three successive points" if that's only so along the sweeps?** Only
+  while it overlaps itself from one sweep to the next. Otherwise it falls between them, and counts as
+  too narrow. README.md lists this with the other shapes that the data can't settle.
 - **What of a row that can't be read or rescaled?** The run is refused with its line number, so that
   a typing mistake isn't counted as "not comparable".
 
@@ -22,7 +25,11 @@
 4. A uniform offset isn't reported as a local change, and a change at a minority of the points
    doesn't become the offset.
 5. Steady drift of the rig, or the curve of the hill between measured points, isn't taken for a change.
+   That includes a dip or a hump that the first campaign shows at three or more successive points: on
+   an unchanged turbine, false verdicts and runs with a false region each stay within 5%.
 6. My measurement files are never changed.
+7. A real change is still found, both where the hill is smooth and at a point that the first campaign
+   measured exactly.
 
 ## Other rules
 
@@ -43,7 +50,10 @@ Drift and uncertainty
   uncertainty, it takes its place.
 - A difference has to clear its uncertainty by 0.001, the last digit that's printed.
 - Where the first campaign is too sparse to show curvature, the variation across the triangle is the
-  interpolation's uncertainty, and the report gives a caution.
+  curvature's uncertainty, or the bend along a sweep if that's more, and the report gives a caution.
+- The wider ± at a dip, a hump or an odd earlier reading fades out within about four edges of the mesh.
+  A bend that's within the earlier readings' own uncertainty doesn't widen it.
+- Interpolation's uncertainty doesn't average out, so a dip widens the offset's ± too.
 
 The measured region
 - Speed and flow are each scaled to the first campaign's range, and rounded to a billionth of it.

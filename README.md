@@ -60,12 +60,27 @@ commas. Three optional columns have a meaning of their own:
 1. Each campaign is corrected back to its start, by a straight line through its reference readings.
 2. The first campaign's points are joined into Delaunay triangles, without those that span a gap.
 3. A later point is compared with its triangle, corrected for the curvature of the hill. The combined
-   uncertainty is the root sum of squares of measurement, drift, calibration and that correction.
+   uncertainty is the root sum of squares of measurement, drift, calibration and interpolation.
+   Interpolation's part is that correction, plus an allowance where the earlier readings nearby don't
+   follow one smooth curve, as at a dip, a hump or an odd reading. It's zero at an earlier point.
 4. The offset is the weighted mean of the operating points that agree with the median difference.
 5. A region is three or more neighboring readings that differ from the offset, on the same side and
    beyond their uncertainty. Calibration has no part in that, since it moves all points alike.
 
 [NOTES.md](NOTES.md) has the finer rules.
+
+### What the first campaign can't show
+
+A dip or a hump is allowed for if the first campaign shows it at three or more successive points.
+**A narrower one can fall between the earlier points, and then an unchanged turbine can be called
+better or worse there, or be given a region.** The data can't settle that. The same goes for:
+
+- a slanted dip that's wide enough along each sweep, but moves by about its whole width from one
+  sweep to the next;
+- a dip that spans the whole range in three to five points, and looks there just like a parabola;
+- the shape of the hill between two sweeps, if there are only two.
+
+Where you expect such a feature, measure the first campaign more closely, or repeat its points.
 
 ## What's proved, and what's tested
 
@@ -81,5 +96,7 @@ Proved, for any input on which the analysis returns:
 
 Only tested: the formulas, drift, the offset, the regions, the advice, and that `--points` never
 overwrites an input. Trials on noisy, drifting campaigns with a known truth check that false
-verdicts, false regions and offsets that miss each stay within 5%. Nothing has been checked against
-a real laboratory's data. Two campaigns of 100,000 readings take about four seconds.
+verdicts, false regions and offsets that miss each stay within 5%. Trials with dips and humps of drawn
+size, place and direction check the same of verdicts and regions, and that a small gain is still found
+away from the bend and at the earlier points. Nothing has been checked against a real laboratory's
+data. Two campaigns of 100,000 readings take about four seconds.

@@ -55,6 +55,10 @@ pub fn analyze(before: Corrected, after: Corrected, max_gap: F64? = none) -> Ana
   }
 
   claim every finding in result.findings { finding.outcome.is_sound(result.surface) }
+  claim every finding in result.findings {
+    finding.outcome.respects_each_source(before.calibration)
+      and finding.outcome.respects_each_source(after.calibration)
+  }
 
   earlier = surface.build(before.readings, max_gap)
   calibration = verdict.combine([before.calibration, after.calibration])

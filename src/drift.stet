@@ -2,6 +2,7 @@
 // corrects each reading back to the campaign's start.
 import ./campaign { Campaign, Reading }
 import ./problem { Problem }
+import ./verdict
 
 // How far a repeat may be from the first reading of its reference point, as a fraction of the
 // campaign's largest speed or flow.
@@ -26,6 +27,13 @@ pub fn correct(measured: Campaign) -> Corrected {
     every i in 0..measured.readings.size { result.readings[i].line == measured.readings[i].line }
   }
 
+  // The correction moves no reading to another operating point, and makes none more certain.
+  claim if succeeds {
+    every i, reading in measured.readings { is_correction_of(result.readings[i], reading) }
+  }
+
+  claim if succeeds { identical(result.calibration, measured.calibration) }
+
   timed = with_relative_times(measured.readings)
   drift = fit(repeated_references(timed))
   Corrected {
@@ -37,6 +45,13 @@ pub fn correct(measured: Campaign) -> Corrected {
     calibration: measured.calibration,
     drift,
   }
+}
+
+pub spec fn is_correction_of(corrected: Reading, measured: Reading) -> Bool {
+  corrected.id == measured.id
+    and identical(corrected.speed, measured.speed)
+    and identical(corrected.flow, measured.flow)
+    and verdict.allows_for(corrected.uncertainty, measured.uncertainty)
 }
 
 // Repeats that scatter more than the stated uncertainty show that it was too small.

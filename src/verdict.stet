@@ -80,4 +80,16 @@ pub fn Tally.of(self, verdict: Verdict) -> Int {
 }
 
 // Combines independent uncertainties, as the root of the sum of their squares.
-pub fn combine(uncertainties: [F64]) -> F64 { uncertainties.sum(part => part * part).sqrt() }
+pub fn combine(parts: [F64]) -> F64 {
+  claim allows_for(result, 0.0) and every part in parts { allows_for(result, part) }
+  spec root = parts.sum(part => part * part).sqrt()
+  claim allows_for(result, root) and (result.is_nan() or result == root or parts.has(result))
+
+  // The square of a tiny part rounds to zero.
+  var combined = parts.sum(part => part * part).sqrt()
+  for part in parts { combined = max(combined, part) }
+  combined
+}
+
+// A difference that's beyond the `whole` uncertainty is beyond `part` too. None is beyond a NaN.
+pub spec fn allows_for(whole: F64, part: F64) -> Bool { whole.is_nan() or whole >= part }

@@ -12,3 +12,5 @@ test "verdicts are counted" {
 }
 
 test "uncertainties combine by their squares" { expect combine([3.0, 4.0, 12.0]) == 13.0 }
+
+test "a part that's too small to square still counts" { expect combine([1e-200, 0.0]) == 1e-200 }

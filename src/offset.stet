@@ -6,6 +6,9 @@ import ./verdict { Change }
 // An offset that fewer operating points share can't be told from a local change.
 const fewest_agreeing = 3
 
+// In trials, the median has settled after this many rounds.
+const recenterings = 3
+
 pub data Offset {
   difference: F64,
   budget: Budget,
@@ -40,13 +43,7 @@ pub fn estimate(comparisons: [Comparison]) -> Offset? {
     .map(repeats => median(repeats.map(index => comparisons[index])))
   if points.is_empty() { return none }
 
-  middle = median(points).difference
-  agreeing = points.filter(point => {
-    Change {
-      difference: point.difference - middle,
-      uncertainty: point.budget.without_calibration(),
-    }.direction() is none
-  })
+  agreeing = consensus(points)
 
   // Only the errors of measurement average out, and only between points that don't lean on the same
   // node of the first campaign.
@@ -63,6 +60,26 @@ pub fn estimate(comparisons: [Comparison]) -> Offset? {
     operating_points: points.size,
     agreeing: agreeing.size,
   }
+}
+
+// The points that agree with their own median. A local change pushes the median of all the points
+// toward the edge of the unchanged ones' noise, so it's taken again without those that stand out.
+fn consensus(points: [Comparison]) -> List<Comparison> {
+  var agreeing = near_median(points, points)
+  for _ in 0..recenterings { agreeing = near_median(points, agreeing) }
+  agreeing
+}
+
+fn near_median(points: [Comparison], voters: [Comparison]) -> List<Comparison> {
+  middle = median(voters).difference
+  points.filter(point => agrees_with(point, middle))
+}
+
+fn agrees_with(point: Comparison, middle: F64) -> Bool {
+  Change {
+    difference: point.difference - middle,
+    uncertainty: point.budget.without_calibration(),
+  }.direction() is none
 }
 
 // Of two in the middle, this picks the one that claims the smaller change.

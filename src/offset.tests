@@ -1,3 +1,4 @@
+import random
 import ./campaign { Reading }
 import ./rig { grid, reading }
 import ./surface
@@ -46,4 +47,21 @@ test "a tilt, an even split or two points make no uniform offset" {
     .is_uniform()
   expect not offset_of([reading(0.2, 0.2, 91.0), reading(0.7, 0.7, 91.0)]).is_uniform()
   expect estimate([]) is none
+}
+
+test "a clear change over two fifths of noisy points doesn't pull the offset its way" {
+  set_time_limit(120s)
+  change = each(-1.0, 0.4, 3.0)
+  pulls = List.filled_by(200, seed => {
+    var rng = random.new(seed)
+    noisy = grid(10, 0.0, (speed, _) => {
+      90.0 + 0.07 * rng.normal() + if speed < 0.4 { change } else { 0.0 }
+    })
+
+    offset_of(noisy).difference - offset_of(noisy.filter(point => point.speed > 0.4)).difference
+  })
+
+  // Sixty such points give an offset of about ± 0.018.
+  expect (pulls.sum() / 200.0).abs() < 0.002
+  expect 20 * pulls.count(pull => pull.abs() > 0.009) <= 200
 }

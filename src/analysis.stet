@@ -60,6 +60,11 @@ pub fn analyze(before: Corrected, after: Corrected, max_gap: F64? = none) -> Ana
       and finding.outcome.respects_each_source(after.calibration)
   }
 
+  // However many points share an offset, a calibration error alone can't make it a change.
+  claim if result.offset is some(found) and found.verdict() is some(:better | :worse) {
+    found.difference.abs() > before.calibration and found.difference.abs() > after.calibration
+  }
+
   earlier = surface.build(before.readings, max_gap)
   calibration = verdict.combine([before.calibration, after.calibration])
   outcomes = after.readings.map(reading => comparison.compare(earlier, reading, calibration))

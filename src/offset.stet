@@ -1,7 +1,7 @@
 // The overall offset: the difference that most operating points share.
 import ./comparison { Budget, Comparison }
-import ./plane
-import ./verdict { Change }
+import ./plane { Range }
+import ./verdict { Change, Verdict, allows_for }
 
 // An offset that fewer operating points share can't be told from a local change.
 const fewest_agreeing = 3
@@ -24,6 +24,24 @@ pub fn Offset.is_uniform(self) -> Bool {
   @agreeing >= fewest_agreeing and 2 * @agreeing > @operating_points
 }
 
+// Returns none if too few operating points share the offset.
+pub fn Offset.verdict(self) -> Verdict? {
+  claim (result is not none) == (@agreeing >= 3 and @agreeing > @operating_points - @agreeing)
+  claim if result is some(kind) {
+    kind != :not_comparable
+      and (kind == :better) == (@difference > @budget.combined() + 0.001)
+      and (kind == :worse) == (-@difference > @budget.combined() + 0.001)
+  }
+
+  claim if result is some(:better | :worse) {
+    every part in [@budget.measurement, @budget.drift, @budget.interpolation, @budget.calibration] {
+      @difference.abs() > part
+    }
+  }
+
+  if @is_uniform() { verdict.judge(@change()) } else { none }
+}
+
 // What's left of a point's difference once the offset is taken out.
 pub fn Offset.local_change(self, point: Comparison) -> Change {
   Change {
@@ -38,9 +56,24 @@ pub fn Offset.local_change(self, point: Comparison) -> Change {
 // Starts from the median, which a local change can't drag away, and then averages the operating
 // points that agree with it. Returns none if nothing was compared.
 pub fn estimate(comparisons: [Comparison]) -> Offset? {
-  // A point that was repeated, as a reference is, still has one say.
-  points = plane.group_repeats(comparisons.map(found => found.expected.at))
-    .map(repeats => median(repeats.map(index => comparisons[index])))
+  claim (result is none) == comparisons.is_empty()
+
+  // The offset is among the differences, and their calibration doesn't average out.
+  claim if result is some(found) {
+    every band: Range {
+      if every point in comparisons { band.has(point.difference) } { band.admits(found.difference) }
+    }
+  }
+
+  claim if result is some(found) {
+    every least: F64 {
+      if every point in comparisons { allows_for(point.budget.calibration, least) } {
+        allows_for(found.budget.calibration, least)
+      }
+    }
+  }
+
+  points = one_for_each_place(comparisons)
   if points.is_empty() { return none }
 
   agreeing = consensus(points)
@@ -62,9 +95,24 @@ pub fn estimate(comparisons: [Comparison]) -> Offset? {
   }
 }
 
+// A point that was repeated, as a reference is, still has one say.
+fn one_for_each_place(comparisons: [Comparison]) -> List<Comparison> {
+  claim result.is_empty() == comparisons.is_empty()
+  claim every point in result { is_among(point, comparisons) }
+
+  plane.group_repeats(comparisons.map(found => found.expected.at))
+    .map(repeats => median(repeats.map(index => comparisons[index])))
+}
+
+spec fn is_among(point: Comparison, points: [Comparison]) -> Bool {
+  any other in points { identical(other, point) }
+}
+
 // The points that agree with their own median. A local change pushes the median of all the points
 // toward the edge of the unchanged ones' noise, so it's taken again without those that stand out.
 fn consensus(points: [Comparison]) -> List<Comparison> {
+  claim every point in result { is_among(point, points) }
+
   var agreeing = near_median(points, points)
   for _ in 0..recenterings { agreeing = near_median(points, agreeing) }
   agreeing
@@ -84,13 +132,25 @@ fn agrees_with(point: Comparison, middle: F64) -> Bool {
 
 // Of two in the middle, this picks the one that claims the smaller change.
 fn median(comparisons: [Comparison]) -> Comparison {
+  claim is_among(result, comparisons)
+
   in_order = comparisons.sorted_by(found => found.difference)
   (low, high) = (in_order[(in_order.size - 1) / 2], in_order[in_order.size / 2])
   if low.difference.abs() <= high.difference.abs() { low } else { high }
 }
 
 fn weighted_mean(points: [Comparison], value: fn(Comparison) -> F64) -> F64 {
-  points.sum(point => weight(point) * value(point)) / points.sum(point => weight(point))
+  mean = points.sum(point => weight(point) * value(point)) / points.sum(point => weight(point))
+  kept_among(mean, points.map(value))
+}
+
+// Rounding can take a mean just beyond all of its values, as when they're the same.
+fn kept_among(mean: F64, values: [F64]) -> F64 {
+  claim result.is_nan()
+    or ((any value in values { value <= result }) and (any value in values { value >= result }))
+
+  range = Range.of(values)
+  min(max(mean, range.low), range.high)
 }
 
 // The resolution keeps the weight finite, however small an uncertainty the formulas give.

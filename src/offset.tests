@@ -65,3 +65,17 @@ test "a clear change over two fifths of noisy points doesn't pull the offset its
   expect (pulls.sum() / 200.0).abs() < 0.002
   expect 20 * pulls.count(pull => pull.abs() > 0.009) <= 200
 }
+
+test "the offset's verdict allows for calibration, and needs points that share it" {
+  expect offset_of(grid(5, 0.0, (_, _) => 90.31), calibration: 0.3).verdict() == :better
+  expect offset_of(grid(5, 0.0, (_, _) => 89.69), calibration: 0.3).verdict() == :worse
+  expect offset_of(grid(5, 0.0, (_, _) => 90.3), calibration: 0.3).verdict() == :indistinguishable
+  expect offset_of([reading(0.2, 0.2, 91.0), reading(0.7, 0.7, 91.0)]).verdict() is none
+}
+
+test "a less certain point has less weight in the offset" {
+  // With the earlier readings' 0.1, its ± is twice the others', so it has a quarter of the weight.
+  vague = Reading { ..reading(1.0, 1.0, 90.18), uncertainty: 0.07.sqrt() }
+  found = offset_of([reading(0.0, 0.0, 90.0), reading(0.5, 0.5, 90.0), vague])
+  expect found.agreeing == 3 and found.difference.is_near(0.18 / 9.0, 2e-4)
+}

@@ -16,8 +16,18 @@ pub data Point { x: Coordinate, y: Coordinate }
 pub data Range { low: F64, high: F64 }
 pub data Axes { speed: Range, flow: Range }
 
+pub spec fn Range.has(self, value: F64) -> Bool { @low <= value <= @high }
+
+// Like `has`, for a result that isn't proved to be a number.
+pub spec fn Range.admits(self, value: F64) -> Bool { value.is_nan() or @has(value) }
+
 pub fn Range.of(values: [F64]) -> Range {
   require not values.is_empty()
+
+  claim result.low.is_nan()
+    or (values.has(result.low) and every value in values { result.low <= value })
+  claim result.high.is_nan()
+    or (values.has(result.high) and every value in values { value <= result.high })
 
   var range = Range { low: values[0], high: values[0] }
   for value in values {
@@ -79,6 +89,8 @@ pub fn is_in_circle(a: Point, b: Point, c: Point, p: Point) -> Bool {
 // Gathers the indexes of the points into operating points. Each point joins the first group whose
 // first point is within `repeat_radius`, or else starts a group.
 pub fn group_repeats(points: [Point]) -> List<List<Size>> {
+  claim result.is_empty() == points.is_empty()
+
   var groups = List<List<Size>>(), groups_by_cell = Map<(Int, Int), List<Size>>()
   for index, point in points {
     (column, row) = (point.x / repeat_radius, point.y / repeat_radius)

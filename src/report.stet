@@ -49,12 +49,7 @@ fn span(range: Range) -> Text { "{coordinate(range.low)} to {coordinate(range.hi
 fn offset_section(overall: Offset?) -> Text {
   found =
     overall else return "Overall offset: unknown, since no later point is in the measured region\n"
-  judgment: Str = if found.is_uniform() {
-    verdict.judge(found.change()).words
-  } else {
-    "but too few points share it to call it uniform"
-  }
-
+  judgment = found.verdict()?.words else "but too few points share it to call it uniform"
   budget = found.budget
   points = found.operating_points.with_noun("operating point", "operating points")
   var text = "Overall offset: {with_uncertainty(found.change())}, {judgment}\n"

@@ -73,6 +73,16 @@ pub fn estimate(comparisons: [Comparison]) -> Offset? {
     }
   }
 
+  // A clear change at a minority of the operating points has no part in the offset.
+  claim if result is some(found) and one_for_each_place(comparisons) returns places {
+    found.operating_points == places.size and every band: Range {
+      if is_clear_majority(band, places) {
+        band.admits(found.difference)
+          and found.agreeing == places.count(point => band.has(point.difference))
+      }
+    }
+  }
+
   points = one_for_each_place(comparisons)
   if points.is_empty() { return none }
 
@@ -95,6 +105,27 @@ pub fn estimate(comparisons: [Comparison]) -> Offset? {
   }
 }
 
+// Most of the differences are in the band, and each of those is within its uncertainty of both
+// ends. Each other one is beyond the band by more than its uncertainty.
+spec fn is_clear_majority(band: Range, points: [Comparison]) -> Bool {
+  has_most(band, points) and every point in points { is_clearly_in_or_out(band, point) }
+}
+
+spec fn is_clearly_in_or_out(band: Range, point: Comparison) -> Bool {
+  uncertainty = point.budget.without_calibration()
+  (above_high, below_low) = (point.difference - band.high, -(point.difference - band.low))
+  if band.has(point.difference) {
+    above_high.abs() <= uncertainty and below_low.abs() <= uncertainty
+  } else {
+    above_high > uncertainty + 0.001 or below_low > uncertainty + 0.001
+  }
+}
+
+spec fn has_most(band: Range, points: [Comparison]) -> Bool {
+  2 * points.count(point => band.has(point.difference)) > points.size
+    and every point in points { not point.difference.is_nan() }
+}
+
 // A point that was repeated, as a reference is, still has one say.
 fn one_for_each_place(comparisons: [Comparison]) -> List<Comparison> {
   claim result.is_empty() == comparisons.is_empty()
@@ -112,6 +143,11 @@ spec fn is_among(point: Comparison, points: [Comparison]) -> Bool {
 // toward the edge of the unchanged ones' noise, so it's taken again without those that stand out.
 fn consensus(points: [Comparison]) -> List<Comparison> {
   claim every point in result { is_among(point, points) }
+  claim every band: Range {
+    if is_clear_majority(band, points) {
+      identical(result, points.filter(point => band.has(point.difference)))
+    }
+  }
 
   var agreeing = near_median(points, points)
   for _ in 0..recenterings { agreeing = near_median(points, agreeing) }
@@ -119,11 +155,25 @@ fn consensus(points: [Comparison]) -> List<Comparison> {
 }
 
 fn near_median(points: [Comparison], voters: [Comparison]) -> List<Comparison> {
+  claim every point in result { is_among(point, points) }
+  claim every band: Range {
+    if is_clear_majority(band, points) and has_most(band, voters) {
+      identical(result, points.filter(point => band.has(point.difference)))
+        and has_most(band, result)
+    }
+  }
+
   middle = median(voters).difference
   points.filter(point => agrees_with(point, middle))
 }
 
 fn agrees_with(point: Comparison, middle: F64) -> Bool {
+  claim every band: Range {
+    if band.has(middle) and is_clearly_in_or_out(band, point) {
+      result == band.has(point.difference)
+    }
+  }
+
   Change {
     difference: point.difference - middle,
     uncertainty: point.budget.without_calibration(),
@@ -133,10 +183,41 @@ fn agrees_with(point: Comparison, middle: F64) -> Bool {
 // Of two in the middle, this picks the one that claims the smaller change.
 fn median(comparisons: [Comparison]) -> Comparison {
   claim is_among(result, comparisons)
+  claim every band: Range {
+    if has_most(band, comparisons) { band.has(result.difference) }
+  }
 
   in_order = comparisons.sorted_by(found => found.difference)
+  prove every band: Range {
+    if has_most(band, comparisons) {
+      band.has(in_order[(in_order.size - 1) / 2].difference)
+        and band.has(in_order[in_order.size / 2].difference)
+    }
+  } by {
+    majority_has_middle(band, in_order, (in_order.size - 1) / 2)
+    majority_has_middle(band, in_order, in_order.size / 2)
+  }
+
   (low, high) = (in_order[(in_order.size - 1) / 2], in_order[in_order.size / 2])
   if low.difference.abs() <= high.difference.abs() { low } else { high }
+}
+
+// If a middle point were outside the band, so would be the whole half on that side of it.
+proof fn majority_has_middle(band: Range, in_order: [Comparison], middle: Int) {
+  require has_most(band, in_order), in_order.size - 2 <= 2 * middle <= in_order.size
+  require every j in 0..in_order.size {
+    every i in 0..j { in_order[i].difference <= in_order[j].difference }
+  }
+
+  claim band.has(in_order[middle].difference)
+
+  if in_order[middle].difference < band.low {
+    prove in_order[..middle + 1].count(point => band.has(point.difference)) == 0
+    count_join(in_order[..middle + 1], in_order[middle + 1..], point => band.has(point.difference))
+  } else if in_order[middle].difference > band.high {
+    prove in_order[middle..].count(point => band.has(point.difference)) == 0
+    count_join(in_order[..middle], in_order[middle..], point => band.has(point.difference))
+  }
 }
 
 fn weighted_mean(points: [Comparison], value: fn(Comparison) -> F64) -> F64 {

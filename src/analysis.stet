@@ -1,4 +1,6 @@
 // The whole comparison of two campaigns, from corrected readings to findings.
+part proofs/analysis
+
 import ./comparison { Comparison, Outcome }
 import ./drift { Corrected }
 import ./offset { Offset }
@@ -26,6 +28,26 @@ pub data Region {
   // A point of the first campaign that the whole region leans on, so that one bad reading there
   // could explain it.
   leans_on: Text?,
+}
+
+// There are three or more readings, each beyond its uncertainty on the same side of the offset.
+pub spec fn Region.stands_out_from(self, overall: Offset) -> Bool {
+  @findings.size >= 3
+    and every finding in @findings { stands_out(finding.outcome, overall, @direction) }
+}
+
+spec fn stands_out(outcome: Outcome, overall: Offset, side: Direction) -> Bool {
+  found = outcome.comparison else return false
+  above = found.difference - overall.difference
+  distance = if side == :above { above } else { -above }
+  distance > found.budget.without_calibration() and distance > overall.budget.without_calibration()
+}
+
+// A region is just the readings that have its number, so none is in two, or in one twice.
+spec fn have_their_readings(described: [Region], findings: [Finding]) -> Bool {
+  every index, region in described {
+    identical(region.findings, findings.filter(finding => finding.region == index + 1))
+  }
 }
 
 pub data Analysis {
@@ -65,31 +87,74 @@ pub fn analyze(before: Corrected, after: Corrected, max_gap: F64? = none) -> Ana
     found.difference.abs() > before.calibration and found.difference.abs() > after.calibration
   }
 
+  claim have_their_readings(result.regions, result.findings)
+  claim every region in result.regions {
+    result.offset is some(found) and region.stands_out_from(found)
+  }
+
   earlier = surface.build(before.readings, max_gap)
   calibration = verdict.combine([before.calibration, after.calibration])
   outcomes = after.readings.map(reading => comparison.compare(earlier, reading, calibration))
   overall = offset.estimate(outcomes.filter_map(outcome => outcome.comparison))
-  found_regions = if overall is some(found) { find_regions(outcomes, found) } else { [] }
-
-  var region_numbers = Map<Size, Int>()
-  for index, region in found_regions {
-    for member in region.members { region_numbers[member] = index + 1 }
-  }
-
-  findings = List.filled_by(outcomes.size, i => assess(outcomes[i], overall, region_numbers.get(i)))
+  (findings, described) = assess_all(outcomes, overall, earlier)
   Analysis {
     findings,
     tally: verdict.tally(findings.map(finding => finding.outcome.verdict())),
     offset: overall,
-    regions: found_regions.map(region => describe(region, findings, earlier)),
+    regions: described,
     surface: earlier,
   }
 }
 
+fn assess_all(
+  outcomes: [Outcome],
+  overall: Offset?,
+  earlier: Surface,
+) -> (List<Finding>, List<Region>) {
+  claim result.0.size == outcomes.size
+  claim every i, outcome in outcomes { identical(result.0[i].outcome, outcome) }
+  claim have_their_readings(result.1, result.0)
+  claim every region in result.1 { overall is some(found) and region.stands_out_from(found) }
+
+  found_regions = if overall is some(found) { find_regions(outcomes, found) } else { [] }
+  numbers = region_numbers(found_regions, outcomes.size)
+  findings = List.filled_by(outcomes.size, i => assess(outcomes[i], overall, numbers[i]))
+  described = found_regions.map(region => describe(region, findings, earlier))
+  prove every i, finding in findings {
+    finding.region == numbers[i] and identical(finding.outcome, outcomes[i])
+  }
+
+  prove every index, region in described { region.is_made_of(found_regions[index], findings) }
+  prove every index, region in described {
+    identical(region.findings, findings.filter(finding => finding.region == index + 1))
+  } by {
+    picking_is_filtering(region.findings, found_regions[index].members, findings, index + 1)
+  }
+
+  (findings, described)
+}
+
 // The regions' members are indexes of `outcomes`.
 fn find_regions(outcomes: [Outcome], overall: Offset) -> List<regions.Region> {
+  claim every region in result {
+    region.members.size >= 3 and regions.is_rising(region.members)
+  }
+
+  claim every region in result {
+    every member in region.members {
+      member < outcomes.size and stands_out(outcomes[member], overall, region.direction)
+    }
+  }
+
+  claim regions.are_apart(result)
+
   var indexes = List<Size>(), comparisons = List<Comparison>()
   for index, outcome in outcomes {
+    invariant indexes.size == comparisons.size and regions.is_rising(indexes)
+    invariant every i, at in indexes {
+      at < index and identical(outcomes[at].comparison, some(comparisons[i]))
+    }
+
     comparisons.push(outcome.comparison else continue)
     indexes.push(index)
   }
@@ -100,7 +165,32 @@ fn find_regions(outcomes: [Outcome], overall: Offset) -> List<regions.Region> {
   })
 }
 
+// For each of `count` readings, the number of the region that it's in.
+fn region_numbers(found: [regions.Region], count: Size) -> List<Int?> {
+  proved require regions.are_apart(found)
+
+  claim result.size == count
+  claim every index, region in found {
+    every i in 0..count { (result[i] == index + 1) == region.members.has(i) }
+  }
+
+  var numbers: List<Int?> = List.filled(count, none)
+  for index, region in found {
+    invariant numbers.size == count and are_numbered(numbers, found, index, 0)
+
+    for done, member in region.members {
+      invariant numbers.size == count and are_numbered(numbers, found, index, done)
+
+      numbers[member] = index + 1
+    }
+  }
+
+  numbers
+}
+
 fn assess(outcome: Outcome, overall: Offset?, region: Int?) -> Finding {
+  claim identical(result.outcome, outcome) and result.region == region
+
   found = outcome.comparison
     else return Finding { outcome, local: none, region, remeasure: :outside }
   local = (overall else panic("a compared point gives an offset")).local_change(found)
@@ -131,6 +221,8 @@ fn doubt_about(found: Comparison) -> Reason? {
 }
 
 fn describe(region: regions.Region, all: [Finding], earlier: Surface) -> Region {
+  claim result.is_made_of(region, all)
+
   findings = region.members.map(member => all[member])
   node_sets = findings.filter_map(finding => finding.outcome.comparison).map(found => {
     found.expected.shares.filter(share => share.1 > 0.0).map(share => share.0)

@@ -44,6 +44,10 @@ pub fn Offset.verdict(self) -> Verdict? {
 
 // What's left of a point's difference once the offset is taken out.
 pub fn Offset.local_change(self, point: Comparison) -> Change {
+  claim identical(result.difference, point.difference - @difference)
+  claim allows_for(result.uncertainty, point.budget.without_calibration())
+  claim allows_for(result.uncertainty, @budget.without_calibration())
+
   Change {
     difference: point.difference - @difference,
     uncertainty: verdict.combine([

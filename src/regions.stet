@@ -15,6 +15,16 @@ pub data Region { direction: Direction, members: List<Size> }
 
 // Returns the largest region first.
 pub fn find(comparisons: [Comparison], overall: Offset) -> List<Region> {
+  claim every region in result { region.members.size >= 3 and is_rising(region.members) }
+  claim every region in result {
+    every member in region.members {
+      member < comparisons.size
+        and overall.local_change(comparisons[member]).direction() == region.direction
+    }
+  }
+
+  claim are_apart(result)
+
   directions = comparisons.map(found => overall.local_change(found).direction())
   sites = plane.group_repeats(comparisons.map(found => found.expected.at))
   site_directions = sites.map(repeats => majority(repeats.map(index => directions[index])))
@@ -24,16 +34,75 @@ pub fn find(comparisons: [Comparison], overall: Offset) -> List<Region> {
     if site_directions[a] == site_directions[b] { _ = linked.union(a, b) }
   }
 
-  var by_root = Map<Size, Region>()
+  // A reading belongs with its site's root, unless it disagrees with most of the site's repeats.
+  var roots: List<Size?> = List.filled(comparisons.size, none)
   for site, repeats in sites {
-    direction = site_directions[site] else continue
-    edit region = by_root.get_or_insert(linked.find(site), Region { direction, members: [] })
-    region.members.append(repeats.filter(index => directions[index] == direction))
+    for index in repeats {
+      if directions[index] == site_directions[site] { roots[index] = linked.find(site) }
+    }
   }
 
-  var regions = by_root.values().filter(region => region.members.size >= fewest_readings)
-  for edit region in regions { region.members.sort() }
-  regions.sorted_by(region => -region.members.size)
+  largest_first(gather(roots, directions))
+}
+
+// Puts the readings that stand out together, if they have the same root and direction.
+fn gather(roots: [Size?], directions: [Direction?]) -> List<Region> {
+  claim every region in result { region.is_one_sided(directions) }
+  claim are_apart(result)
+
+  var by_root = Map<(Size, Direction), Region>()
+  for index in 0..directions.size {
+    invariant every key, region in by_root {
+      region.direction == key.1 and region.is_one_sided(directions)
+    }
+
+    invariant every _, region in by_root {
+      every member in region.members { member < index }
+    }
+
+    invariant are_apart(by_root.values())
+
+    root = roots[index] else continue
+    direction = directions[index] else continue
+    by_root.get_or_insert((root, direction), Region { direction, members: [] }).members.push(index)
+  }
+
+  by_root.values()
+}
+
+// Leaves out those that are too small.
+fn largest_first(regions: [Region]) -> List<Region> {
+  claim every region in result { region.members.size >= 3 and regions.has(region) }
+  claim if are_apart(regions) { are_apart(result) }
+
+  regions
+    .filter(region => region.members.size >= fewest_readings)
+    .sorted_by(region => -region.members.size)
+}
+
+spec fn Region.is_one_sided(self, directions: [Direction?]) -> Bool {
+  is_rising(@members) and every member in @members {
+    member < directions.size and directions[member] == @direction
+  }
+}
+
+pub spec fn is_rising(members: [Size]) -> Bool {
+  every j in 0..members.size {
+    every i in 0..j { members[i] < members[j] }
+  }
+}
+
+// No reading is in two of the regions.
+pub spec fn are_apart(regions: [Region]) -> Bool {
+  every j in 0..regions.size {
+    every i in 0..j { share_nothing(regions[i].members, regions[j].members) }
+  }
+}
+
+pub spec fn share_nothing(members: [Size], others: [Size]) -> Bool {
+  every member in members {
+    every other in others { member != other }
+  }
 }
 
 fn majority(directions: [Direction?]) -> Direction? {

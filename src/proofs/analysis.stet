@@ -1,0 +1,42 @@
+// Why each region has exactly the readings that bear its number.
+part of analysis
+
+// Just the first `whole` regions have their numbers, and `done` members of the next.
+spec fn are_numbered(numbers: [Int?], found: [regions.Region], whole: Int, done: Int) -> Bool {
+  every index, region in found {
+    every i, number in numbers {
+      (number == index + 1) == any at, member in region.members {
+        member == i and (index < whole or (index == whole and at < done))
+      }
+    }
+  }
+}
+
+spec fn Region.is_made_of(self, region: regions.Region, all: [Finding]) -> Bool {
+  @direction == region.direction and are_picked(@findings, region.members, all)
+}
+
+spec fn are_picked(picked: [Finding], members: [Size], all: [Finding]) -> Bool {
+  picked.size == members.size
+    and every i, member in members { member < all.size and identical(picked[i], all[member]) }
+}
+
+proof fn picking_is_filtering(picked: [Finding], members: [Size], all: [Finding], number: Int) {
+  require are_picked(picked, members, all), regions.is_rising(members)
+  require every i, finding in all { (finding.region == number) == members.has(i) }
+  decreases all.size
+
+  claim identical(picked, all.filter(finding => finding.region == number))
+
+  if all.last() is some(last) {
+    rest = all[..all.size - 1]
+    filter_join(rest, [last], finding => finding.region == number)
+    if last.region == number {
+      kept = members.size - 1
+      prove members[kept] == rest.size
+      picking_is_filtering(picked[..kept], members[..kept], rest, number)
+    } else {
+      picking_is_filtering(picked, members, rest, number)
+    }
+  }
+}

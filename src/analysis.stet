@@ -4,6 +4,7 @@ part proofs/analysis
 import ./comparison { Comparison, Outcome }
 import ./drift { Corrected }
 import ./offset { Offset }
+import ./plane { Range }
 import ./regions
 import ./surface { Surface }
 import ./verdict { Change, Direction, Tally }
@@ -50,6 +51,11 @@ spec fn have_their_readings(described: [Region], findings: [Finding]) -> Bool {
   }
 }
 
+spec fn keeps_to(band: Range, outcome: Outcome) -> Bool {
+  found = outcome.comparison else return true
+  offset.is_clearly_in(band, found)
+}
+
 pub data Analysis {
   surface: Surface,
   findings: List<Finding>,
@@ -92,11 +98,34 @@ pub fn analyze(before: Corrected, after: Corrected, max_gap: F64? = none) -> Ana
     result.offset is some(found) and region.stands_out_from(found)
   }
 
+  // A uniform offset, however large, is found and makes no region.
+  claim every band: Range {
+    if every finding in result.findings { keeps_to(band, finding.outcome) } {
+      result.regions.is_empty()
+        and if result.offset is some(found) { band.admits(found.difference) }
+    }
+  }
+
   earlier = surface.build(before.readings, max_gap)
   calibration = verdict.combine([before.calibration, after.calibration])
   outcomes = after.readings.map(reading => comparison.compare(earlier, reading, calibration))
   overall = offset.estimate(outcomes.filter_map(outcome => outcome.comparison))
   (findings, described) = assess_all(outcomes, overall, earlier)
+  prove every band: Range {
+    if every finding in findings { keeps_to(band, finding.outcome) } {
+      described.is_empty() and if overall is some(found) { band.admits(found.difference) }
+    }
+  } by {
+    prove every i, outcome in outcomes {
+      keeps_to(band, findings[i].outcome) and keeps_to(band, outcome)
+    }
+
+    if overall is some(found) {
+      prove band.admits(found.difference)
+      uniform_makes_no_region(band, found, findings, described)
+    }
+  }
+
   Analysis {
     findings,
     tally: verdict.tally(findings.map(finding => finding.outcome.verdict())),

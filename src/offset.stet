@@ -109,20 +109,23 @@ pub fn estimate(comparisons: [Comparison]) -> Offset? {
   }
 }
 
-// Most of the differences are in the band, and each of those is within its uncertainty of both
-// ends. Each other one is beyond the band by more than its uncertainty.
+// Most of the points are clearly in the band, and each other is beyond it by over its uncertainty.
 spec fn is_clear_majority(band: Range, points: [Comparison]) -> Bool {
   has_most(band, points) and every point in points { is_clearly_in_or_out(band, point) }
 }
 
 spec fn is_clearly_in_or_out(band: Range, point: Comparison) -> Bool {
-  uncertainty = point.budget.without_calibration()
-  (above_high, below_low) = (point.difference - band.high, -(point.difference - band.low))
-  if band.has(point.difference) {
-    above_high.abs() <= uncertainty and below_low.abs() <= uncertainty
-  } else {
-    above_high > uncertainty + 0.001 or below_low > uncertainty + 0.001
-  }
+  threshold = point.budget.without_calibration() + 0.001
+  is_clearly_in(band, point)
+    or (not band.has(point.difference)
+      and (point.difference - band.high > threshold or -(point.difference - band.low) > threshold))
+}
+
+// The point's difference is in the band, and within its uncertainty of both ends.
+pub spec fn is_clearly_in(band: Range, point: Comparison) -> Bool {
+  band.has(point.difference)
+    and (point.difference - band.low).abs() <= point.budget.without_calibration()
+    and (point.difference - band.high).abs() <= point.budget.without_calibration()
 }
 
 spec fn has_most(band: Range, points: [Comparison]) -> Bool {

@@ -1,4 +1,4 @@
-// Why each region has exactly the readings that bear its number.
+// The terms and lemmas that only the proofs about regions use.
 part of analysis
 
 // Just the first `whole` regions have their numbers, and `done` members of the next.
@@ -39,4 +39,39 @@ proof fn picking_is_filtering(picked: [Finding], members: [Size], all: [Finding]
       picking_is_filtering(picked, members, rest, number)
     }
   }
+}
+
+proof fn uniform_makes_no_region(
+  band: Range,
+  overall: Offset,
+  findings: [Finding],
+  described: [Region],
+) {
+  require band.admits(overall.difference),
+    every finding in findings { keeps_to(band, finding.outcome) }
+  require have_their_readings(described, findings),
+    every region in described { region.stands_out_from(overall) }
+
+  claim described.is_empty()
+
+  if described.first() is some(region) {
+    prove keeps_to(band, region.findings[0].outcome)
+    stays_with_offset(band, overall, region.findings[0].outcome, region.direction)
+  }
+}
+
+proof fn stays_with_offset(band: Range, overall: Offset, outcome: Outcome, side: Direction) {
+  require band.admits(overall.difference), keeps_to(band, outcome)
+
+  claim not stands_out(outcome, overall, side)
+
+  if outcome.comparison is some(found) {
+    nearer_than_ends(band, overall.difference, found.difference, found.budget.without_calibration())
+  }
+}
+
+proof fn nearer_than_ends(band: Range, inside: F64, value: F64, limit: F64) {
+  require band.admits(inside), (value - band.low).abs() <= limit, (value - band.high).abs() <= limit
+
+  claim not (value - inside > limit) and not (-(value - inside) > limit)
 }

@@ -82,6 +82,7 @@ pub fn analyze(before: Corrected, after: Corrected, max_gap: F64? = none) -> Ana
     result.tally.of(kind) == result.findings.count(finding => finding.outcome.verdict() == kind)
   }
 
+  claim result.surface.is_built_from(before.readings)
   claim every finding in result.findings { finding.outcome.is_sound(result.surface) }
   claim every finding in result.findings {
     finding.outcome.respects_each_source(before.calibration)

@@ -70,6 +70,11 @@ pub spec fn Outcome.respects_each_source(self, calibration: F64) -> Bool {
 pub fn compare(before: Surface, reading: Reading, calibration: F64) -> Outcome {
   claim identical(result.reading, reading)
   claim result.is_sound(before)
+  claim if result.comparison is some(found) {
+    before.estimate(reading.speed, reading.flow) is some(expected)
+      and identical(found.expected, expected)
+  }
+
   claim result.respects_each_source(calibration)
   claim if result.comparison is some(found) { identical(found.budget.calibration, calibration) }
 

@@ -23,9 +23,7 @@ pub data Location { triangle: Triangle, a: Int, b: Int, c: Int }
 pub fn build(points: [Point], max_gap: F64? = none) -> Mesh {
   claim every triangle in result.triangles { triangle.longest_side() <= result.max_gap }
   claim if max_gap is some(given) { identical(result.max_gap, given) }
-  claim every triangle in result.triangles {
-    triangle.a.is_one_of(points) and triangle.b.is_one_of(points) and triangle.c.is_one_of(points)
-  }
+  claim result.joins(points)
 
   all = delaunay.triangulate(points).map(((a, b, c)) => Triangle {
     a: Corner { node: a, at: points[a] },
@@ -36,6 +34,12 @@ pub fn build(points: [Point], max_gap: F64? = none) -> Mesh {
   limit = max_gap else usual_gap(all)
   triangles = all.filter(triangle => triangle.longest_side() <= limit)
   Mesh { triangles, max_gap: limit, left_out: all.size - triangles.size }
+}
+
+pub spec fn Mesh.joins(self, points: [Point]) -> Bool {
+  every triangle in @triangles {
+    triangle.a.is_one_of(points) and triangle.b.is_one_of(points) and triangle.c.is_one_of(points)
+  }
 }
 
 spec fn Corner.is_one_of(self, points: [Point]) -> Bool {

@@ -24,10 +24,7 @@ pub spec fn Range.admits(self, value: F64) -> Bool { value.is_nan() or @has(valu
 pub fn Range.of(values: [F64]) -> Range {
   require not values.is_empty()
 
-  claim result.low.is_nan()
-    or (values.has(result.low) and every value in values { result.low <= value })
-  claim result.high.is_nan()
-    or (values.has(result.high) and every value in values { value <= result.high })
+  claim result.spans(values)
 
   var range = Range { low: values[0], high: values[0] }
   for value in values {
@@ -37,22 +34,59 @@ pub fn Range.of(values: [F64]) -> Range {
   range
 }
 
+// The ends are the least and the greatest of the values.
+pub spec fn Range.spans(self, values: [F64]) -> Bool {
+  (@low.is_nan() or (values.has(@low) and every value in values { @low <= value }))
+    and (@high.is_nan() or (values.has(@high) and every value in values { value <= @high }))
+}
+
 // Returns none for a point beyond either range.
 pub fn Axes.place(self, speed: F64, flow: F64) -> Point? {
-  claim if result is not none {
-    @speed.low <= speed <= @speed.high and @flow.low <= flow <= @flow.high
+  claim (result is not none) == (@speed.has(speed) and @flow.has(flow))
+  claim if result is some(point) {
+    @speed.rounds(speed, point.x) and @flow.rounds(flow, point.y)
   }
 
   Point { x: try @speed.place(speed), y: try @flow.place(flow) }
 }
 
+// The coordinate is the value's share of the range, to the nearest billionth.
+pub spec fn Range.rounds(self, value: F64, coordinate: Coordinate) -> Bool {
+  length = @high - @low
+  not (length > 0.0 and length.is_finite())
+    or (F64(coordinate) - (value - @low) / length * 1e9).abs() <= 0.501
+}
+
 fn Range.place(self, value: F64) -> Coordinate? {
+  claim (result is not none) == @has(value)
+  claim if result is some(coordinate) { @rounds(value, coordinate) }
+
   if not (@low <= value <= @high) { return none }
+  (@share(value) * F64(extent)).round().to_int(0, extent) else panic("the share is from 0 to 1")
+}
+
+fn Range.share(self, value: F64) -> F64 {
+  length = @high - @low
+  if length == 0.0 { return 0.0 }
+  if length.is_finite() { return (value - @low) / length }
 
   // Halving keeps the differences from overflowing.
-  length = @high / 2.0 - @low / 2.0
-  fraction = if length > 0.0 { (value / 2.0 - @low / 2.0) / length } else { 0.0 }
-  (fraction * F64(extent)).round().to_int(0, extent) else panic("the fraction is from 0 to 1")
+  (value / 2.0 - @low / 2.0) / (@high / 2.0 - @low / 2.0)
+}
+
+// The mean of the points, rounded down.
+pub fn center(points: [Point]) -> Point {
+  claim is_center(result, points)
+
+  Point {
+    x: points.sum(point => Int(point.x)) / points.size,
+    y: points.sum(point => Int(point.y)) / points.size,
+  }
+}
+
+pub spec fn is_center(middle: Point, points: [Point]) -> Bool {
+  0 <= points.sum(point => Int(point.x)) - points.size * middle.x < points.size
+    and 0 <= points.sum(point => Int(point.y)) - points.size * middle.y < points.size
 }
 
 // Twice the triangle's area: positive if a, b and c run counterclockwise, and 0 if they're in line.
@@ -90,9 +124,16 @@ pub fn is_in_circle(a: Point, b: Point, c: Point, p: Point) -> Bool {
 // first point is within `repeat_radius`, or else starts a group.
 pub fn group_repeats(points: [Point]) -> List<List<Size>> {
   claim result.is_empty() == points.is_empty()
+  claim result.sum(group => group.size) == points.size
+  claim every group in result { are_repeats(group, points) }
 
   var groups = List<List<Size>>(), groups_by_cell = Map<(Int, Int), List<Size>>()
   for index, point in points {
+    invariant groups.sum(group => group.size) == index
+    invariant every group in groups {
+      are_repeats(group, points) and every member in group { member < index }
+    }
+
     (column, row) = (point.x / repeat_radius, point.y / repeat_radius)
     var nearby = List<Size>()
     for x in column - 1..=column + 1 {
@@ -111,4 +152,14 @@ pub fn group_repeats(points: [Point]) -> List<List<Size>> {
   }
 
   groups
+}
+
+// These are indexes of different points, all within 0.5% of the range from the first.
+pub spec fn are_repeats(group: [Size], points: [Point]) -> Bool {
+  group.size > 0
+    and (every index in group { index < points.size })
+    and (every i in 1..group.size { group[i - 1] < group[i] })
+    and every index in group {
+      squared_distance(points[group[0]], points[index]) <= 5_000_000 * 5_000_000
+    }
 }

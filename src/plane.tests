@@ -35,3 +35,8 @@ test "each point is in one group, and near its first point" (cells: List<(u8, u8
     expect groups[..i].all(other => distance(points[other[0]], points[group[0]]) > 0.005)
   }
 }
+
+test "the narrowest range still has two ends" {
+  axes = Axes { speed: Range.of([0.0, 5e-324]), flow: Range.of([0.0, 3.0]) }
+  expect axes.place(5e-324, 2.0) == at(extent, 666_666_667)
+}

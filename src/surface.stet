@@ -22,6 +22,8 @@ pub type Surface {
   pub readonly mesh: Mesh,
   curvatures: List<Curvature?>,  // one for each node
   roughness: Roughness,
+  places: ProofOnly<List<Point>>,       // one for each reading
+  groups: ProofOnly<List<List<Size>>>,  // for each node, the indexes of its readings
 }
 
 // What the first campaign would have measured at a point.
@@ -43,34 +45,68 @@ pub fn Estimate.main_node(self) -> Size {
 pub fn build(readings: [Reading], max_gap: F64? = none) -> Surface {
   require not readings.is_empty()
 
-  axes = Axes {
-    speed: Range.of(readings.map(reading => reading.speed)),
-    flow: Range.of(readings.map(reading => reading.flow)),
-  }
+  claim result.is_built_from(readings)
+  claim if max_gap is some(given) { identical(result.mesh.max_gap, given) }
 
+  axes = axes_of(readings)
   places = readings.map(
     reading => axes.place(reading.speed, reading.flow) else panic("the axes span every reading")
   )
-  nodes = plane.group_repeats(places)
-    .map(group => average(group.map(i => readings[i]), group.map(i => places[i])))
+  groups = plane.group_repeats(places)
+  nodes = groups.map(group => average(group.map(i => readings[i]), group.map(i => places[i])))
   region = mesh.build(nodes.map(node => node.at), max_gap)
   neighbors = region.neighbors(nodes.size)
   curvatures = List.filled_by(nodes.size, node => curvature_at(node, nodes, neighbors))
-  Surface { axes, nodes, mesh: region, curvatures, roughness: roughness.measure(nodes, region) }
+  Surface {
+    axes,
+    nodes,
+    mesh: region,
+    curvatures,
+    roughness: roughness.measure(nodes, region),
+    places: proof_only(places),
+    groups: proof_only(groups),
+  }
+}
+
+// The axes are the readings' ranges, each node is at the center of some repeats among the readings,
+// and the mesh joins those nodes.
+pub spec fn Surface.is_built_from(self, readings: [Reading]) -> Bool {
+  are_ranges_of(@axes, readings)
+    and @places.size == readings.size
+    and (every i, reading in readings { @axes.place(reading.speed, reading.flow) == @places[i] })
+    and @groups.size == @nodes.size
+    and (every i, group in @groups {
+      plane.are_repeats(group, @places)
+        and plane.is_center(@nodes[i].at, group.map(index => @places[index]))
+    })
+    and @mesh.joins(@nodes.map(node => node.at))
+}
+
+fn axes_of(readings: [Reading]) -> Axes {
+  claim are_ranges_of(result, readings)
+
+  Axes {
+    speed: Range.of(readings.map(reading => reading.speed)),
+    flow: Range.of(readings.map(reading => reading.flow)),
+  }
+}
+
+spec fn are_ranges_of(axes: Axes, readings: [Reading]) -> Bool {
+  axes.speed.spans(readings.map(reading => reading.speed))
+    and axes.flow.spans(readings.map(reading => reading.flow))
 }
 
 // Repeats that are taken in a row share their errors, so averaging doesn't shrink the uncertainty.
 // It grows if they disagree.
 fn average(repeats: [Reading], places: [Point]) -> Node {
+  claim plane.is_center(result.at, places)
+
   count = F64(repeats.size)
   efficiency = repeats.sum(reading => reading.efficiency) / count
   variance = repeats.sum(reading => (reading.efficiency - efficiency).powi(2)) / count
   Node {
     name: repeats[0].name(),
-    at: Point {
-      x: places.sum(place => Int(place.x)) / places.size,
-      y: places.sum(place => Int(place.y)) / places.size,
-    },
+    at: plane.center(places),
     efficiency,
     uncertainty: max(repeats.sum(reading => reading.uncertainty) / count, 2.0 * variance.sqrt()),
     drift_uncertainty: repeats.sum(reading => reading.drift_uncertainty) / count,
@@ -96,12 +132,19 @@ pub spec fn Surface.covers(self, speed: F64, flow: F64) -> Bool {
 
 pub fn Surface.estimate(self, speed: F64, flow: F64) -> Estimate? {
   claim (result is not none) == @covers(speed, flow)
+  claim if result is some(found) {
+    @axes.place(speed, flow) == found.at
+      and @mesh.locate(found.at) is some(location)
+      and identical(found.shares, location.shares())
+  }
 
   point = try @axes.place(speed, flow)
   @interpolate(try @mesh.locate(point), point)
 }
 
 fn Surface.interpolate(self, location: Location, point: Point) -> Estimate {
+  claim result.at == point and identical(result.shares, location.shares())
+
   shares = location.shares()
   flat = @blend(shares, node => node.efficiency)
 

@@ -22,8 +22,8 @@ pub type Surface {
   pub readonly mesh: Mesh,
   curvatures: List<Curvature?>,  // one for each node
   roughness: Roughness,
-  places: ProofOnly<List<Point>>,       // one for each reading
-  groups: ProofOnly<List<List<Size>>>,  // for each node, the indexes of its readings
+  pub readonly places: ProofOnly<List<Point>>,       // one for each reading
+  pub readonly groups: ProofOnly<List<List<Size>>>,  // for each node, the indexes of its readings
 }
 
 // What the first campaign would have measured at a point.

@@ -85,6 +85,13 @@ pub fn analyze(before: Corrected, after: Corrected, max_gap: F64? = none) -> Ana
   claim result.surface.is_built_from(before.readings)
   claim every finding in result.findings { finding.outcome.is_sound(result.surface) }
   claim every finding in result.findings {
+    finding.outcome.is_budgeted(result.surface, verdict.combine([
+      before.calibration,
+      after.calibration,
+    ]))
+  }
+
+  claim every finding in result.findings {
     finding.outcome.respects_each_source(before.calibration)
       and finding.outcome.respects_each_source(after.calibration)
   }

@@ -66,17 +66,27 @@ pub spec fn Outcome.respects_each_source(self, calibration: F64) -> Bool {
   }
 }
 
+// The point is compared with the surface at its own speed and flow. Its budget has both campaigns'
+// uncertainties and nothing else, so interpolation adds none at an earlier point.
+pub spec fn Outcome.is_budgeted(self, before: Surface, calibration: F64) -> Bool {
+  Comparison { expected, budget, .. } = @comparison else return true
+  identical(before.estimate(@reading.speed, @reading.flow), some(expected))
+    and before.is_exact_at_nodes(expected)
+    and identical(budget.measurement, verdict.combine([expected.uncertainty, @reading.uncertainty]))
+    and identical(budget.drift, verdict.combine([
+      expected.drift_uncertainty,
+      @reading.drift_uncertainty,
+    ]))
+    and identical(budget.interpolation, expected.interpolation_uncertainty)
+    and identical(budget.calibration, calibration)
+}
+
 // `calibration` is the uncertainty that all of the differences share.
 pub fn compare(before: Surface, reading: Reading, calibration: F64) -> Outcome {
   claim identical(result.reading, reading)
   claim result.is_sound(before)
-  claim if result.comparison is some(found) {
-    before.estimate(reading.speed, reading.flow) is some(expected)
-      and identical(found.expected, expected)
-  }
-
+  claim result.is_budgeted(before, calibration)
   claim result.respects_each_source(calibration)
-  claim if result.comparison is some(found) { identical(found.budget.calibration, calibration) }
 
   expected = before.estimate(reading.speed, reading.flow)
     else return Outcome { reading, comparison: none }

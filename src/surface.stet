@@ -20,11 +20,13 @@ pub type Surface {
   pub readonly axes: Axes,
   pub readonly nodes: List<Node>,
   pub readonly mesh: Mesh,
+  nodes_by_place: Map<Point, Size>,
   curvatures: List<Curvature?>,  // one for each node
   roughness: Roughness,
   pub readonly places: ProofOnly<List<Point>>,       // one for each reading
   pub readonly groups: ProofOnly<List<List<Size>>>,  // for each node, the indexes of its readings
 }
+  claim is_index_of(@nodes_by_place, @nodes)
 
 // What the first campaign would have measured at a point.
 pub data Estimate {
@@ -61,6 +63,7 @@ pub fn build(readings: [Reading], max_gap: F64? = none) -> Surface {
     axes,
     nodes,
     mesh: region,
+    nodes_by_place: index_by_place(nodes),
     curvatures,
     roughness: roughness.measure(nodes, region),
     places: proof_only(places),
@@ -113,6 +116,22 @@ fn average(repeats: [Reading], places: [Point]) -> Node {
   }
 }
 
+fn index_by_place(nodes: [Node]) -> Map<Point, Size> {
+  claim is_index_of(result, nodes)
+
+  var by_place = Map<Point, Size>()
+  for index, node in nodes {
+    if not by_place.has(node.at) { by_place[node.at] = index }
+  }
+
+  by_place
+}
+
+spec fn is_index_of(by_place: Map<Point, Size>, nodes: [Node]) -> Bool {
+  (every node in nodes { by_place.has(node.at) })
+    and every place, index in by_place { index < nodes.size and nodes[index].at == place }
+}
+
 fn curvature_at(center: Size, nodes: [Node], neighbors: [Set<Size>]) -> Curvature? {
   var nearby = copy neighbors[center]
   for _ in 2..=max_rings {
@@ -138,8 +157,32 @@ pub fn Surface.estimate(self, speed: F64, flow: F64) -> Estimate? {
       and identical(found.shares, location.shares())
   }
 
+  claim if result is some(found) { @is_exact_at_nodes(found) }
+
   point = try @axes.place(speed, flow)
-  @interpolate(try @mesh.locate(point), point)
+  between = @interpolate(try @mesh.locate(point), point)
+
+  // However rough the hill is around a node, nothing has to be guessed at the node itself.
+  index = @nodes_by_place.get(point) else return between
+  node = @nodes[index]
+  Estimate {
+    ..between,
+    efficiency: node.efficiency,
+    uncertainty: node.uncertainty,
+    drift_uncertainty: node.drift_uncertainty,
+    interpolation_uncertainty: 0.0,
+  }
+}
+
+// At an earlier operating point, the estimate is just what was measured there.
+pub spec fn Surface.is_exact_at_nodes(self, found: Estimate) -> Bool {
+  (every node in @nodes { node.at != found.at }) or any node in @nodes {
+    node.at == found.at
+      and identical(found.efficiency, node.efficiency)
+      and identical(found.uncertainty, node.uncertainty)
+      and identical(found.drift_uncertainty, node.drift_uncertainty)
+      and found.interpolation_uncertainty == 0.0
+  }
 }
 
 fn Surface.interpolate(self, location: Location, point: Point) -> Estimate {

@@ -62,3 +62,33 @@ test "two sweeps show a crest between equal readings" {
   expect not found.knows_curvature and found.efficiency.is_near(89.5, 1e-6)
   expect 0.5 < found.interpolation_uncertainty <= 1.0
 }
+
+type Heights = List<u8> where it.size == 25
+
+test "on any hill, interpolation's uncertainty fades out toward each node" (heights: Heights) {
+  readings = grid(
+    5,
+    0.0,
+    (speed, flow) => 70.0 + F64(heights[(4.0 * speed + 20.0 * flow).to_int_clamped()]) / 10.0,
+  )
+  surface = build(readings)
+  for earlier in readings {
+    (speed, flow) =
+      (earlier.speed + (0.4 - earlier.speed) * 1e-7, earlier.flow + (0.4 - earlier.flow) * 1e-7)
+    found = surface.estimate(speed, flow) else panic("the point is inside")
+    expect surface.nodes.all(node => node.at != found.at)
+    expect found.efficiency.is_near(earlier.efficiency, 1e-3)
+      and found.interpolation_uncertainty < 1e-3
+  }
+}
+
+test "between nodes, their uncertainties are blended, and don't average out" {
+  readings = [
+    Reading { ..reading(0.0, 0.0, 90.0), uncertainty: 0.1, drift_uncertainty: 0.04 },
+    Reading { ..reading(1.0, 0.0, 90.0), uncertainty: 0.2, drift_uncertainty: 0.0 },
+    Reading { ..reading(0.0, 1.0, 90.0), uncertainty: 0.3, drift_uncertainty: 0.1 },
+    Reading { ..reading(0.0, 1.0, 90.0), uncertainty: 0.5, drift_uncertainty: 0.3 },
+  ]
+  found = estimate_at(readings, 0.25, 0.25)
+  expect found.uncertainty.is_near(0.2, 1e-9) and found.drift_uncertainty.is_near(0.07, 1e-9)
+}

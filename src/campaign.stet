@@ -27,7 +27,24 @@ pub fn Reading.name(self) -> Text {
   if @id.is_empty() { "line {@line}" } else { @id }
 }
 
+// How many rows the file has below its header, not counting those that are wholly blank.
+pub spec fn row_count(text: Str, separator: csv.Separator) -> Int {
+  table = csv.table_of(csv.without_bom(text, true), separator)
+  if table.size == 0 { 0 } else { count_filled(table[1..]) }
+}
+
+spec fn count_filled(rows: [List<List<u8>>]) -> Int { rows.count(cells => not is_blank_row(cells)) }
+
+spec fn is_blank_row(cells: [List<u8>]) -> Bool {
+  every cell in cells {
+    every char in utf8_chars(cell) { is_blank_char(char) }
+  }
+}
+
 pub fn parse(text: Str, formulas: Rescaling) -> Campaign {
+  claim if succeeds { result.readings.size == row_count(text, result.separator) }
+  claim if succeeds { result.separator == csv.guess_separator(text) }
+
   campaign = read_rows(text, formulas) catch csv.ParseError(e) {
     fail Problem.at(e.line, "{e.kind.message()}")
   }
@@ -41,8 +58,12 @@ pub fn parse(text: Str, formulas: Rescaling) -> Campaign {
 }
 
 fn read_rows(text: Str, formulas: Rescaling) -> Campaign {
+  claim if succeeds { result.readings.size == row_count(text, result.separator) }
+  claim if succeeds { result.separator == csv.guess_separator(text) }
+
   separator = csv.guess_separator(text)
   var rows = csv.named_reader(text, separator)
+  proof csv.table_splits_at_first_record(rows.names, csv.without_bom(text, true), separator)
   rows.rename_columns(name => name.trim())
   columns = formulas.columns()
   if columns.first_where(name => not rows.names.has(name)) is some(name) {
@@ -51,6 +72,12 @@ fn read_rows(text: Str, formulas: Rescaling) -> Campaign {
 
   var campaign = Campaign { readings: [], separator }, has_dates: Bool? = none
   while rows.next() {
+    invariant campaign.separator == separator
+      and rows.separator_byte() == separator
+      and not rows.is_exact()
+    invariant campaign.readings.size + count_filled(csv.table_of(rows.remaining(), separator))
+      == row_count(text, separator)
+
     if rows.row.all(cell => cell.is_blank()) { continue }  // Spreadsheets leave such rows.
     quantities = formulas.apply(read_numbers(rows, columns, separator), rows.line)
     check_ranges(quantities, rows.line)

@@ -10,16 +10,62 @@ const headings: List<Text> = [
 
 // With semicolons, the numbers get decimal commas, as a Norwegian spreadsheet expects.
 pub fn write(findings: [Finding], separator: csv.Separator) -> Text {
+  claim lists(result, findings, separator)
+
   var writer = csv.Writer.for_people(separator, [:general, :words])
-  writer.write_row(headings)
-  for finding in findings {
-    writer.write_row(cells(finding, if separator == ';' { "," } else { "." }))
+  spec var table: List<List<Text>> = []
+  add_row(edit writer, headings, proof_only(table))
+  spec table = [headings]
+  for index, finding in findings {
+    invariant table.size == index + 1 and every row in table { row.size == 13 }
+    invariant every i in 0..index { are_cells_of(findings[i], table[i + 1]) }
+    invariant has_written(writer, table) and writer.separator_byte() == separator
+
+    row = cells(finding, if separator == ';' { "," } else { "." })
+    add_row(edit writer, row, proof_only(table))
+    spec table = table + [row]
   }
 
-  "\u{feff}{writer.take_text()}"
+  text = writer.take_text()
+  proof csv.written_table_reads_back(text, table, separator, true)
+  "\u{feff}{text}"
+}
+
+// Read back as CSV, the text has a row for each finding, in order, with its id and its verdict.
+pub spec fn lists(text: Str, findings: [Finding], separator: csv.Separator) -> Bool {
+  table = csv.table_of(csv.without_bom(text, true), separator)
+  table.size == findings.size + 1 and every i, finding in findings {
+    table[i + 1].size == 13
+      and csv.reads_back_as(table[i + 1][1], finding.outcome.reading.id, true)
+      and csv.reads_back_as(table[i + 1][8], finding.outcome.verdict().words, true)
+  }
+}
+
+spec fn are_cells_of(finding: Finding, row: [Text]) -> Bool {
+  row.size == 13
+    and row[1] == finding.outcome.reading.id
+    and row[8] == finding.outcome.verdict().words
+}
+
+spec fn has_written(writer: csv.Writer, table: [List<Text>]) -> Bool {
+  writer.escapes_formulas()
+    and csv.is_written_table(writer.pending_text(), table, writer.separator_byte(), true)
+}
+
+fn add_row(edit writer: csv.Writer, row: List<Text>, table: ProofOnly<List<List<Text>>>) {
+  proved require has_written(writer, table) and row.size > 0
+
+  claim has_written(writer, table + [row])
+    and writer.separator_byte() == (old writer).separator_byte()
+
+  spec earlier = writer.pending_text()
+  writer.write_row(row)
+  proof csv.written_table_grows(writer.pending_text(), earlier, table + [row], table.size, writer)
 }
 
 fn cells(finding: Finding, decimal_mark: Str) -> List<Text> {
+  claim are_cells_of(finding, result)
+
   reading = finding.outcome.reading
   comparison = finding.outcome.comparison
   [

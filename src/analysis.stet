@@ -7,7 +7,7 @@ import ./offset { Offset }
 import ./plane { Range }
 import ./regions
 import ./surface { Surface }
-import ./verdict { Change, Direction, Tally }
+import ./verdict { Change, Direction, Tally, Verdict }
 
 // A verdict is borderline if the difference is within this fraction of its uncertainty's edge.
 const borderline_margin = 0.15
@@ -64,6 +64,14 @@ pub data Analysis {
   regions: List<Region>,
 }
 
+pub spec fn Analysis.is_tallied(self) -> Bool {
+  every kind: Verdict { @tally.of(kind) == count_verdicts(@findings, kind) }
+}
+
+pub spec fn count_verdicts(findings: [Finding], kind: Verdict) -> Int {
+  findings.count(finding => finding.outcome.verdict() == kind)
+}
+
 pub fn analyze(before: Corrected, after: Corrected, max_gap: F64? = none) -> Analysis {
   require not before.readings.is_empty()
 
@@ -78,9 +86,7 @@ pub fn analyze(before: Corrected, after: Corrected, max_gap: F64? = none) -> Ana
       + result.tally.indistinguishable
       + result.tally.not_comparable
     == after.readings.size
-  claim every kind: verdict.Verdict {
-    result.tally.of(kind) == result.findings.count(finding => finding.outcome.verdict() == kind)
-  }
+  claim result.is_tallied()
 
   claim result.surface.is_built_from(before.readings)
   claim every finding in result.findings { finding.outcome.is_sound(result.surface) }

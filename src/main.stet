@@ -2,6 +2,7 @@
 //
 // Reads the files, passes them to the modules that do the work, and prints the report.
 import cli
+import csv
 import io
 import system
 import ./analysis
@@ -63,7 +64,29 @@ fn save_points(file: cli.File, text: Str, options: Options) {
   }
 }
 
+fn print_report(text: Str) {
+  claim if succeeds { io.printed() == text.bytes }
+
+  io.with_stdout(print => print(text)) catch e {
+    fail Failure.write_failed("the report is incomplete: {e.text()}")
+  }
+}
+
 fn run(options: Options) {
+  // There's a finding for each row of the later file, and those are what's counted and listed.
+  claim if succeeds {
+    any analysis.analyze(_, _, _) returned found {
+      (any io.read_text(path, _) returned text {
+        path == options.after.path()
+          and found.findings.size == campaign.row_count(text, csv.guess_separator(text))
+      })
+        and (any print_report(text) returned _ { text.contains(report.counts_of(found.findings)) })
+        and (options.points is none or any save_points(_, text, _) returned _ {
+          any separator: csv.Separator { sheet.lists(text, found.findings, separator) }
+        })
+    }
+  }
+
   formulas = load(options.formulas, text => rescaling.parse(text))
   before = load(options.before, text => drift.correct(campaign.parse(text, formulas.before)))
   (after, separator) = load(options.after, text => {
@@ -76,9 +99,7 @@ fn run(options: Options) {
     save_points(file, sheet.write(found.findings, separator), options)
   }
 
-  io.with_stdout(print => print(report.write(before, after, found))) catch e {
-    fail Failure.write_failed("the report is incomplete: {e.text()}")
-  }
+  print_report(report.write(before, after, found))
 }
 
 fn report_error(exit_code: u8, message: Str) -> u8 {

@@ -137,6 +137,38 @@ test "--points has one row for each later point" with scenarios {
   })
 }
 
+// Rows of a later campaign, and their verdicts against `before`.
+table Row | cells: Str     | verdict: Str? {
+  gained  | "1.5,2.5,84.3" | "better"
+  lost    | "3,3,85.7"     | "worse"
+  within  | "1,1,82.2"     | "indistinguishable"
+  outside | "3.001,2,99"   | "not comparable"
+  blank   | " ,,"          | none
+}
+
+test "each row gets its own verdict, in the report and in --points" (others: List<Row>)
+    with scenarios {
+  with_tool(() => {
+    var text = "id,n,q,eta", expected = List<List<Text>>()
+    for index, row in others + [Row.outside] {
+      id: Text = if row == :blank { "" } else { "p, {index}" }
+      text += "\n\"{id}\",{row.cells}"
+      if row.verdict is some(words) { expected.push(["{index + 2}", id, words]) }
+    }
+
+    write_file("after", text)
+    printed = run_command("f before after --points out").stdout
+      .lines()
+      .map(line => line.words().list().join(" "))
+    saved = csv.rows(read_file("out") else "", ',')
+    expect saved.size == expected.size + 1 and printed.has("Later points: {expected.size}")
+    for i, cells in saved[1..] { expect expected[i] == [cells[0], cells[1], cells[8]] }
+    for words in Row.all.filter_map(row => row.verdict) {
+      expect printed.has("{words} {expected.count(cells => cells[2] == words)}")
+    }
+  })
+}
+
 test "--points follows a file with semicolons and decimal commas" with scenarios {
   with_tool(() => {
     write_file("norsk", after.replace(",", ";").replace(".", ","))

@@ -13,16 +13,29 @@ import ./verdict { Change, Tally, Verdict }
 const max_listed = 15
 
 pub fn write(before: Corrected, after: Corrected, found: Analysis) -> Text {
-  sections: List<Text> = [
+  proved require found.is_tallied()
+
+  claim result.contains(counts_of(found.findings))
+
+  opening: List<Text> = [
     campaign_line("Before", before) + campaign_line("After", after) + mesh_lines(found.surface),
     "Differences are after minus before, in percentage points, with ± at 95%.\n",
     offset_section(found.offset),
-    tally_section(found.tally, after.readings.size),
+  ]
+  closing: List<Text> = [
     regions_section(found.regions),
     remeasure_section(found.findings),
     cautions("before", before) + cautions("after", after) + curvature_caution(found.findings),
   ]
 
+  start = join_sections(opening) + "\n"
+  counts = tally_section(found)
+  text = start + counts + "\n" + join_sections(closing)
+  prove appears_at(text, counts, start.size)
+  text
+}
+
+fn join_sections(sections: [Text]) -> Text {
   sections.filter(section => not section.is_empty()).join("\n")
 }
 
@@ -59,10 +72,39 @@ fn offset_section(overall: Offset?) -> Text {
   text
 }
 
-fn tally_section(tally: Tally, total: Int) -> Text {
-  var rows = List<List<Text>>()
-  for kind in Verdict.all { rows.push([kind.words, "{tally.of(kind).with_commas()}"]) }
-  "Later points: {total.with_commas()}\n{indented_table(rows, [:left, :right])}"
+fn tally_section(found: Analysis) -> Text {
+  proved require found.is_tallied()
+
+  claim result == counts_of(found.findings)
+
+  tally = found.tally
+  most = max(max(tally.better, tally.worse), max(tally.indistinguishable, tally.not_comparable))
+  width = most.with_commas().size
+  "Later points: {found.findings.size.with_commas()}\n"
+    + "  better             {tally.better.with_commas().pad_start(width)}\n"
+    + "  worse              {tally.worse.with_commas().pad_start(width)}\n"
+    + "  indistinguishable  {tally.indistinguishable.with_commas().pad_start(width)}\n"
+    + "  not comparable     {tally.not_comparable.with_commas().pad_start(width)}\n"
+}
+
+// The lines that say how many findings there are, and how many of them have each verdict.
+pub spec fn counts_of(findings: [Finding]) -> [u8] {
+  better = analysis.count_verdicts(findings, :better)
+  worse = analysis.count_verdicts(findings, :worse)
+  same = analysis.count_verdicts(findings, :indistinguishable)
+  outside = analysis.count_verdicts(findings, :not_comparable)
+  width = decimal_with_commas(max(max(better, worse), max(same, outside))).size
+  "Later points: "
+    + decimal_with_commas(findings.size)
+    + "\n"
+    + count_line("  better             ", better, width)
+    + count_line("  worse              ", worse, width)
+    + count_line("  indistinguishable  ", same, width)
+    + count_line("  not comparable     ", outside, width)
+}
+
+spec fn count_line(label: [u8], count: Int, width: Int) -> [u8] {
+  label + decimal_with_commas(count).pad_start(width, ' ') + "\n"
 }
 
 fn regions_section(regions: [Region]) -> Text {

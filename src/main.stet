@@ -50,8 +50,23 @@ fn is_an_input(file: cli.File, options: Options) -> Bool {
     or io.is_same_file(file.path(), options.after.path())
 }
 
+spec fn is_known_to_differ(file: cli.File, input: cli.File) -> Bool {
+  io.is_same_file(file.path(), input.path()) returned false
+}
+
+// No file is written but the one that --points names.
+claim never uses files except [files.read, save_points]
+
 fn save_points(file: cli.File, text: Str, options: Options) {
   claim before io.save_or_print { is_an_input returned false }
+  claim before io.save_or_print(out, _) {
+    out == file.path()
+      and is_known_to_differ(file, options.formulas)
+      and is_known_to_differ(file, options.before)
+      and is_known_to_differ(file, options.after)
+  }
+
+  claim never uses files except [files.read, io.save_or_print]
 
   {
     if is_an_input(file, options) {

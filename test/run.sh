@@ -29,5 +29,17 @@ expect_text err 'three.csv:1: '
 expect_exit 2 "$PROGRAM" formulas three.csv missing
 expect_text err 'no such file or folder'
 
+# An input isn't overwritten under another name either.
+cp three.csv original
+ln -s three.csv soft
+ln three.csv hard
+for name in soft hard "$PWD/three.csv"; do
+  expect_exit 2 "$PROGRAM" formulas original three.csv --points "$name"
+  expect_text err 'would overwrite an input'
+  expect_exit 2 "$PROGRAM" formulas "$name" original --points three.csv
+  expect_text err 'would overwrite an input'
+  cmp three.csv original
+done
+
 expect_exit 0 "$PROGRAM" --help
 expect_text out usage

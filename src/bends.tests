@@ -235,3 +235,69 @@ test "a small gain is still found at the earlier points, even in a bend" {
     turbine.compare(places, in_bend, edit rng, gain: 0.25)
   }))
 }
+
+// The later campaign has gained only above this flow.
+const high_flow = 0.72
+
+fn Turbine.compare_with_local_gain(
+  self,
+  before: [(F64, F64)],
+  after: [(F64, F64)],
+  edit rng: Rng,
+  gain: F64,
+) -> Analysis {
+  var later = @measure(after, edit rng)
+  for edit point in later.readings {
+    if point.flow > high_flow { point.efficiency += gain }
+  }
+
+  analysis.analyze(@measure(before, edit rng), later)
+}
+
+// Regions above the offset have four fifths of the compared points that gained, and few others.
+fn shows_local_gain(result: Analysis) -> Bool {
+  gained = result.findings.count(
+    found => found.local is not none and found.outcome.reading.flow > high_flow
+  )
+  above =
+    result.regions.filter(region => region.direction == :above).flat_map(region => region.findings)
+  right = above.count(found => found.outcome.reading.flow > high_flow)
+  right > 0 and 5 * right >= 4 * max(gained, above.size)
+}
+
+fn expect_region(results: [Analysis]) {
+  expect 20 * results.count(result => not shows_local_gain(result)) <= seed_count
+}
+
+test "a small local gain makes a region on a smooth hill" {
+  set_time_limit(120s)
+  plan = each(Plan.square, Plan.oblong, Plan.uneven, Plan.five_sweeps)
+  expect_region(trials((edit rng) => {
+    turbine = Turbine { ..draw_turbine(plan, :along_flow, edit rng), height: 0.0 }
+    turbine.compare_with_local_gain(plan.places(edit rng), anywhere(edit rng), edit rng, 0.3)
+  }))
+}
+
+test "a small local gain makes a region at the earlier points, even in a bend" {
+  set_time_limit(120s)
+  plan = each(Plan.all)
+  expect_region(trials((edit rng) => {
+    turbine = Turbine { ..draw_turbine(plan, :along_flow, edit rng), center: (0.0, 0.8) }
+    places = plan.places(edit rng)
+    turbine.compare_with_local_gain(places, places, edit rng, 0.3)
+  }))
+}
+
+test "a larger local gain makes a region away from a part-load dip" {
+  set_time_limit(120s)
+  plan = each(Plan.square, Plan.oblong, Plan.uneven, Plan.five_sweeps)
+  expect_region(trials((edit rng) => {
+    turbine = Turbine {
+      ..draw_turbine(plan, :along_flow, edit rng),
+      center: (0.0, 0.3),
+      height: -2.0,
+    }
+
+    turbine.compare_with_local_gain(plan.places(edit rng), anywhere(edit rng), edit rng, 0.5)
+  }))
+}

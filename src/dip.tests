@@ -77,6 +77,25 @@ test "a gain away from the dip is the only region" {
   }
 }
 
+// README.md gives this limit.
+test "a gain within the ± that the dip gives the offset is better, but makes no region" {
+  result = changed_to((n, q) => dipped(n, q) + if q > 9.0 { 0.25 } else { 0.0 })
+  expect result.tally == Tally { better: 8, indistinguishable: 32 } and result.regions.is_empty()
+  expect result.offset is some(found) and found.change().uncertainty.is_near(0.249, 0.001)
+
+  larger = changed_to((n, q) => dipped(n, q) + if q > 9.0 { 0.3 } else { 0.0 })
+  expect larger.regions.map(region => region.findings.size) == [8]
+}
+
+test "without the dip, a small local gain makes a region" {
+  result = analysis.analyze(
+    measure(earlier, smooth),
+    measure(later, (n, q) => smooth(n, q) + if q > 9.0 { 0.15 } else { 0.0 }),
+  )
+  expect result.regions.size == 1
+  expect result.findings.all(found => (found.region == 1) == (found.outcome.reading.flow > 9.0))
+}
+
 test "without the dip, a small gain is found everywhere" {
   result = analysis.analyze(measure(earlier, smooth), measure(later, (n, q) => smooth(n, q) + 0.3))
   expect result.tally == Tally { better: 40 } and result.regions.is_empty()

@@ -1,3 +1,4 @@
+import arrays
 import ./campaign { Campaign, Reading }
 import ./rig { grid, hill, reading }
 
@@ -64,4 +65,58 @@ test "a region that one bad earlier reading could explain names it" {
 test "a first campaign without an area compares nothing" {
   analysis = analyzed([reading(0.0, 0.0, 90.0), reading(1.0, 1.0, 90.0)], level(95.0))
   expect analysis.tally == Tally { not_comparable: 25 } and analysis.offset is none
+}
+
+// The reference is read first and in the middle, and the times are uneven.
+fn drifting(points: [Reading], total: F64) -> List<Reading> {
+  reference = Reading { ..points[7], reference: "R" }
+  readings = [reference] + points[..10] + [reference] + points[10..]
+  List.filled_by(readings.size, i => {
+    progress = (F64(i) / F64(readings.size - 1)).powi(2)
+    Reading {
+      ..readings[i],
+      time: 500.0 + 90.0 * progress,
+      efficiency: readings[i].efficiency + total * progress,
+    }
+  })
+}
+
+test "steady drift of any size, in either campaign, leaves no difference" (first: i8, second: i8) {
+  analysis = analyzed(
+    drifting(grid(5, 0.0, hill), F64(first) / 20.0),
+    drifting(grid(4, 0.1, hill), F64(second) / 20.0),
+  )
+  expect analysis.tally == Tally { indistinguishable: 18 } and analysis.regions.is_empty()
+  for finding in analysis.findings {
+    expect finding.outcome.comparison is some(found) and found.difference.is_near(0.0, 1e-6)
+  }
+}
+
+fn quadratic(terms: [i8; 5], x: F64, y: F64) -> F64 {
+  [a, b, c, d, e] = arrays.map(terms, term => F64(term) / 10.0)
+  30.0 + a * x + b * y + c * x * x + d * x * y + e * y * y
+}
+
+test "on any quadratic hill, a uniform change is the offset and no region" (
+  terms: [i8; 5],
+  tenths: i8,
+) {
+  gain = F64(tenths) / 10.0
+  analysis = analyzed(
+    grid(5, 0.0, (speed, flow) => quadratic(terms, speed, flow)),
+    grid(6, 0.07, (speed, flow) => quadratic(terms, speed, flow) + gain),
+  )
+  found = analysis.offset else panic("the points are inside")
+  expect found.difference.is_near(gain, 1e-6) and found.agreeing == 36
+  expect analysis.regions.is_empty()
+}
+
+// README.md gives this limit.
+test "a change that no point can show is averaged into the offset" {
+  analysis =
+    analyzed(level(90.0), grid(5, 0.0, (speed, _) => if speed < 0.3 { 90.1 } else { 90.0 }))
+  expect analysis.tally == Tally { indistinguishable: 25 }
+  expect analysis.offset is some(found)
+    and found.difference.is_near(0.04, 1e-9)
+    and found.verdict() == :better
 }

@@ -124,6 +124,14 @@ pub fn analyze(before: Corrected, after: Corrected, max_gap: F64? = none) -> Ana
   calibration = verdict.combine([before.calibration, after.calibration])
   outcomes = after.readings.map(reading => comparison.compare(earlier, reading, calibration))
   overall = offset.estimate(outcomes.filter_map(outcome => outcome.comparison))
+
+  // Every point has both campaigns' calibration, and so the offset does.
+  prove if overall is some(found) { verdict.allows_for(found.budget.calibration, calibration) } by {
+    prove every point in outcomes.filter_map(outcome => outcome.comparison) {
+      verdict.allows_for(point.budget.calibration, calibration)
+    }
+  }
+
   (findings, described) = assess_all(outcomes, overall, earlier)
   prove every band: Range {
     if every finding in findings { keeps_to(band, finding.outcome) } {

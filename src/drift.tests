@@ -50,3 +50,21 @@ test "a label on two different operating points is refused" {
   expect corrected([at(0.0, 90.0, "no"), at(1.0, 80.0, "no", speed: 1.03)]) fails Problem { .. }
   expect corrected([at(0.0, 90.0, "A"), at(1.0, 90.0, "A", speed: 1.01)]).drift is not none
 }
+
+test "a label on two different flows is refused" {
+  expect corrected([
+    at(0.0, 90.0, "no"),
+    Reading { ..at(1.0, 80.0, "no"), flow: 1.03 },
+  ]) fails Problem { .. }
+}
+
+test "each reference point's own level takes a degree of freedom from the scatter" {
+  // One rises as the other falls, so all four miss the line by 0.1, with one degree of freedom.
+  result = corrected([
+    at(0.0, 90.0, "A"),
+    at(1.0, 90.2, "A"),
+    at(0.0, 80.2, "B", speed: 2.0),
+    at(1.0, 80.0, "B", speed: 2.0),
+  ])
+  expect result.drift is some(drift) and drift.scatter.is_near(0.4, 1e-9)
+}

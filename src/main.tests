@@ -99,6 +99,39 @@ test "a campaign that can't be compared is still counted, with cautions" with sc
   })
 }
 
+test "each campaign is rescaled by its own formulas, and the offset's verdict is printed"
+    with scenarios {
+  with_tool(() => {
+    (added, line) = each(
+      ("0.5", "+0.500 ± 0.173, better"),
+      ("-0.5", "-0.500 ± 0.173, worse"),
+      ("0.15", "+0.150 ± 0.173, indistinguishable"),
+    )
+    write_file(
+      "f",
+      formulas.replace(
+        "efficiency = eta",
+        "before.efficiency = eta + 0.5\nafter.efficiency = eta + {added}",
+      ),
+    )
+    expect run_command("f before after").stdout.contains("Overall offset: {line}\n")
+  })
+}
+
+test "a local loss is printed as below the offset" with scenarios {
+  with_tool(() => {
+    write_file(
+      "after",
+      after.replace("85.6", "83.6").replace("86.6", "84.6").replace("87.6", "85.6"),
+    )
+    report_text = run_command("f before after").stdout
+
+    // Point b was as low already, and no later point lies between it and g.
+    expect report_text.contains("1. 4 points below the offset, by -1.000 on average")
+    expect report_text.contains("With the offset included: 4 worse\n")
+  })
+}
+
 test "--max-gap narrows the measured region" with scenarios {
   with_tool(() => {
     report_text = run_command("f before after --max-gap 0.7").stdout

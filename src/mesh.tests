@@ -61,3 +61,10 @@ test "the ends of a sliver are neighbors, but not close ones" {
   expect region.close_neighbors(4)[0] == Set.of([0, 1, 3])
   expect region.close_neighbors(4)[2] == Set.of([1, 2, 3])
 }
+
+test "by default, a side may be twice as long as the usual longest side, and no more" {
+  // The cells' diagonals are √2, so sides of √5 are kept, and those of √10 aren't.
+  square = List.filled_by(49, i => at(i % 7, i / 7))
+  expect build(square + [at(8, 3)]).locate(at(7, 3)) is not none
+  expect build(square + [at(9, 3)]).locate(at(7, 3)) is none
+}

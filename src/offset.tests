@@ -79,3 +79,9 @@ test "a less certain point has less weight in the offset" {
   found = offset_of([reading(0.0, 0.0, 90.0), reading(0.5, 0.5, 90.0), vague])
   expect found.agreeing == 3 and found.difference.is_near(0.18 / 9.0, 2e-4)
 }
+
+test "one odd repeat doesn't speak for its operating point" {
+  odd = each(0..3)
+  repeats = List.filled_by(3, i => reading(0.2, 0.2, if i == odd { 91.0 } else { 90.0 }))
+  expect offset_of(repeats + grid(3, 0.0, (_, _) => 90.0)).agreeing == 10
+}

@@ -76,6 +76,8 @@ fn Range.share(self, value: F64) -> F64 {
 
 // The mean of the points, rounded down.
 pub fn center(points: [Point]) -> Point {
+  require not points.is_empty()
+
   claim is_center(result, points)
 
   Point {

@@ -58,3 +58,14 @@ test "points that stand out far apart aren't joined across a gap" {
     .map(point => Reading { ..point, speed: point.speed / 5.0, flow: point.flow / 5.0 })
   expect regions_of(patch + [reading(0.9, 0.0, 91.0)]).is_empty()
 }
+
+test "points aren't joined through one that's on the other side" {
+  expect regions_of(drawn(["++-++.", "......", "......", "......", "......", "......"])).is_empty()
+}
+
+test "a sweep's neighbors go by place, and not by the order of its rows" {
+  sweep = [0, 5, 1, 6, 2, 7, 3, 4].map(
+    step => reading(0.5, F64(step) / 7.0, if step >= 5 { 91.0 } else { 90.0 })
+  )
+  expect regions_of(sweep) == [Region { direction: :above, members: [1, 3, 5] }]
+}

@@ -126,11 +126,7 @@ pub fn analyze(before: Corrected, after: Corrected, max_gap: F64? = none) -> Ana
   overall = offset.estimate(outcomes.filter_map(outcome => outcome.comparison))
 
   // Every point has both campaigns' calibration, and so the offset does.
-  prove if overall is some(found) { verdict.allows_for(found.budget.calibration, calibration) } by {
-    prove every point in outcomes.filter_map(outcome => outcome.comparison) {
-      verdict.allows_for(point.budget.calibration, calibration)
-    }
-  }
+  prove if overall is some(found) { verdict.allows_for(found.budget.calibration, calibration) }
 
   (findings, described) = assess_all(outcomes, overall, earlier)
   prove every band: Range {
@@ -138,14 +134,7 @@ pub fn analyze(before: Corrected, after: Corrected, max_gap: F64? = none) -> Ana
       described.is_empty() and if overall is some(found) { band.admits(found.difference) }
     }
   } by {
-    prove every i, outcome in outcomes {
-      keeps_to(band, findings[i].outcome) and keeps_to(band, outcome)
-    }
-
-    if overall is some(found) {
-      prove band.admits(found.difference)
-      uniform_makes_no_region(band, found, findings, described)
-    }
+    if overall is some(found) { uniform_makes_no_region(band, found, findings, described) }
   }
 
   Analysis {

@@ -31,11 +31,6 @@ pub proof fn never_extrapolates(
     heading.reach(point) <= limit + heading.one_step()
   }
 
-  prove every i, place in before.places {
-    before.axes.place(readings[i].speed, readings[i].flow) == place
-      and heading.reach(place) <= limit
-  }
-
   prove every i, node in before.nodes { heading.reach(node.at) <= limit + heading.one_step() } by {
     center_is_within(node.at, before.groups[i].map(index => before.places[index]), heading, limit)
   }
@@ -54,7 +49,6 @@ proof fn center_is_within(middle: Point, points: [Point], heading: Heading, limi
   (x, y) = (points.sum(point => Int(point.x)), points.sum(point => Int(point.y)))
   prove heading.x * (points.size * middle.x - x) <= heading.x.abs() * points.size
   prove heading.y * (points.size * middle.y - y) <= heading.y.abs() * points.size
-  prove points.size * heading.reach(middle) <= points.size * (limit + heading.one_step())
 }
 
 proof fn sum_is_within(points: [Point], heading: Heading, limit: Int) {
@@ -79,5 +73,4 @@ proof fn blend_is_within(point: Point, location: Location, heading: Heading, lim
     == location.a * heading.reach(triangle.a.at)
       + location.b * heading.reach(triangle.b.at)
       + location.c * heading.reach(triangle.c.at)
-  prove total * heading.reach(point) <= total * limit
 }

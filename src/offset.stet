@@ -202,7 +202,7 @@ fn median(comparisons: [Comparison]) -> Comparison {
     }
   } by {
     majority_has_middle(band, in_order, (in_order.size - 1) / 2)
-    majority_has_middle(band, in_order, in_order.size / 2)
+    majority_has_middle(band, in_order, in_order.size / 2)  // An even count has two middles.
   }
 
   (low, high) = (in_order[(in_order.size - 1) / 2], in_order[in_order.size / 2])
@@ -220,10 +220,8 @@ proof fn majority_has_middle(band: Range, in_order: [Comparison], middle: Int) {
 
   if in_order[middle].difference < band.low {
     prove in_order[..middle + 1].count(point => band.has(point.difference)) == 0
-    count_join(in_order[..middle + 1], in_order[middle + 1..], point => band.has(point.difference))
   } else if in_order[middle].difference > band.high {
     prove in_order[middle..].count(point => band.has(point.difference)) == 0
-    count_join(in_order[..middle], in_order[middle..], point => band.has(point.difference))
   }
 }
 

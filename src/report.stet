@@ -28,11 +28,7 @@ pub fn write(before: Corrected, after: Corrected, found: Analysis) -> Text {
     cautions("before", before) + cautions("after", after) + curvature_caution(found.findings),
   ]
 
-  start = join_sections(opening) + "\n"
-  counts = tally_section(found)
-  text = start + counts + "\n" + join_sections(closing)
-  prove appears_at(text, counts, start.size)
-  text
+  join_sections(opening) + "\n" + tally_section(found) + "\n" + join_sections(closing)
 }
 
 fn join_sections(sections: [Text]) -> Text {

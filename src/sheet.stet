@@ -19,7 +19,6 @@ pub fn write(findings: [Finding], separator: csv.Separator) -> Text {
   for index, finding in findings {
     invariant table.size == index + 1 and every row in table { row.size == 13 }
     invariant every i in 0..index { are_cells_of(findings[i], table[i + 1]) }
-    invariant has_written(writer, table) and writer.separator_byte() == separator
 
     row = cells(finding, if separator == ';' { "," } else { "." })
     add_row(edit writer, row, proof_only(table))

@@ -30,7 +30,6 @@ proof fn picking_is_filtering(picked: [Finding], members: [Size], all: [Finding]
 
   if all.last() is some(last) {
     rest = all[..all.size - 1]
-    filter_join(rest, [last], finding => finding.region == number)
     if last.region == number {
       kept = members.size - 1
       prove members[kept] == rest.size

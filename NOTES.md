@@ -13,7 +13,14 @@
   share, so that change becomes the offset, and the rest becomes a region. The data can't tell more.
 - **Is a slanted dip "shown at three successive points" if that's only so along the sweeps?** Only
   while it overlaps itself from one sweep to the next. Otherwise it falls between them, and counts as
-  too narrow. README.md lists this with the other shapes that the data can't settle.
+  too narrow. So does a dip where scattered earlier points leave a hole that's wider than it. README.md
+  lists these with the other shapes that the data can't settle.
+- **How small a change do rules 4 and 7 cover?** One that's under about two and a half times a point's
+  ± is partly averaged into the offset, which can then be called better or worse. One that's within the
+  offset's own ± gets its verdicts, but no region. README.md gives both limits.
+- **Does rule 7 hold at an earlier reading that's outside the mesh?** No, rule 1 comes first, and it's
+  not comparable. That's a reading whose triangles all span gaps, or the outermost of some repeats on
+  the rim, since their node is at their mean.
 - **What of a row that can't be read or rescaled?** The run is refused with its line number, so that
   a typing mistake isn't counted as "not comparable".
 
@@ -61,9 +68,12 @@ The measured region
   and the uncertainty grows if they disagree. In the later one, each still has its own verdict, as a
   reference reading does, but together they count once toward the offset.
 - By default, a triangle spans a gap if its longest side is over twice the upper quartile of those.
-- A point on an edge is inside. If the first campaign has no triangle, no point is comparable.
+- A point on an edge is inside, though that rounding can move it just off a slanted edge of the rim.
+- If the first campaign has no triangle, no point is comparable.
 
 Findings
+- The offset's median is taken again without the points that stand out from it, so that they don't
+  pull it their way.
 - The offset only gets a verdict if at least three operating points share it, and more than half.
 - A repeated operating point joins a region only if most of its readings stand out.
 - A region whose points are all interpolated from one earlier point names that point.

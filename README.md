@@ -63,7 +63,7 @@ commas. Three optional columns have a meaning of their own:
    uncertainty is the root sum of squares of measurement, drift, calibration and interpolation.
    Interpolation's part is that correction, plus an allowance where the earlier readings nearby don't
    follow one smooth curve, as at a dip, a hump or an odd reading. It's zero at an earlier point.
-4. The offset is the weighted mean of the operating points that agree with the median difference.
+4. The offset is the weighted mean of the operating points that agree with their median difference.
 5. A region is three or more neighboring readings that differ from the offset, on the same side and
    beyond their uncertainty. Calibration has no part in that, since it moves all points alike.
 
@@ -77,26 +77,66 @@ better or worse there, or be given a region.** The data can't settle that. The s
 
 - a slanted dip that's wide enough along each sweep, but moves by about its whole width from one
   sweep to the next;
+- a dip that passes through a hole among scattered earlier points, if the hole is wider than the dip;
 - a dip that spans the whole range in three to five points, and looks there just like a parabola;
 - the shape of the hill between two sweeps, if there are only two.
 
 Where you expect such a feature, measure the first campaign more closely, or repeat its points.
 
+### What a small change can't show
+
+- **A point can be better, and still make no region.** To stand out from the offset, it also has to
+  clear the offset's own ±, calibration apart, and a dip anywhere on the hill widens that. On one
+  turbine with `uncertainty = 0.08`, a gain of 0.15 at eight points makes a region. With a dip of 2
+  elsewhere, the offset's ± grows to 0.249, and a gain of 0.25 makes none, though all eight are
+  better. A gain of 0.3 does. So read the counts and `--points` as well as the regions.
+- **A small change over part of the hill can leak into the offset.** If it's under about two and a half
+  times a point's ±, some of the changed points pass for unchanged ones. Where each ± is 0.14, a gain
+  of 0.1 at two fifths of the points gives an offset of +0.04. Without a `calibration`, that's
+  called better.
+
 ## What's proved, and what's tested
 
-Proved, for any input on which the analysis returns:
+These are proved for any input on which the analysis returns. Each says where its proof stops.
 
-- A later point is compared if and only if it's within the first campaign's ranges and in a triangle
-  of its mesh. Its weights in that triangle are never negative, and lead to exactly its place on the
-  grid. Rounding it to that grid, and choosing the mesh's nodes and triangles, are only tested.
-- A point is only better or worse if its difference exceeds its combined uncertainty. Working out
-  the interpolated efficiency and that uncertainty is only tested.
-- Each reading of the later campaign gets one verdict, and the four counts are the counts of those
-  verdicts. Reading the rows and printing the counts are only tested.
+- **No extrapolation.** Speeds and flows are rounded to a billionth of the first campaign's ranges.
+  Each node of the mesh is the mean place of some earlier readings, all within 0.5% of one of them. A
+  later point is compared if and only if it's within those ranges and in a triangle of nodes, where
+  its weights are never negative. So in no direction is it further out than all the earlier readings,
+  apart from that rounding. Choosing the triangles, and so what counts as a gap, is only tested, as
+  is the rounding of a range that's too wide for a float.
+- **A point's verdict.** It's better or worse if and only if its difference exceeds its combined
+  uncertainty by over 0.001. That uncertainty is at least each of its parts: measurement, drift and
+  calibration in either campaign, and interpolation. The correction for drift never lowers a reading's
+  stated uncertainty. Working out drift, and the efficiency and uncertainties between nodes, is only
+  tested.
+- **At an earlier point.** A point that's compared exactly at a node gets that node's efficiency and
+  uncertainties, and interpolation adds none. Averaging the readings into those is only tested.
+- **The offset's verdict.** It has one if three or more operating points share it, and over half. It
+  follows the same rule as a point's, and is never better or worse within either campaign's
+  calibration. The sizes of the other parts of its ± are only tested.
+- **The offset.** If all the differences lie in a band that's no wider than any point's own ±, the
+  offset is in that band, and there's no region. If most operating points do, and each of the rest is
+  outside it by more than its ± and 0.001, the offset is still in the band, and just that many share
+  it. Here ± leaves out calibration. The mean is clamped to the values that it averages, so its
+  weighting is only tested, as is which repeat speaks for an operating point.
+- **Regions.** Each has three or more readings, all on the same side of the offset, by more than their
+  own ± and the offset's, calibration apart. They're exactly the readings that have its number, so
+  none is in two. That they're neighbors, and that a real change makes a region, are only tested.
+- **Counting.** The later file gives as many verdicts as it has rows that aren't blank, one for each
+  reading. A run that succeeds prints that total and the four counts of those verdicts, and `--points`
+  reads back as one row for each, in order, with its id and verdict. Turning a row's cells into a
+  reading, and the rest of the report and of `--points`, are only tested.
+- **The inputs are safe.** No file is written but that of `--points`, and only after the system has
+  said that it's none of the three inputs. That's checked on every run, just before the write.
 
-Only tested: the formulas, drift, the offset, the regions, the advice, and that `--points` never
-overwrites an input. Trials on noisy, drifting campaigns with a known truth check that false
-verdicts, false regions and offsets that miss each stay within 5%. Trials with dips and humps of drawn
-size, place and direction check the same of verdicts and regions, and that a small gain is still found
-away from the bend and at the earlier points. Nothing has been checked against a real laboratory's
-data. Two campaigns of 100,000 readings take about four seconds.
+The proofs don't rule out a result that isn't a number, which would count as indistinguishable. Tests
+with extreme and damaged input look for one.
+
+Also only tested: the formulas, the advice, and that drift or a bend isn't taken for a change. Trials on
+noisy, drifting campaigns with a known truth check that false verdicts, false regions and offsets that
+miss each stay within 5%. Trials with dips and humps of drawn size, place and direction check the same
+of verdicts and regions, and that a small gain is still found away from the bend and at the earlier
+points. In 95% of their runs, a local gain has to make a region: 0.3 on a smooth hill or at the earlier
+points, and 0.5 away from a dip. Nothing has been checked against a real laboratory's data. Two
+campaigns of 100,000 readings take four to ten seconds, depending on the machine.

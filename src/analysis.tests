@@ -1,4 +1,3 @@
-import arrays
 import ./campaign { Campaign, Reading }
 import ./rig { grid, hill, reading }
 
@@ -93,8 +92,8 @@ test "steady drift of any size, in either campaign, leaves no difference" (first
 }
 
 fn quadratic(terms: [i8; 5], x: F64, y: F64) -> F64 {
-  [a, b, c, d, e] = arrays.map(terms, term => F64(term) / 10.0)
-  30.0 + a * x + b * y + c * x * x + d * x * y + e * y * y
+  powers = [x, y, x * x, x * y, y * y]
+  30.0 + List.filled_by(5, i => F64(terms[i]) / 10.0 * powers[i]).sum()
 }
 
 test "on any quadratic hill, a uniform change is the offset and no region" (

@@ -85,3 +85,10 @@ test "one odd repeat doesn't speak for its operating point" {
   repeats = List.filled_by(3, i => reading(0.2, 0.2, if i == odd { 91.0 } else { 90.0 }))
   expect offset_of(repeats + grid(3, 0.0, (_, _) => 90.0)).agreeing == 10
 }
+
+test "points that have almost no weight don't make the offset more certain" {
+  precise = [reading(0.0, 0.0, 90.06), reading(0.25, 0.0, 90.06), reading(0.5, 0.0, 90.06)]
+  vague = grid(5, 0.0, (_, _) => 90.0)[3..].map(point => Reading { ..point, uncertainty: 5.0 })
+  expect offset_of(precise).verdict() == :indistinguishable
+  expect offset_of(precise + vague).verdict() == :indistinguishable
+}

@@ -4,7 +4,7 @@ import random { Rng }
 import ./analysis { Analysis }
 import ./campaign { Campaign, Reading }
 import ./drift
-import ./rig { hill, reading }
+import ./rig { grid, hill, reading }
 
 // With fewer, chance alone would take a true rate of 3% over the limit of 5%.
 const seed_count = 200
@@ -108,6 +108,42 @@ test "a local loss is found where it is, and stays out of the offset" {
     )
     expect region.direction == :below and 10 * inside >= 8 * region.findings.size
   }
+}
+
+// How much of the offset's weight a few readings have.
+type Weighting = even | graded | few_precise | crowded
+
+// A level turbine, whose noise is just what each reading's uncertainty says.
+fn noisy(points: [Reading], weighting: Weighting, edit rng: Rng) -> drift.Corrected {
+  readings = points.map(point => {
+    uncertainty = match weighting {
+      :even | :crowded => 0.1
+      :graded => 0.05 / (point.flow + 0.1)
+      :few_precise => if point.flow > 0.85 { 0.05 } else { 0.5 }
+    }
+
+    Reading { ..point, efficiency: 90.0 + uncertainty / 2.0 * rng.normal(), uncertainty }
+  })
+
+  drift.correct(Campaign { readings })
+}
+
+test "the offset's ± is twice its real scatter, however its weight is spread" {
+  set_time_limit(120s)
+  weighting = each(Weighting.all)
+  level = grid(9, 0.0, (_, _) => 90.0)
+  later = if weighting == :crowded { level + grid(8, 0.47, (_, _) => 90.0) } else { level }
+  offsets = List.filled_by(seed_count, seed => {
+    var rng = random.new(seed)
+    first = noisy(level, weighting, edit rng)
+    analysis.analyze(first, noisy(later, weighting, edit rng)).offset
+      else panic("the points are inside")
+  })
+
+  squares = offsets.sum(found => (2.0 * found.difference / found.budget.measurement).powi(2))
+
+  // This is 1 for an exact ±, give or take 0.1 by chance. It's less where points share a node.
+  expect 0.5 < (squares / F64(seed_count)).sqrt() < 1.15
 }
 
 type Cell = Int where 0 <= it <= 12

@@ -88,7 +88,7 @@ Where you expect such a feature, measure the first campaign more closely, or rep
 - **A point can be better, and still make no region.** To stand out from the offset, it also has to
   clear the offset's own ±, calibration apart, and a dip anywhere on the hill widens that. On one
   turbine with `uncertainty = 0.08`, a gain of 0.15 at eight points makes a region. With a dip of 2
-  elsewhere, the offset's ± grows to 0.249, and a gain of 0.25 makes none, though all eight are
+  elsewhere, the offset's ± grows to 0.251, and a gain of 0.25 makes none, though all eight are
   better. A gain of 0.3 does. So read the counts and `--points` as well as the regions.
 - **A small change over part of the hill can leak into the offset.** If it's under about two and a half
   times a point's ±, some of the changed points pass for unchanged ones. Where each ± is 0.14, a gain

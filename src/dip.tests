@@ -81,7 +81,7 @@ test "a gain away from the dip is the only region" {
 test "a gain within the ± that the dip gives the offset is better, but makes no region" {
   result = changed_to((n, q) => dipped(n, q) + if q > 9.0 { 0.25 } else { 0.0 })
   expect result.tally == Tally { better: 8, indistinguishable: 32 } and result.regions.is_empty()
-  expect result.offset is some(found) and found.change().uncertainty.is_near(0.249, 0.001)
+  expect result.offset is some(found) and found.change().uncertainty.is_near(0.251, 0.001)
 
   larger = changed_to((n, q) => dipped(n, q) + if q > 9.0 { 0.3 } else { 0.0 })
   expect larger.regions.map(region => region.findings.size) == [8]

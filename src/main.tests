@@ -44,9 +44,9 @@ const expected_report = """
 
   Differences are after minus before, in percentage points, with ± at 95%.
 
-  Overall offset: +0.500 ± 0.173, better
+  Overall offset: +0.500 ± 0.180, better
     Shared by 5 of 9 operating points
-    Uncertainty: measurement 0.071, drift 0.070, interpolation 0.000, calibration 0.141
+    Uncertainty: measurement 0.086, drift 0.070, interpolation 0.000, calibration 0.141
 
   Later points: 11
     better             9
@@ -55,7 +55,7 @@ const expected_report = """
     not comparable     1
 
   Regions of local change: 1
-    1. 3 points above the offset, by +1.000 on average and +1.000 ± 0.228 at the peak
+    1. 3 points above the offset, by +1.000 on average and +1.000 ± 0.234 at the peak
        Speed 0.30000 to 0.30000, flow 1.0000 to 3.0000
        With the offset included: 3 better
        Points: e, f, g
@@ -103,9 +103,9 @@ test "each campaign is rescaled by its own formulas, and the offset's verdict is
     with scenarios {
   with_tool(() => {
     (added, line) = each(
-      ("0.5", "+0.500 ± 0.173, better"),
-      ("-0.5", "-0.500 ± 0.173, worse"),
-      ("0.15", "+0.150 ± 0.173, indistinguishable"),
+      ("0.5", "+0.500 ± 0.180, better"),
+      ("-0.5", "-0.500 ± 0.180, worse"),
+      ("0.15", "+0.150 ± 0.180, indistinguishable"),
     )
     write_file(
       "f",
@@ -164,8 +164,8 @@ test "--points has one row for each later point" with scenarios {
     expect rows.size == 12
     expect rows[0].starts_with("line,id,speed,flow,after,before,difference,uncertainty,verdict,")
     expect rows[3]
-      == "4,b,0.10000,3.0000,83.500,84.000,-0.500,0.221,worse,-1.000,0.197,,unconfirmed"
-    expect rows[6] == "7,e,0.30000,1.0000,85.500,84.000,1.500,0.249,better,1.000,0.228,1,"
+      == "4,b,0.10000,3.0000,83.500,84.000,-0.500,0.221,worse,-1.000,0.203,,unconfirmed"
+    expect rows[6] == "7,e,0.30000,1.0000,85.500,84.000,1.500,0.249,better,1.000,0.234,1,"
     expect rows[9] == "10,h,0.35000,3.0000,89.900,,,,not comparable,,,,outside"
   })
 }

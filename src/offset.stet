@@ -9,6 +9,9 @@ const fewest_agreeing = 3
 // In trials, the median has settled after this many rounds.
 const recenterings = 3
 
+// Leaving out the points that stand out from a noisy median makes the mean this much noisier.
+const trimming_factor = 1.15
+
 pub data Offset {
   difference: F64,
   budget: Budget,
@@ -91,15 +94,11 @@ pub fn estimate(comparisons: [Comparison]) -> Offset? {
   if points.is_empty() { return none }
 
   agreeing = consensus(points)
-
-  // Only the errors of measurement average out, and only between points that don't lean on the same
-  // node of the first campaign.
-  independent = Set.of(agreeing.map(point => point.expected.main_node())).size
+  trimming = if agreeing.size < points.size { trimming_factor } else { 1.0 }
   Offset {
     difference: weighted_mean(agreeing, point => point.difference),
     budget: Budget {
-      measurement: weighted_mean(agreeing, point => point.budget.measurement)
-        / F64(independent).sqrt(),
+      measurement: trimming * noise_of_mean(agreeing),
       drift: weighted_mean(agreeing, point => point.budget.drift),
       interpolation: weighted_mean(agreeing, point => point.budget.interpolation),
       calibration: weighted_mean(agreeing, point => point.budget.calibration),
@@ -228,6 +227,18 @@ proof fn majority_has_middle(band: Range, in_order: [Comparison], middle: Int) {
 fn weighted_mean(points: [Comparison], value: fn(Comparison) -> F64) -> F64 {
   mean = points.sum(point => weight(point) * value(point)) / points.sum(point => weight(point))
   kept_among(mean, points.map(value))
+}
+
+// Only the errors of measurement average out, and only between points that don't lean on the same
+// node of the first campaign.
+fn noise_of_mean(points: [Comparison]) -> F64 {
+  var by_node = Map<Size, F64>()
+  for point in points {
+    by_node.get_or_insert(point.expected.main_node(), 0.0) += weight(point)
+      * point.budget.measurement
+  }
+
+  verdict.combine(by_node.values()) / points.sum(point => weight(point))
 }
 
 // Rounding can take a mean just beyond all of its values, as when they're the same.

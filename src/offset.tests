@@ -16,9 +16,17 @@ test "a uniform shift is the offset, whose uncertainty shrinks with the number o
 }
 
 test "more later points don't make a sparse first campaign more certain" {
-  expect offset_of(grid(30, 0.0, (_, _) => 90.4))
-    .change().uncertainty
-    .is_near(0.02.sqrt() / 5.0, 1e-9)
+  // Each node is the main one for four points.
+  around_nodes = grid(5, 0.0, (_, _) => 90.4)
+    .flat_map(point => [0.0, 0.01, 0.02, 0.03].map(step => {
+      Reading { ..point, speed: (point.speed - step).abs() }
+    }))
+
+  found = offset_of(around_nodes)
+  expect found.agreeing == 100 and found.change().uncertainty.is_near(0.02.sqrt() / 5.0, 1e-9)
+
+  // Here the nodes on the rim have less weight, so the rest average out less.
+  expect offset_of(grid(30, 0.0, (_, _) => 90.4)).change().uncertainty.is_near(0.030_200_155, 1e-9)
 }
 
 test "calibration doesn't average out, and has no part in a local change" {

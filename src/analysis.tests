@@ -119,3 +119,17 @@ test "a change that no point can show is averaged into the offset" {
     and found.difference.is_near(0.04, 1e-9)
     and found.verdict() == :better
 }
+
+// The hill over speeds from 0.145 to 0.215 and flows from 0.1 to 0.2, as in the example.
+fn rescaled(point: Reading) -> Reading {
+  Reading { ..point, speed: 0.145 + 0.07 * point.speed, flow: 0.1 + 0.1 * point.flow }
+}
+
+test "a reference that's repeated a little way down the hill doesn't make the turbine better" {
+  first = Reading { ..reading(0.5, 0.22, hill(0.5, 0.22)), time: -1.0, reference: "R" }
+  last = Reading { ..reading(0.5, 0.2, hill(0.5, 0.2)), time: 49.0, reference: "R" }
+  analysis =
+    analyzed(grid(7, 0.0, hill).map(rescaled), (grid(7, 0.0, hill) + [first, last]).map(rescaled))
+  expect analysis.tally == Tally { indistinguishable: 51 }
+  expect analysis.offset?.verdict() == :indistinguishable
+}

@@ -1,3 +1,6 @@
+import random { Rng }
+import ./rig { grid, hill, reading }
+
 fn at(time: F64, efficiency: F64, reference: Text? = none, speed: F64 = 1.0) -> Reading {
   Reading { line: 2, speed, flow: 1.0, efficiency, uncertainty: 0.1, time, reference }
 }
@@ -67,4 +70,46 @@ test "each reference point's own level takes a degree of freedom from the scatte
     at(1.0, 80.0, "B", speed: 2.0),
   ])
   expect result.drift is some(drift) and drift.scatter.is_near(0.4, 1e-9)
+}
+
+// A noisy campaign that drifts by 0.5. Its reference is one of the points, and each repeat wanders
+// from the last. Speeds and flows are stored from 1 to 2, so the tolerance is up to 0.04.
+fn wandering_drift(points: [Reading], repeats: Int, wander: F64, edit rng: Rng) -> Drift {
+  var readings =
+    List.filled_by(points.size, i => { Reading { ..points[i], time: F64(i) / F64(points.size) } })
+
+  var repeat = Reading { ..points[rng.below(points.size)], reference: "R" }
+  (across, along) = (2.0 * rng.float() - 1.0, 2.0 * rng.float() - 1.0)
+  for i in 0..repeats {
+    readings.push(Reading { ..repeat, time: F64(i) / F64(repeats - 1) })
+    repeat.speed += wander * across * rng.float() / F64(repeats - 1)
+    repeat.flow += wander * along * rng.float() / F64(repeats - 1)
+  }
+
+  corrected(readings.map(point => Reading {
+    ..point,
+    speed: 1.0 + point.speed,
+    flow: 1.0 + point.flow,
+    efficiency: hill(point.speed, point.flow) + 0.5 * point.time + 0.05 * rng.normal(),
+  })).drift else panic("the reference was repeated")
+}
+
+fn wandering_drifts(points: [Reading], repeats: Int, wander: F64) -> List<Drift> {
+  List.filled_by(200, seed => {
+    var rng = random.new(seed)
+    wandering_drift(points, repeats, wander, edit rng)
+  })
+}
+
+fn one_sweep() -> List<Reading> { List.filled_by(15, i => reading(0.5, F64(i) / 14.0, 0.0)) }
+
+test "the true drift is within the ±, wherever the reference is and however it wanders" {
+  drifts =
+    wandering_drifts(each(grid(7, 0.0, hill), one_sweep()), each(2, 3, 11), each(0.01, 0.028))
+  expect 20 * drifts.count(found => not found.total.is_near(0.5, found.uncertainty)) <= drifts.size
+}
+
+test "a reference that's repeated closely hardly widens the drift's ±" {
+  drifts = wandering_drifts(each(grid(7, 0.0, hill), one_sweep()), 2, 0.0005)
+  expect drifts.all(found => 0.141 < found.uncertainty < 0.15)
 }

@@ -53,6 +53,7 @@ Input
 Drift and uncertainty
 - All of a campaign's reference points share one rate of drift, which also applies before their first
   reading and after their last. With no repeats at different times, the report gives a caution.
+- Repeats that move in speed or flow widen the drift's ±, by what the hill's slope there could add.
 - If twice the references' standard deviation about that line exceeds a reading's stated
   uncertainty, it takes its place.
 - A difference has to clear its uncertainty by 0.001, the last digit that's printed.

@@ -21,6 +21,9 @@ pub data Drift {
 
 pub data Corrected { readings: List<Reading>, calibration: F64, drift: Drift? }
 
+// A campaign's largest speed and flow, in size.
+data Scale { speed: F64, flow: F64 }
+
 pub fn correct(measured: Campaign) -> Corrected {
   claim if succeeds { result.readings.size == measured.readings.size }
   claim if succeeds {
@@ -35,7 +38,7 @@ pub fn correct(measured: Campaign) -> Corrected {
   claim if succeeds { identical(result.calibration, measured.calibration) }
 
   timed = with_relative_times(measured.readings)
-  drift = fit(repeated_references(timed))
+  drift = fit(timed)
   Corrected {
     readings: timed.map(reading => if drift is some(line) {
       line.remove_from(reading)
@@ -75,17 +78,33 @@ fn with_relative_times(readings: [Reading]) -> List<Reading> {
   })
 }
 
+fn Scale.of(readings: [Reading]) -> Scale {
+  Scale {
+    speed: readings.map(reading => reading.speed.abs()).max() else 0.0,
+    flow: readings.map(reading => reading.flow.abs()).max() else 0.0,
+  }
+}
+
+// The way from one reading to another, as fractions of the largest speed and flow.
+fn Scale.step(self, from: Reading, to: Reading) -> (F64, F64) {
+  (
+    if @speed > 0.0 { to.speed / @speed - from.speed / @speed } else { 0.0 },
+    if @flow > 0.0 { to.flow / @flow - from.flow / @flow } else { 0.0 },
+  )
+}
+
+fn Scale.could_repeat(self, first: Reading, reading: Reading) -> Bool {
+  reading.speed.is_near(first.speed, repeat_tolerance * @speed)
+    and reading.flow.is_near(first.flow, repeat_tolerance * @flow)
+}
+
 // Returns the readings of each reference point that was measured more than once.
-fn repeated_references(readings: [Reading]) -> List<List<Reading>> {
-  speed_tolerance = repeat_tolerance * (readings.map(reading => reading.speed.abs()).max() else 0.0)
-  flow_tolerance = repeat_tolerance * (readings.map(reading => reading.flow.abs()).max() else 0.0)
+fn repeated_references(readings: [Reading], scale: Scale) -> List<List<Reading>> {
   var by_label = Map<Text, List<Reading>>()
   for reading in readings {
     label = reading.reference else continue
     edit repeats = by_label.get_or_insert(label, [])
-    if repeats.first() is some(first)
-        and not (reading.speed.is_near(first.speed, speed_tolerance)
-          and reading.flow.is_near(first.flow, flow_tolerance)) {
+    if repeats.first() is some(first) and not scale.could_repeat(first, reading) {
       fail Problem.at(
         reading.line,
         "reference \"{label}\" has another speed or flow on line {first.line}",
@@ -99,7 +118,9 @@ fn repeated_references(readings: [Reading]) -> List<List<Reading>> {
 }
 
 // Fits one slope by least squares, while each reference point keeps its own level.
-fn fit(references: [List<Reading>]) -> Drift? {
+fn fit(all: [Reading]) -> Drift? {
+  scale = Scale.of(all)
+  references = repeated_references(all, scale)
   repeats = references.flat_map(readings => centered(readings))
   time_spread = repeats.sum(repeat => repeat.time * repeat.time)
   if time_spread.sqrt() < shortest_interval { return none }
@@ -109,12 +130,45 @@ fn fit(references: [List<Reading>]) -> Drift? {
   freedom = repeats.size - references.size - 1
   scatter = if freedom > 0 { 2.0 * (squared_misses / F64(freedom)).sqrt() } else { 0.0 }
   squared_errors = repeats.sum(repeat => (repeat.time * max(repeat.uncertainty, scatter)).powi(2))
+  wander = references.sum(readings => wander_error(readings, all, scale))
   Drift {
     total,
-    uncertainty: squared_errors.sqrt() / time_spread,
+    uncertainty: verdict.combine([squared_errors.sqrt(), wander]) / time_spread,
     scatter,
     reading_count: repeats.size,
   }
+}
+
+// Repeats that move up or down the hill as time passes look like drift. This is what that can add
+// to their sum of time by efficiency.
+fn wander_error(repeats: [Reading], all: [Reading], scale: Scale) -> F64 {
+  var speed_trend = 0.0, flow_trend = 0.0
+  for repeat in centered(repeats) {
+    (speed, flow) = scale.step(repeats[0], repeat)
+    speed_trend += repeat.time * speed
+    flow_trend += repeat.time * flow
+  }
+
+  // The slope to the next readings is only a guide to that at the reference, so it's doubled.
+  2.0 * steepness_at(repeats[0], all, scale) * speed_trend.hypot(flow_trend)
+}
+
+// The steepest slope to the next operating point, in any of eight directions. Just the nearest
+// points could all be on one sweep.
+fn steepness_at(center: Reading, all: [Reading], scale: Scale) -> F64 {
+  var distances = [F64.infinity(); 8], slopes = [0.0; 8]
+  for other in all {
+    if scale.could_repeat(center, other) { continue }
+    (x, y) = scale.step(center, other)
+    direction = 4 * Int(x > 0.0) + 2 * Int(y > 0.0) + Int(x.abs() > y.abs())
+    distance = (x * x + y * y).sqrt()
+    if distance < distances[direction] {
+      distances[direction] = distance
+      slopes[direction] = (other.efficiency - center.efficiency).abs() / distance
+    }
+  }
+
+  slopes.max() else panic("there are eight")
 }
 
 // Subtracts the mean time and the mean efficiency.

@@ -133,3 +133,9 @@ test "a reference that's repeated a little way down the hill doesn't make the tu
   expect analysis.tally == Tally { indistinguishable: 51 }
   expect analysis.offset?.verdict() == :indistinguishable
 }
+
+test "an unchanged turbine isn't better between two distant sweeps" {
+  sweeps = grid(11, 0.0, hill).filter(point => point.speed == 0.0 or point.speed == 1.0)
+  analysis = analyzed(sweeps.map(rescaled), grid(5, 0.1, hill).map(rescaled))
+  expect analysis.tally == Tally { indistinguishable: 25 } and analysis.regions.is_empty()
+}

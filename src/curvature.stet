@@ -28,13 +28,16 @@ pub fn Quadratic.miss(self, sample: Sample) -> F64 { sample.efficiency - @at(sam
 // Returns none if the samples don't determine a quadratic, as when there are fewer than six, or
 // they lie on two lines.
 pub fn fit(samples: [Sample]) -> Curvature? {
-  found = fit_quadratic(samples, rounding_independence)
+  found = fit_quadratic(samples)
   if found.is_determined { found.curvature } else { none }
 }
 
 // Fits by least squares. A term is undetermined if the terms before it explain all but the fraction
 // `least_independence` of it.
-pub fn fit_quadratic(samples: [Sample], least_independence: F64) -> Quadratic {
+pub fn fit_quadratic(
+  samples: [Sample],
+  least_independence: F64 = rounding_independence,
+) -> Quadratic {
   // These are the normal equations, each with its right side last.
   var equations = [[0.0; term_count + 1]; term_count]
   for sample in samples {

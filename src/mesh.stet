@@ -57,11 +57,15 @@ fn Triangle.longest_side(self) -> F64 {
 
 pub fn Triangle.corners(self) -> [Corner; 3] { [@a, @b, @c] }
 
+// The two ends of each side, and then the corner that faces it.
+pub fn Triangle.sides(self) -> [(Corner, Corner, Corner); 3] {
+  [(@a, @b, @c), (@b, @c, @a), (@c, @a, @b)]
+}
+
 // The two ends of the longest side, and then the corner that faces it.
 pub fn Triangle.long_side_first(self) -> (Corner, Corner, Corner) {
-  [(@a, @b, @c), (@b, @c, @a), (@c, @a, @b)].max_by(
-    ((start, end, _)) => plane.squared_distance(start.at, end.at)
-  ) else panic("there are three")
+  @sides().max_by(((start, end, _)) => plane.squared_distance(start.at, end.at))
+    else panic("there are three")
 }
 
 // Slivers line the rim wherever the outermost sweep isn't exactly straight.

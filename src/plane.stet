@@ -34,6 +34,12 @@ pub fn Range.of(values: [F64]) -> Range {
   range
 }
 
+// The length as a fraction of the larger end, in size.
+pub fn Range.relative_length(self) -> F64 {
+  largest = max(@low.abs(), @high.abs())
+  if largest > 0.0 { @high / largest - @low / largest } else { 0.0 }
+}
+
 // The ends are the least and the greatest of the values.
 pub spec fn Range.spans(self, values: [F64]) -> Bool {
   (@low.is_nan() or (values.has(@low) and every value in values { @low <= value }))

@@ -117,11 +117,7 @@ fn neighbors(points: [Point]) -> List<(Size, Size)> {
 
   var is_direct = Map<(Size, Size), Bool>()
   for triangle in triangles {
-    for (a, b, facing) in [
-      (triangle.a, triangle.b, triangle.c),
-      (triangle.b, triangle.c, triangle.a),
-      (triangle.c, triangle.a, triangle.b),
-    ] {
+    for (a, b, facing) in triangle.sides() {
       edit direct = is_direct.get_or_insert((min(a.node, b.node), max(a.node, b.node)), true)
       detour = plane.squared_distance(a.at, facing.at) + plane.squared_distance(facing.at, b.at)
       if detour < plane.squared_distance(a.at, b.at) { direct = false }

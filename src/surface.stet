@@ -4,6 +4,7 @@ import ./curvature { Curvature, Sample }
 import ./mesh { Location, Mesh }
 import ./plane { Axes, Point, Range }
 import ./roughness { Roughness }
+import ./sparse { Sweeps }
 
 // A node's curvature comes from the nodes within two edges of it, or if need be within this many.
 const max_rings = 4
@@ -23,6 +24,7 @@ pub type Surface {
   nodes_by_place: Map<Point, Size>,
   curvatures: List<Curvature?>,  // one for each node
   roughness: Roughness,
+  sweeps: Sweeps,
   pub readonly places: ProofOnly<List<Point>>,       // one for each reading
   pub readonly groups: ProofOnly<List<List<Size>>>,  // for each node, the indexes of its readings
 }
@@ -66,6 +68,7 @@ pub fn build(readings: [Reading], max_gap: F64? = none) -> Surface {
     nodes_by_place: index_by_place(nodes),
     curvatures,
     roughness: roughness.measure(nodes, region),
+    sweeps: sparse.measure(nodes, region, axes),
     places: proof_only(places),
     groups: proof_only(groups),
   }
@@ -206,7 +209,7 @@ fn Surface.interpolate(self, location: Location, point: Point) -> Estimate {
   // there's no slope, but a single sweep can show the bend.
   from_curvature = bulges.map(bulge => bulge.abs()).max() else max(
     @blend(shares, node => (node.efficiency - flat).abs()),
-    @roughness.along_sweeps(@nodes, shares),
+    @roughness.along_sweeps(@nodes, shares) + @sweeps.uncertainty(location),
   )
 
   Estimate {

@@ -58,9 +58,12 @@ test "a sliver that reaches across a dip is as uncertain as the dip is deep" {
 test "two sweeps show a crest between equal readings" {
   readings = grid(4, 0.0, (_, flow) => 90.0 - 18.0 * (flow - 0.5).powi(2))
     .filter(point => point.speed == 0.0 or point.speed == 1.0)
-  found = estimate_at(readings, each(0.0, 0.5), 0.5)
+
+  // Halfway across, a bend that's four times as sharp would add 18.
+  (speed, across) = each((0.0, 0.0), (0.5, 18.0))
+  found = estimate_at(readings, speed, 0.5)
   expect not found.knows_curvature and found.efficiency.is_near(89.5, 1e-6)
-  expect 0.5 < found.interpolation_uncertainty <= 1.0
+  expect 0.5 < found.interpolation_uncertainty - across <= 1.0
 }
 
 type Heights = List<u8> where it.size == 25

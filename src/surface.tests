@@ -95,3 +95,12 @@ test "between nodes, their uncertainties are blended, and don't average out" {
   found = estimate_at(readings, 0.25, 0.25)
   expect found.uncertainty.is_near(0.2, 1e-9) and found.drift_uncertainty.is_near(0.07, 1e-9)
 }
+
+test "a slight wobble in two sweeps doesn't show the curvature between them" {
+  var readings =
+    grid(4, 0.0, (_, _) => 90.0).filter(point => point.speed == 0.0 or point.speed == 1.0)
+  readings[2] = Reading { ..readings[2], speed: 0.0005, efficiency: 90.05 }
+  found = estimate_at(readings, 0.5, 0.5)
+  expect 90.0 <= found.efficiency <= 90.05
+  expect not found.knows_curvature
+}

@@ -1,3 +1,5 @@
+import random
+
 fn sampled(columns: Int, rows: Int, spacing: F64) -> List<Sample> {
   List.filled_by(columns * rows, i => {
     (x, y) = (F64(i % columns) * spacing, F64(i / columns) * spacing)
@@ -22,4 +24,20 @@ test "a fit passes through a quadratic's samples, even if they don't determine i
   samples = sampled(each(1, 2, 5), each(1, 2, 5), 0.1)
   found = fit_quadratic(samples, rounding_independence)
   expect samples.all(sample => found.at(sample.x, sample.y).is_near(sample.efficiency, 1e-6))
+}
+
+test "three sweeps show a curvature and two don't, however they're turned, stretched or shaken" (
+  turn: u8,
+  stretch: u8,
+  seed: Int,
+) {
+  var rng = random.new(seed)
+  (sweeps, wobble) = (each(2, 3), each(0.0, 1e-6, 0.01))
+  (sine, cosine) = ((F64(turn) / 80.0).sin(), (F64(turn) / 80.0).cos())
+  samples = sampled(sweeps, 5, 0.1).map(sample => {
+    (x, y) = (sample.x + 0.1 * wobble * rng.float(), sample.y * (0.1 + F64(stretch) / 50.0))
+    Sample { ..sample, x: cosine * x - sine * y, y: sine * x + cosine * y }
+  })
+
+  expect (fit(samples) is not none) == (sweeps == 3)
 }

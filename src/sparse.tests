@@ -7,6 +7,9 @@ import ./rig { hill, reading }
 
 const seed_count = 100
 
+// How far the rig misses each place by, as a fraction of the hill's width.
+const wobbles: List<F64> = [0.0, 0.0005, 0.002]
+
 type Plan = two_speeds | two_openings | leaning | corner | cross | close
 
 // The place that's the fraction `along` from the start of sweep 0 or 1.
@@ -49,8 +52,6 @@ fn Plan.trials(self, wobble: F64, reach: F64, gain: F64) -> List<Analysis> {
 fn count_compared(results: [Analysis]) -> Int {
   results.sum(result => result.findings.size - result.tally.not_comparable)
 }
-
-const wobbles: List<F64> = [0.0]
 
 test "the hill between two sweeps is seldom taken for a change" {
   results = each(Plan.all).trials(each(wobbles), reach: 1.0, gain: 0.0)

@@ -15,6 +15,10 @@ const term_count = 6
 // A term with less independence than this only has it from rounding errors.
 const rounding_independence = 1e-9
 
+// Three even sweeps have a spread of about 0.3. Two have this much if they wobble by about 2% of
+// the distance between them.
+const least_spread = 0.004
+
 // How far the surface is above its tangent plane, at this distance from where they touch.
 pub fn Curvature.rise(self, x: F64, y: F64) -> F64 { @xx * x * x + @xy * x * y + @yy * y * y }
 
@@ -26,7 +30,7 @@ pub fn Quadratic.at(self, x: F64, y: F64) -> F64 {
 pub fn Quadratic.miss(self, sample: Sample) -> F64 { sample.efficiency - @at(sample.x, sample.y) }
 
 // Returns none if the samples don't determine a quadratic, as when there are fewer than six, or
-// they lie on two lines.
+// they lie close to two lines.
 pub fn fit(samples: [Sample]) -> Curvature? {
   found = fit_quadratic(samples)
   if found.is_determined { found.curvature } else { none }
@@ -73,6 +77,16 @@ pub fn fit_quadratic(
     x: solution[1],
     y: solution[2],
     curvature: Curvature { xx: solution[3], xy: solution[4], yy: solution[5] },
-    is_determined: samples.size >= term_count and determined.size == term_count,
+    is_determined: samples.size >= term_count
+      and determined.size == term_count
+      and spread(equations) >= least_spread,
   }
+}
+
+// How far the samples are from all lying on two lines, or any other conic, where it's 0. This is
+// the determinant of the eliminated equations, scaled so that turning or stretching doesn't change
+// it.
+fn spread(equations: [[F64; term_count + 1]; term_count]) -> F64 {
+  linear = equations[1][1] * equations[2][2] / equations[0][0]
+  equations[3][3] * equations[4][4] * equations[5][5] / linear.powi(3)
 }

@@ -1,5 +1,6 @@
 // The uncertainty of interpolating between two sweeps, which can't show how the hill bends from one
 // to the other. All there is to go by is how it bends along them.
+import sorted
 import ./curvature
 import ./mesh { Corner, Location, Mesh, Triangle }
 import ./plane { Axes, Point }
@@ -22,7 +23,8 @@ pub fn measure(nodes: [Node], region: Mesh, axes: Axes) -> Sweeps {
     whole.rise(x, y).abs() / squared_length(change(axes, start.at, end.at))
   })
 
-  Sweeps { axes, bend: if bends.is_empty() { 0.0 } else { bends.sorted()[bends.size / 2] } }
+  // This is the sharper sweep's bend, even if a few of the sides aren't along either.
+  Sweeps { axes, bend: if sorted.quantiles(bends, [0.9]) is some(high) { high[0] } else { 0.0 } }
 }
 
 // This is zero on either sweep, and largest halfway between them.

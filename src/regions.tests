@@ -69,3 +69,15 @@ test "a sweep's neighbors go by place, and not by the order of its rows" {
   )
   expect regions_of(sweep) == [Region { direction: :above, members: [1, 3, 5] }]
 }
+
+// `size` by `size` unchanged points in the corner where speed and flow are lowest.
+fn close_look(size: Int, width: F64) -> List<Reading> {
+  grid(size, 0.0, (_, _) => 90.5)
+    .map(point => Reading { ..point, speed: point.speed * width, flow: point.flow * width })
+}
+
+test "a close look at one place doesn't hide a region elsewhere" {
+  coarse = drawn([".....", ".....", "...++", "...++", "...++"])
+  expect regions_of(coarse + close_look(12, 0.15))
+    == [Region { direction: :above, members: [13, 14, 18, 19, 23, 24] }]
+}

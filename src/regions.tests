@@ -81,3 +81,17 @@ test "a close look at one place doesn't hide a region elsewhere" {
   expect regions_of(coarse + close_look(12, 0.15))
     == [Region { direction: :above, members: [13, 14, 18, 19, 23, 24] }]
 }
+
+test "a region is found whole, however closely either it or another place is measured" (seed: Int) {
+  var rng = random.new(seed)
+  (speeds, flows) = (5 + rng.below(12), 5 + rng.below(12))
+  sweeps = List.filled_by(speeds * flows, i => {
+    (speed, flow) = (F64(i % speeds) / F64(speeds - 1), F64(i / speeds) / F64(flows - 1))
+    efficiency = if speed > 0.7 and flow > 0.7 { 89.5 } else { 90.5 }
+    reading(0.99 * speed + 0.002 * rng.float(), 0.99 * flow + 0.002 * rng.float(), efficiency)
+  })
+
+  found = regions_of(sweeps + close_look(2 + rng.below(30), 0.1 + 0.3 * rng.float()))
+  expect found.size == 1 and found[0].direction == :below
+  for i, point in sweeps { expect found[0].members.has(i) == (point.efficiency == 89.5) }
+}

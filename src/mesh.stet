@@ -6,7 +6,7 @@ import ./plane { Point }
 
 // By default, a triangle spans a gap if it's this many times as long as the upper quartile. The
 // median would drop the coarser rim of a campaign that's dense around the best point.
-const gap_factor = 2.0
+pub const gap_factor = 2.0
 
 pub data Corner { node: Size, at: Point }
 pub data Triangle { a: Corner, b: Corner, c: Corner }
@@ -51,7 +51,7 @@ pub fn usual_gap(triangles: [Triangle]) -> F64 {
   if sorted.quantiles(lengths, [0.75]) is some(quartile) { gap_factor * quartile[0] } else { 0.0 }
 }
 
-fn Triangle.longest_side(self) -> F64 {
+pub fn Triangle.longest_side(self) -> F64 {
   max(plane.distance(@a.at, @b.at), max(plane.distance(@b.at, @c.at), plane.distance(@c.at, @a.at)))
 }
 

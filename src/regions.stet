@@ -2,7 +2,7 @@
 // side.
 import graph
 import ./comparison { Comparison }
-import ./mesh
+import ./mesh { Triangle }
 import ./offset { Offset }
 import ./plane { Point }
 import ./verdict { Direction }
@@ -124,10 +124,27 @@ fn neighbors(points: [Point]) -> List<(Size, Size)> {
     }
   }
 
-  max_gap = mesh.usual_gap(triangles)
+  // A dense patch sets the usual gap, but a longer step is no gap if it's usual for both its ends.
+  usual_gap = mesh.usual_gap(triangles)
+  spacings = local_spacings(triangles, points.size)
   is_direct.filter_map((edge, direct) => {
+    max_gap = max(usual_gap, mesh.gap_factor * min(spacings[edge.0], spacings[edge.1]))
     if direct and plane.distance(points[edge.0], points[edge.1]) <= max_gap { edge } else { none }
   })
+}
+
+// For each point, the longest side of its smallest triangle. A sliver only shows the spacing along
+// a sweep, so it counts last.
+fn local_spacings(triangles: [Triangle], count: Size) -> List<F64> {
+  var smallest = List.filled(count, (true, F64.infinity()))
+  for triangle in triangles {
+    size = (triangle.is_sliver(), triangle.longest_side())
+    for corner in triangle.corners() {
+      if size < smallest[corner.node] { smallest[corner.node] = size }
+    }
+  }
+
+  smallest.map(((_, length)) => length)
 }
 
 fn along_a_line(points: [Point]) -> List<(Size, Size)> {

@@ -88,6 +88,11 @@ fn print_report(text: Str) {
 }
 
 fn run(options: Options) {
+  // What's saved is the file that --points names, and it's checked against this run's own inputs.
+  claim before save_points(file, _, checked) {
+    identical(options.points, some(file)) and identical(checked, options)
+  }
+
   // There's a finding for each row of the later file, and those are what's counted and listed.
   claim if succeeds {
     any analysis.analyze(_, _, _) returned found {

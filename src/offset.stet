@@ -136,6 +136,11 @@ spec fn has_most(band: Range, points: [Comparison]) -> Bool {
 fn one_for_each_place(comparisons: [Comparison]) -> List<Comparison> {
   claim result.is_empty() == comparisons.is_empty()
   claim every point in result { is_among(point, comparisons) }
+  claim if plane.group_repeats(comparisons.map(found => found.expected.at)) returns places {
+    result.size == places.size and every i, repeats in places {
+      any index in repeats { identical(result[i], comparisons[index]) }
+    }
+  }
 
   plane.group_repeats(comparisons.map(found => found.expected.at))
     .map(repeats => median(repeats.map(index => comparisons[index])))

@@ -139,3 +139,11 @@ test "an unchanged turbine isn't better between two distant sweeps" {
   analysis = analyzed(sweeps.map(rescaled), grid(5, 0.1, hill).map(rescaled))
   expect analysis.tally == Tally { indistinguishable: 25 } and analysis.regions.is_empty()
 }
+
+test "repeats don't turn the noise of one earlier reading into a region" {
+  var before = level(90.0)
+  before[12].efficiency = 89.9
+  analysis = analyzed(before, level(90.0) + List.filled(3, reading(0.5, 0.5, 90.06)))
+  expect analysis.regions.is_empty()
+  expect analysis.findings[25..].all(finding => finding.remeasure == :unconfirmed)
+}

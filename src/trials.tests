@@ -146,6 +146,23 @@ test "the offset's ± is twice its real scatter, however its weight is spread" {
   expect 0.5 < (squares / F64(seed_count)).sqrt() < 1.15
 }
 
+test "noise seldom makes a region, however many later readings share each earlier one" {
+  set_time_limit(120s)
+  level = grid(10, 0.0, (_, _) => 90.0)
+  (count, step) = (each(1, 3, 6), each(0.0, 0.006))
+  later = level.flat_map(point => List.filled_by(count, i => {
+    Reading { ..point, speed: (point.speed - step * F64(i)).abs() }
+  }))
+
+  has_region = List.filled_by(seed_count, seed => {
+    var rng = random.new(seed)
+    first = noisy(level, :even, edit rng)
+    not analysis.analyze(first, noisy(later, :even, edit rng)).regions.is_empty()
+  })
+
+  expect 20 * has_region.count(found => found) <= seed_count
+}
+
 type Cell = Int where 0 <= it <= 12
 
 // A point is outside the convex hull if a line through two earlier points has it alone on one side.

@@ -42,7 +42,7 @@ pub fn find(comparisons: [Comparison], overall: Offset) -> List<Region> {
     }
   }
 
-  largest_first(gather(roots, directions))
+  largest_first(confirmed(gather(roots, directions), comparisons, overall))
 }
 
 // Puts the readings that stand out together, if they have the same root and direction.
@@ -68,6 +68,25 @@ fn gather(roots: [Size?], directions: [Direction?]) -> List<Region> {
   }
 
   by_root.values()
+}
+
+fn confirmed(regions: [Region], comparisons: [Comparison], overall: Offset) -> List<Region> {
+  claim every region in result { regions.has(region) }
+  claim if are_apart(regions) { are_apart(result) }
+
+  regions.filter(
+    region => is_beyond_chance(region.members.map(member => comparisons[member]), overall)
+  )
+}
+
+// Readings that lean on the same earlier node share its noise, and stand out by chance together. So
+// with few nodes, one reading also has to be beyond twice its measurement's uncertainty.
+fn is_beyond_chance(points: [Comparison], overall: Offset) -> Bool {
+  node_count = Set.of(points.map(point => point.expected.main_node())).size
+  node_count >= fewest_readings
+    or points.any(
+      point => overall.local_change(point).difference.abs() > 2.0 * point.budget.measurement
+    )
 }
 
 // Leaves out those that are too small.

@@ -9,6 +9,13 @@
   of the modification, so it stays in the offset. Drift is estimated within each campaign.
 - **What is the "measured region"?** Not the whole convex hull, which can span places that nobody
   measured, but the mesh without its unusually long triangles.
+- **Should a dense patch make the rest of the first campaign a gap?** It does, once it has three
+  quarters of the triangles, since a rule by local spacing would also let stray points in. `--max-gap`
+  overrides it.
+- **Is the space between only two sweeps measured?** Yes, with a caution and a ± that grows with their
+  distance. The alternative is to call it not comparable.
+- **Should repeats that are close in time give a drift for the whole campaign?** They do. Two in a row
+  give a ± so wide that it hides real changes. The alternative is to call the drift unknown.
 - **What if most later points lie in the changed area?** The offset is what most operating points
   share, so that change becomes the offset, and the rest becomes a region. The data can't tell more.
 - **Is a slanted dip "shown at three successive points" if that's only so along the sweeps?** Only
@@ -45,8 +52,9 @@ Input
 - An efficiency is from -100 to 100. A campaign with none above 1 in size is refused as not in percent.
 - `uncertainty` is above 0, and neither uncertainty is above 100. A campaign's `calibration` is the
   largest that any of its rows gives.
-- Rows that are wholly blank are skipped. A time without a zone is taken as written, so a change to
-  or from summer time isn't seen.
+- A name that the formulas define, or `pi`, hides a column of that name from the lines below it.
+- Empty lines are skipped. Any other row needs a cell for each column, and is skipped if all are blank.
+- A time without a zone is taken as written, so a change to or from summer time isn't seen.
 - A repeat of a reference point is refused if its speed or flow differs from the first reading's by
   more than 2% of the campaign's largest.
 
@@ -58,7 +66,9 @@ Drift and uncertainty
   uncertainty, it takes its place.
 - A difference has to clear its uncertainty by 0.001, the last digit that's printed.
 - Where the first campaign is too sparse to show curvature, the variation across the triangle is the
-  curvature's uncertainty, or the bend along a sweep if that's more, and the report gives a caution.
+  curvature's uncertainty, or what the sweeps' own bend allows if that's more, and the report gives a
+  caution. Two sweeps are too sparse even if they wobble. Across them, the hill is taken to bend up to
+  four times as sharply as along them, with speed and flow as fractions of their largest values.
 - The wider ± at a dip, a hump or an odd earlier reading fades out within about four edges of the mesh.
   A bend that's within the earlier readings' own uncertainty doesn't widen it.
 - Interpolation's uncertainty doesn't average out, so a dip widens the offset's ± too.
@@ -76,6 +86,9 @@ Findings
 - The offset's median is taken again without the points that stand out from it, so that they don't
   pull it their way.
 - The offset only gets a verdict if at least three operating points share it, and more than half.
+- If any point is left out of the offset, the measurement part of its ± is 15% larger.
+- Later points aren't neighbors across a gap in their own mesh, unless it's within twice the spacing
+  around each of them. If they're exactly in line, there's no mesh, and nothing counts as a gap.
 - A repeated operating point joins a region only if most of its readings stand out.
 - A region whose points are all interpolated from one earlier point names that point.
 - A point is worth measuring again if it stands out from the offset but is in no region

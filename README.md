@@ -20,7 +20,7 @@ Its report on that made-up turbine includes:
       not comparable      20
 
     Regions of local change: 1
-      1. 19 points above the offset, by +0.520 on average and +0.930 ± 0.167 at the peak
+      1. 19 points above the offset, by +0.520 on average and +0.930 ± 0.168 at the peak
          Speed 0.14772 to 0.18279, flow 0.16573 to 0.20588
 
 - `--points FILE` also writes every later point to a CSV file, with its verdict, its region and any
@@ -65,7 +65,8 @@ commas. Three optional columns have a meaning of their own:
    follow one smooth curve, as at a dip, a hump or an odd reading. It's zero at an earlier point.
 4. The offset is the weighted mean of the operating points that agree with their median difference.
 5. A region is three or more neighboring readings that differ from the offset, on the same side and
-   beyond their uncertainty. Calibration has no part in that, since it moves all points alike.
+   beyond their uncertainty. Calibration has no part in that, since it moves all points alike. If they
+   rest mainly on one or two earlier points, one also has to exceed twice its measurement uncertainty.
 
 [NOTES.md](NOTES.md) has the finer rules.
 
@@ -79,9 +80,13 @@ better or worse there, or be given a region.** The data can't settle that. The s
   sweep to the next;
 - a dip that passes through a hole among scattered earlier points, if the hole is wider than the dip;
 - a dip that spans the whole range in three to five points, and looks there just like a parabola;
-- the shape of the hill between two sweeps, if there are only two.
+- a hill that bends over four times as sharply across two sweeps as along them, if there are only two;
+- the shape of the hill inside a single curved sweep, or among just three or four points.
 
 Where you expect such a feature, measure the first campaign more closely, or repeat its points.
+
+If about three quarters of the first campaign's points are in one dense patch, the coarser rest is left
+out as gaps. The report says how many triangles that is, and `--max-gap` brings them back.
 
 ### What a small change can't show
 
@@ -119,14 +124,14 @@ These are proved for any input on which the analysis returns. Each says where it
   offset is in that band, and there's no region. If most operating points do, and each of the rest is
   outside it by more than its ± and 0.001, the offset is still in the band, and just that many share
   it. Here ± leaves out calibration. The mean is clamped to the values that it averages, so its
-  weighting is only tested, as is which repeat speaks for an operating point.
+  weighting is only tested. So are that all repeats join one operating point, and which speaks for it.
 - **Regions.** Each has three or more readings, all on the same side of the offset, by more than their
   own ± and the offset's, calibration apart. They're exactly the readings that have its number, so
   none is in two. That they're neighbors, and that a real change makes a region, are only tested.
 - **Counting.** The later file gives as many verdicts as it has rows that aren't blank, one for each
   reading. A run that succeeds prints that total and the four counts of those verdicts, and `--points`
   reads back as one row for each, in order, with its id and verdict. Turning a row's cells into a
-  reading, and the rest of the report and of `--points`, are only tested.
+  reading, giving each file its own formulas, and the rest of the output are only tested.
 - **The inputs are safe.** No file is written but that of `--points`, and only after the system has
   said that it's none of the three inputs. That's checked on every run, just before the write.
 
@@ -138,5 +143,8 @@ noisy, drifting campaigns with a known truth check that false verdicts, false re
 miss each stay within 5%. Trials with dips and humps of drawn size, place and direction check the same
 of verdicts and regions, and that a small gain is still found away from the bend and at the earlier
 points. In 95% of their runs, a local gain has to make a region: 0.3 on a smooth hill or at the earlier
-points, and 0.5 away from a dip. Nothing has been checked against a real laboratory's data. Two
-campaigns of 100,000 readings take four to ten seconds, depending on the machine.
+points, and 0.5 away from a dip. Other trials cover references that wander, first campaigns of two
+sweeps, repeated later points, and readings of unequal uncertainty.
+
+Nothing has been checked against a real laboratory's data. Two campaigns of 100,000 readings take four
+to ten seconds, depending on the machine, and half a second more per 1,000 different reference labels.

@@ -147,3 +147,9 @@ test "repeats don't turn the noise of one earlier reading into a region" {
   expect analysis.regions.is_empty()
   expect analysis.findings[25..].all(finding => finding.remeasure == :unconfirmed)
 }
+
+test "among 900 points, three neighbors make a region only if they stand well out" {
+  (gain, count) = each((0.16, 0), (0.3, 1))
+  later = grid(30, 0.0, (speed, flow) => if speed + flow < 0.05 { 90.0 + gain } else { 90.0 })
+  expect analyzed(grid(30, 0.0, (_, _) => 90.0), later).regions.size == count
+}

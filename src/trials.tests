@@ -146,6 +146,16 @@ test "the offset's ± is twice its real scatter, however its weight is spread" {
   expect 0.5 < (squares / F64(seed_count)).sqrt() < 1.15
 }
 
+fn expect_few_regions(earlier: [Reading], later: [Reading]) {
+  has_region = List.filled_by(seed_count, seed => {
+    var rng = random.new(seed)
+    first = noisy(earlier, :even, edit rng)
+    not analysis.analyze(first, noisy(later, :even, edit rng)).regions.is_empty()
+  })
+
+  expect 20 * has_region.count(found => found) <= seed_count
+}
+
 test "noise seldom makes a region, however many later readings share each earlier one" {
   set_time_limit(120s)
   level = grid(10, 0.0, (_, _) => 90.0)
@@ -154,13 +164,13 @@ test "noise seldom makes a region, however many later readings share each earlie
     Reading { ..point, speed: (point.speed - step * F64(i)).abs() }
   }))
 
-  has_region = List.filled_by(seed_count, seed => {
-    var rng = random.new(seed)
-    first = noisy(level, :even, edit rng)
-    not analysis.analyze(first, noisy(later, :even, edit rng)).regions.is_empty()
-  })
+  expect_few_regions(level, later)
+}
 
-  expect 20 * has_region.count(found => found) <= seed_count
+test "noise seldom makes a region, however many points there are" {
+  set_time_limit(120s)
+  level = grid(each(15, 22, 30, 55), 0.0, (_, _) => 90.0)
+  expect_few_regions(level, level)
 }
 
 type Cell = Int where 0 <= it <= 12

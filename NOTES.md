@@ -90,6 +90,8 @@ Findings
 - Later points aren't neighbors across a gap in their own mesh, unless it's within twice the spacing
   around each of them. If they're exactly in line, there's no mesh, and nothing counts as a gap.
 - A repeated operating point joins a region only if most of its readings stand out.
+- A region with no reading beyond twice its measurement uncertainty has to rest mainly on three or more
+  earlier points. That's four with over 150 later operating points, five with over 1,500, and so on.
 - A region whose points are all interpolated from one earlier point names that point.
 - A point is worth measuring again if it stands out from the offset but is in no region
   (`unconfirmed`), if only interpolation hides its change (`coarse_mesh`), if its difference is within

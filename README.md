@@ -66,7 +66,7 @@ commas. Three optional columns have a meaning of their own:
 4. The offset is the weighted mean of the operating points that agree with their median difference.
 5. A region is three or more neighboring readings that differ from the offset, on the same side and
    beyond their uncertainty. Calibration has no part in that, since it moves all points alike. If they
-   rest mainly on one or two earlier points, one also has to exceed twice its measurement uncertainty.
+   rest mainly on only a few earlier points, one also has to exceed twice its measurement uncertainty.
 
 [NOTES.md](NOTES.md) has the finer rules.
 

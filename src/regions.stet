@@ -10,6 +10,10 @@ import ./verdict { Direction }
 // At 95%, single readings stand out by chance, and now and then two neighbors do.
 const fewest_readings = 3
 
+// More operating points give chance more tries. Beyond this many, and at each tenfold after that, a
+// region has to rest on one more node of the first campaign.
+const small_campaign = 150
+
 // `members` are indexes of the comparisons, in order.
 pub data Region { direction: Direction, members: List<Size> }
 
@@ -42,7 +46,9 @@ pub fn find(comparisons: [Comparison], overall: Offset) -> List<Region> {
     }
   }
 
-  largest_first(confirmed(gather(roots, directions), comparisons, overall))
+  largest_first(
+    confirmed(gather(roots, directions), comparisons, overall, fewest_nodes(sites.size))
+  )
 }
 
 // Puts the readings that stand out together, if they have the same root and direction.
@@ -70,20 +76,39 @@ fn gather(roots: [Size?], directions: [Direction?]) -> List<Region> {
   by_root.values()
 }
 
-fn confirmed(regions: [Region], comparisons: [Comparison], overall: Offset) -> List<Region> {
+fn fewest_nodes(operating_points: Size) -> Int {
+  var count = fewest_readings, limit = small_campaign
+  while operating_points > limit {
+    count += 1
+    limit *= 10
+  }
+
+  count
+}
+
+fn confirmed(
+  regions: [Region],
+  comparisons: [Comparison],
+  overall: Offset,
+  enough_nodes: Int,
+) -> List<Region> {
   claim every region in result { regions.has(region) }
   claim if are_apart(regions) { are_apart(result) }
 
   regions.filter(
-    region => is_beyond_chance(region.members.map(member => comparisons[member]), overall)
+    region => is_beyond_chance(
+      region.members.map(member => comparisons[member]),
+      overall,
+      enough_nodes,
+    )
   )
 }
 
 // Readings that lean on the same earlier node share its noise, and stand out by chance together. So
 // with few nodes, one reading also has to be beyond twice its measurement's uncertainty.
-fn is_beyond_chance(points: [Comparison], overall: Offset) -> Bool {
+fn is_beyond_chance(points: [Comparison], overall: Offset, enough_nodes: Int) -> Bool {
   node_count = Set.of(points.map(point => point.expected.main_node())).size
-  node_count >= fewest_readings
+  node_count >= enough_nodes
     or points.any(
       point => overall.local_change(point).difference.abs() > 2.0 * point.budget.measurement
     )

@@ -292,3 +292,42 @@ test "extreme numbers give a finite report" (first: Extremes, second: Extremes, 
     expect not result.stdout.contains("NaN") and not result.stdout.contains("Infinity")
   })
 }
+
+const lab_formulas = "speed = n\nflow = q\nefficiency = eta\nuncertainty = 0.08\n"
+
+fn compare_files(first: Str, second: Str, formula_text: Str = lab_formulas) -> CommandResult {
+  write_file("f", formula_text)
+  write_file("before", first)
+  write_file("after", second)
+  run_command("f before after")
+}
+
+// A campaign at these speeds and flows, on a rounded hill whose top is at 100 and 200.
+fn on_hill(places: [(F64, F64)], gain: F64 = 0.0) -> Text {
+  rows = places.map(((n, q)) => {
+    eta = 93.0 - 0.002 * (n - 100.0).powi(2) - 0.004 * (q - 200.0).powi(2) + gain
+    "{n},{q},{eta.to_fixed(3)}\n"
+  })
+
+  "n,q,eta\n" + rows.join("")
+}
+
+// How many points the report calls better, worse, indistinguishable and not comparable.
+fn printed_counts(printed: Str) -> List<Int> {
+  section = printed.cut_text("Later points:").1 else panic("every report has the counts")
+  section.lines()[1..5].filter_map(line => line.words().last()?.to_int())
+}
+
+test "an unchanged turbine isn't better inside four earlier points" with scenarios {
+  with_tool(() => {
+    printed = compare_files(
+      on_hill([(80.0, 180.0), (120.0, 180.0), (80.0, 220.0), (120.0, 220.0)]),
+      on_hill([(100.0, 200.0), (95.0, 195.0), (105.0, 195.0), (100.0, 207.0), (80.0, 180.0)]),
+    ).stdout
+    expect printed_counts(printed) == [0, 0, 1, 4]
+    expect printed.contains("Regions of local change: none\n")
+    expect printed.ends_with(
+      "\nCaution: the before campaign has fewer than six operating points, so nothing between them is compared.\n"
+    )
+  })
+}

@@ -102,6 +102,13 @@ pub fn analyze(before: Corrected, after: Corrected, max_gap: F64? = none) -> Ana
       and finding.outcome.respects_each_source(after.calibration)
   }
 
+  // Nothing is guessed between a handful of earlier points.
+  claim every finding in result.findings {
+    if result.surface.nodes.size < 6 and finding.outcome.comparison is some(found) {
+      result.surface.was_measured_at(found.expected.at)
+    }
+  }
+
   // However many points share an offset, a calibration error alone can't make it a change.
   claim if result.offset is some(found) and found.verdict() is some(:better | :worse) {
     found.difference.abs() > before.calibration and found.difference.abs() > after.calibration

@@ -146,6 +146,11 @@ fn curvature_at(center: Size, nodes: [Node], neighbors: [Set<Size>]) -> Curvatur
   none
 }
 
+// The point is exactly at an earlier reading, or at the center of some repeats.
+pub spec fn Surface.was_measured_at(self, point: Point) -> Bool {
+  @places.has(point) or any node in @nodes { node.at == point }
+}
+
 // The point is within the first campaign's ranges, and in a triangle of its mesh.
 pub spec fn Surface.covers(self, speed: F64, flow: F64) -> Bool {
   @axes.place(speed, flow) is some(point)

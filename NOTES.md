@@ -81,6 +81,8 @@ The measured region
 - By default, a triangle spans a gap if its longest side is over twice the upper quartile of those.
 - A point on an edge is inside, though that rounding can move it just off a slanted edge of the rim.
 - If the first campaign has no triangle, no point is comparable.
+- A thin first campaign (see README.md) is compared exactly at each of its readings, and at the mean
+  place of some repeats, if that's in a triangle. Every other later point counts as outside.
 
 Findings
 - The offset's median is taken again without the points that stand out from it, so that they don't

@@ -70,6 +70,11 @@ commas. Three optional columns have a meaning of their own:
 
 [NOTES.md](NOTES.md) has the finer rules.
 
+### A thin first campaign
+
+If the first campaign has **fewer than six operating points**, a later point is only compared if it's
+exactly at one of them, and the report ends with a caution.
+
 ### What the first campaign can't show
 
 A dip or a hump is allowed for if the first campaign shows it at three or more successive points.
@@ -81,7 +86,7 @@ better or worse there, or be given a region.** The data can't settle that. The s
 - a dip that passes through a hole among scattered earlier points, if the hole is wider than the dip;
 - a dip that spans the whole range in three to five points, and looks there just like a parabola;
 - a hill that bends over four times as sharply across two sweeps as along them, if there are only two;
-- the shape of the hill inside a single curved sweep, or among just three or four points.
+- the shape of the hill inside a single curved sweep.
 
 Where you expect such a feature, measure the first campaign more closely, or repeat its points.
 

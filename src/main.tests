@@ -92,9 +92,10 @@ test "a campaign that can't be compared is still counted, with cautions" with sc
     expect result.stdout.contains("not comparable     11\n")
     expect result.stdout.contains("the before campaign repeats no reference point")
     expect result.stdout.contains("the after campaign has no calibration uncertainty")
+    expect result.stdout.contains("the before campaign has fewer than six operating points")
 
-    write_file("three", "n,q,eta\n1,1,80\n3,1,80\n1,3,80\n")
-    expect run_command("f three after").stdout.contains("curvature at 8 later points")
+    write_file("six", "n,q,eta\n1,1,80\n2,1,80\n3,1,80\n1,3,80\n2,3,80\n3,3,80\n")
+    expect run_command("f six after").stdout.ends_with("curvature at 10 later points.\n")
     expect run_command("f before one").stdout.contains("too few points share it")
   })
 }

@@ -25,7 +25,10 @@ pub fn write(before: Corrected, after: Corrected, found: Analysis) -> Text {
   closing: List<Text> = [
     regions_section(found.regions),
     remeasure_section(found.findings),
-    cautions("before", before) + cautions("after", after) + curvature_caution(found.findings),
+    cautions("before", before)
+      + cautions("after", after)
+      + curvature_caution(found.findings)
+      + thinness_caution(found.surface),
   ]
 
   join_sections(opening) + "\n" + tally_section(found) + "\n" + join_sections(closing)
@@ -188,6 +191,11 @@ fn curvature_caution(findings: [Finding]) -> Text {
   if count == 0 { return "" }
   points = count.with_noun("later point", "later points")
   "Caution: the before campaign is too sparse to show the hill's curvature at {points}.\n"
+}
+
+fn thinness_caution(earlier: Surface) -> Text {
+  thinness = earlier.thinness else return ""
+  "Caution: the before campaign {thinness.words}, so nothing between them is compared.\n"
 }
 
 fn indented_table(rows: [List<Text>], alignments: [unicode.Align]) -> Text {

@@ -5,6 +5,7 @@ import ./mesh { Location, Mesh }
 import ./plane { Axes, Point, Range }
 import ./roughness { Roughness }
 import ./sparse { Sweeps }
+import ./thin { Thinness }
 
 // A node's curvature comes from the nodes within two edges of it, or if need be within this many.
 const max_rings = 4
@@ -21,7 +22,9 @@ pub type Surface {
   pub readonly axes: Axes,
   pub readonly nodes: List<Node>,
   pub readonly mesh: Mesh,
+  pub readonly thinness: Thinness?,
   nodes_by_place: Map<Point, Size>,
+  reading_places: Set<Point>,
   curvatures: List<Curvature?>,  // one for each node
   roughness: Roughness,
   sweeps: Sweeps,
@@ -29,6 +32,7 @@ pub type Surface {
   pub readonly groups: ProofOnly<List<List<Size>>>,  // for each node, the indexes of its readings
 }
   claim is_index_of(@nodes_by_place, @nodes)
+  claim every point: Point { @reading_places.has(point) == @places.has(point) }
 
 // What the first campaign would have measured at a point.
 pub data Estimate {
@@ -50,6 +54,7 @@ pub fn build(readings: [Reading], max_gap: F64? = none) -> Surface {
   require not readings.is_empty()
 
   claim result.is_built_from(readings)
+  claim (result.thinness == :few_points) == (result.nodes.size < 6)
   claim if max_gap is some(given) { identical(result.mesh.max_gap, given) }
 
   axes = axes_of(readings)
@@ -65,7 +70,9 @@ pub fn build(readings: [Reading], max_gap: F64? = none) -> Surface {
     axes,
     nodes,
     mesh: region,
+    thinness: thin.judge(nodes),
     nodes_by_place: index_by_place(nodes),
+    reading_places: Set.of(places),
     curvatures,
     roughness: roughness.measure(nodes, region),
     sweeps: sparse.measure(nodes, region, axes),
@@ -151,9 +158,11 @@ pub spec fn Surface.was_measured_at(self, point: Point) -> Bool {
   @places.has(point) or any node in @nodes { node.at == point }
 }
 
-// The point is within the first campaign's ranges, and in a triangle of its mesh.
+// The point is within the first campaign's ranges, and in a triangle of its mesh. If that campaign
+// is thin, the point is also one of its own.
 pub spec fn Surface.covers(self, speed: F64, flow: F64) -> Bool {
   @axes.place(speed, flow) is some(point)
+    and (@thinness is none or @was_measured_at(point))
     and any triangle in @mesh.triangles { triangle.covers(point) }
 }
 
@@ -168,6 +177,10 @@ pub fn Surface.estimate(self, speed: F64, flow: F64) -> Estimate? {
   claim if result is some(found) { @is_exact_at_nodes(found) }
 
   point = try @axes.place(speed, flow)
+  if @thinness is not none and not (@reading_places.has(point) or @nodes_by_place.has(point)) {
+    return none
+  }
+
   between = @interpolate(try @mesh.locate(point), point)
 
   // However rough the hill is around a node, nothing has to be guessed at the node itself.

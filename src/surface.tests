@@ -24,11 +24,8 @@ test "the correction for curvature counts as uncertainty, and is zero at a node"
 }
 
 test "with too few points for a curvature, the slope is the uncertainty" {
-  found = estimate_at(
-    [reading(0.0, 0.0, 90.0), reading(1.0, 0.0, 92.0), reading(0.0, 1.0, 90.0)],
-    0.5,
-    0.0,
-  )
+  readings = grid(3, 0.0, (speed, _) => 90.0 + 4.0 * speed).filter(point => point.flow != 0.5)
+  found = estimate_at(readings, 0.25, 0.0)
   expect found.efficiency == 91.0 and found.interpolation_uncertainty == 1.0
   expect not found.knows_curvature
 }
@@ -91,6 +88,9 @@ test "between nodes, their uncertainties are blended, and don't average out" {
     Reading { ..reading(1.0, 0.0, 90.0), uncertainty: 0.2, drift_uncertainty: 0.0 },
     Reading { ..reading(0.0, 1.0, 90.0), uncertainty: 0.3, drift_uncertainty: 0.1 },
     Reading { ..reading(0.0, 1.0, 90.0), uncertainty: 0.5, drift_uncertainty: 0.3 },
+    reading(2.0, 0.0, 90.0),
+    reading(1.5, 1.0, 90.0),
+    reading(3.0, 1.0, 90.0),
   ]
   found = estimate_at(readings, 0.25, 0.25)
   expect found.uncertainty.is_near(0.2, 1e-9) and found.drift_uncertainty.is_near(0.07, 1e-9)

@@ -332,3 +332,33 @@ test "an unchanged turbine isn't better inside four earlier points" with scenari
     )
   })
 }
+
+// Flow varies by 2% along this sweep.
+fn curved_sweep(speeds: [F64], more_flow: F64 = 0.0) -> List<(F64, F64)> {
+  speeds.map(n => (n, (200.0 + 0.004 * (n - 100.0).powi(2) + more_flow).round_to(2)))
+}
+
+const sweep_speeds: List<F64> = List.filled_by(13, i => 70.0 + 5.0 * F64(i))
+
+test "an unchanged turbine isn't better just beside one curved sweep" with scenarios {
+  with_tool(() => {
+    later = curved_sweep(List.filled_by(10, i => 82.0 + 4.0 * F64(i)), more_flow: 1.0)
+    printed = compare_files(on_hill(curved_sweep(sweep_speeds)), on_hill(later)).stdout
+    expect printed_counts(printed) == [0, 0, 0, 10]
+    expect printed.contains("Overall offset: unknown")
+    expect printed.contains("Regions of local change: none\n")
+    expect printed.ends_with(
+      "\nCaution: the before campaign has all its points along one curve, so nothing between them is compared.\n"
+    )
+  })
+}
+
+test "a gain is found at the points of one curved sweep" with scenarios {
+  with_tool(() => {
+    sweep = curved_sweep(sweep_speeds)
+    printed = compare_files(on_hill(sweep), on_hill(sweep, gain: 0.3)).stdout
+    expect printed_counts(printed) == [13, 0, 0, 0]
+    expect printed.contains("Overall offset: +0.300 ± 0.031, better\n")
+    expect printed.contains("Regions of local change: none\n")
+  })
+}

@@ -1,4 +1,6 @@
 // First campaigns that say little about the hill between their points.
+import math { pi }
+import random { Rng }
 import ./analysis { Analysis }
 import ./campaign { Campaign, Reading }
 import ./drift
@@ -43,4 +45,196 @@ test "a gain is found at each repeat of an earlier point, though their node is b
 test "six points are enough to compare between" {
   before = at_cells([(0, 0), (3, 0), (6, 0), (0, 6), each((3, 6), (3, 3)), (6, 6)], 90.0)
   expect analyzed(before, at_cells([(2, 2)], 90.3)).tally.better == 1
+}
+
+const seed_count = 200
+
+// How a sweep bends.
+type Shape = straight | arch | half_arch | half_circle | corner | wave | ring
+
+// The way along and across a sweep, at a `progress` from -1 to 1.
+fn Shape.at(self, progress: F64) -> (F64, F64) {
+  match self {
+    :straight => (progress, 0.0)
+    :arch => (progress, progress.powi(2))
+    :half_arch => (progress, (progress + 1.0).powi(2) / 2.0)
+    :half_circle => ((progress * pi / 2.0).sin(), (progress * pi / 2.0).cos())
+    :corner => (progress, progress.abs())
+    :wave => (progress, (progress * pi).sin() / 2.0)
+    :ring => ((progress * 2.7).sin(), (progress * 2.7).cos())
+  }
+}
+
+// Sweeps side by side. The lengths are fractions of the best point's speed and flow, and `wobble`
+// is how far the rig misses each place by.
+type Plan { shape: Shape, depth: F64, wobble: F64, sweeps: Int = 1, gap: F64 = 0.0 }
+
+// The sweeps run along speed, along flow or at a slant.
+fn Plan.places(self, points_in_sweep: Int, edit rng: Rng) -> List<(F64, F64)> {
+  angle = if rng.below(2) == 0 { F64(rng.below(4)) * pi / 2.0 } else { 2.0 * pi * rng.float() }
+  List.filled_by(@sweeps * points_in_sweep, i => {
+    (along, across) = @shape.at(2.0 * F64(i % points_in_sweep) / F64(points_in_sweep - 1) - 1.0)
+    x = 0.3 * along + @wobble * rng.normal()
+    y = @depth * across + @gap * F64(i / points_in_sweep) + @wobble * rng.normal()
+    (1.0 + x * angle.cos() - y * angle.sin(), 1.0 + x * angle.sin() + y * angle.cos())
+  })
+}
+
+// Each of these is somewhere between three of the places.
+fn among(places: [(F64, F64)], edit rng: Rng) -> List<(F64, F64)> {
+  var shuffled = copy places
+  List.filled_by(30, _ => {
+    rng.shuffle(edit shuffled)
+    picks = shuffled[..3].map(place => (place, 0.01 + rng.float()))
+    total = picks.sum(((_, weight)) => weight)
+    (
+      picks.sum(((place, weight)) => place.0 * weight) / total,
+      picks.sum(((place, weight)) => place.1 * weight) / total,
+    )
+  })
+}
+
+// The hill's top is drawn, and the noise is just what the uncertainty of 0.1 says.
+fn compare_on_hill(
+  before: [(F64, F64)],
+  after: [(F64, F64)],
+  gain: F64,
+  edit rng: Rng,
+) -> Analysis {
+  top = (0.9 + 0.2 * rng.float(), 0.95 + 0.1 * rng.float())
+  var readings = (before + after).map(((speed, flow)) => {
+    efficiency = 93.0 - 20.0 * (speed - top.0).powi(2) - 160.0 * (flow - top.1).powi(2)
+    reading(speed, flow, efficiency + 0.05 * rng.normal())
+  })
+
+  later = readings.split_off(before.size)
+  analyzed(readings, later.map(point => Reading { ..point, efficiency: point.efficiency + gain }))
+}
+
+fn trials(run: fn(edit Rng) -> Analysis) -> List<Analysis> {
+  List.filled_by(seed_count, seed => {
+    var rng = random.new(seed)
+    run(edit rng)
+  })
+}
+
+fn count_compared(results: [Analysis]) -> Int {
+  results.sum(result => result.findings.size - result.tally.not_comparable)
+}
+
+fn expect_no_change(results: [Analysis]) {
+  expect 20 * results.sum(result => result.tally.better + result.tally.worse)
+    <= count_compared(results)
+  expect 20 * results.count(result => result.offset?.verdict() is some(:better | :worse))
+    <= seed_count
+  expect 20 * results.count(result => not result.regions.is_empty()) <= seed_count
+}
+
+test "an unchanged turbine is seldom called changed beside one sweep, however it bends or wobbles" {
+  set_time_limit(120s)
+  plan = Plan {
+    shape: each(Shape.all),
+    depth: each(0.02, 0.15),
+    wobble: each(0.0, 0.0005, 0.002, 0.005),
+  }
+
+  expect_no_change(trials((edit rng) => {
+    before = plan.places(6 + rng.below(25), edit rng)
+    compare_on_hill(before, among(before, edit rng), 0.0, edit rng)
+  }))
+}
+
+type Scatter = anywhere | repeated_corners | one_off_a_line
+
+fn Scatter.place(self, index: Int, edit rng: Rng) -> (F64, F64) {
+  (x, y) = match self {
+    :anywhere => (rng.float(), rng.float())
+    :repeated_corners => (F64(index % 2), F64(index / 2 % 2))
+    :one_off_a_line => (rng.float(), if index == 0 { 1.0 } else { 0.0 })
+  }
+
+  (0.8 + 0.4 * x + 0.004 * rng.normal(), 0.9 + 0.2 * y + 0.002 * rng.normal())
+}
+
+test "an unchanged turbine is seldom called changed among a handful of points" {
+  set_time_limit(120s)
+  (scatter, count) = (each(Scatter.all), each(3..=9))
+  expect_no_change(trials((edit rng) => {
+    before = List.filled_by(count, i => scatter.place(i, edit rng))
+    compare_on_hill(before, among(before, edit rng), 0.0, edit rng)
+  }))
+}
+
+fn expect_gain(results: [Analysis], fewest_compared: Int) {
+  expect count_compared(results) >= fewest_compared
+  expect 20 * results.sum(result => result.tally.better) >= 19 * count_compared(results)
+}
+
+test "a gain is found at the points of one sweep" {
+  set_time_limit(120s)
+  plan = Plan {
+    shape: each(Shape.arch, Shape.half_circle, Shape.wave),
+    depth: 0.02,
+    wobble: each(0.0, 0.002),
+  }
+
+  results = trials((edit rng) => {
+    before = plan.places(13, edit rng)
+    compare_on_hill(before, before, 0.3, edit rng)
+  })
+
+  expect_gain(results, 12 * seed_count)
+}
+
+test "a gain is found between the points of three or more sweeps, however they bend or wobble" {
+  set_time_limit(120s)
+  plan = Plan {
+    shape: each(Shape.straight, Shape.arch, Shape.half_arch),
+    depth: 0.02,
+    wobble: each(0.0, 0.0005),
+    sweeps: each(3, 5),
+    gap: 0.03,
+  }
+
+  results = trials((edit rng) => {
+    before = plan.places(13, edit rng)
+    compare_on_hill(before, among(before, edit rng), 2.0, edit rng)
+  })
+
+  expect_gain(results, 25 * seed_count)
+}
+
+test "points between two sweeps are still compared, however they bend or wobble" {
+  set_time_limit(120s)
+  plan = Plan {
+    shape: :arch,
+    depth: each(0.0, 0.005, 0.05),
+    wobble: each(0.0, 0.002),
+    sweeps: 2,
+    gap: each(0.03, 0.2),
+  }
+
+  results = trials((edit rng) => {
+    before = plan.places(3 + rng.below(30), edit rng)
+    compare_on_hill(before, among(before, edit rng), 0.0, edit rng)
+  })
+
+  expect results.all(result => result.surface.thinness is none)
+
+  // Some of the 30 later points are in long triangles on the rim, which are left out as gaps.
+  expect count_compared(results) >= 20 * seed_count
+}
+
+test "points between two sweeps are still compared, if they lean apart or cross" {
+  level: List<(Cell, Cell)> = List.filled_by(7, x => (x, 2))
+  other: List<(Cell, Cell)> =
+    each([(0, 4), (3, 5), (6, 6)], [(2, 0), (2, 1), (2, 4), (2, 6)], [(0, 6), (6, 6)])
+  result = analyzed(at_cells(level + other, 90.0), at_cells([(3, 3)], 90.3))
+  expect result.tally.better == 1
+}
+
+test "a stray point far from a full campaign doesn't make it one curve" {
+  before =
+    rig.grid(9, 0.0, (_, _) => 90.0) + [reading(each(5.0, 20.0, 100.0), each(0.5, 20.0), 90.0)]
+  expect analyzed(before, [reading(0.4, 0.4, 90.3)]).tally.better == 1
 }

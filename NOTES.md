@@ -81,6 +81,9 @@ The measured region
 - By default, a triangle spans a gap if its longest side is over twice the upper quartile of those.
 - A point on an edge is inside, though that rounding can move it just off a slanted edge of the rim.
 - If the first campaign has no triangle, no point is comparable.
+- Points are along one curve if, in fractions of the largest speed and flow, the path through them never
+  turns by over 45°, steps within 1% of its length apart. So are points that together can't show the
+  hill's curvature, such as a ring, unless they're two straight sweeps of three or more points each.
 - A thin first campaign (see README.md) is compared exactly at each of its readings, and at the mean
   place of some repeats, if that's in a triangle. Every other later point counts as outside.
 

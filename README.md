@@ -72,8 +72,17 @@ commas. Three optional columns have a meaning of their own:
 
 ### A thin first campaign
 
-If the first campaign has **fewer than six operating points**, a later point is only compared if it's
-exactly at one of them, and the report ends with a caution.
+The first campaign is thin if it has **fewer than six operating points**, or if they all lie **along one
+curve**, as a single sweep does, whichever way it runs or bends. Then a later point is only compared if
+it's exactly at one of them, and the report ends with a caution.
+
+The limit is that this goes by where the points are:
+
+- One sweep can pass for scattered points if it wobbles by over about a tenth of its spacing, or has a
+  point or two beside it. It's then interpolated, and a dip or a hump can give false verdicts.
+- One that turns a sharp corner counts as two sweeps, whose limit is below.
+- Two staggered sweeps can pass for one if they're much closer than their own points. Six scattered
+  points pass for one curve about two times in five.
 
 ### What the first campaign can't show
 
@@ -85,8 +94,7 @@ better or worse there, or be given a region.** The data can't settle that. The s
   sweep to the next;
 - a dip that passes through a hole among scattered earlier points, if the hole is wider than the dip;
 - a dip that spans the whole range in three to five points, and looks there just like a parabola;
-- a hill that bends over four times as sharply across two sweeps as along them, if there are only two;
-- the shape of the hill inside a single curved sweep.
+- a hill that bends over four times as sharply across two sweeps as along them, if there are only two.
 
 Where you expect such a feature, measure the first campaign more closely, or repeat its points.
 

@@ -70,7 +70,7 @@ pub fn build(readings: [Reading], max_gap: F64? = none) -> Surface {
     axes,
     nodes,
     mesh: region,
-    thinness: thin.judge(nodes),
+    thinness: thin.judge(nodes, region, curvatures, axes),
     nodes_by_place: index_by_place(nodes),
     reading_places: Set.of(places),
     curvatures,

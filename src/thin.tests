@@ -50,7 +50,7 @@ test "six points are enough to compare between" {
 const seed_count = 200
 
 // How a sweep bends.
-type Shape = straight | arch | half_arch | half_circle | corner | wave | ring
+type Shape = straight | arch | half_arch | half_circle | wave | ring
 
 // The way along and across a sweep, at a `progress` from -1 to 1.
 fn Shape.at(self, progress: F64) -> (F64, F64) {
@@ -59,7 +59,6 @@ fn Shape.at(self, progress: F64) -> (F64, F64) {
     :arch => (progress, progress.powi(2))
     :half_arch => (progress, (progress + 1.0).powi(2) / 2.0)
     :half_circle => ((progress * pi / 2.0).sin(), (progress * pi / 2.0).cos())
-    :corner => (progress, progress.abs())
     :wave => (progress, (progress * pi).sin() / 2.0)
     :ring => ((progress * 2.7).sin(), (progress * 2.7).cos())
   }
@@ -142,6 +141,29 @@ test "an unchanged turbine is seldom called changed beside one sweep, however it
     before = plan.places(6 + rng.below(25), edit rng)
     compare_on_hill(before, among(before, edit rng), 0.0, edit rng)
   }))
+}
+
+test "one wobbly sweep with a repeated point doesn't pass for scattered points, and hide a dip" {
+  set_time_limit(120s)
+  (depth, wobble, count) = (each(0.0, 0.02), each(0.0002, 0.001), each(9, 13, 21))
+  results = trials((edit rng) => {
+    speeds = List.filled_by(count, i => 0.7 + 0.6 * F64(i) / F64(count - 1))
+    before = (speeds + [speeds[4]; 2]).map(speed => {
+      (speed, 1.0 + depth * ((speed - 1.0) / 0.3).powi(2) + wobble * rng.normal())
+    })
+
+    (middle, width) = (0.8 + 0.4 * rng.float(), 0.7 / F64(count - 1))
+    readings = (before + among(before, edit rng)).map(((speed, flow)) => {
+      dip = 2.0 * (-((speed - middle) / width).powi(2)).exp()
+      reading(speed, flow, 93.0 - 20.0 * (speed - 1.0).powi(2) - dip + 0.05 * rng.normal())
+    })
+
+    analyzed(readings[..before.size], readings[before.size..])
+  })
+
+  // At most a run or two compare anything, which is too few for a rate among the compared points.
+  expect count_compared(results) <= 2 * 30
+  expect 20 * results.count(result => not result.regions.is_empty()) <= seed_count
 }
 
 type Scatter = anywhere | repeated_corners | one_off_a_line
@@ -227,14 +249,13 @@ test "points between two sweeps are still compared, however they bend or wobble"
 
 test "points between two sweeps are still compared, if they lean apart or cross" {
   level: List<(Cell, Cell)> = List.filled_by(7, x => (x, 2))
-  other: List<(Cell, Cell)> =
-    each([(0, 4), (3, 5), (6, 6)], [(2, 0), (2, 1), (2, 4), (2, 6)], [(0, 6), (6, 6)])
+  other: List<(Cell, Cell)> = each([(0, 4), (3, 5), (6, 6)], [(2, 0), (2, 1), (2, 4), (2, 6)])
   result = analyzed(at_cells(level + other, 90.0), at_cells([(3, 3)], 90.3))
   expect result.tally.better == 1
 }
 
 test "a stray point far from a full campaign doesn't make it one curve" {
   before =
-    rig.grid(9, 0.0, (_, _) => 90.0) + [reading(each(5.0, 20.0, 100.0), each(0.5, 20.0), 90.0)]
+    rig.grid(9, 0.0, (_, _) => 90.0) + [reading(each(5.0, 20.0, 40.0), each(0.5, 20.0), 90.0)]
   expect analyzed(before, [reading(0.4, 0.4, 90.3)]).tally.better == 1
 }

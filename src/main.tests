@@ -362,3 +362,92 @@ test "a gain is found at the points of one curved sweep" with scenarios {
     expect printed.contains("Regions of local change: none\n")
   })
 }
+
+// The whole speeds and flows from 1 to 5, each with its efficiency on a plane.
+const plane_points: List<(Int, Int, F64)> = List.filled_by(25, i => {
+  (n, q) = (i % 5 + 1, i / 5 + 1)
+  (n, q, 88.0 + 0.2 * F64(n) + 0.1 * F64(q))
+})
+
+fn on_plane() -> Text {
+  "n,q,eta\n" + plane_points.map(((n, q, eta)) => "{n},{q},{eta.to_fixed(3)}\n").join("")
+}
+
+// Starts with the times and efficiencies of the middle point's repeats. The plane's other points
+// follow at even times, and are 0.5 higher.
+fn after_repeats(repeats: [(Int, F64)], first_time: Int, interval: Int) -> Text {
+  var rows: List<Text> = repeats.map(((time, eta)) => "{time},3,3,{eta.to_fixed(3)},BEP")
+  for i, (n, q, eta) in plane_points.filter(((n, q, _)) => (n, q) != (3, 3)) {
+    rows.push("{first_time + i * interval},{n},{q},{(eta + 0.5).to_fixed(3)},")
+  }
+
+  "id,time,n,q,eta,reference\n" + List.filled_by(rows.size, i => "A{i + 1},{rows[i]}\n").join("")
+}
+
+test "two reference readings in a row give no drift, and don't hide a gain" with scenarios {
+  with_tool(() => {
+    later = after_repeats([(0, 89.4), (1, 89.42)], first_time: 2, interval: 1)
+    expected = """
+      Before: 25 readings
+      After: 26 readings
+      Measured region: 32 triangles within speed 1.0000 to 5.0000 and flow 1.0000 to 5.0000
+
+      Differences are after minus before, in percentage points, with ± at 95%.
+
+      Overall offset: +0.500 ± 0.023, better
+        Shared by 25 of 25 operating points
+        Uncertainty: measurement 0.023, drift 0.000, interpolation 0.000, calibration 0.000
+
+      Later points: 26
+        better             26
+        worse               0
+        indistinguishable   0
+        not comparable      0
+
+      Regions of local change: none
+
+      Worth measuring again: none
+
+      Caution: the before campaign repeats no reference point, so its drift is unknown.
+      Caution: the before campaign has no calibration uncertainty, so ± may be too small.
+      Caution: the after campaign's reference repeats are too close in time, so its drift is unknown.
+      Caution: the after campaign has no calibration uncertainty, so ± may be too small.
+
+      """
+    expect compare_files(on_plane(), later) == CommandResult { stdout: expected }
+  })
+}
+
+test "repeats at the same time still show how much readings scatter" with scenarios {
+  with_tool(() => {
+    later = after_repeats([(0, 89.1), (0, 89.4), (0, 89.7)], first_time: 1, interval: 1)
+    expected = """
+      Before: 25 readings
+      After: 27 readings
+      Measured region: 32 triangles within speed 1.0000 to 5.0000 and flow 1.0000 to 5.0000
+
+      Differences are after minus before, in percentage points, with ± at 95%.
+
+      Overall offset: +0.500 ± 0.121, better
+        Shared by 25 of 25 operating points
+        Uncertainty: measurement 0.121, drift 0.000, interpolation 0.000, calibration 0.000
+
+      Later points: 27
+        better              1
+        worse               0
+        indistinguishable  26
+        not comparable      0
+
+      Regions of local change: none
+
+      Worth measuring again: none
+
+      Caution: the before campaign repeats no reference point, so its drift is unknown.
+      Caution: the before campaign has no calibration uncertainty, so ± may be too small.
+      Caution: the after campaign's reference repeats are too close in time, so its drift is unknown.
+      Caution: the after campaign has no calibration uncertainty, so ± may be too small.
+
+      """
+    expect compare_files(on_plane(), later) == CommandResult { stdout: expected }
+  })
+}

@@ -113,3 +113,58 @@ test "a reference that's repeated closely hardly widens the drift's ±" {
   drifts = wandering_drifts(each(grid(7, 0.0, hill), one_sweep()), 2, 0.0005)
   expect drifts.all(found => 0.141 < found.uncertainty < 0.15)
 }
+
+// A reading's time in whole minutes, its reference if it has one, and its efficiency in hundredths.
+type Minute = Int where 0 <= it <= 5
+type Label = a | b | no_reference
+type Log = List<(Minute, Label, u8)> where 1 <= it.size <= 12
+
+// Twice the pooled standard deviation, from the differences within each pair of repeats.
+fn pooled_scatter(groups: [List<Reading>]) -> F64 {
+  freedom = groups.sum(group => max(group.size - 1, 0))
+  squares = groups.sum(group => group.sum(first => group.sum(second => {
+    (first.efficiency - second.efficiency).powi(2) / F64(2 * group.size)
+  })))
+
+  if freedom > 0 { 2.0 * (squares / F64(freedom)).sqrt() } else { 0.0 }
+}
+
+test "only repeats that span a tenth of the campaign correct anything, in any unit of time" (
+  log: Log,
+) {
+  (length, delay) = each((20, 0), (30, 7), (50, 45), (51, 20), (1000, 3))
+  (unit, start) = each((1.0, 0.0), (0.1, 0.0), (1.0 / 1440.0, 46_000.0), (60.0, 1.8e9))
+  readings = log.map(
+    ((minute, label, hundredths)) => at(
+      start + unit * F64(delay + minute),
+      90.0 + F64(hundredths) / 100.0,
+      if label == :no_reference { none } else { label.name },
+    )
+  ) + [at(start + unit * F64(length), 80.0), Reading { ..at(start, 80.0), uncertainty: 1.0 }]
+
+  result = corrected(readings)
+  spans_a_tenth = log.any(first => log.any(second => {
+    first.1 == second.1 and first.1 != :no_reference and 10 * (second.0 - first.0) >= length
+  }))
+
+  expect (result.drift is not none) == spans_a_tenth
+  if spans_a_tenth { return }
+
+  scatter = pooled_scatter(["a", "b"].map(label => readings.filter(one => one.reference == label)))
+  for i, measured in readings {
+    found = result.readings[i]
+    expect found.efficiency == measured.efficiency and found.drift_uncertainty == 0.0
+    expect found.uncertainty.is_near(max(measured.uncertainty, scatter), 1e-9)
+  }
+}
+
+test "once one reference spans a tenth of the campaign, close repeats of another count too" {
+  result = corrected([
+    at(20.0, 90.0, "A"),
+    at(30.0, 90.0, "A"),
+    at(0.0, 80.0, "B", speed: 2.0),
+    at(5.0, 80.1, "B", speed: 2.0),
+    at(100.0, 85.0),
+  ])
+  expect result.drift is some(drift) and drift.reading_count == 4 and drift.total.is_near(0.4, 1e-9)
+}

@@ -14,8 +14,6 @@
   overrides it.
 - **Is the space between only two sweeps measured?** Yes, with a caution and a ± that grows with their
   distance. The alternative is to call it not comparable.
-- **Should repeats that are close in time give a drift for the whole campaign?** They do. Two in a row
-  give a ± so wide that it hides real changes. The alternative is to call the drift unknown.
 - **What if most later points lie in the changed area?** The offset is what most operating points
   share, so that change becomes the offset, and the rest becomes a region. The data can't tell more.
 - **Is a slanted dip "shown at three successive points" if that's only so along the sweeps?** Only
@@ -42,8 +40,11 @@
    That includes a dip or a hump that the first campaign shows at three or more successive points: on
    an unchanged turbine, false verdicts and runs with a false region each stay within 5%.
 6. My measurement files are never changed.
-7. A real change is still found, both where the hill is smooth and at a point that the first campaign
-   measured exactly.
+7. A real change is still found where the hill is smooth, at a point that the first campaign
+   measured exactly, and between the points of three or more ordinary sweeps.
+8. An unchanged turbine isn't called better or worse because the first campaign is one sweep or a
+   handful of points: false verdicts there stay within 5%.
+9. Reference readings that are too close in time never correct any efficiency.
 
 ## Other rules
 
@@ -60,10 +61,11 @@ Input
 
 Drift and uncertainty
 - All of a campaign's reference points share one rate of drift, which also applies before their first
-  reading and after their last. With no repeats at different times, the report gives a caution.
+  reading and after their last. Once one of them spans a tenth of the time, all repeats count.
 - Repeats that move in speed or flow widen the drift's ±, by what the hill's slope there could add.
 - If twice the references' standard deviation about that line exceeds a reading's stated
-  uncertainty, it takes its place.
+  uncertainty, it takes its place. If the repeats are too close in time for a line, that's their sample
+  standard deviation about each reference point's own mean, pooled.
 - A difference has to clear its uncertainty by 0.001, the last digit that's printed.
 - Where the first campaign is too sparse to show curvature, the variation across the triangle is the
   curvature's uncertainty, or what the sweeps' own bend allows if that's more, and the report gives a

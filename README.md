@@ -58,6 +58,8 @@ commas. Three optional columns have a meaning of their own:
 ## The method
 
 1. Each campaign is corrected back to its start, by a straight line through its reference readings.
+   That takes a reference point whose readings span at least a tenth of the campaign's time. Otherwise
+   nothing is corrected, and the report gives a caution.
 2. The first campaign's points are joined into Delaunay triangles, without those that span a gap.
 3. A later point is compared with its triangle, corrected for the curvature of the hill. The combined
    uncertainty is the root sum of squares of measurement, drift, calibration and interpolation.

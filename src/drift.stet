@@ -1,6 +1,7 @@
 // Estimates how the rig drifted during one campaign, from its repeated reference points, and
 // corrects each reading back to the campaign's start.
 import ./campaign { Campaign, Reading }
+import ./plane { Range }
 import ./problem { Problem }
 import ./verdict
 
@@ -8,8 +9,9 @@ import ./verdict
 // campaign's largest speed or flow.
 const repeat_tolerance = 0.02
 
-// Repeats that are closer in time than this fraction of the campaign say nothing about drift.
-const shortest_interval = 1e-6
+// For a drift, some reference point's readings have to span this fraction of the campaign's time.
+// It's a hair under a tenth, since rounding makes 0.3 - 0.2 less than 0.1.
+const shortest_span = 0.1 - 1e-9
 
 // A straight line through the reference readings, in percentage points.
 pub data Drift {
@@ -19,7 +21,8 @@ pub data Drift {
   reading_count: Int,
 }
 
-pub data Corrected { readings: List<Reading>, calibration: F64, drift: Drift? }
+// Repeats that are too close in time give no drift.
+pub data Corrected { readings: List<Reading>, calibration: F64, drift: Drift?, has_repeats: Bool }
 
 // A campaign's largest speed and flow, in size.
 data Scale { speed: F64, flow: F64 }
@@ -37,16 +40,27 @@ pub fn correct(measured: Campaign) -> Corrected {
 
   claim if succeeds { identical(result.calibration, measured.calibration) }
 
+  // Without a drift, no efficiency is corrected.
+  claim if succeeds and result.drift is none {
+    every i, reading in measured.readings {
+      identical(result.readings[i].efficiency, reading.efficiency)
+    }
+  }
+
   timed = with_relative_times(measured.readings)
-  drift = fit(timed)
+  scale = Scale.of(timed)
+  references = repeated_references(timed, scale)
+  drift = fit(references, timed, scale)
+  scatter = scatter_about_means(references)
   Corrected {
     readings: timed.map(reading => if drift is some(line) {
       line.remove_from(reading)
     } else {
-      reading
+      Reading { ..reading, uncertainty: max(reading.uncertainty, scatter) }
     }),
     calibration: measured.calibration,
     drift,
+    has_repeats: not references.is_empty(),
   }
 }
 
@@ -118,17 +132,14 @@ fn repeated_references(readings: [Reading], scale: Scale) -> List<List<Reading>>
 }
 
 // Fits one slope by least squares, while each reference point keeps its own level.
-fn fit(all: [Reading]) -> Drift? {
-  scale = Scale.of(all)
-  references = repeated_references(all, scale)
+fn fit(references: [List<Reading>], all: [Reading], scale: Scale) -> Drift? {
+  if not references.any(readings => time_span(readings) >= shortest_span) { return none }
+
   repeats = references.flat_map(readings => centered(readings))
   time_spread = repeats.sum(repeat => repeat.time * repeat.time)
-  if time_spread.sqrt() < shortest_interval { return none }
-
   total = repeats.sum(repeat => repeat.time * repeat.efficiency) / time_spread
   squared_misses = repeats.sum(repeat => (repeat.efficiency - total * repeat.time).powi(2))
-  freedom = repeats.size - references.size - 1
-  scatter = if freedom > 0 { 2.0 * (squared_misses / F64(freedom)).sqrt() } else { 0.0 }
+  scatter = twice_deviation(squared_misses, repeats.size - references.size - 1)
   squared_errors = repeats.sum(repeat => (repeat.time * max(repeat.uncertainty, scatter)).powi(2))
   wander = references.sum(readings => wander_error(readings, all, scale))
   Drift {
@@ -137,6 +148,21 @@ fn fit(all: [Reading]) -> Drift? {
     scatter,
     reading_count: repeats.size,
   }
+}
+
+fn time_span(readings: [Reading]) -> F64 {
+  times = Range.of(readings.map(reading => reading.time))
+  times.high - times.low
+}
+
+// Pools the scatter of each reference point's readings about their own mean.
+fn scatter_about_means(references: [List<Reading>]) -> F64 {
+  repeats = references.flat_map(readings => centered(readings))
+  twice_deviation(repeats.sum(repeat => repeat.efficiency.powi(2)), repeats.size - references.size)
+}
+
+fn twice_deviation(squared_misses: F64, freedom: Int) -> F64 {
+  if freedom > 0 { 2.0 * (squared_misses / F64(freedom)).sqrt() } else { 0.0 }
 }
 
 // Repeats that move up or down the hill as time passes look like drift. This is what that can add

@@ -175,7 +175,9 @@ fn remeasure_section(findings: [Finding]) -> Text {
 // What the reader should know before trusting the numbers.
 fn cautions(name: Str, campaign: Corrected) -> Text {
   var text = ""
-  if campaign.drift is none {
+  if campaign.drift is none and campaign.has_repeats {
+    text += "Caution: the {name} campaign's reference repeats are too close in time, so its drift is unknown.\n"
+  } else if campaign.drift is none {
     text += "Caution: the {name} campaign repeats no reference point, so its drift is unknown.\n"
   }
 

@@ -451,3 +451,19 @@ test "repeats at the same time still show how much readings scatter" with scenar
     expect compare_files(on_plane(), later) == CommandResult { stdout: expected }
   })
 }
+
+test "a column called pi isn't read as the constant" with scenarios {
+  with_tool(() => {
+    files = [3.0, 3.1].map(input => {
+      rows =
+        plane_points.map(((n, q, eta)) => "{n},{q},{input},{(input * eta / 100.0).to_fixed(4)}\n")
+      "n,q,pi,power\n" + rows.join("")
+    })
+
+    expect compare_files(files[0], files[1], lab_formulas.replace("eta", "100 * power / pi"))
+      == CommandResult {
+        exit_code: 1,
+        stderr: "hilldiff: before: the formulas use the constant pi, so no column may be called pi\n",
+      }
+  })
+}

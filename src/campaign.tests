@@ -70,3 +70,28 @@ test "a file that can't be a campaign is refused" {
 
   expect read(each("", "n,q,q,eta\n1,2,2,90")) fails Problem { .. }
 }
+
+// Ways to define k, and whether the first campaign reads pi before any line of its own defines it.
+table PiUse      | lines: Str                   | reads_pi: Bool {
+  unused         | "k = 2"                      | false
+  direct         | "k = 2 * pi"                 | true
+  quoted         | `k = 2 * "pi"`               | true
+  defined        | "pi = 3\nk = 2 * pi"         | false
+  defined_late   | "j = pi\npi = 3\nk = j * pi" | true
+  defined_by_pi  | "pi = pi + 1\nk = 2 * pi"    | true
+  other_campaign | "before.k = 2\nafter.k = pi" | false
+  other_defines  | "after.pi = 3\nk = 2 * pi"   | true
+  own_defines    | "before.pi = 3\nk = 2 * pi"  | false
+}
+
+test "a name that's both the constant and a column is refused, and no other is" {
+  (usage, heading) = (each(PiUse.all), each("pi", " pi ", `"pi"`, "PI", "p_i"))
+  formulas =
+    rescaling.parse("{usage.lines}\nspeed = k\nflow = q\nefficiency = eta\nuncertainty = 1").before
+  text = "q,{heading},eta\n1,7,90\n"
+  if usage.reads_pi and heading.contains("pi") {
+    expect parse(text, formulas) fails Problem { line: none, .. }
+  } else {
+    expect parse(text, formulas) == parse("q,eta\n1,90\n", formulas)
+  }
+}

@@ -53,7 +53,7 @@ Input
 - An efficiency is from -100 to 100. A campaign with none above 1 in size is refused as not in percent.
 - `uncertainty` is above 0, and neither uncertainty is above 100. A campaign's `calibration` is the
   largest that any of its rows gives.
-- A name that the formulas define, or `pi`, hides a column of that name from the lines below it.
+- A name that the formulas define, even `pi`, hides a column of that name from the lines below it.
 - Empty lines are skipped. Any other row needs a cell for each column, and is skipped if all are blank.
 - A time without a zone is taken as written, so a change to or from summer time isn't seen.
 - A repeat of a reference point is refused if its speed or flow differs from the first reading's by

@@ -44,7 +44,8 @@ that can't be read, and 3 if the output can't be written.
 
 A formula can use columns, earlier names, `pi`, `+ - * / ^`, and `sqrt abs ln log10 exp min max`.
 Put quotes around a column such as `"Q [l/s]"`. A line such as `after.D = 0.351` is for one campaign
-only, and so is one with `before.`. A `#` starts a comment.
+only, and so is one with `before.`. A `#` starts a comment. If a campaign's formulas use the constant
+`pi`, a file with a column of that name is refused.
 
 **The campaigns** are UTF-8 CSV files with a header. With semicolons or tabs, they may have decimal
 commas. Three optional columns have a meaning of their own:

@@ -70,6 +70,10 @@ fn read_rows(text: Str, formulas: Rescaling) -> Campaign {
     fail Problem { message: "the formulas need a column called {name}" }
   }
 
+  if formulas.uses_constant_pi() and rows.names.has("pi") {
+    fail Problem { message: "the formulas use the constant pi, so no column may be called pi" }
+  }
+
   var campaign = Campaign { readings: [], separator }, has_dates: Bool? = none
   while rows.next() {
     invariant campaign.separator == separator

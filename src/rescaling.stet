@@ -77,19 +77,23 @@ fn select(all: [Definition], side: Side) -> Rescaling {
   Rescaling { definitions }
 }
 
-// The columns that the formulas read: every name that no earlier line defines.
-pub fn Rescaling.columns(self) -> List<Text> {
-  var known = Set<Text>(), columns = List<Text>()
-  known.add("pi")
+// The columns that the formulas read.
+pub fn Rescaling.columns(self) -> List<Text> { @undefined_names().filter(name => name != "pi") }
+
+pub fn Rescaling.uses_constant_pi(self) -> Bool { @undefined_names().has("pi") }
+
+// Every name that a formula reads, and no earlier line defines.
+fn Rescaling.undefined_names(self) -> List<Text> {
+  var known = Set<Text>(), undefined = List<Text>()
   for definition in @definitions {
     for name in definition.formula.names() {
-      if not known.has(name) { columns.push_unique(name) }
+      if not known.has(name) { undefined.push_unique(name) }
     }
 
     known.add(definition.name)
   }
 
-  columns
+  undefined
 }
 
 // Rescales the row at `line` of a campaign. `values` must have each of `columns()`.

@@ -467,3 +467,43 @@ test "a column called pi isn't read as the constant" with scenarios {
       }
   })
 }
+
+test "lines of spaces are skipped, and repeats a tenth of the campaign apart give a drift"
+    with scenarios {
+  with_tool(() => {
+    later = after_repeats([(0, 89.4), (10, 89.4)], first_time: 31, interval: 3)
+    expected = """
+      Before: 25 readings
+      After: 26 readings, corrected for a drift of 0.000 ± 1.131 from 2 reference readings
+      Measured region: 32 triangles within speed 1.0000 to 5.0000 and flow 1.0000 to 5.0000
+
+      Differences are after minus before, in percentage points, with ± at 95%.
+
+      Overall offset: +0.500 ± 0.264, better
+        Shared by 25 of 25 operating points
+        Uncertainty: measurement 0.065, drift 0.256, interpolation 0.000, calibration 0.000
+
+      Later points: 26
+        better              6
+        worse               0
+        indistinguishable  20
+        not comparable      0
+
+      Regions of local change: none
+
+      Worth measuring again: 4
+        point   speed    flow      difference  why
+        A6     4.0000  1.0000  +0.500 ± 0.466  on the edge of its uncertainty
+        A7     5.0000  1.0000  +0.500 ± 0.499  on the edge of its uncertainty
+        A8     1.0000  2.0000  +0.500 ± 0.533  on the edge of its uncertainty
+        A9     2.0000  2.0000  +0.500 ± 0.566  on the edge of its uncertainty
+
+      Caution: the before campaign repeats no reference point, so its drift is unknown.
+      Caution: the before campaign has no calibration uncertainty, so ± may be too small.
+      Caution: the after campaign has no calibration uncertainty, so ± may be too small.
+
+      """
+    expect compare_files(on_plane(), later.replace("A5,", "   \nA5,") + " \t \n")
+      == CommandResult { stdout: expected }
+  })
+}

@@ -95,3 +95,40 @@ test "a name that's both the constant and a column is refused, and no other is" 
     expect parse(text, formulas) == parse("q,eta\n1,90\n", formulas)
   }
 }
+
+type Blank = empty | spaces | tab | mixed | many_tabs
+
+table Blank.text(self) -> Str {
+  :empty     => ""
+  :spaces    => "   "
+  :tab       => "\t"
+  :mixed     => " \t "
+  :many_tabs => "\t\t\t\t\t\t"
+}
+
+type Gaps = List<List<Blank>> where it.size == 3
+
+test "blank lines below the header change nothing but the line numbers" (gaps: Gaps) {
+  (separator, line_end) = (each(",", ";", "\t", "|"), each("\n", "\r\n"))
+  rows = ["id,n,q,eta", "a,1,2,90", "b,3,4,91"].map(row => row.replace(",", separator))
+  var expected = read(rows.join(line_end)), lines = List<Text>()
+  for i, row in rows {
+    lines.push(row)
+    if i > 0 { expected.readings[i - 1].line = lines.size }
+    lines.append(gaps[i].map(blank => "{blank.text()}"))
+  }
+
+  expect read(lines.join(line_end)) == expected
+  expect read((lines + ["c"]).join(line_end)) fails Problem { line: some(lines.size + 1), .. }
+}
+
+test "a line of spaces inside a quoted cell is kept" {
+  expect read("id,n,q,eta\n\"a\n \t\nb\",1,2,90\n").readings[0].id == "a\n \t\nb"
+}
+
+test "any other row still needs a cell for each column" {
+  expect read("n,q,eta\n1,2,90\n{each(",", " , ,,", `" "`, "1,2,90,")}\n") fails Problem {
+    line: 3,
+    ..,
+  }
+}

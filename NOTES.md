@@ -54,7 +54,8 @@ Input
 - `uncertainty` is above 0, and neither uncertainty is above 100. A campaign's `calibration` is the
   largest that any of its rows gives.
 - A name that the formulas define, even `pi`, hides a column of that name from the lines below it.
-- Empty lines are skipped. Any other row needs a cell for each column, and is skipped if all are blank.
+- Empty lines are skipped, and so are those of only spaces or tabs below the header. They still count in
+  line numbers. Any other row needs a cell for each column, and is skipped if all are blank.
 - A time without a zone is taken as written, so a change to or from summer time isn't seen.
 - A repeat of a reference point is refused if its speed or flow differs from the first reading's by
   more than 2% of the campaign's largest.

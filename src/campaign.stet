@@ -43,7 +43,7 @@ spec fn is_blank_row(cells: [List<u8>]) -> Bool {
 
 pub fn parse(text: Str, formulas: Rescaling) -> Campaign {
   claim if succeeds { result.readings.size == row_count(text, result.separator) }
-  claim if succeeds { result.separator == csv.guess_separator(text) }
+  claim if succeeds { result.separator == separator_of(text) }
 
   campaign = read_rows(text, formulas) catch csv.ParseError(e) {
     fail Problem.at(e.line, "{e.kind.message()}")
@@ -59,21 +59,25 @@ pub fn parse(text: Str, formulas: Rescaling) -> Campaign {
 
 fn read_rows(text: Str, formulas: Rescaling) -> Campaign {
   claim if succeeds { result.readings.size == row_count(text, result.separator) }
-  claim if succeeds { result.separator == csv.guess_separator(text) }
+  claim if succeeds { result.separator == separator_of(text) }
 
-  separator = csv.guess_separator(text)
-  var rows = csv.named_reader(text, separator)
-  proof csv.table_splits_at_first_record(rows.names, csv.without_bom(text, true), separator)
-  rows.rename_columns(name => name.trim())
+  separator = separator_of(text)
+  var header = csv.named_reader(text, separator)
+  header.rename_columns(name => name.trim())
   columns = formulas.columns()
-  if columns.first_where(name => not rows.names.has(name)) is some(name) {
+  if columns.first_where(name => not header.names.has(name)) is some(name) {
     fail Problem { message: "the formulas need a column called {name}" }
   }
 
-  if formulas.uses_constant_pi() and rows.names.has("pi") {
+  if formulas.uses_constant_pi() and header.names.has("pi") {
     fail Problem { message: "the formulas use the constant pi, so no column may be called pi" }
   }
 
+  // A reader with names would refuse a line of spaces, so this one starts again, and skips the
+  // header.
+  var rows = csv.reader(text, separator)
+  _ = rows.next()
+  lines = text.lines()
   var campaign = Campaign { readings: [], separator }, has_dates: Bool? = none
   while rows.next() {
     invariant campaign.separator == separator
@@ -82,22 +86,27 @@ fn read_rows(text: Str, formulas: Rescaling) -> Campaign {
     invariant campaign.readings.size + count_filled(csv.table_of(rows.remaining(), separator))
       == row_count(text, separator)
 
+    if rows.row.size != header.names.size and not is_blank_line(lines[rows.line - 1]) {
+      fail csv.ParseError { line: rows.line, kind: :wrong_cell_count }
+    }
+
     if rows.row.all(cell => cell.is_blank()) { continue }  // Spreadsheets leave such rows.
-    quantities = formulas.apply(read_numbers(rows, columns, separator), rows.line)
+    row = Row { line: rows.line, names: header.names, cells: rows.row }
+    quantities = formulas.apply(read_numbers(row, columns, separator), rows.line)
     check_ranges(quantities, rows.line)
 
-    (moment, is_date) = read_time(rows, separator) else (F64(campaign.readings.size), false)
+    (moment, is_date) = read_time(row, separator) else (F64(campaign.readings.size), false)
     if has_dates is some(had_dates) and had_dates != is_date {
       fail Problem.at(rows.line, "the times mix dates and numbers")
     }
 
     has_dates = is_date
 
-    label = optional_cell(rows, "reference") else ""
+    label = optional_cell(row, "reference") else ""
     campaign.calibration = max(campaign.calibration, quantities.calibration)
     campaign.readings.push(Reading {
       line: rows.line,
-      id: optional_cell(rows, "id") else "",
+      id: optional_cell(row, "id") else "",
       speed: quantities.speed,
       flow: quantities.flow,
       efficiency: quantities.efficiency,
@@ -110,18 +119,28 @@ fn read_rows(text: Str, formulas: Rescaling) -> Campaign {
   campaign
 }
 
-// Finds the column in any mix of capitals. Returns none if the file has no such column.
-fn optional_cell(rows: csv.Reader, column: Str) -> Text? {
-  at = try rows.names.find_where(name => name.equals_no_case_ascii(column))
-  rows.row[at].trim()
+// A line of spaces or tabs would mislead the guess.
+pub fn separator_of(text: Str) -> csv.Separator {
+  csv.guess_separator(text.lines().filter(line => not is_blank_line(line)).join("\n"))
 }
 
-fn read_numbers(rows: csv.Reader, columns: [Text], separator: csv.Separator) -> Map<Text, F64> {
+fn is_blank_line(line: Str) -> Bool { line.bytes.all(byte => byte is ' ' | '\t') }
+
+// There's a cell for each name.
+type Row { line: Int, names: [Text], cells: [Text] }
+
+// Finds the column in any mix of capitals. Returns none if the file has no such column.
+fn optional_cell(row: Row, column: Str) -> Text? {
+  at = try row.names.find_where(name => name.equals_no_case_ascii(column))
+  row.cells[at].trim()
+}
+
+fn read_numbers(row: Row, columns: [Text], separator: csv.Separator) -> Map<Text, F64> {
   var values = Map<Text, F64>()
   for column in columns {
-    cell = rows.get(column) else panic("the header has the column")
+    cell = row.cells[row.names.find(column) else panic("the header has the column")]
     values[column] = parse_number(cell.trim(), separator)
-      else fail Problem.at(rows.line, "{column} is \"{cell}\", which isn't a number")
+      else fail Problem.at(row.line, "{column} is \"{cell}\", which isn't a number")
   }
 
   values
@@ -133,11 +152,11 @@ fn parse_number(cell: Str, separator: csv.Separator) -> F64? {
 }
 
 // Returns the row's time and whether it was a date, or none if the file has no times.
-fn read_time(rows: csv.Reader, separator: csv.Separator) -> (F64, Bool)? {
-  cell = try optional_cell(rows, "time")
+fn read_time(row: Row, separator: csv.Separator) -> (F64, Bool)? {
+  cell = try optional_cell(row, "time")
   if parse_number(cell, separator) is some(number) { return (number, false) }
   moment = parse_moment(cell) else fail Problem.at(
-    rows.line,
+    row.line,
     "time is \"{cell}\", which is neither a number nor a time such as 2026-11-03 09:15",
   )
 

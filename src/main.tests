@@ -507,3 +507,13 @@ test "lines of spaces are skipped, and repeats a tenth of the campaign apart giv
       == CommandResult { stdout: expected }
   })
 }
+
+test "a name for the later campaign is refused if only the first one's formulas use it"
+    with scenarios {
+  with_tool(() => {
+    scaled = on_plane().replace("\n", ",1\n").replace("eta,1", "eta,scale")
+    definitions = "after.scale = 1.01\nbefore.efficiency = eta * scale\nafter.efficiency = eta"
+    expect compare_files(scaled, scaled, lab_formulas.replace("efficiency = eta", definitions))
+      == CommandResult { exit_code: 1, stderr: "hilldiff: f:3: no later formula uses scale\n" }
+  })
+}

@@ -58,3 +58,26 @@ test "a row without a finite result is refused" {
     message: "the formula for flow has no finite value",
   }
 }
+
+test "a name is accepted just if its value has an effect" {
+  prefixes: List<Text> = ["", "before.", "after."]
+  (defined_for, used_for, is_above) = (each(prefixes), each(prefixes), each(true, false))
+  texts = [1, 2].map(value => {
+    (definition, usage) = ("{defined_for}k = {value}\n", "{used_for}calibration = k\n")
+    plain + if is_above { definition + usage } else { usage + definition }
+  })
+
+  share_a_campaign = defined_for == used_for or defined_for == "" or used_for == ""
+  if not (is_above and share_a_campaign) {
+    expect parse(texts[0]) fails Problem { message: "no later formula uses k", .. }
+    return
+  }
+
+  row: Map<Text, F64> = Map.of_pairs([("n", 1.0), ("q", 2.0), ("eta", 90.0), ("k", 9.0)])
+  results = texts.map(text => {
+    file = parse(text)
+    (file.before.apply(row, 2), file.after.apply(row, 2))
+  })
+
+  expect results[0] != results[1]
+}

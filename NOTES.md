@@ -49,7 +49,8 @@
 ## Other rules
 
 Input
-- A name that's defined twice, or that no later formula uses, is refused, to catch misspellings.
+- A name that's defined twice, or that no later formula uses, is refused, to catch misspellings. A name
+  for one campaign needs a use in that campaign's formulas, and one for both needs a use in either.
 - An efficiency is from -100 to 100. A campaign with none above 1 in size is refused as not in percent.
 - `uncertainty` is above 0, and neither uncertainty is above 100. A campaign's `calibration` is the
   largest that any of its rows gives.

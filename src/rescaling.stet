@@ -62,9 +62,11 @@ fn select(all: [Definition], side: Side) -> Rescaling {
     if defined.has(name) { fail Problem.at(definition.line, "{name} is defined twice") }
     defined.add(name)
 
+    // A name for both campaigns only needs a use in one of them.
+    users = if definition.only_for is none { all } else { definitions[..] }
     is_used = required_results.has(name)
       or name == "calibration"
-      or all.any(later => later.line > definition.line and later.formula.names().has(name))
+      or users.any(later => later.line > definition.line and later.formula.names().has(name))
     if not is_used {
       fail Problem.at(definition.line, "no later formula uses {name}")
     }

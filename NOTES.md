@@ -2,32 +2,11 @@
 
 ## Open questions
 
-- **Is a point "better" before or after the offset is taken out?** Before: its verdict is about its
-  whole difference from the first campaign. Regions are about what's left after the offset, so they
-  are called "above" or "below the offset", and never improvements.
-- **Is a change at a reference point between the campaigns drift?** It can't be told from an effect
-  of the modification, so it stays in the offset. Drift is estimated within each campaign.
-- **What is the "measured region"?** Not the whole convex hull, which can span places that nobody
-  measured, but the mesh without its unusually long triangles.
-- **Should a dense patch make the rest of the first campaign a gap?** It does, once it has three
-  quarters of the triangles, since a rule by local spacing would also let stray points in. `--max-gap`
-  overrides it.
-- **Is the space between only two sweeps measured?** Yes, with a caution and a ± that grows with their
-  distance. The alternative is to call it not comparable.
-- **What if most later points lie in the changed area?** The offset is what most operating points
-  share, so that change becomes the offset, and the rest becomes a region. The data can't tell more.
-- **Is a slanted dip "shown at three successive points" if that's only so along the sweeps?** Only
-  while it overlaps itself from one sweep to the next. Otherwise it falls between them, and counts as
-  too narrow. So does a dip where scattered earlier points leave a hole that's wider than it. README.md
-  lists these with the other shapes that the data can't settle.
-- **How small a change do rules 4 and 7 cover?** One that's under about two and a half times a point's
-  ± is partly averaged into the offset, which can then be called better or worse. One that's within the
-  offset's own ± gets its verdicts, but no region. README.md gives both limits.
-- **Does rule 7 hold at an earlier reading that's outside the mesh?** No, rule 1 comes first, and it's
-  not comparable. That's a reading whose triangles all span gaps, or the outermost of some repeats on
-  the rim, since their node is at their mean.
-- **What of a row that can't be read or rescaled?** The run is refused with its line number, so that
-  a typing mistake isn't counted as "not comparable".
+- **Are two sweeps of three points "a handful" under rule 8?** I took a handful to be fewer than six, and
+  left two sweeps as built. Their ± assumes that the hill bends at most four times as sharply across
+  them as along them. On `93 - 0.002*(n-100)^2 - 0.004*(q-200)^2` it's eight times, and about half the
+  verdicts between speed sweeps at flows of 180 and 220 are false. Should the factor be larger, or the
+  space between distant sweeps not comparable?
 
 ## Rules that must always hold
 
@@ -46,9 +25,14 @@
    handful of points: false verdicts there stay within 5%.
 9. Reference readings that are too close in time never correct any efficiency.
 
+README.md gives the limits of rules 4, 5, 7 and 8: small changes, narrow or slanted dips, and sweeps that
+pass for something else.
+
 ## Other rules
 
 Input
+- A row that can't be read or rescaled refuses the run, with its line number, so that a typing mistake
+  isn't counted as "not comparable".
 - A name that's defined twice, or that no later formula uses, is refused, to catch misspellings. A name
   for one campaign needs a use in that campaign's formulas, and one for both needs a use in either.
 - An efficiency is from -100 to 100. A campaign with none above 1 in size is refused as not in percent.
@@ -62,6 +46,8 @@ Input
   more than 2% of the campaign's largest.
 
 Drift and uncertainty
+- Drift is estimated within each campaign. A change at a reference point between the campaigns can't be
+  told from an effect of the modification, so it stays in the offset.
 - All of a campaign's reference points share one rate of drift, which also applies before their first
   reading and after their last. Once one of them spans a tenth of the time, all repeats count.
 - Repeats that move in speed or flow widen the drift's ±, by what the hill's slope there could add.
@@ -78,12 +64,16 @@ Drift and uncertainty
 - Interpolation's uncertainty doesn't average out, so a dip widens the offset's ± too.
 
 The measured region
+- It's the mesh without its unusually long triangles, and not the whole convex hull. That includes the
+  space between only two sweeps, with a caution and a ± that grows with their distance.
 - Speed and flow are each scaled to the first campaign's range, and rounded to a billionth of it.
 - Readings within 0.5% of that range are one operating point. In the first campaign they're averaged,
   and the uncertainty grows if they disagree. In the later one, each still has its own verdict, as a
   reference reading does, but together they count once toward the offset.
 - By default, a triangle spans a gap if its longest side is over twice the upper quartile of those.
 - A point on an edge is inside, though that rounding can move it just off a slanted edge of the rim.
+- Rule 1 comes before rule 7, so an earlier reading that's outside the mesh is not comparable. That's one
+  whose triangles all span gaps, or the outermost of some repeats on the rim, whose node is at their mean.
 - If the first campaign has no triangle, no point is comparable.
 - Points are along one curve if, in fractions of the largest speed and flow, the path through them never
   turns by over 45°, steps within 1% of its length apart. So are points that together can't show the
@@ -92,6 +82,10 @@ The measured region
   place of some repeats, if that's in a triangle. Every other later point counts as outside.
 
 Findings
+- A point's verdict is about its whole difference, with the offset in it. Regions are about what's left
+  after the offset, so they are called "above" or "below the offset", and never improvements.
+- The offset is what most operating points share. If most later points lie in the changed area, that
+  change becomes the offset, and the rest becomes a region.
 - The offset's median is taken again without the points that stand out from it, so that they don't
   pull it their way.
 - The offset only gets a verdict if at least three operating points share it, and more than half.

@@ -104,6 +104,9 @@ Where you expect such a feature, measure the first campaign more closely, or rep
 If about three quarters of the first campaign's points are in one dense patch, the coarser rest is left
 out as gaps. The report says how many triangles that is, and `--max-gap` brings them back.
 
+The rim is strict. If the rig misses its places a little, running the same grid again leaves about 15% of
+the points just outside, and not comparable.
+
 ### What a small change can't show
 
 - **A point can be better, and still make no region.** To stand out from the offset, it also has to
@@ -115,6 +118,8 @@ out as gaps. The report says how many triangles that is, and `--max-gap` brings 
   times a point's ±, some of the changed points pass for unchanged ones. Where each ± is 0.14, a gain
   of 0.1 at two fifths of the points gives an offset of +0.04. Without a `calibration`, that's
   called better.
+- **Very uneven uncertainties make the offset a little too certain.** Where a few readings are ten times
+  as certain as the rest, an unchanged turbine's offset gets a verdict in about 8% of runs.
 
 ## What's proved, and what's tested
 
@@ -122,14 +127,19 @@ These are proved for any input on which the analysis returns. Each says where it
 
 - **No extrapolation.** Speeds and flows are rounded to a billionth of the first campaign's ranges.
   Each node of the mesh is the mean place of some earlier readings, all within 0.5% of one of them. A
-  later point is compared if and only if it's within those ranges and in a triangle of nodes, where
-  its weights are never negative. So in no direction is it further out than all the earlier readings,
-  apart from that rounding. Choosing the triangles, and so what counts as a gap, is only tested, as
-  is the rounding of a range that's too wide for a float.
+  later point is compared only if it's within those ranges and in a triangle of nodes, where its
+  weights are never negative. So in no direction is it further out than all the earlier readings,
+  apart from that rounding. Unless the first campaign is thin, every such point is compared. Choosing
+  the triangles, and so what counts as a gap, is only tested, as is the rounding of a range that's too
+  wide for a float.
+- **A thin first campaign.** With fewer than six nodes, it's thin. In a thin campaign, such a point is
+  compared if and only if it's exactly at an earlier reading or a node. Telling whether six or more
+  nodes lie along one curve is only tested.
 - **A point's verdict.** It's better or worse if and only if its difference exceeds its combined
   uncertainty by over 0.001. That uncertainty is at least each of its parts: measurement, drift and
   calibration in either campaign, and interpolation. The correction for drift never lowers a reading's
-  stated uncertainty. Working out drift, and the efficiency and uncertainties between nodes, is only
+  stated uncertainty, and if no drift was estimated, it changes no efficiency. Telling whether repeats
+  are too close in time, working out drift, and the efficiency and uncertainties between nodes are only
   tested.
 - **At an earlier point.** A point that's compared exactly at a node gets that node's efficiency and
   uncertainties, and interpolation adds none. Averaging the readings into those is only tested.
@@ -159,8 +169,8 @@ noisy, drifting campaigns with a known truth check that false verdicts, false re
 miss each stay within 5%. Trials with dips and humps of drawn size, place and direction check the same
 of verdicts and regions, and that a small gain is still found away from the bend and at the earlier
 points. In 95% of their runs, a local gain has to make a region: 0.3 on a smooth hill or at the earlier
-points, and 0.5 away from a dip. Other trials cover references that wander, first campaigns of two
-sweeps, repeated later points, and readings of unequal uncertainty.
+points, and 0.5 away from a dip. Other trials cover references that wander, first campaigns of one or
+two sweeps or a handful of points, repeated later points, and readings of unequal uncertainty.
 
 Nothing has been checked against a real laboratory's data. Two campaigns of 100,000 readings take four
 to ten seconds, depending on the machine, and half a second more per 1,000 different reference labels.

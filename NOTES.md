@@ -76,8 +76,8 @@ The measured region
   whose triangles all span gaps, or the outermost of some repeats on the rim, whose node is at their mean.
 - If the first campaign has no triangle, no point is comparable.
 - Points are along one curve if, in fractions of the largest speed and flow, the path through them never
-  turns by over 45°, steps within 1% of its length apart. So are points that together can't show the
-  hill's curvature, such as a ring, unless they're two straight sweeps of three or more points each.
+  turns by over 45°. Steps of up to 1% of its length are left out, as repeats. Points that together can't
+  show the hill's curvature, such as a ring, count too, unless they're two straight sweeps of three or more.
 - A thin first campaign (see README.md) is compared exactly at each of its readings, and at the mean
   place of some repeats, if that's in a triangle. Every other later point counts as outside.
 

@@ -2,11 +2,7 @@
 
 ## Open questions
 
-- **Are two sweeps of three points "a handful" under rule 8?** I took a handful to be fewer than six, and
-  left two sweeps as built. Their ± assumes that the hill bends at most four times as sharply across
-  them as along them. On `93 - 0.002*(n-100)^2 - 0.004*(q-200)^2` it's eight times, and about half the
-  verdicts between speed sweeps at flows of 180 and 220 are false. Should the factor be larger, or the
-  space between distant sweeps not comparable?
+None.
 
 ## Rules that must always hold
 
@@ -18,15 +14,21 @@
 5. Steady drift of the rig, or the curve of the hill between measured points, isn't taken for a change.
    That includes a dip or a hump that the first campaign shows at three or more successive points: on
    an unchanged turbine, false verdicts and runs with a false region each stay within 5%.
-6. My measurement files are never changed.
+6. My measurement files and my duty file are never changed.
 7. A real change is still found where the hill is smooth, at a point that the first campaign
    measured exactly, and between the points of three or more ordinary sweeps.
 8. An unchanged turbine isn't called better or worse because the first campaign is one sweep or a
-   handful of points: false verdicts there stay within 5%.
+   handful of points, which is fewer than six: false verdicts there stay within 5%.
 9. Reference readings that are too close in time never correct any efficiency.
+10. A weighted average is given only for the whole duty, and never rests on extrapolating either
+    campaign.
+11. No duty point or average is called better or worse within its combined uncertainty, and calibration
+    never averages out.
+12. Scaling all weights alike, reordering the duty's rows, or splitting one into several with the same
+    total weight changes neither the average nor its ±, apart from rounding.
 
-README.md gives the limits of rules 4, 5, 7 and 8: small changes, narrow or slanted dips, and sweeps that
-pass for something else.
+README.md gives the limits of rules 4, 5, 7 and 8: small changes, narrow or slanted dips, sweeps that
+pass for something else, and a hill that bends over four times as sharply across two sweeps as along them.
 
 ## Other rules
 
@@ -101,3 +103,14 @@ Findings
   15% of its uncertainty's edge (`borderline`), or if it isn't comparable (`outside`), in that order.
 - `--points` has the efficiencies after the correction for drift. It uses the later campaign's
   separator, with decimal commas if that's a semicolon.
+
+The duty
+- For a duty point, all that's said above of the first campaign's measured region and interpolation holds
+  for the later campaign too, by its own ranges.
+- A duty file that has two columns for `speed`, `flow`, `weight` or `id`, in any capitals, is refused.
+  Other columns may share a name.
+- A row of weight zero still needs numbers for its speed and flow. If both campaigns cover it, it gets a
+  verdict, and counts in the caution for a sparse campaign.
+- A weight that isn't zero but is too small for a float, such as 1e-400, is refused and not read as zero.
+- Operating points tie for a duty point if their shares in it are within a millionth, so that rounding
+  the places doesn't settle a tie. One with repeats stands in its file where its first reading does.

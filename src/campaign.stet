@@ -1,6 +1,7 @@
 // Reads one campaign's CSV file, and rescales each row.
 import csv
 import time
+import ./csv_input { Row, optional_cell, parse_number, separator_of }
 import ./problem { Problem }
 import ./rescaling { Quantities, Rescaling }
 
@@ -86,12 +87,7 @@ fn read_rows(text: Str, formulas: Rescaling) -> Campaign {
     invariant campaign.readings.size + count_filled(csv.table_of(rows.remaining(), separator))
       == row_count(text, separator)
 
-    if rows.row.size != header.names.size and not is_blank_line(lines[rows.line - 1]) {
-      fail csv.ParseError { line: rows.line, kind: :wrong_cell_count }
-    }
-
-    if rows.row.all(cell => cell.is_blank()) { continue }  // Spreadsheets leave such rows.
-    row = Row { line: rows.line, names: header.names, cells: rows.row }
+    row = csv_input.current_row(rows, header.names, lines) else continue
     quantities = formulas.apply(read_numbers(row, columns, separator), rows.line)
     check_ranges(quantities, rows.line)
 
@@ -119,36 +115,13 @@ fn read_rows(text: Str, formulas: Rescaling) -> Campaign {
   campaign
 }
 
-// A line of spaces or tabs would mislead the guess.
-pub fn separator_of(text: Str) -> csv.Separator {
-  csv.guess_separator(text.lines().filter(line => not is_blank_line(line)).join("\n"))
-}
-
-fn is_blank_line(line: Str) -> Bool { line.bytes.all(byte => byte is ' ' | '\t') }
-
-// There's a cell for each name.
-type Row { line: Int, names: [Text], cells: [Text] }
-
-// Finds the column in any mix of capitals. Returns none if the file has no such column.
-fn optional_cell(row: Row, column: Str) -> Text? {
-  at = try row.names.find_where(name => name.equals_no_case_ascii(column))
-  row.cells[at].trim()
-}
-
 fn read_numbers(row: Row, columns: [Text], separator: csv.Separator) -> Map<Text, F64> {
   var values = Map<Text, F64>()
   for column in columns {
-    cell = row.cells[row.names.find(column) else panic("the header has the column")]
-    values[column] = parse_number(cell.trim(), separator)
-      else fail Problem.at(row.line, "{column} is \"{cell}\", which isn't a number")
+    values[column] = csv_input.read_number(row, column, separator)
   }
 
   values
-}
-
-// Where commas don't separate the cells, one may be a decimal comma.
-fn parse_number(cell: Str, separator: csv.Separator) -> F64? {
-  if separator == ',' { cell.to_float() } else { cell.replace(",", ".").to_float() }
 }
 
 // Returns the row's time and whether it was a date, or none if the file has no times.

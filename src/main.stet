@@ -7,6 +7,7 @@ import io
 import system
 import ./analysis
 import ./campaign
+import ./csv_input
 import ./drift
 import ./problem { Problem }
 import ./report
@@ -98,7 +99,7 @@ fn run(options: Options) {
     any analysis.analyze(_, _, _) returned found {
       (any io.read_text(path, _) returned text {
         path == options.after.path()
-          and found.findings.size == campaign.row_count(text, campaign.separator_of(text))
+          and found.findings.size == campaign.row_count(text, csv_input.separator_of(text))
       })
         and (any print_report(text) returned _ { text.contains(report.counts_of(found.findings)) })
         and (options.points is none or any save_points(_, text, _) returned _ {

@@ -3,6 +3,8 @@ part proofs/analysis
 
 import ./comparison { Comparison, Outcome }
 import ./drift { Corrected }
+import ./duty { DutyPoint }
+import ./duty_comparison { DutyOutcome }
 import ./offset { Offset }
 import ./plane { Range }
 import ./regions
@@ -56,12 +58,16 @@ spec fn keeps_to(band: Range, outcome: Outcome) -> Bool {
   offset.is_clearly_in(band, found)
 }
 
+// The comparison where the plant runs. Only this needs the later campaign as a surface.
+pub data DutyAnalysis { later: Surface, outcomes: List<DutyOutcome> }
+
 pub data Analysis {
   surface: Surface,
   findings: List<Finding>,
   tally: Tally,
   offset: Offset?,
   regions: List<Region>,
+  duty: DutyAnalysis?,
 }
 
 pub spec fn Analysis.is_tallied(self) -> Bool {
@@ -72,7 +78,12 @@ pub spec fn count_verdicts(findings: [Finding], kind: Verdict) -> Int {
   findings.count(finding => finding.outcome.verdict() == kind)
 }
 
-pub fn analyze(before: Corrected, after: Corrected, max_gap: F64? = none) -> Analysis {
+pub fn analyze(
+  before: Corrected,
+  after: Corrected,
+  max_gap: F64? = none,
+  duty_points: List<DutyPoint>? = none,
+) -> Analysis {
   require not before.readings.is_empty()
 
   // Each later reading has one finding, and is counted once, under that finding's verdict.
@@ -149,8 +160,21 @@ pub fn analyze(before: Corrected, after: Corrected, max_gap: F64? = none) -> Ana
     tally: verdict.tally(findings.map(finding => finding.outcome.verdict())),
     offset: overall,
     regions: described,
+    duty: duty_points.map(points => {
+      analyze_duty(points, earlier, surface.build(after.readings, max_gap), calibration)
+    }),
     surface: earlier,
   }
+}
+
+fn analyze_duty(
+  points: [DutyPoint],
+  earlier: Surface,
+  take later: Surface,
+  calibration: F64,
+) -> DutyAnalysis {
+  outcomes = duty_comparison.compare(points, earlier, later, calibration)
+  DutyAnalysis { later, outcomes }
 }
 
 fn assess_all(

@@ -72,3 +72,13 @@ fn read_weight(row: Row, separator: csv.Separator) -> F64 {
 
   weight
 }
+
+// Each point's weight, as a fraction of their sum.
+pub fn shares(points: [DutyPoint]) -> List<F64> {
+  require points.any(point => point.weight > 0.0)
+
+  // Huge weights are scaled down first, so that their sum can't overflow.
+  scale = if points.sum(point => point.weight).is_finite() { 1.0 } else { 1e-20 }
+  total = points.sum(point => scale * point.weight)
+  points.map(point => scale * point.weight / total)
+}

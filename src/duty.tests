@@ -46,3 +46,9 @@ test "a file that can't be a duty is refused" {
   )
   expect parse(text) fails Problem { line: none, message: "{message}" }
 }
+
+test "weights count as shares of their sum, in any unit" {
+  unit = each(1.0, 8760.0, 5e-324, 4e307)
+  found = shares(parse("speed,flow,weight\n1,1,{unit}\n1,1,0\n1,1,{3.0 * unit}\n1,1,{4.0 * unit}"))
+  for i, expected in [0.125, 0.0, 0.375, 0.5] { expect found[i].is_near(expected, 1e-15) }
+}

@@ -9,6 +9,7 @@ import ./analysis
 import ./campaign
 import ./csv_input
 import ./drift
+import ./duty
 import ./problem { Problem }
 import ./report
 import ./rescaling
@@ -17,16 +18,18 @@ import ./sheet
 // Compares a turbine's efficiency in two test campaigns.
 data Options {
   formulas: cli.File,  // defines speed, flow, efficiency and uncertainty from the columns
-  before: cli.File,  // the first campaign, as CSV
-  after: cli.File,  // the later campaign, as CSV
-  points: cli.File?,  // also write every later point to this CSV file
-  max_gap: Gap?,  // the longest side of a triangle, as a fraction of the first campaign's range
+  before: cli.File,    // the first campaign, as CSV
+  after: cli.File,     // the later campaign, as CSV
+  duty: cli.File?,     // also compare the weighted average over this CSV file's speeds and flows
+  points: cli.File?,   // also write every later point to this CSV file
+  max_gap: Gap?,       // the longest side of a triangle, as a fraction of its campaign's range
 }
 
 Options is cli.Cli {
   formulas as "FORMULAS",
   before as "BEFORE",
   after as "AFTER",
+  duty as "--duty FILE",
   points as "--points FILE",
   max_gap as "--max-gap FRACTION"
 }
@@ -49,6 +52,7 @@ fn is_an_input(file: cli.File, options: Options) -> Bool {
   io.is_same_file(file.path(), options.formulas.path())
     or io.is_same_file(file.path(), options.before.path())
     or io.is_same_file(file.path(), options.after.path())
+    or (options.duty is some(input) and io.is_same_file(file.path(), input.path()))
 }
 
 spec fn is_known_to_differ(file: cli.File, input: cli.File) -> Bool {
@@ -65,6 +69,7 @@ fn save_points(file: cli.File, text: Str, options: Options) {
       and is_known_to_differ(file, options.formulas)
       and is_known_to_differ(file, options.before)
       and is_known_to_differ(file, options.after)
+      and if options.duty is some(input) { is_known_to_differ(file, input) }
   }
 
   claim never uses files except [files.read, io.save_or_print]
@@ -96,7 +101,7 @@ fn run(options: Options) {
 
   // There's a finding for each row of the later file, and those are what's counted and listed.
   claim if succeeds {
-    any analysis.analyze(_, _, _) returned found {
+    any analysis.analyze(_, _, _, _) returned found {
       (any io.read_text(path, _) returned text {
         path == options.after.path()
           and found.findings.size == campaign.row_count(text, csv_input.separator_of(text))
@@ -115,7 +120,9 @@ fn run(options: Options) {
     (drift.correct(measured), measured.separator)
   })
 
-  found = analysis.analyze(before, after, options.max_gap)
+  duty_points = options.duty.map(file => load(file, text => duty.parse(text)))
+
+  found = analysis.analyze(before, after, options.max_gap, duty_points)
   if options.points is some(file) {
     save_points(file, sheet.write(found.findings, separator), options)
   }

@@ -517,3 +517,89 @@ test "a name for the later campaign is refused if only the first one's formulas 
       == CommandResult { exit_code: 1, stderr: "hilldiff: f:3: no later formula uses scale\n" }
   })
 }
+
+// `rows` each give a speed, a flow and a weight.
+fn compare_on_duty(first: Str, second: Str, rows: Str, options: Str = "") -> CommandResult {
+  write_file("f", lab_formulas)
+  write_file("before", first)
+  write_file("after", second)
+  write_file("duty", "speed,flow,weight\n{rows}")
+  run_command("f before after --duty duty {options}")
+}
+
+// A sweep of the speeds at each flow.
+fn sweeps(speeds: [Int], flows: [Int]) -> List<(F64, F64)> {
+  flows.flat_map(q => speeds.map(n => (F64(n), F64(q))))
+}
+
+const lab_speeds: List<Int> = [80, 90, 100, 110, 120]
+const lab_flows: List<Int> = [160, 180, 200, 220, 240]
+const lab_grid: List<(F64, F64)> = sweeps(lab_speeds, lab_flows)
+
+test "the duty's cautions count its compared points, whatever their weight" with scenarios {
+  with_tool(() => {
+    printed = compare_on_duty(
+      on_hill(sweeps(lab_speeds, [180, 220])),
+      on_hill(curved_sweep(sweep_speeds)),
+      "100,200,1\n90,200.4,-0\n100,201,0\n70,203.6,0\n",
+    ).stdout
+    expected = """
+        line 5  70.000  203.60    0.0%          91.148                  not comparable: only after covers it
+      Caution: the before campaign is too sparse to show the hill's curvature at 2 duty points.
+      Caution: the after campaign is too sparse to show the hill's curvature at 2 duty points.
+      Caution: the after campaign has all its points along one curve, so nothing between them is compared.
+
+      Later points: 13
+      """
+    expect printed.contains(expected) and not printed.contains("-0.0%")
+  })
+}
+
+test "a gap in the later campaign leaves a duty point uncovered, unless --max-gap allows it"
+    with scenarios {
+  with_tool(() => {
+    later = on_hill(sweeps([80, 82, 84, 86, 114, 116, 118, 120], lab_flows))
+    (options, ending) = each(("", "only before covers it"), ("--max-gap 2", "indistinguishable"))
+    expect compare_on_duty(on_hill(lab_grid), later, "100,200,1", options).stdout
+      .contains("{ending}\n\nLater points")
+  })
+}
+
+test "--duty changes neither the rest of the report nor --points" with scenarios {
+  with_tool(() => {
+    write_file("duty", "speed,flow,weight\n0.2,2,1\n")
+    printed = run_command("f before after --duty duty --points with").stdout
+    expect run_command("f before after --points without").exit_code == 0
+    expect read_file("with") == read_file("without")
+
+    (opening, some(closing)) =
+      expected_report.cut_text("Later points") else panic("it has the counts")
+    expect printed.starts_with(opening) and printed.ends_with("\n\nLater points{closing}")
+  })
+}
+
+test "a bad duty file is refused, and nothing is written" with scenarios {
+  with_tool(() => {
+    write_file("duty.csv", "id,speed,flow,weight\npart,100,180,10\n\nfull,100,220,-5\n")
+    expect run_command("f before after --duty duty.csv --points out") == CommandResult {
+      exit_code: 1,
+      stderr: "hilldiff: duty.csv:4: weight is \"-5\", which is negative\n",
+    }
+
+    expect run_command("f before after --duty x --points out")
+      == CommandResult { exit_code: 2, stderr: "hilldiff: x: no such file or folder\n" }
+    expect read_file("out") is none
+  })
+}
+
+const three_loads =
+  "id,speed,flow,weight\npart,100.5,181,1000\nbest,100.5,201,3000\nfull,100.5,221,4000\n"
+
+test "--points never overwrites the duty" with scenarios {
+  with_tool(() => {
+    write_file("duty.csv", three_loads)
+    expect run_command("f before after --duty duty.csv --points ./duty.csv")
+      == CommandResult { exit_code: 2, stderr: "hilldiff: --points would overwrite an input\n" }
+    expect read_file("duty.csv") == three_loads
+  })
+}

@@ -1,12 +1,13 @@
 // The report that's printed.
 import printf
 import unicode
-import ./analysis { Analysis, Finding, Region }
+import ./analysis { Analysis, DutyAnalysis, Finding, Region }
 import ./drift { Corrected }
+import ./duty_comparison { DutyOutcome }
 import ./numbers { coordinate, percent, signed, with_uncertainty }
 import ./offset { Offset }
 import ./plane { Range }
-import ./surface { Surface }
+import ./surface { Estimate, Surface }
 import ./verdict { Change, Tally, Verdict }
 
 // How many points a list shows, before it says how many more there are.
@@ -21,14 +22,16 @@ pub fn write(before: Corrected, after: Corrected, found: Analysis) -> Text {
     campaign_line("Before", before) + campaign_line("After", after) + mesh_lines(found.surface),
     "Differences are after minus before, in percentage points, with ± at 95%.\n",
     offset_section(found.offset),
+    found.duty.map(duty_points_section) else "",
   ]
+  estimates = found.findings.filter_map(finding => finding.outcome.comparison?.expected)
   closing: List<Text> = [
     regions_section(found.regions),
     remeasure_section(found.findings),
     cautions("before", before)
       + cautions("after", after)
-      + curvature_caution(found.findings)
-      + thinness_caution(found.surface),
+      + curvature_caution("before", estimates, "later point")
+      + thinness_caution("before", found.surface),
   ]
 
   join_sections(opening) + "\n" + tally_section(found) + "\n" + join_sections(closing)
@@ -69,6 +72,39 @@ fn offset_section(overall: Offset?) -> Text {
   text += "  Uncertainty: measurement {percent(budget.measurement)}, drift {percent(budget.drift)},"
   text += " interpolation {percent(budget.interpolation)}, calibration {percent(budget.calibration)}\n"
   text
+}
+
+fn duty_points_section(found: DutyAnalysis) -> Text {
+  var rows: List<List<Text>> = [
+    ["point", "speed", "flow", "weight", "before", "after", "difference", "verdict"],
+  ]
+  rows.append(found.outcomes.map(duty_cells))
+  compared = found.outcomes.filter(outcome => outcome.contrast is not none)
+  "Duty points: {found.outcomes.size.with_commas()}\n"
+    + indented_table(rows, [:left, :right, :right, :right, :right, :right, :right])
+    + curvature_caution("before", compared.filter_map(outcome => outcome.before), "duty point")
+    + curvature_caution("after", compared.filter_map(outcome => outcome.after), "duty point")
+    + thinness_caution("after", found.later)
+}
+
+fn duty_cells(outcome: DutyOutcome) -> List<Text> {
+  [
+    outcome.point.name,
+    coordinate(outcome.point.speed),
+    coordinate(outcome.point.flow),
+    "{(100.0 * outcome.share).round_to(1).to_fixed(1)}%",
+    outcome.before.map(found => percent(found.efficiency)) else "",
+    outcome.after.map(found => percent(found.efficiency)) else "",
+    outcome.contrast.map(found => with_uncertainty(found.change())) else "",
+    duty_verdict(outcome),
+  ]
+}
+
+fn duty_verdict(outcome: DutyOutcome) -> Text {
+  if outcome.contrast is some(found) { return found.verdict().words }
+  if outcome.before is not none { return "not comparable: only before covers it" }
+  if outcome.after is not none { return "not comparable: only after covers it" }
+  "not comparable: neither covers it"
 }
 
 fn tally_section(found: Analysis) -> Text {
@@ -188,16 +224,16 @@ fn cautions(name: Str, campaign: Corrected) -> Text {
   text
 }
 
-fn curvature_caution(findings: [Finding]) -> Text {
-  count = findings.count(finding => finding.outcome.comparison?.expected.knows_curvature == false)
+fn curvature_caution(name: Str, estimates: [Estimate], noun: Str) -> Text {
+  count = estimates.count(estimate => not estimate.knows_curvature)
   if count == 0 { return "" }
-  points = count.with_noun("later point", "later points")
-  "Caution: the before campaign is too sparse to show the hill's curvature at {points}.\n"
+  points = count.with_noun(noun, "{noun}s")
+  "Caution: the {name} campaign is too sparse to show the hill's curvature at {points}.\n"
 }
 
-fn thinness_caution(earlier: Surface) -> Text {
-  thinness = earlier.thinness else return ""
-  "Caution: the before campaign {thinness.words}, so nothing between them is compared.\n"
+fn thinness_caution(name: Str, campaign: Surface) -> Text {
+  thinness = campaign.thinness else return ""
+  "Caution: the {name} campaign {thinness.words}, so nothing between them is compared.\n"
 }
 
 fn indented_table(rows: [List<Text>], alignments: [unicode.Align]) -> Text {

@@ -1,4 +1,5 @@
-// The first campaign's efficiency, as a surface over its measured region.
+// The first campaign's efficiency, as a surface over its measured region. For duty points, the
+// later campaign gets one too, just as if it were the first.
 import ./campaign { Reading }
 import ./curvature { Curvature, Sample }
 import ./mesh { Location, Mesh }

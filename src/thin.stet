@@ -19,7 +19,7 @@ const straightness = 0.15
 // A point that's within this fraction of a sweep's length from an end can't show how it bends.
 const end_fraction = 0.15
 
-// The words go on from "the before campaign".
+// The words go on from "the before campaign" or "the after campaign".
 pub table Thinness | words: Str {
   few_points       | "has fewer than six operating points"
   one_curve        | "has all its points along one curve"

@@ -41,5 +41,14 @@ for name in soft hard "$PWD/three.csv"; do
   cmp three.csv original
 done
 
+printf 'speed,flow,weight\n1,1,1\n' > duty.csv
+ln -s duty.csv soft_duty
+ln duty.csv hard_duty
+for name in soft_duty hard_duty; do
+  expect_exit 2 "$PROGRAM" formulas three.csv three.csv --duty duty.csv --points "$name"
+  expect_text err 'would overwrite an input'
+  expect_text "$name" 'speed,flow,weight'
+done
+
 expect_exit 0 "$PROGRAM" --help
 expect_text out usage

@@ -4,7 +4,8 @@ part proofs/analysis
 import ./comparison { Comparison, Outcome }
 import ./drift { Corrected }
 import ./duty { DutyPoint }
-import ./duty_comparison { DutyOutcome }
+import ./duty_average
+import ./duty_comparison { Contrast, DutyOutcome }
 import ./offset { Offset }
 import ./plane { Range }
 import ./regions
@@ -59,7 +60,7 @@ spec fn keeps_to(band: Range, outcome: Outcome) -> Bool {
 }
 
 // The comparison where the plant runs. Only this needs the later campaign as a surface.
-pub data DutyAnalysis { later: Surface, outcomes: List<DutyOutcome> }
+pub data DutyAnalysis { later: Surface, outcomes: List<DutyOutcome>, average: Contrast? }
 
 pub data Analysis {
   surface: Surface,
@@ -174,7 +175,7 @@ fn analyze_duty(
   calibration: F64,
 ) -> DutyAnalysis {
   outcomes = duty_comparison.compare(points, earlier, later, calibration)
-  DutyAnalysis { later, outcomes }
+  DutyAnalysis { later, average: duty_average.estimate(outcomes, calibration), outcomes }
 }
 
 fn assess_all(

@@ -603,3 +603,16 @@ test "--points never overwrites the duty" with scenarios {
     expect read_file("duty.csv") == three_loads
   })
 }
+
+test "an average can be above the offset, and is given even if there's no offset" with scenarios {
+  with_tool(() => {
+    raised = on_hill(lab_grid).replace("100,200,93.000", "100,200,93.500")
+    expect compare_on_duty(on_hill(lab_grid), raised, "100,200,1").stdout
+      .contains("\n  Beyond the offset: +0.500 ± 0.116, above\n\nDuty points: 1\n")
+
+    around = on_hill(sweeps([60, 75, 125, 140], lab_flows))
+    printed = compare_on_duty(on_hill(lab_grid), around, "100,200,1").stdout
+    expect printed.contains("Overall offset: unknown") and not printed.contains("Beyond")
+    expect printed.contains("\n  Before 93.000, after 93.000\n")
+  })
+}

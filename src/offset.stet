@@ -45,18 +45,19 @@ pub fn Offset.verdict(self) -> Verdict? {
   if @is_uniform() { verdict.judge(@change()) } else { none }
 }
 
-// What's left of a point's difference once the offset is taken out.
 pub fn Offset.local_change(self, point: Comparison) -> Change {
   claim identical(result.difference, point.difference - @difference)
   claim allows_for(result.uncertainty, point.budget.without_calibration())
   claim allows_for(result.uncertainty, @budget.without_calibration())
 
+  @taken_from(point.difference, point.budget)
+}
+
+// What's left of a difference once the offset is taken out.
+pub fn Offset.taken_from(self, difference: F64, budget: Budget) -> Change {
   Change {
-    difference: point.difference - @difference,
-    uncertainty: verdict.combine([
-      point.budget.without_calibration(),
-      @budget.without_calibration(),
-    ]),
+    difference: difference - @difference,
+    uncertainty: verdict.combine([budget.without_calibration(), @budget.without_calibration()]),
   }
 }
 

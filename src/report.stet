@@ -2,8 +2,9 @@
 import printf
 import unicode
 import ./analysis { Analysis, DutyAnalysis, Finding, Region }
+import ./comparison { Budget }
 import ./drift { Corrected }
-import ./duty_comparison { DutyOutcome }
+import ./duty_comparison { Contrast, DutyOutcome }
 import ./numbers { coordinate, percent, signed, with_uncertainty }
 import ./offset { Offset }
 import ./plane { Range }
@@ -22,6 +23,7 @@ pub fn write(before: Corrected, after: Corrected, found: Analysis) -> Text {
     campaign_line("Before", before) + campaign_line("After", after) + mesh_lines(found.surface),
     "Differences are after minus before, in percentage points, with ± at 95%.\n",
     offset_section(found.offset),
+    found.duty.map(duty => average_section(duty.average, found.offset)) else "",
     found.duty.map(duty_points_section) else "",
   ]
   estimates = found.findings.filter_map(finding => finding.outcome.comparison?.expected)
@@ -65,12 +67,29 @@ fn offset_section(overall: Offset?) -> Text {
   found =
     overall else return "Overall offset: unknown, since no later point is in the measured region\n"
   judgment = found.verdict()?.words else "but too few points share it to call it uniform"
-  budget = found.budget
   points = found.operating_points.with_noun("operating point", "operating points")
   var text = "Overall offset: {with_uncertainty(found.change())}, {judgment}\n"
   text += "  Shared by {found.agreeing.with_commas()} of {points}\n"
-  text += "  Uncertainty: measurement {percent(budget.measurement)}, drift {percent(budget.drift)},"
-  text += " interpolation {percent(budget.interpolation)}, calibration {percent(budget.calibration)}\n"
+  text + budget_line(found.budget)
+}
+
+fn budget_line(budget: Budget) -> Text {
+  "  Uncertainty: measurement {percent(budget.measurement)}, drift {percent(budget.drift)},"
+    + " interpolation {percent(budget.interpolation)}, calibration {percent(budget.calibration)}\n"
+}
+
+fn average_section(average: Contrast?, overall: Offset?) -> Text {
+  title = "Weighted average efficiency"
+  found = average else return "{title}: unknown, since part of the duty is not comparable\n"
+  var text = "{title}: {with_uncertainty(found.change())}, {found.verdict().words}\n"
+  text += "  Before {percent(found.before)}, after {percent(found.after)}\n"
+  text += budget_line(found.budget)
+  if overall is some(uniform) and uniform.verdict() is not none {
+    beyond = uniform.taken_from(found.difference, found.budget)
+    side = beyond.direction()?.name else "indistinguishable"
+    text += "  Beyond the offset: {with_uncertainty(beyond)}, {side}\n"
+  }
+
   text
 }
 

@@ -270,7 +270,7 @@ table Extreme     | text: Str {
 
 type Extremes = List<(Extreme, Extreme, Extreme, Bool)> where 1 <= it.size <= 30
 
-fn extreme_campaign(rows: Extremes) -> Text {
+fn extreme_campaign(rows: [(Extreme, Extreme, Extreme, Bool)]) -> Text {
   "n,q,time,eta,reference\n"
     + rows
       .map(((n, q, time, is_high)) => {
@@ -992,5 +992,34 @@ test "a thin later campaign only covers its own points" with scenarios {
     loads = "id,speed,flow,weight\nmeasured,100,220,1\nbetween,100,200,0\n"
     expect run_with_duty(measured(lab_grid, low_hill), later, loads, formula_text: lab_formulas)
       == CommandResult { stdout: expected }
+  })
+}
+
+test "a damaged duty file gives a report or one message" (position: u16, new_byte: u8?)
+    with scenarios {
+  with_tool(() => {
+    bytes = damaged("id,speed,flow,weight\na,0.15,2.5,10\nb,0.3,1,0.5e1\n", position, new_byte)
+    write_file("duty", bytes)
+    result = run_command("f before after --duty duty")
+    if result.stdout.is_empty() {
+      expect result.exit_code == if bytes.utf8() is none { 2 } else { 1 }
+      expect result.stderr.lines().size == 1 and result.stderr.starts_with("hilldiff: duty:")
+    } else {
+      expect result.exit_code == 0 and not result.stdout.contains("NaN")
+    }
+  })
+}
+
+test "extreme numbers give a finite report on the duty" (first: Extremes, second: Extremes)
+    with scenarios {
+  with_tool(() => {
+    rows = first.map(((n, q, weight, _)) => "{n.text},{q.text},{weight.text.trim_prefix("-")}\n")
+    result = compare_on_duty(
+      extreme_campaign(first),
+      extreme_campaign(first + second),
+      rows.join("") + "{first[0].0.text},{first[0].1.text},5e-324",
+    )
+    expect result.exit_code == 0 and result.stdout.contains("Duty points: {first.size + 1}\n")
+    expect not result.stdout.contains("NaN") and not result.stdout.contains("Infinity")
   })
 }

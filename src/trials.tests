@@ -4,6 +4,7 @@ import random { Rng }
 import ./analysis { Analysis }
 import ./campaign { Campaign, Reading }
 import ./drift
+import ./duty { DutyPoint }
 import ./rig { grid, hill, reading }
 
 // With fewer, chance alone would take a true rate of 3% over the limit of 5%.
@@ -199,5 +200,49 @@ test "no point beyond the earlier ones is compared" (
     if is_beyond(before, point) {
       expect result.findings[index].outcome.verdict() == :not_comparable
     }
+  }
+}
+
+fn duty_at(readings: [Reading]) -> List<DutyPoint> {
+  readings.map(point => DutyPoint { name: "", speed: point.speed, flow: point.flow, weight: 1.0 })
+}
+
+type Cells = List<(Cell, Cell)> where it.size > 0
+
+test "a campaign gives a duty point what it would give a later point, were it the first" (
+  first: Cells,
+  second: Cells,
+  seed: u16,
+) {
+  var rng = random.new(seed)
+  before = noisy(at_cells(first).readings, :graded, edit rng)
+  after = noisy(at_cells(second).readings, :graded, edit rng)
+  probes = at_cells(List.filled_by(13 * 13, i => (i % 13, i / 13)))
+  max_gap: F64? = each(none, some(0.5))
+  found = analysis.analyze(before, after, max_gap, duty_at(probes.readings)).duty
+    else panic("there's a duty")
+  expect found.outcomes.map(outcome => outcome.before)
+    == analysis.analyze(before, probes, max_gap).findings
+      .map(finding => finding.outcome.comparison?.expected)
+  expect found.outcomes.map(outcome => outcome.after)
+    == analysis.analyze(after, probes, max_gap).findings
+      .map(finding => finding.outcome.comparison?.expected)
+}
+
+test "an unchanged turbine is seldom better or worse at a duty point, or on average" {
+  set_time_limit(120s)
+  plan = each(Plan.all)
+  results = List.filled_by(seed_count, seed => {
+    var rng = random.new(seed)
+    first = measure(:sweeps, 0.5, edit rng, (_, _) => 0.0)
+    second = measure(plan, -0.4, edit rng, (_, _) => 0.0)
+    analysis.analyze(first, second, duty_points: duty_at(grid(4, 0.42, hill))).duty
+      else panic("there's a duty")
+  })
+
+  at_points = results.flat_map(found => found.outcomes.filter_map(outcome => outcome.contrast))
+  for contrasts in [at_points, results.filter_map(found => found.average)] {
+    expect 2 * contrasts.size > seed_count
+    expect 20 * contrasts.count(found => found.verdict() != :indistinguishable) <= contrasts.size
   }
 }

@@ -62,6 +62,26 @@ spec fn keeps_to(band: Range, outcome: Outcome) -> Bool {
 // The comparison where the plant runs. Only this needs the later campaign as a surface.
 pub data DutyAnalysis { later: Surface, outcomes: List<DutyOutcome>, average: Contrast? }
 
+// There's an average just if both campaigns cover every point that has any weight.
+spec fn DutyAnalysis.is_sound(self, points: [DutyPoint], earlier: Surface) -> Bool {
+  @outcomes.size == points.size
+    and (every i, point in points { identical(@outcomes[i].point, point) })
+    and (every outcome in @outcomes { outcome.is_sound(earlier, @later) })
+    and (@average is not none) == every point in points {
+      if point.weight > 0.0 {
+        earlier.covers(point.speed, point.flow) and @later.covers(point.speed, point.flow)
+      }
+    }
+}
+
+// However many points the duty has, a calibration error alone can't make their average a change.
+spec fn DutyAnalysis.respects(self, calibration: F64) -> Bool {
+  (every outcome in @outcomes { outcome.respects_each_source(calibration) })
+    and if @average is some(found) and found.verdict() is :better | :worse {
+      found.difference.abs() > calibration
+    }
+}
+
 pub data Analysis {
   surface: Surface,
   findings: List<Finding>,
@@ -139,6 +159,15 @@ pub fn analyze(
     }
   }
 
+  claim (result.duty is none) == (duty_points is none)
+  claim if result.duty is some(found) and duty_points is some(points) {
+    found.later.is_built_from(after.readings)
+      and (found.later.thinness == :few_points) == (found.later.nodes.size < 6)
+      and found.is_sound(points, result.surface)
+      and found.respects(before.calibration)
+      and found.respects(after.calibration)
+  }
+
   earlier = surface.build(before.readings, max_gap)
   calibration = verdict.combine([before.calibration, after.calibration])
   outcomes = after.readings.map(reading => comparison.compare(earlier, reading, calibration))
@@ -174,6 +203,9 @@ fn analyze_duty(
   take later: Surface,
   calibration: F64,
 ) -> DutyAnalysis {
+  claim identical(result.later, later)
+  claim result.is_sound(points, earlier) and result.respects(calibration)
+
   outcomes = duty_comparison.compare(points, earlier, later, calibration)
   DutyAnalysis { later, average: duty_average.estimate(outcomes, calibration), outcomes }
 }

@@ -10,6 +10,12 @@ const tie_margin = 1e-6
 
 // Returns none unless both campaigns cover every point that has any weight.
 pub fn estimate(outcomes: [DutyOutcome], calibration: F64) -> Contrast? {
+  claim (result is not none) == every outcome in outcomes {
+    if outcome.point.weight > 0.0 { outcome.contrast is not none }
+  }
+
+  claim if result is some(found) { identical(found.budget.calibration, calibration) }
+
   // This goes by the weight, since a tiny one's share can round to zero.
   weighted = outcomes.filter(outcome => outcome.point.weight > 0.0)
   if weighted.any(outcome => outcome.contrast is none) { return none }

@@ -20,7 +20,43 @@ pub fn Contrast.change(self) -> Change {
   Change { difference: @difference, uncertainty: @budget.combined() }
 }
 
-pub fn Contrast.verdict(self) -> Verdict { verdict.judge(@change()) }
+pub fn Contrast.verdict(self) -> Verdict {
+  claim result != :not_comparable
+  claim (result == :better) == (@difference > @budget.combined() + 0.001)
+  claim (result == :worse) == (-@difference > @budget.combined() + 0.001)
+  claim if result is :better | :worse {
+    every part in [@budget.measurement, @budget.drift, @budget.interpolation, @budget.calibration] {
+      @difference.abs() > part
+    }
+  }
+
+  verdict.judge(@change())
+}
+
+// Each campaign gives what it would for a later point, and they're compared just if both cover it.
+pub spec fn DutyOutcome.is_sound(self, earlier: Surface, later: Surface) -> Bool {
+  (speed, flow) = (@point.speed, @point.flow)
+  identical(@before, earlier.estimate(speed, flow))
+    and identical(@after, later.estimate(speed, flow))
+    and (@contrast is not none) == (earlier.covers(speed, flow) and later.covers(speed, flow))
+}
+
+// No single source of uncertainty, in either campaign, could explain a point that's called changed.
+pub spec fn DutyOutcome.respects_each_source(self, calibration: F64) -> Bool {
+  found = @contrast else return true
+  (some(before), some(after)) = (@before, @after) else return false
+  size = found.difference.abs()
+  identical(found.difference, after.efficiency - before.efficiency)
+    and if found.verdict() is :better | :worse {
+      exceeds_each_part(size, before) and exceeds_each_part(size, after) and size > calibration
+    }
+}
+
+spec fn exceeds_each_part(size: F64, found: Estimate) -> Bool {
+  size > found.uncertainty
+    and size > found.drift_uncertainty
+    and size > found.interpolation_uncertainty
+}
 
 // `calibration` is the uncertainty that all of the differences share.
 pub fn compare(
@@ -29,6 +65,11 @@ pub fn compare(
   later: Surface,
   calibration: F64,
 ) -> List<DutyOutcome> {
+  claim result.size == points.size
+  claim every i, point in points { identical(result[i].point, point) }
+  claim every outcome in result { outcome.is_sound(earlier, later) }
+  claim every outcome in result { outcome.respects_each_source(calibration) }
+
   shares = duty.shares(points)
   List.filled_by(points.size, i => {
     point = points[i]

@@ -1,5 +1,6 @@
 #!/bin/sh
-# Runs the example, and then the same made-up turbine with 100,000 readings in each campaign.
+# Runs the example, and then the same made-up turbine with 100,000 readings in each campaign,
+# and a duty point for each hour of a year.
 set -eu
 project=$(cd "$(dirname "$0")/.." && pwd)
 formulas=$project/example/francis.formulas
@@ -12,6 +13,10 @@ expect_line() {
 expect_line '^Overall offset: \+0\.399 ± 0\.186, better$'
 expect_line '^Regions of local change: 1$'
 expect_line '^  A31 .* stands out'
+
+"$PROGRAM" "$formulas" "$project/example/before.csv" "$project/example/after.csv" \
+  --duty "$project/example/duty.csv" > report
+expect_line '^Weighted average efficiency: \+0\.716 ± 0\.314, better$'
 
 python3 "$project/test/make_campaigns.py" 316 316
 "$PROGRAM" "$formulas" before.csv after.csv --points points.csv > report
@@ -31,3 +36,18 @@ for verdict in ["better", "worse", "indistinguishable", "not comparable"]:
 for row in rows:
     assert row["verdict"] != "better" or float(row["difference"]) > float(row["uncertainty"]), row
 PYTHON
+
+python3 - > duty.csv <<'PYTHON'
+from math import sin
+
+print("id,speed,flow,weight")
+for hour in range(8760):
+    print(f"H{hour},{0.18 + 0.02 * sin(hour / 1394):.5f},{0.155 + 0.035 * sin(hour / 3.82):.5f},1")
+PYTHON
+"$PROGRAM" "$formulas" before.csv after.csv --duty duty.csv > report
+expect_line '^Duty points: 8,760$'
+
+# The made-up turbine's true gain over these hours is 0.498.
+expect_line '^Weighted average efficiency: \+0\.(49|50|51). ± 0\.170, better$'
+[ "$(grep -oE '^  H[0-9]+' report | tr -d ' ')" = "$(grep -oE '^H[0-9]+' duty.csv)" ] ||
+  { echo "the report doesn't list every hour in order"; exit 1; }

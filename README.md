@@ -2,7 +2,8 @@
 
 Compares a model turbine's efficiency in two test campaigns that were run at different operating
 points. It reports the overall offset, the regions that changed beyond it, a verdict for each later
-point, and the points that are worth measuring again.
+point, and the points that are worth measuring again. Given the plant's duty, it also reports the
+weighted average efficiency.
 
     stet build
     tmp/main example/francis.formulas example/before.csv example/after.csv
@@ -11,7 +12,7 @@ Its report on that made-up turbine includes:
 
     Overall offset: +0.399 ± 0.186, better
       Shared by 71 of 91 operating points
-      Uncertainty: measurement 0.014, drift 0.041, interpolation 0.063, calibration 0.170
+      Uncertainty: measurement 0.016, drift 0.041, interpolation 0.063, calibration 0.170
 
     Later points: 121
       better             100
@@ -23,10 +24,12 @@ Its report on that made-up turbine includes:
       1. 19 points above the offset, by +0.520 on average and +0.930 ± 0.168 at the peak
          Speed 0.14772 to 0.18279, flow 0.16573 to 0.20588
 
+- `--duty FILE` also compares the campaigns [where the plant runs](#the-plants-duty).
 - `--points FILE` also writes every later point to a CSV file, with its verdict, its region and any
-  reason to measure it again. The report's own lists stop at 15 points.
+  reason to measure it again. The report's own lists of later points stop at 15.
 - `--max-gap FRACTION` sets the longest side that a triangle of the mesh may have, as a fraction of
-  the first campaign's range. `--max-gap 2` keeps the whole convex hull.
+  the first campaign's range. `--max-gap 2` keeps the whole convex hull. With `--duty`, it applies to
+  the later campaign's mesh too, as a fraction of that one's range.
 
 It exits with 0 after a report, 1 for a mistake in an input, 2 for a wrong command line or a file
 that can't be read, and 3 if the output can't be written.
@@ -55,6 +58,52 @@ commas. Three optional columns have a meaning of their own:
 | `id` | The point's name in the output |
 | `time` | A number, `2026-11-03 09:15` or `03.11.2026 09:15`. Without it, rows are evenly spaced |
 | `reference` | A label that the repeats of one reference point share. It's blank on other rows |
+
+## The plant's duty
+
+A modification is judged where the plant runs, and a gain in the offset can be a loss there. List those
+points in a CSV file, with a campaign's rules for separators, decimal commas and blank rows:
+
+    id,speed,flow,weight
+    part load,0.178,0.135,1500
+    best point,0.178,0.155,3000
+    full load,0.170,0.190,2500
+
+The columns may be in any order and capitals, `id` is optional, and others are ignored. Speed and flow
+are already rescaled. Weights are in any unit, such as hours, and count as shares of their sum. None may
+be negative, and one has to be above zero.
+
+    tmp/main example/francis.formulas example/before.csv example/after.csv --duty example/duty.csv
+
+That adds this to the report, with a row for every duty point:
+
+    Weighted average efficiency: +0.716 ± 0.314, better
+      Before 92.465, after 93.181
+      Uncertainty: measurement 0.068, drift 0.062, interpolation 0.248, calibration 0.170
+      Beyond the offset: +0.317 ± 0.275, above
+
+    Duty points: 3
+      point         speed     flow  weight  before   after      difference  verdict
+      part load   0.17800  0.13500   21.4%  92.557  92.878  +0.322 ± 0.781  indistinguishable
+      best point  0.17800  0.15500   42.9%  92.947  93.393  +0.445 ± 0.226  better
+      full load   0.17000  0.19000   35.7%  91.831  93.110  +1.278 ± 0.264  better
+
+- **A campaign covers a duty point** if a later point there would be compared, were that campaign the
+  first. Where both do, each part of the ± is the root sum of squares of theirs. It's wide at part load
+  above, because the later campaign has an odd reading nearby.
+- **The average** is only given if both cover every point whose weight is above zero, however small.
+- **Only measurement averages out,** and in each campaign only between duty points that rest mainly on
+  different operating points. The other parts of the ± are weighted means.
+- **Beyond the offset** is the average's difference minus the offset, and its ± leaves out calibration.
+  The line is omitted if the offset has no verdict.
+
+**With `--duty`, both campaigns are interpolated, so interpolation's limits apply to both.** All that's
+said below of a thin first campaign, and of what the first campaign can't show, then holds for the later
+one too.
+
+The average can be a little too certain if the duty rings one operating point, just over halfway to each
+of its neighbors. With six such points on a level hill and no `calibration`, an unchanged turbine gets a
+verdict in about 9% of runs.
 
 ## The method
 
@@ -158,8 +207,18 @@ These are proved for any input on which the analysis returns. Each says where it
   reading. A run that succeeds prints that total and the four counts of those verdicts, and `--points`
   reads back as one row for each, in order, with its id and verdict. Turning a row's cells into a
   reading, giving each file its own formulas, and the rest of the output are only tested.
+- **A duty point.** Each one that was read has one outcome, in order, and is compared if and only if both
+  campaigns cover it. The later campaign's mesh is made of its own readings, and what's said above of
+  extrapolation and thin campaigns holds for it too. The verdict follows the same rule as a later
+  point's, and is never better or worse within any one part of either campaign's uncertainty. Reading the
+  file and printing the table are only tested.
+- **The weighted average.** There is one if and only if both campaigns cover every duty point whose weight
+  is above zero. Its verdict follows the same rule as a point's, and is never better or worse within
+  either campaign's calibration. Its value, the other parts of its ± and "Beyond the offset" are only
+  tested, as is that scaling, reordering or splitting the rows changes nothing.
 - **The inputs are safe.** No file is written but that of `--points`, and only after the system has
-  said that it's none of the three inputs. That's checked on every run, just before the write.
+  said that it's none of the inputs, the duty included. That's checked on every run, just before the
+  write.
 
 The proofs don't rule out a result that isn't a number, which would count as indistinguishable. Tests
 with extreme and damaged input look for one.
@@ -170,7 +229,9 @@ miss each stay within 5%. Trials with dips and humps of drawn size, place and di
 of verdicts and regions, and that a small gain is still found away from the bend and at the earlier
 points. In 95% of their runs, a local gain has to make a region: 0.3 on a smooth hill or at the earlier
 points, and 0.5 away from a dip. Other trials cover references that wander, first campaigns of one or
-two sweeps or a handful of points, repeated later points, and readings of unequal uncertainty.
+two sweeps or a handful of points, repeated later points, and readings of unequal uncertainty. With a
+duty of 16 points in the middle of the hill, false verdicts stay within 5% at its points and on average.
 
 Nothing has been checked against a real laboratory's data. Two campaigns of 100,000 readings take four
-to ten seconds, depending on the machine, and half a second more per 1,000 different reference labels.
+to ten seconds, depending on the machine, and half a second more per 1,000 different reference labels. A
+duty of 8,760 points adds about two seconds to that.

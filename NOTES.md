@@ -5,7 +5,7 @@
 - **Should the average's measurement part follow each operating point's whole share?** As asked, it groups
   the duty points by the one with the largest share, so an operating point that's second in many groups
   counts for too little. README.md gives the worst case that I found, with 9% false verdicts. Adding up
-  each operating point's shares over the duty would mend that, and narrow the ± of most other duties.
+  each operating point's shares over the duty should mend that, but would change other duties' ± too.
 
 ## Rules that must always hold
 

@@ -2,16 +2,16 @@
 
 ## Open questions
 
-- **Should the average's measurement part follow each operating point's whole share?** As asked, it groups
-  the duty points by the one with the largest share, so an operating point that's second in many groups
-  counts for too little. README.md gives the worst case that I found, with 9% false verdicts. Adding up
-  each operating point's shares over the duty should mend that, but would change other duties' ± too.
+- **Should a skipped later reading still be counted?** It was asked to be left out as if its row weren't
+  there, but rule 3 and SPEC.md count every later point, and the request didn't change them. So it counts
+  as not comparable, and keeps its row in `--points`. To drop it from both, rule 3 needs that exception.
 
 ## Rules that must always hold
 
 1. A point outside the first campaign's measured region is never compared by extrapolation.
 2. A difference within the combined uncertainty is never called an improvement.
 3. Every later point is counted exactly once: better, worse, indistinguishable or not comparable.
+   One that's skipped is not comparable.
 4. A uniform offset isn't reported as a local change, and a change at a minority of the points
    doesn't become the offset.
 5. Steady drift of the rig, or the curve of the hill between measured points, isn't taken for a change.
@@ -29,6 +29,9 @@
     never averages out.
 12. Scaling all weights alike, reordering the duty's rows, or splitting one into several with the same
     total weight changes neither the average nor its ±, apart from rounding.
+13. What a skipped reading measured never changes another reading's result, the offset or the weighted
+    average.
+14. No reading is skipped unless I named it, and the report lists each one that is.
 
 README.md gives the limits of rules 4, 5, 7 and 8: small changes, narrow or slanted dips, sweeps that
 pass for something else, and a hill that bends over four times as sharply across two sweeps as along them.
@@ -42,13 +45,22 @@ Input
   for one campaign needs a use in that campaign's formulas, and one for both needs a use in either.
 - An efficiency is from -100 to 100. A campaign with none above 1 in size is refused as not in percent.
 - `uncertainty` is above 0, and neither uncertainty is above 100. A campaign's `calibration` is the
-  largest that any of its rows gives.
+  largest that any of its used rows gives.
 - A name that the formulas define, even `pi`, hides a column of that name from the lines below it.
-- Empty lines are skipped, and so are those of only spaces or tabs below the header. They still count in
-  line numbers. Any other row needs a cell for each column, and is skipped if all are blank.
+- Empty lines are ignored, and so are those of only spaces or tabs below the header. They still count in
+  line numbers. Any other row needs a cell for each column, and is ignored if all are blank.
 - A time without a zone is taken as written, so a change to or from summer time isn't seen.
 - A repeat of a reference point is refused if its speed or flow differs from the first reading's by
   more than 2% of the campaign's largest.
+
+Skipping
+- A name has to match exactly, so `b17`, `Line 40` and `line 040` aren't `B17` or `line 40`. A row that
+  runs over several lines goes by its first. If one row's id is `line 40`, that name skips both rows.
+- A skipped row has to be valid by itself, with the same kind of time as the others. Only the used rows
+  are checked for being in percent, and for a repeat that's too far from its reference point.
+- A campaign's time runs from its first used reading to its last.
+- A skipped later reading is never worth measuring again. In `--points`, it has only its line, id, speed,
+  flow and verdict.
 
 Drift and uncertainty
 - Drift is estimated within each campaign. A change at a reference point between the campaigns can't be
@@ -115,5 +127,7 @@ The duty
 - A row of weight zero still needs numbers for its speed and flow. If both campaigns cover it, it gets a
   verdict, and counts in the caution for a sparse campaign.
 - A weight that isn't zero but is too small for a float, such as 1e-400, is refused and not read as zero.
+- The average's measurement part groups the duty points by the operating point with the largest share in
+  each. README.md gives the limit of that, for a ring of duty points.
 - Operating points tie for a duty point if their shares in it are within a millionth, so that rounding
   the places doesn't settle a tie. One with repeats stands in its file where its first reading does.

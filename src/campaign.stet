@@ -13,6 +13,7 @@ pub data Reading {
   flow: F64,
   efficiency: F64,
   uncertainty: F64,
+  calibration: F64 = 0.0,        // as this row gives it; only the campaign's is used
   drift_uncertainty: F64 = 0.0,  // what the correction for drift adds, once it's been made
   time: F64 = 0.0,               // in any unit that the campaign keeps to
   reference: Text? = none,       // the label that the repeats of a reference point share
@@ -25,7 +26,20 @@ pub data Campaign {
 }
 
 pub fn Reading.name(self) -> Text {
-  if @id.is_empty() { "line {@line}" } else { @id }
+  if @id.is_empty() { @line_name() } else { @id }
+}
+
+pub fn Reading.line_name(self) -> Text { "line {@line}" }
+
+// Works out and checks what depends on all of a campaign's readings.
+pub fn Campaign.of(take readings: List<Reading>, separator: csv.Separator) -> Campaign {
+  calibration = readings.map(reading => reading.calibration).max()
+    else fail Problem { message: "there are no readings" }
+  if readings.all(reading => reading.efficiency.abs() <= 1.0) {
+    fail Problem { message: "no efficiency is above 1, but it has to be in percent" }
+  }
+
+  Campaign { readings, calibration, separator }
 }
 
 // How many rows the file has below its header, not counting those that are wholly blank.
@@ -46,23 +60,17 @@ pub fn parse(text: Str, formulas: Rescaling) -> Campaign {
   claim if succeeds { result.readings.size == row_count(text, result.separator) }
   claim if succeeds { result.separator == separator_of(text) }
 
-  campaign = read_rows(text, formulas) catch csv.ParseError(e) {
+  separator = separator_of(text)
+  readings = read_rows(text, separator, formulas) catch csv.ParseError(e) {
     fail Problem.at(e.line, "{e.kind.message()}")
   }
 
-  if campaign.readings.is_empty() { fail Problem { message: "there are no readings" } }
-  if campaign.readings.all(reading => reading.efficiency.abs() <= 1.0) {
-    fail Problem { message: "no efficiency is above 1, but it has to be in percent" }
-  }
-
-  campaign
+  Campaign.of(readings, separator)
 }
 
-fn read_rows(text: Str, formulas: Rescaling) -> Campaign {
-  claim if succeeds { result.readings.size == row_count(text, result.separator) }
-  claim if succeeds { result.separator == separator_of(text) }
+fn read_rows(text: Str, separator: csv.Separator, formulas: Rescaling) -> List<Reading> {
+  claim if succeeds { result.size == row_count(text, separator) }
 
-  separator = separator_of(text)
   var header = csv.named_reader(text, separator)
   header.rename_columns(name => name.trim())
   columns = formulas.columns()
@@ -79,19 +87,17 @@ fn read_rows(text: Str, formulas: Rescaling) -> Campaign {
   var rows = csv.reader(text, separator)
   _ = rows.next()
   lines = text.lines()
-  var campaign = Campaign { readings: [], separator }, has_dates: Bool? = none
+  var readings = List<Reading>(), has_dates: Bool? = none
   while rows.next() {
-    invariant campaign.separator == separator
-      and rows.separator_byte() == separator
-      and not rows.is_exact()
-    invariant campaign.readings.size + count_filled(csv.table_of(rows.remaining(), separator))
+    invariant rows.separator_byte() == separator and not rows.is_exact()
+    invariant readings.size + count_filled(csv.table_of(rows.remaining(), separator))
       == row_count(text, separator)
 
     row = csv_input.current_row(rows, header.names, lines) else continue
     quantities = formulas.apply(read_numbers(row, columns, separator), rows.line)
     check_ranges(quantities, rows.line)
 
-    (moment, is_date) = read_time(row, separator) else (F64(campaign.readings.size), false)
+    (moment, is_date) = read_time(row, separator) else (F64(readings.size), false)
     if has_dates is some(had_dates) and had_dates != is_date {
       fail Problem.at(rows.line, "the times mix dates and numbers")
     }
@@ -99,20 +105,20 @@ fn read_rows(text: Str, formulas: Rescaling) -> Campaign {
     has_dates = is_date
 
     label = optional_cell(row, "reference") else ""
-    campaign.calibration = max(campaign.calibration, quantities.calibration)
-    campaign.readings.push(Reading {
+    readings.push(Reading {
       line: rows.line,
       id: optional_cell(row, "id") else "",
       speed: quantities.speed,
       flow: quantities.flow,
       efficiency: quantities.efficiency,
       uncertainty: quantities.uncertainty,
+      calibration: quantities.calibration,
       time: moment,
       reference: if label.is_empty() { none } else { label },
     })
   }
 
-  campaign
+  readings
 }
 
 fn read_numbers(row: Row, columns: [Text], separator: csv.Separator) -> Map<Text, F64> {

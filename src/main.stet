@@ -8,21 +8,23 @@ import system
 import ./analysis
 import ./campaign
 import ./csv_input
-import ./drift
+import ./drift { Corrected }
 import ./duty
 import ./problem { Problem }
 import ./report
-import ./rescaling
+import ./rescaling { Rescaling }
 import ./sheet
+import ./skipping { Selection }
 
 // Compares a turbine's efficiency in two test campaigns.
 data Options {
   formulas: cli.File,  // defines speed, flow, efficiency and uncertainty from the columns
-  before: cli.File,    // the first campaign, as CSV
-  after: cli.File,     // the later campaign, as CSV
-  duty: cli.File?,     // also compare the weighted average over this CSV file's speeds and flows
-  points: cli.File?,   // also write every later point to this CSV file
-  max_gap: Gap?,       // the longest side of a triangle, as a fraction of its campaign's range
+  before: cli.File,  // the first campaign, as CSV
+  after: cli.File,  // the later campaign, as CSV
+  duty: cli.File?,  // also compare the weighted average over this CSV file's speeds and flows
+  points: cli.File?,  // also write every later point to this CSV file
+  max_gap: Gap?,  // the longest side of a triangle, as a fraction of its campaign's range
+  skip_before: List<Text>,  // leave out these ids or lines of BEFORE, as in "B17,line 40"
 }
 
 Options is cli.Cli {
@@ -31,7 +33,8 @@ Options is cli.Cli {
   after as "AFTER",
   duty as "--duty FILE",
   points as "--points FILE",
-  max_gap as "--max-gap FRACTION"
+  max_gap as "--max-gap FRACTION",
+  skip_before as "--skip-before NAMES"
 }
 
 type Gap = F64 where it > 0.0, "must be above 0"
@@ -46,6 +49,14 @@ fn load<T: Owned>(file: cli.File, parse: fn(Str) -> T fails Problem) -> T {
     place = if problem.line is some(line) { "{file.text()}:{line}" } else { "{file.text()}" }
     fail Failure.invalid_input("{place}: {problem.message}")
   }
+}
+
+// Only the readings that are used reach the correction for drift, and so the comparison.
+fn load_campaign(file: cli.File, formulas: Rescaling, skips: [Text]) -> (Corrected, Selection) {
+  load(file, text => {
+    selection = skipping.select(campaign.parse(text, formulas), skipping.names_in(skips))
+    (drift.correct(selection.used), selection)
+  })
 }
 
 fn is_an_input(file: cli.File, options: Options) -> Bool {
@@ -114,20 +125,16 @@ fn run(options: Options) {
   }
 
   formulas = load(options.formulas, text => rescaling.parse(text))
-  before = load(options.before, text => drift.correct(campaign.parse(text, formulas.before)))
-  (after, separator) = load(options.after, text => {
-    measured = campaign.parse(text, formulas.after)
-    (drift.correct(measured), measured.separator)
-  })
-
+  (before, first) = load_campaign(options.before, formulas.before, options.skip_before)
+  (after, later) = load_campaign(options.after, formulas.after, [])
   duty_points = options.duty.map(file => load(file, text => duty.parse(text)))
 
   found = analysis.analyze(before, after, options.max_gap, duty_points)
   if options.points is some(file) {
-    save_points(file, sheet.write(found.findings, separator), options)
+    save_points(file, sheet.write(found.findings, later.used.separator), options)
   }
 
-  print_report(report.write(before, after, found))
+  print_report(report.write(before, after, found, first.skipped))
 }
 
 fn report_error(exit_code: u8, message: Str) -> u8 {

@@ -2,6 +2,7 @@
 import printf
 import unicode
 import ./analysis { Analysis, DutyAnalysis, Finding, Region }
+import ./campaign { Reading }
 import ./comparison { Budget }
 import ./drift { Corrected }
 import ./duty_comparison { Contrast, DutyOutcome }
@@ -14,13 +15,21 @@ import ./verdict { Change, Tally, Verdict }
 // How many points a list shows, before it says how many more there are.
 const max_listed = 15
 
-pub fn write(before: Corrected, after: Corrected, found: Analysis) -> Text {
+pub fn write(
+  before: Corrected,
+  after: Corrected,
+  found: Analysis,
+  skipped_before: [Reading] = [],
+) -> Text {
   proved require found.is_tallied()
 
   claim result.contains(counts_of(found.findings))
 
   opening: List<Text> = [
-    campaign_line("Before", before) + campaign_line("After", after) + mesh_lines(found.surface),
+    campaign_line("Before", before)
+      + skipped_line(skipped_before)
+      + campaign_line("After", after)
+      + mesh_lines(found.surface),
     "Differences are after minus before, in percentage points, with ± at 95%.\n",
     offset_section(found.offset),
     found.duty.map(duty => average_section(duty.average, found.offset)) else "",
@@ -48,6 +57,13 @@ fn campaign_line(title: Str, campaign: Corrected) -> Text {
   line = campaign.drift else return "{start}\n"
   total = with_uncertainty(Change { difference: line.total, uncertainty: line.uncertainty })
   "{start}, corrected for a drift of {total} from {line.reading_count.with_commas()} reference readings\n"
+}
+
+// Unlike the other lists, this one is never cut short.
+fn skipped_line(skipped: [Reading]) -> Text {
+  if skipped.is_empty() { return "" }
+  names = skipped.map(reading => reading.name()).join(", ")
+  "  Skipped: {printf.replace_control_chars(names)}\n"
 }
 
 fn mesh_lines(earlier: Surface) -> Text {

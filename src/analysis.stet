@@ -1,6 +1,7 @@
 // The whole comparison of two campaigns, from corrected readings to findings.
 part proofs/analysis
 
+import ./campaign { Reading }
 import ./comparison { Comparison, Outcome }
 import ./drift { Corrected }
 import ./duty { DutyPoint }
@@ -24,7 +25,13 @@ pub table Reason | words: Str {
 }
 
 // All that's known about one later reading. `region` counts from 1.
-pub data Finding { outcome: Outcome, local: Change?, region: Int?, remeasure: Reason? }
+pub data Finding {
+  outcome: Outcome,
+  local: Change?,
+  region: Int?,
+  remeasure: Reason?,
+  is_skipped: Bool = false,
+}
 
 pub data Region {
   direction: Direction,
@@ -195,6 +202,26 @@ pub fn analyze(
     }),
     surface: earlier,
   }
+}
+
+// A later reading that was skipped has no part in the comparison, but it's still a later point. So
+// it's counted as not comparable, in its place in the file.
+pub fn count_skipped(take compared: Analysis, skipped: [Reading]) -> Analysis {
+  var found = compared
+  for reading in skipped {
+    outcome = Outcome { reading, comparison: none }
+    found.findings.push(Finding {
+      outcome,
+      local: none,
+      region: none,
+      remeasure: none,
+      is_skipped: true,
+    })
+  }
+
+  found.findings.sort_by_int(finding => finding.outcome.reading.line)
+  found.tally = verdict.tally(found.findings.map(finding => finding.outcome.verdict()))
+  found
 }
 
 fn analyze_duty(

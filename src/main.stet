@@ -25,6 +25,7 @@ data Options {
   points: cli.File?,  // also write every later point to this CSV file
   max_gap: Gap?,  // the longest side of a triangle, as a fraction of its campaign's range
   skip_before: List<Text>,  // leave out these ids or lines of BEFORE, as in "B17,line 40"
+  skip_after: List<Text>,  // the same for AFTER, where they count as not comparable
 }
 
 Options is cli.Cli {
@@ -34,7 +35,8 @@ Options is cli.Cli {
   duty as "--duty FILE",
   points as "--points FILE",
   max_gap as "--max-gap FRACTION",
-  skip_before as "--skip-before NAMES"
+  skip_before as "--skip-before NAMES",
+  skip_after as "--skip-after NAMES"
 }
 
 type Gap = F64 where it > 0.0, "must be above 0"
@@ -112,7 +114,7 @@ fn run(options: Options) {
 
   // There's a finding for each row of the later file, and those are what's counted and listed.
   claim if succeeds {
-    any analysis.analyze(_, _, _, _) returned found {
+    any analysis.count_skipped(_, _) returned found {
       (any io.read_text(path, _) returned text {
         path == options.after.path()
           and found.findings.size == campaign.row_count(text, csv_input.separator_of(text))
@@ -126,15 +128,16 @@ fn run(options: Options) {
 
   formulas = load(options.formulas, text => rescaling.parse(text))
   (before, first) = load_campaign(options.before, formulas.before, options.skip_before)
-  (after, later) = load_campaign(options.after, formulas.after, [])
+  (after, later) = load_campaign(options.after, formulas.after, options.skip_after)
   duty_points = options.duty.map(file => load(file, text => duty.parse(text)))
 
-  found = analysis.analyze(before, after, options.max_gap, duty_points)
+  compared = analysis.analyze(before, after, options.max_gap, duty_points)
+  found = analysis.count_skipped(compared, later.skipped)
   if options.points is some(file) {
     save_points(file, sheet.write(found.findings, later.used.separator), options)
   }
 
-  print_report(report.write(before, after, found, first.skipped))
+  print_report(report.write(before, after, found, first.skipped, later.skipped))
 }
 
 fn report_error(exit_code: u8, message: Str) -> u8 {

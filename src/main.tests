@@ -1365,3 +1365,106 @@ test "every skipped row is listed, on one line" with scenarios {
     )
   })
 }
+
+test "a skipped later reading is listed, and counted as not comparable" with scenarios {
+  with_tool(() => {
+    printed = run_command("f before after --skip-after 'line 10,b' --points out").stdout
+    expect printed.lines()[1..3] == [
+      "After: 9 readings, corrected for a drift of +0.100 ± 0.141 from 2 reference readings",
+      "  Skipped: b, h",
+    ]
+    expect printed.contains("  Shared by 5 of 8 operating points\n")
+    expect printed.contains("Later points: 11\n") and printed_counts(printed) == [9, 0, 0, 2]
+    expect printed.ends_with("Worth measuring again: none\n")
+
+    rows = csv.rows(read_file("out") else "", ',').map(cells => cells.join(","))
+    expect rows.size == 12
+    expect rows[3] == "4,b,0.10000,3.0000,,,,,not comparable,,,,"
+    expect rows[6].starts_with("7,e,0.30000,1.0000,85.500,84.000,1.500,0.249,better,")
+    expect rows[9] == "10,h,0.35000,3.0000,,,,,not comparable,,,,"
+  })
+}
+
+test "a name only applies to its own campaign" with scenarios {
+  with_tool(() => {
+    expect run_skipping(spoiled_before, "--skip-after B13") == CommandResult {
+      exit_code: 1,
+      stderr: "hilldiff: after.csv: can't skip \"B13\", which matches no row\n",
+    }
+
+    expect run_skipping(spoiled_before, "--skip-after A1", "id,n,q,eta\nA1,100,200,93\n")
+      == CommandResult { exit_code: 1, stderr: "hilldiff: after.csv: can't skip every reading\n" }
+
+    options = "--skip-after 'line 3' --skip-before 'line 14' --skip-after A1"
+    expect run_skipping(spoiled_before, options).stdout
+      .starts_with("Before: 24 readings\n  Skipped: B13\nAfter: 14 readings\n  Skipped: A1, A2\n")
+  })
+}
+
+// A row that may be anywhere, at any time, with any valid efficiency and uncertainties.
+data Stray {
+  position: u8,
+  n: Extreme,
+  q: u8,
+  time: Extreme,
+  eta: i8,
+  error: u8,
+  is_reference: Bool,
+}
+
+type Strays = List<Stray> where 1 <= it.size <= 4
+
+// A drifting campaign with the strays among its rows, and the same with blank lines in their place.
+fn with_and_without(strays: [Stray], gain: F64) -> (Text, Text) {
+  center = (100.0, 200.0)
+  var rows = List<Text>()
+  for time, (n, q) in [center] + lab_grid + [center] {
+    eta = low_hill(n, q) + 0.01 * F64(time) + gain * if n > 115.0 { 3.0 } else { 1.0 }
+    rows.push(",{time},{n},{q},{eta},0.1,{if (n, q) == center { "R" } else { "" }}")
+  }
+
+  for stray in strays {
+    cells = "{stray.time.text},{stray.n.text},{stray.q},{stray.eta % 101},{1 + stray.error % 100}"
+    label = if stray.is_reference { "R" } else { "" }
+    rows.insert(Int(stray.position) % (rows.size + 1), "bad,{cells},{label}")
+  }
+
+  header = "id,time,n,q,eta,error,reference\n"
+  blanked = rows.map(row => if row.starts_with("bad") { "" } else { "{row}" })
+  (header + rows.join("\n"), header + blanked.join("\n"))
+}
+
+// The report's sections after its opening, apart from the counts.
+fn results_in(printed: Str) -> List<Text> {
+  sections = printed.split_text("\n\n").map(section => "{section}")
+  sections[1..].filter(section => not section.starts_with("Later points:"))
+}
+
+test "whatever the skipped rows measured, the results are those of files without them" (
+  early: Strays,
+  late: Strays,
+) with scenarios {
+  with_tool(() => {
+    (first, clean_first) = with_and_without(early, 0.0)
+    (second, clean_second) = with_and_without(late, 0.4)
+    lines = "speed = n\nflow = q\nefficiency = eta\nuncertainty = error\ncalibration = error\n"
+    clean = run_with_duty(clean_first, clean_second, three_loads, "--points clean", lines).stdout
+    expect clean.contains("Regions of local change: 1") and clean.contains("Beyond the offset")
+
+    options = "--skip-before bad --skip-after bad --points out"
+    printed = run_with_duty(first, second, three_loads, options, lines).stdout
+    expect results_in(printed) == results_in(clean)
+    expect printed.lines().filter(line => not line.starts_with("  Skipped: bad"))[..4]
+      == clean.lines()[..4]
+
+    var counts = printed_counts(clean)
+    counts[3] += late.size
+    expect printed_counts(printed) == counts
+
+    saved = csv.rows(read_file("out") else "", ',')
+    expect saved.filter(cells => cells[1] != "bad") == csv.rows(read_file("clean") else "", ',')
+    expect saved[1..].map(cells => cells[0].to_int() else 0)
+      == List.filled_by(27 + late.size, i => i + 2)
+    expect read_file("before") == first and read_file("after") == second
+  })
+}

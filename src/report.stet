@@ -20,6 +20,7 @@ pub fn write(
   after: Corrected,
   found: Analysis,
   skipped_before: [Reading] = [],
+  skipped_after: [Reading] = [],
 ) -> Text {
   proved require found.is_tallied()
 
@@ -29,6 +30,7 @@ pub fn write(
     campaign_line("Before", before)
       + skipped_line(skipped_before)
       + campaign_line("After", after)
+      + skipped_line(skipped_after)
       + mesh_lines(found.surface),
     "Differences are after minus before, in percentage points, with ± at 95%.\n",
     offset_section(found.offset),

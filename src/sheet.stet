@@ -72,7 +72,7 @@ fn cells(finding: Finding, decimal_mark: Str) -> List<Text> {
     reading.id,
     coordinate(reading.speed).replace(".", decimal_mark),
     coordinate(reading.flow).replace(".", decimal_mark),
-    percent_cell(reading.efficiency, decimal_mark),
+    percent_cell(if finding.is_skipped { none } else { reading.efficiency }, decimal_mark),
     percent_cell(comparison?.expected.efficiency, decimal_mark),
     percent_cell(comparison?.difference, decimal_mark),
     percent_cell(comparison?.budget.combined(), decimal_mark),

@@ -6,7 +6,7 @@ import csv
 import io
 import system
 import ./analysis
-import ./campaign
+import ./campaign { Reading }
 import ./csv_input
 import ./drift { Corrected }
 import ./duty
@@ -53,11 +53,14 @@ fn load<T: Owned>(file: cli.File, parse: fn(Str) -> T fails Problem) -> T {
   }
 }
 
+data Loaded { used: Corrected, skipped: List<Reading>, separator: csv.Separator }
+
 // Only the readings that are used reach the correction for drift, and so the comparison.
-fn load_campaign(file: cli.File, formulas: Rescaling, skips: [Text]) -> (Corrected, Selection) {
+fn load_campaign(file: cli.File, formulas: Rescaling, skips: [Text]) -> Loaded {
   load(file, text => {
-    selection = skipping.select(campaign.parse(text, formulas), skipping.names_in(skips))
-    (drift.correct(selection.used), selection)
+    Selection { used, skipped } =
+      skipping.select(campaign.parse(text, formulas), skipping.names_in(skips))
+    Loaded { used: drift.correct(used), skipped, separator: used.separator }
   })
 }
 
@@ -127,17 +130,17 @@ fn run(options: Options) {
   }
 
   formulas = load(options.formulas, text => rescaling.parse(text))
-  (before, first) = load_campaign(options.before, formulas.before, options.skip_before)
-  (after, later) = load_campaign(options.after, formulas.after, options.skip_after)
+  before = load_campaign(options.before, formulas.before, options.skip_before)
+  after = load_campaign(options.after, formulas.after, options.skip_after)
   duty_points = options.duty.map(file => load(file, text => duty.parse(text)))
 
-  compared = analysis.analyze(before, after, options.max_gap, duty_points)
-  found = analysis.count_skipped(compared, later.skipped)
+  compared = analysis.analyze(before.used, after.used, options.max_gap, duty_points)
+  found = analysis.count_skipped(compared, after.skipped)
   if options.points is some(file) {
-    save_points(file, sheet.write(found.findings, later.used.separator), options)
+    save_points(file, sheet.write(found.findings, after.separator), options)
   }
 
-  print_report(report.write(before, after, found, first.skipped, later.skipped))
+  print_report(report.write(before.used, after.used, found, before.skipped, after.skipped))
 }
 
 fn report_error(exit_code: u8, message: Str) -> u8 {

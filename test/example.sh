@@ -18,6 +18,11 @@ expect_line '^  A31 .* stands out'
   --duty "$project/example/duty.csv" > report
 expect_line '^Weighted average efficiency: \+0\.716 ± 0\.314, better$'
 
+"$PROGRAM" "$formulas" "$project/example/before.csv" "$project/example/after.csv" \
+  --duty "$project/example/duty.csv" --skip-after A31 > report
+expect_line '^  Skipped: A31$'
+expect_line '^Weighted average efficiency: \+0\.718 ± 0\.219, better$'
+
 python3 "$project/test/make_campaigns.py" 316 316
 "$PROGRAM" "$formulas" before.csv after.csv --points points.csv > report
 expect_line '^Overall offset: \+0\.3[3-7]'
@@ -51,3 +56,14 @@ expect_line '^Duty points: 8,760$'
 expect_line '^Weighted average efficiency: \+0\.(49|50|51). ± 0\.170, better$'
 [ "$(grep -oE '^  H[0-9]+' report | tr -d ' ')" = "$(grep -oE '^H[0-9]+' duty.csv)" ] ||
   { echo "the report doesn't list every hour in order"; exit 1; }
+
+# Skips a tenth of each campaign: the first by id, and the later one by line.
+ids=$(seq -s , -f 'B%.0f' 10 10 100000)
+"$PROGRAM" "$formulas" before.csv after.csv --duty duty.csv --points points.csv \
+  --skip-before "$ids" --skip-after "$(seq -s , -f 'line %.0f' 11 10 100001)" > report
+expect_line '^Before: 90,173 readings'
+expect_line '^After: 90,173 readings'
+expect_line '^Later points: 100,173$'
+expect_line '^Overall offset: \+0\.3[3-7]'
+[ "$(sed -n 's/^  Skipped: //p' report | tr -d ' ')" = "$(echo "$ids"; echo "$ids" | tr B A)" ] ||
+  { echo "the report doesn't list every skipped row in order"; exit 1; }

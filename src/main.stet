@@ -129,6 +129,11 @@ fn run(options: Options) {
     }
   }
 
+  // Those findings are the comparison's, with the skipped readings added.
+  claim before analysis.count_skipped(given, _) {
+    last analysis.analyze(_, _, _, _) returned compared and identical(given, compared)
+  }
+
   formulas = load(options.formulas, text => rescaling.parse(text))
   before = load_campaign(options.before, formulas.before, options.skip_before)
   after = load_campaign(options.after, formulas.after, options.skip_after)

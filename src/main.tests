@@ -1456,6 +1456,8 @@ test "whatever the skipped rows measured, the results are those of files without
     expect results_in(printed) == results_in(clean)
     expect printed.lines().filter(line => not line.starts_with("  Skipped: bad"))[..4]
       == clean.lines()[..4]
+    expect printed.contains("\n  Skipped: bad{", bad".repeat(early.size - 1)}\nAfter: ")
+    expect printed.contains("\n  Skipped: bad{", bad".repeat(late.size - 1)}\nMeasured region: ")
 
     var counts = printed_counts(clean)
     counts[3] += late.size

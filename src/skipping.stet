@@ -10,9 +10,56 @@ pub fn names_in(lists: [Text]) -> List<Text> {
   lists.flat_map(list => list.split(',').map(name => "{name.trim()}"))
 }
 
+spec fn stands_for(name: Str, reading: Reading) -> Bool {
+  name.size > 0 and (name == reading.id or name == "line {reading.line}")
+}
+
+spec fn is_named(reading: Reading, names: [Text]) -> Bool {
+  any name in names { stands_for(name, reading) }
+}
+
+// A reading is skipped just if it's named, and the rest are used as they are.
+pub spec fn Selection.divides(self, readings: [Reading], names: [Text]) -> Bool {
+  identical(@skipped, readings.filter(reading => is_named(reading, names)))
+    and identical(@used.readings, readings.filter(reading => not is_named(reading, names)))
+}
+
 pub fn select(measured: Campaign, names: [Text]) -> Selection {
+  claim if succeeds { result.divides(measured.readings, names) }
+  claim if succeeds {
+    result.used.readings.size + result.skipped.size == measured.readings.size
+  }
+
+  // The rest of what's used comes from the used readings, so no skipped one can change it.
+  claim if succeeds { result.used.separator == measured.separator }
+  claim if succeeds {
+    identical(
+      some(result.used.calibration),
+      result.used.readings.map(reading => reading.calibration).max(),
+    )
+  }
+
+  // No name is passed over, and some reading is left.
+  claim if succeeds {
+    result.used.readings.size > 0 and every name in names {
+      any reading in measured.readings { stands_for(name, reading) }
+    }
+  }
+
   check_names(measured.readings, names)
   named = Set.of(names)
+  prove every reading in measured.readings { is_in(named, reading) == is_named(reading, names) }
+  proof filter_same(
+    measured.readings,
+    reading => is_in(named, reading),
+    reading => is_named(reading, names),
+  )
+  proof filter_same(
+    measured.readings,
+    reading => not is_in(named, reading),
+    reading => not is_named(reading, names),
+  )
+
   used = measured.readings.filter(reading => not is_in(named, reading))
   if used.is_empty() { fail Problem { message: "can't skip every reading" } }
   Selection {
@@ -26,12 +73,20 @@ fn is_in(names: Set<Text>, reading: Reading) -> Bool {
 }
 
 fn check_names(readings: [Reading], names: [Text]) {
+  claim succeeds == every name in names {
+    any reading in readings { stands_for(name, reading) }
+  }
+
   if names.has("") {
     fail Problem { message: "can't skip \"\", which is an empty name" }
   }
 
   var unmatched = Set.of(names)
-  for reading in readings {
+  for at, reading in readings {
+    invariant every name in names {
+      unmatched.has(name) == every i in 0..at { not stands_for(name, readings[i]) }
+    }
+
     _ = unmatched.swap_remove(reading.id)
     _ = unmatched.swap_remove(reading.line_name())
   }

@@ -32,7 +32,7 @@ proof fn picking_is_filtering(picked: [Finding], members: [Size], all: [Finding]
     rest = all[..all.size - 1]
     if last.region == number {
       kept = members.size - 1
-      prove members[kept] == rest.size
+      prove members[kept] == rest.size  // The members rise, so it's the last of them.
       picking_is_filtering(picked[..kept], members[..kept], rest, number)
     } else {
       picking_is_filtering(picked, members, rest, number)

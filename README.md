@@ -25,8 +25,10 @@ Its report on that made-up turbine includes:
          Speed 0.14772 to 0.18279, flow 0.16573 to 0.20588
 
 - `--duty FILE` also compares the campaigns [where the plant runs](#the-plants-duty).
+- `--skip-before NAMES` and `--skip-after NAMES` [leave out bad readings](#skipping-a-bad-reading).
 - `--points FILE` also writes every later point to a CSV file, with its verdict, its region and any
-  reason to measure it again. The report's own lists of later points stop at 15.
+  reason to measure it again. The report's lists of points in a region or worth measuring again stop
+  at 15.
 - `--max-gap FRACTION` sets the longest side that a triangle of the mesh may have, as a fraction of
   the first campaign's range. `--max-gap 2` keeps the whole convex hull. With `--duty`, it applies to
   the later campaign's mesh too, as a fraction of that one's range.
@@ -105,6 +107,31 @@ The average can be a little too certain if the duty rings one operating point, j
 of its neighbors. With six such points on a level hill and no `calibration`, an unchanged turbine gets a
 verdict in about 9% of runs.
 
+## Skipping a bad reading
+
+One bad reading can spoil a run. To leave it out without editing its file, name it in `--skip-before` for
+the first campaign, or in `--skip-after` for the later one. The odd reading near part load above is A31:
+
+    tmp/main example/francis.formulas example/before.csv example/after.csv --duty example/duty.csv \
+      --skip-after A31
+
+The report then says so, and the average's ± falls from 0.314:
+
+    After: 120 readings, corrected for a drift of -0.289 ± 0.077 from 11 reference readings
+      Skipped: A31
+
+    Weighted average efficiency: +0.718 ± 0.219, better
+
+- **Names** are a list with commas, as in `--skip-before "B17,line 40"`, and giving an option twice adds to
+  it. A name stands for every row with exactly that id. `line 40` also stands for the row on that line,
+  which is the way to name one whose id has a comma.
+- **A skipped reading has no part** in drift, scatter, calibration, the meshes, the offset, regions or the
+  duty. The other rows keep their line numbers and their places in time.
+- **A skipped later reading counts as not comparable,** in the report and in `--points`, since every later
+  point is counted once. So the report above still has 121 later points.
+- **The run is refused** if a name is empty or matches no row, if a skipped row isn't a valid reading, or
+  if a whole campaign is skipped.
+
 ## The method
 
 1. Each campaign is corrected back to its start, by a straight line through its reference readings.
@@ -172,7 +199,8 @@ the points just outside, and not comparable.
 
 ## What's proved, and what's tested
 
-These are proved for any input on which the analysis returns. Each says where its proof stops.
+These are proved for any input on which the analysis returns. Each says where its proof stops. Apart
+from counting and skipping, they're about the readings that are used.
 
 - **No extrapolation.** Speeds and flows are rounded to a billionth of the first campaign's ranges.
   Each node of the mesh is the mean place of some earlier readings, all within 0.5% of one of them. A
@@ -204,9 +232,15 @@ These are proved for any input on which the analysis returns. Each says where it
   own ± and the offset's, calibration apart. They're exactly the readings that have its number, so
   none is in two. That they're neighbors, and that a real change makes a region, are only tested.
 - **Counting.** The later file gives as many verdicts as it has rows that aren't blank, one for each
-  reading. A run that succeeds prints that total and the four counts of those verdicts, and `--points`
-  reads back as one row for each, in order, with its id and verdict. Turning a row's cells into a
-  reading, giving each file its own formulas, and the rest of the output are only tested.
+  reading, and a skipped one's is not comparable. A run that succeeds prints that total and the four
+  counts of those verdicts, and `--points` reads back as one row for each, in order of line number, with
+  its id and verdict. Turning a row's cells into a reading, giving each file its own formulas, and the
+  rest of the output are only tested.
+- **Skipping.** A reading is skipped if and only if a name stands for it, and names are accepted only if
+  each stands for some row. The campaign that's left is just the other readings, unchanged and in order,
+  with the largest of their own calibrations. Counting the skipped ones changes no other reading's result,
+  nor the offset or the average. Only tested are splitting the lists into names, the `Skipped:` line, and
+  that the command compares just what's left, so that its results are those of files without the rows.
 - **A duty point.** Each one that was read has one outcome, in order, and is compared if and only if both
   campaigns cover it. The later campaign's mesh is made of its own readings, and what's said above of
   extrapolation and thin campaigns holds for it too. The verdict follows the same rule as a later

@@ -199,53 +199,62 @@ the points just outside, and not comparable.
 
 ## What's proved, and what's tested
 
-These are proved for any input on which the analysis returns. Each says where its proof stops. Apart
-from counting and skipping, they're about the readings that are used.
+The rules below are proved for any input on which the analysis returns. Apart from counting and skipping,
+they're about the readings that are used. They share three gaps, which are only tested:
 
-- **No extrapolation.** Speeds and flows are rounded to a billionth of the first campaign's ranges.
-  Each node of the mesh is the mean place of some earlier readings, all within 0.5% of one of them. A
-  later point is compared only if it's within those ranges and in a triangle of nodes, where its
-  weights are never negative. So in no direction is it further out than all the earlier readings,
-  apart from that rounding. Unless the first campaign is thin, every such point is compared. Choosing
-  the triangles, and so what counts as a gap, is only tested, as is the rounding of a range that's too
-  wide for a float.
-- **A thin first campaign.** With fewer than six nodes, it's thin. In a thin campaign, such a point is
-  compared if and only if it's exactly at an earlier reading or a node. Telling whether six or more
-  nodes lie along one curve is only tested.
-- **A point's verdict.** It's better or worse if and only if its difference exceeds its combined
-  uncertainty by over 0.001. That uncertainty is at least each of its parts: measurement, drift and
-  calibration in either campaign, and interpolation. The correction for drift never lowers a reading's
-  stated uncertainty, and if no drift was estimated, it changes no efficiency. Telling whether repeats
-  are too close in time, working out drift, and the efficiency and uncertainties between nodes are only
-  tested.
+- **What goes in:** turning the files' cells into readings and duty points, and handing the right campaign,
+  formulas, names to skip and duty to each step.
+- **Whether a ± is wide enough.** The proofs hold each verdict to its ±. They don't cover working out drift,
+  or the efficiency and its uncertainties between measured points, so they don't rule out a false verdict.
+- **What's printed or written,** except as "Counting" says.
+
+A *node* is a corner of the mesh. It's at the mean place of some earlier readings, all within 0.5% of the
+range from one of them.
+
+- **No extrapolation.** A later point is compared only if it's in a triangle of nodes. So in no direction
+  is it further out than all the earlier readings, apart from rounding speeds and flows to a billionth of
+  their ranges. Unless the first campaign is thin, every point in a triangle of the mesh is compared.
+  Choosing the triangles, and so what counts as a gap, is only tested, as is the rounding of a range
+  that's too wide for a float.
+- **A thin first campaign.** With fewer than six nodes, it's thin. In a thin campaign, a point is compared
+  if and only if it's both in a triangle and exactly at an earlier reading or a node. An exactly straight
+  sweep has no triangle, so nothing is compared with it. Telling whether six or more nodes lie along one
+  curve is only tested.
+- **A point's verdict.** A compared point is better or worse if and only if its difference exceeds its
+  combined uncertainty by over 0.001. That uncertainty is at least each of its parts: measurement, drift
+  and calibration in either campaign, and interpolation.
+- **Drift.** The correction never lowers a reading's stated uncertainty. If no drift was estimated, it
+  changes no efficiency. Telling whether repeats are too close in time is only tested.
 - **At an earlier point.** A point that's compared exactly at a node gets that node's efficiency and
   uncertainties, and interpolation adds none. Averaging the readings into those is only tested.
-- **The offset's verdict.** It has one if three or more operating points share it, and over half. It
-  follows the same rule as a point's, and is never better or worse within either campaign's
-  calibration. The sizes of the other parts of its ± are only tested.
-- **The offset.** If all the differences lie in a band that's no wider than any point's own ±, the
-  offset is in that band, and there's no region. If most operating points do, and each of the rest is
-  outside it by more than its ± and 0.001, the offset is still in the band, and just that many share
-  it. Here ± leaves out calibration. The mean is clamped to the values that it averages, so its
-  weighting is only tested. So are that all repeats join one operating point, and which speaks for it.
-- **Regions.** Each has three or more readings, all on the same side of the offset, by more than their
-  own ± and the offset's, calibration apart. They're exactly the readings that have its number, so
-  none is in two. That they're neighbors, and that a real change makes a region, are only tested.
+- **The offset's verdict.** It has one if and only if it's counted as shared by three or more operating
+  points, and by over half. It follows the same rule as a point's, and is never better or worse within
+  either campaign's calibration. The other parts of its ± are only tested.
+- **The offset's value** is proved in two clear cases, where a point's ± leaves out calibration:
+  - If all the differences lie in a band that's no wider than any point's ±, the offset is in that band,
+    and there's no region.
+  - If over half of the operating points lie in such a band, and each of the rest misses it by more than
+    its own ± plus 0.001, the offset is still in the band, and just that many share it.
+
+  Only tested are the weights in the mean, that every compared point is considered, and that a point's
+  repeats count once, by their median. Repeats that are over 0.5% of the range apart can count as
+  different operating points, even if they have the same `reference`.
+- **Regions.** Each has three or more readings, all on the same side of the offset. Each reading is further
+  from the offset than its own ±, and than the offset's, calibration apart. No reading is in two regions.
+  That they're neighbors, and that a real change makes a region, are only tested.
 - **Counting.** The later file gives as many verdicts as it has rows that aren't blank, one for each
   reading, and a skipped one's is not comparable. A run that succeeds prints that total and the four
-  counts of those verdicts, and `--points` reads back as one row for each, in order of line number, with
-  its id and verdict. Turning a row's cells into a reading, giving each file its own formulas, and the
-  rest of the output are only tested.
+  counts. `--points` has one row for each, in order of line number, with its id and verdict. These are
+  CSV rows, so lines that a pair of `"` joins into one cell are one row.
 - **Skipping.** A reading is skipped if and only if a name stands for it, and names are accepted only if
   each stands for some row. The campaign that's left is just the other readings, unchanged and in order,
   with the largest of their own calibrations. Counting the skipped ones changes no other reading's result,
-  nor the offset or the average. Only tested are splitting the lists into names, the `Skipped:` line, and
-  that the command compares just what's left, so that its results are those of files without the rows.
-- **A duty point.** Each one that was read has one outcome, in order, and is compared if and only if both
-  campaigns cover it. The later campaign's mesh is made of its own readings, and what's said above of
-  extrapolation and thin campaigns holds for it too. The verdict follows the same rule as a later
-  point's, and is never better or worse within any one part of either campaign's uncertainty. Reading the
-  file and printing the table are only tested.
+  nor the offset or the average. That a whole run's results are those of files without the rows is only
+  tested.
+- **A duty point.** Each one has one outcome, in order, and is compared if and only if both campaigns
+  cover it. The later campaign's mesh is made of its own readings, and what's said above of extrapolation
+  and thin campaigns holds for it too. The verdict follows the same rule as a later point's, and is never
+  better or worse within any one part of either campaign's uncertainty.
 - **The weighted average.** There is one if and only if both campaigns cover every duty point whose weight
   is above zero. Its verdict follows the same rule as a point's, and is never better or worse within
   either campaign's calibration. Its value, the other parts of its ± and "Beyond the offset" are only
@@ -265,6 +274,7 @@ points. In 95% of their runs, a local gain has to make a region: 0.3 on a smooth
 points, and 0.5 away from a dip. Other trials cover references that wander, first campaigns of one or
 two sweeps or a handful of points, repeated later points, and readings of unequal uncertainty. With a
 duty of 16 points in the middle of the hill, false verdicts stay within 5% at its points and on average.
+[REVIEWS.md](REVIEWS.md) has wrong answers on layouts that these trials miss.
 
 Nothing has been checked against a real laboratory's data. Two campaigns of 100,000 readings take four
 to ten seconds, depending on the machine, and half a second more per 1,000 different reference labels. A

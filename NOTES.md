@@ -1,17 +1,11 @@
 # Notes
 
-## Open questions
-
-- **Should a skipped later reading still be counted?** It was asked to be left out as if its row weren't
-  there, but rule 3 and SPEC.md count every later point, and the request didn't change them. So it counts
-  as not comparable, and keeps its row in `--points`. To drop it from both, rule 3 needs that exception.
-
 ## Rules that must always hold
 
 1. A point outside the first campaign's measured region is never compared by extrapolation.
 2. A difference within the combined uncertainty is never called an improvement.
 3. Every later point is counted exactly once: better, worse, indistinguishable or not comparable.
-   One that's skipped is not comparable.
+   One that's skipped is not comparable, and keeps its row in `--points`.
 4. A uniform offset isn't reported as a local change, and a change at a minority of the points
    doesn't become the offset.
 5. Steady drift of the rig, or the curve of the hill between measured points, isn't taken for a change.

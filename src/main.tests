@@ -1,6 +1,7 @@
 // These tests run the real main on a simulated machine.
 import csv
 import server/scenarios { CommandResult, check_all_or_nothing, read_file, run_command, write_file }
+import ./lab
 
 const formulas =
   "speed = n / 10\nflow = q\nefficiency = eta\nuncertainty = 0.1\ncalibration = 0.1\n"
@@ -1468,5 +1469,48 @@ test "whatever the skipped rows measured, the results are those of files without
     expect saved[1..].map(cells => cells[0].to_int() else 0)
       == List.filled_by(27 + late.size, i => i + 2)
     expect read_file("before") == first and read_file("after") == second
+  })
+}
+
+fn finely_measured(places: [(F64, F64)], efficiency: fn(F64, F64) -> F64) -> Text {
+  "n,q,eta\n" + places.map(((n, q)) => "{n},{q},{efficiency(n, q).to_fixed(4)}\n").join("")
+}
+
+// The offset's difference, its ± and the words after them.
+fn printed_offset(printed: Str) -> (F64, F64, Text) {
+  rest = printed.cut_text("Overall offset: ").1 else panic("every report has the offset")
+  (change, some(words)) = rest.lines()[0].cut_text(", ") else panic("there are words")
+  numbers = change.words().filter_map(word => word.to_float())
+  (numbers[0], numbers[1], words)
+}
+
+const no_region = "\nRegions of local change: none\n"
+
+// Nine later points are between the coarse sweeps, and five are at earlier points.
+fn beside_coarse_sweeps(gain: fn(F64) -> F64) -> Text {
+  later = lab.grid([90.0, 100.0, 110.0], [170.0, 180.0, 190.0])
+    + lab.grid([90.0, 95.0, 100.0, 115.0, 120.0], [200.0])
+  compare_files(
+    finely_measured(lab.grid(lab.speeds, [160.0, 200.0, 240.0]), lab.skewed_hill),
+    finely_measured(later, (n, q) => lab.skewed_hill(n, q) + gain(n)),
+    calibrated_formulas,
+  ).stdout
+}
+
+test "a gain at 2 of 14 points isn't the offset, though most others have a wide ±" with scenarios {
+  with_tool(() => {
+    printed = beside_coarse_sweeps(n => if n >= 115.0 { 1.2 } else { 0.0 })
+    expect printed_counts(printed) == [2, 0, 12, 0]
+    expect printed_offset(printed).2 == "indistinguishable"
+    expect printed.contains(no_region)
+  })
+}
+
+test "a gain at all 14 of those points is the offset" with scenarios {
+  with_tool(() => {
+    printed = beside_coarse_sweeps(_ => 1.2)
+    expect printed_counts(printed) == [14, 0, 0, 0] and printed.contains(no_region)
+    (difference, uncertainty, words) = printed_offset(printed)
+    expect words == "better" and difference.is_near(1.2, uncertainty)
   })
 }

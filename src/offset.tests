@@ -1,5 +1,6 @@
 import random
 import ./campaign { Reading }
+import ./lab
 import ./rig { grid, reading }
 import ./surface
 
@@ -99,4 +100,50 @@ test "points that have almost no weight don't make the offset more certain" {
   vague = grid(5, 0.0, (_, _) => 90.0)[3..].map(point => Reading { ..point, uncertainty: 5.0 })
   expect offset_of(precise).verdict() == :indistinguishable
   expect offset_of(precise + vague).verdict() == :indistinguishable
+}
+
+test "a clear change at a minority of exact points isn't the offset, however vague the rest are" {
+  set_time_limit(120s)
+  earlier = lab.grid(lab.speeds, lab.steps(160.0, 240.0, each(3, 4)))
+  before = surface.build(earlier.map(((n, q)) => reading(n, q, lab.skewed_hill(n, q))))
+  (truth, sign) = (each(0.0, 3.0, -3.0), each(1.0, -1.0))
+  for seed in 0..300 {
+    var rng = random.new(seed), exact = copy earlier
+    rng.shuffle(edit exact)
+    exact.truncate(2 + rng.below(10))
+    low_flow = if rng.below(2) == 0 { 162.0 } else { 202.0 }
+    places = exact + List.filled_by(3 + rng.below(20), _ => {
+      (80.0 + 40.0 * rng.float(), low_flow + 36.0 * rng.float())
+    })
+
+    changed = 1 + rng.below(min(exact.size, (places.size - 1) / 2))
+    change = sign * (0.5 + 1.5 * rng.float())
+    outcomes = List.filled_by(places.size, i => {
+      (n, q) = places[i]
+      efficiency = lab.skewed_hill(n, q) + truth + if i < changed { change } else { 0.0 }
+      comparison.compare(before, reading(n, q, efficiency), 0.0)
+    })
+
+    found =
+      estimate(outcomes.filter_map(outcome => outcome.comparison)) else panic("all are inside")
+    expect not found.is_uniform() or found.difference.is_near(truth, found.change().uncertainty)
+  }
+}
+
+test "a clear change at a few precise readings gives many noisy ones no more verdicts than chance" {
+  set_time_limit(120s)
+  change = each(-0.5, 1.0)
+  var together = 0, by_chance = 0
+  for seed in 0..1000 {
+    var rng = random.new(seed)
+    precise = grid(5, 0.0, (_, _) => 90.0 + change).filter(point => point.speed < 0.3)
+    noisy = grid(5, 0.0, (_, _) => 90.0 + 0.75 * rng.normal())
+      .filter(point => point.speed > 0.3)
+      .map(point => Reading { ..point, uncertainty: 1.5 })
+    if offset_of(precise + noisy).verdict() is some(:better | :worse) { together += 1 }
+    if offset_of(noisy).verdict() is some(:better | :worse) { by_chance += 1 }
+  }
+
+  // Chance is about 50 of the 1,000 runs, and they needn't be just the same ones.
+  expect together <= by_chance + 10
 }

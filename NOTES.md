@@ -6,7 +6,7 @@
 2. A difference within the combined uncertainty is never called an improvement.
 3. Every later point is counted exactly once: better, worse, indistinguishable or not comparable.
    One that's skipped is not comparable, and keeps its row in `--points`.
-4. A uniform offset isn't reported as a local change, and a change at a minority of the points
+4. A uniform offset isn't reported as a local change, and a clear change at a minority of the points
    doesn't become the offset.
 5. Steady drift of the rig, or the curve of the hill between measured points, isn't taken for a change.
    That includes a dip or a hump that the first campaign shows at three or more successive points: on
@@ -100,7 +100,7 @@ Findings
 - The offset's median is taken again without the points that stand out from it, so that they don't
   pull it their way.
 - The offset only gets a verdict if at least three operating points share it, and more than half.
-- If any point is left out of the offset, the measurement part of its ± is 15% larger.
+- If any point doesn't share the offset, the measurement part of its ± is 15% larger.
 - Later points aren't neighbors across a gap in their own mesh, unless it's within twice the spacing
   around each of them. If they're exactly in line, there's no mesh, and nothing counts as a gap.
 - A repeated operating point joins a region only if most of its readings stand out.

@@ -143,11 +143,25 @@ The report then says so, and the average's ± falls from 0.314:
    Interpolation's part is that correction, plus an allowance where the earlier readings nearby don't
    follow one smooth curve, as at a dip, a hump or an odd reading. It's zero at an earlier point.
 4. The offset is the weighted mean of the operating points that agree with their median difference.
+   [A few precise points](#a-few-precise-points-among-vague-ones) can't make it a change by themselves.
 5. A region is three or more neighboring readings that differ from the offset, on the same side and
    beyond their uncertainty. Calibration has no part in that, since it moves all points alike. If they
    rest mainly on only a few earlier points, one also has to exceed twice its measurement uncertainty.
 
 [NOTES.md](NOTES.md) has the finer rules.
+
+### A few precise points among vague ones
+
+A point with a wide ± agrees with almost any offset. So if the offset is beyond its ±, calibration apart,
+**it's taken again without any precise minority.** The points that share it are counted off from the
+narrowest ± until they're over half of all, and those that are over 2.5 times as precise as the last are
+left out. This goes by measurement and interpolation, and those points still count in "Shared by".
+
+The limit is that the readings can't tell whether the vague points changed too:
+
+- A uniform change that only the precise minority can show gets the vague points' wide ±. The offset may
+  then be indistinguishable, and hide a region. Each point keeps its own verdict.
+- A local change that just cancels the offset at the precise points can make the offset look like zero.
 
 ### A thin first campaign
 
@@ -236,8 +250,9 @@ range from one of them.
   - If over half of the operating points lie in such a band, and each of the rest misses it by more than
     its own ± plus 0.001, the offset is still in the band, and just that many share it.
 
-  Only tested are the weights in the mean, that every compared point is considered, and that a point's
-  repeats count once, by their median. Repeats that are over 0.5% of the range apart can count as
+  Only tested are the weights in the mean, leaving out a precise minority, that every compared point is
+  considered, and that a point's repeats count once, by their median.
+  Repeats that are over 0.5% of the range apart can count as
   different operating points, even if they have the same `reference`.
 - **Regions.** Each has three or more readings, all on the same side of the offset. Each reading is further
   from the offset than its own ±, and than the offset's, calibration apart. No reading is in two regions.

@@ -153,3 +153,16 @@ test "among 900 points, three neighbors make a region only if they stand well ou
   later = grid(30, 0.0, (speed, flow) => if speed + flow < 0.05 { 90.0 + gain } else { 90.0 })
   expect analyzed(grid(30, 0.0, (_, _) => 90.0), later).regions.size == count
 }
+
+// README.md gives this limit.
+test "where most points are vague, the precise ones only make a region if the offset is no change" {
+  (overall, count) = each((0.0, 1), (0.5, 0))
+  exact = grid(3, 0.0, (speed, flow) => hill(speed, flow) + overall + speed.floor())
+  vague = grid(4, 0.3, (speed, flow) => hill(speed, flow) + overall)
+  analysis = analyzed(grid(3, 0.0, hill), exact + vague)
+  expect analysis.offset is some(found)
+    and found.difference.is_near(overall, 1e-6)
+    and found.verdict() == :indistinguishable
+  expect analysis.regions.size == count
+  expect analysis.tally.better == if overall == 0.0 { 3 } else { 9 }
+}

@@ -12,11 +12,15 @@ const recenterings = 3
 // Leaving out the points that stand out from a noisy median makes the mean this much noisier.
 const trimming_factor = 1.15
 
+// A change is clear at a point if it's this many times its ±. Points whose ± is that much wider
+// can't show whether they share it.
+const clear_factor = 2.5
+
 pub data Offset {
   difference: F64,
   budget: Budget,
   operating_points: Int,  // how many were compared
-  agreeing: Int,          // how many of those the offset was taken from
+  agreeing: Int,          // how many of those share the offset
 }
 
 pub fn Offset.change(self) -> Change {
@@ -94,24 +98,89 @@ pub fn estimate(comparisons: [Comparison]) -> Offset? {
   points = one_for_each_place(comparisons)
   if points.is_empty() { return none }
 
-  agreeing = consensus(points)
-  trimming = if agreeing.size < points.size { trimming_factor } else { 1.0 }
-  Offset {
-    difference: weighted_mean(agreeing, point => point.difference),
-    budget: Budget {
-      measurement: trimming * noise_of_mean(agreeing),
-      drift: weighted_mean(agreeing, point => point.budget.drift),
-      interpolation: weighted_mean(agreeing, point => point.budget.interpolation),
-      calibration: weighted_mean(agreeing, point => point.budget.calibration),
-    },
-    operating_points: points.size,
-    agreeing: agreeing.size,
+  agreeing = consensus(points, points)
+  of_all = mean_of(agreeing, agreeing.size, points.size)
+  if of_all.difference.abs() <= of_all.budget.without_calibration() { return of_all }
+
+  // That's a change, which a few points mustn't show on behalf of all the others.
+  mean_of(without_precise_minority(points, agreeing), agreeing.size, points.size)
+}
+
+fn mean_of(points: [Comparison], agreeing: Int, operating_points: Int) -> Offset {
+  claim result.agreeing == agreeing and result.operating_points == operating_points
+  claim every band: Range {
+    if every point in points { band.admits(point.difference) } { band.admits(result.difference) }
   }
+
+  claim every least: F64 {
+    if every point in points { allows_for(point.budget.calibration, least) } {
+      allows_for(result.budget.calibration, least)
+    }
+  }
+
+  trimming = if agreeing < operating_points { trimming_factor } else { 1.0 }
+  Offset {
+    difference: weighted_mean(points, point => point.difference),
+    budget: Budget {
+      measurement: trimming * noise_of_mean(points),
+      drift: weighted_mean(points, point => point.budget.drift),
+      interpolation: weighted_mean(points, point => point.budget.interpolation),
+      calibration: weighted_mean(points, point => point.budget.calibration),
+    },
+    operating_points,
+    agreeing,
+  }
+}
+
+// Points with a wide ± agree with almost anything, and have almost no weight. So if it takes them
+// to make a majority, the far more precise ones are left out, since they might be all that changed.
+fn without_precise_minority(points: [Comparison], agreeing: [Comparison]) -> List<Comparison> {
+  claim every point in result { is_among(point, points) or is_among(point, agreeing) }
+  claim every band: Range {
+    if is_clear_majority(band, points)
+        and identical(agreeing, points.filter(point => band.has(point.difference))) {
+      every point in result { band.has(point.difference) }
+    }
+  }
+
+  by_precision = agreeing.sorted_by(own_uncertainty)
+  decisive = by_precision.get(points.size / 2) else return copy agreeing  // There's no majority.
+  others = points.filter(point => not is_far_more_precise(point, decisive))
+  voters = agreeing.filter(point => not is_far_more_precise(point, decisive))
+  prove is_among(decisive, voters)
+  prove every band: Range {
+    if is_clear_majority(band, points)
+        and identical(agreeing, points.filter(point => band.has(point.difference))) {
+      is_among(decisive, others) and is_clear_band(band, others) and has_most(band, voters)
+    }
+  } by {
+    all_are_most(band, voters)
+  }
+
+  // The precise points also drew the median their way.
+  consensus(others, voters)
+}
+
+fn is_far_more_precise(point: Comparison, other: Comparison) -> Bool {
+  claim if identical(point, other) { not result }
+
+  clear_factor * own_uncertainty(point) < own_uncertainty(other)
+}
+
+// Drift and calibration are left out, since each is one error that all the points share.
+fn own_uncertainty(point: Comparison) -> F64 {
+  verdict.combine([point.budget.measurement, point.budget.interpolation])
 }
 
 // Most of the points are clearly in the band, and each other is beyond it by over its uncertainty.
 spec fn is_clear_majority(band: Range, points: [Comparison]) -> Bool {
   has_most(band, points) and every point in points { is_clearly_in_or_out(band, point) }
+}
+
+// The same, but only one of them has to be in the band.
+spec fn is_clear_band(band: Range, points: [Comparison]) -> Bool {
+  (any point in points { band.has(point.difference) })
+    and every point in points { is_clearly_in_or_out(band, point) }
 }
 
 spec fn is_clearly_in_or_out(band: Range, point: Comparison) -> Bool {
@@ -153,15 +222,15 @@ spec fn is_among(point: Comparison, points: [Comparison]) -> Bool {
 
 // The points that agree with their own median. A local change pushes the median of all the points
 // toward the edge of the unchanged ones' noise, so it's taken again without those that stand out.
-fn consensus(points: [Comparison]) -> List<Comparison> {
+fn consensus(points: [Comparison], first_voters: [Comparison]) -> List<Comparison> {
   claim every point in result { is_among(point, points) }
   claim every band: Range {
-    if is_clear_majority(band, points) {
+    if is_clear_band(band, points) and has_most(band, first_voters) {
       identical(result, points.filter(point => band.has(point.difference)))
     }
   }
 
-  var agreeing = near_median(points, points)
+  var agreeing = near_median(points, first_voters)
   for _ in 0..recenterings { agreeing = near_median(points, agreeing) }
   agreeing
 }
@@ -169,7 +238,7 @@ fn consensus(points: [Comparison]) -> List<Comparison> {
 fn near_median(points: [Comparison], voters: [Comparison]) -> List<Comparison> {
   claim every point in result { is_among(point, points) }
   claim every band: Range {
-    if is_clear_majority(band, points) and has_most(band, voters) {
+    if is_clear_band(band, points) and has_most(band, voters) {
       identical(result, points.filter(point => band.has(point.difference)))
         and has_most(band, result)
     }
@@ -212,6 +281,12 @@ fn median(comparisons: [Comparison]) -> Comparison {
 
   (low, high) = (in_order[(in_order.size - 1) / 2], in_order[in_order.size / 2])
   if low.difference.abs() <= high.difference.abs() { low } else { high }
+}
+
+proof fn all_are_most(band: Range, points: [Comparison]) {
+  require points.size > 0, every point in points { band.has(point.difference) }
+
+  claim has_most(band, points)
 }
 
 // If a middle point were outside the band, so would be the whole half on that side of it.

@@ -17,3 +17,16 @@ pub const flows: List<F64> = steps(160.0, 240.0, 9)
 pub fn grid(at_speeds: [F64], at_flows: [F64]) -> List<(F64, F64)> {
   at_speeds.flat_map(n => at_flows.map(q => (n, q)))
 }
+
+// The side that a U leaves open.
+pub type Opening = high_flow | low_flow | high_speed | low_speed
+
+// The three sweeps along the other sides of a grid.
+pub fn Opening.sweeps(self, at_speeds: [F64], at_flows: [F64]) -> List<(F64, F64)> {
+  grid(at_speeds, at_flows).filter(((n, q)) => {
+    (self != :low_speed and at_speeds.first() == n)
+      or (self != :high_speed and at_speeds.last() == n)
+      or (self != :low_flow and at_flows.first() == q)
+      or (self != :high_flow and at_flows.last() == q)
+  })
+}

@@ -1,5 +1,6 @@
 // These tests run the real main on a simulated machine.
 import csv
+import random
 import server/scenarios { CommandResult, check_all_or_nothing, read_file, run_command, write_file }
 import ./lab
 
@@ -1512,5 +1513,22 @@ test "a gain at all 14 of those points is the offset" with scenarios {
     expect printed_counts(printed) == [14, 0, 0, 0] and printed.contains(no_region)
     (difference, uncertainty, words) = printed_offset(printed)
     expect words == "better" and difference.is_near(1.2, uncertainty)
+  })
+}
+
+test "an unchanged turbine isn't better inside three sweeps in a U, in any order" with scenarios {
+  with_tool(() => {
+    var earlier = each(lab.Opening.all).sweeps(lab.speeds, lab.flows), rng = random.new(0)
+    later = lab.grid(lab.speeds[2..7], lab.flows[2..7])
+    for _ in 0..5 {
+      printed = compare_files(
+        finely_measured(earlier, lab.skewed_hill),
+        finely_measured(later, lab.skewed_hill),
+        calibrated_formulas,
+      ).stdout
+      expect printed_counts(printed) == [0, 0, 25, 0] and printed.contains(no_region)
+      expect printed_offset(printed).2 == "indistinguishable"
+      rng.shuffle(edit earlier)
+    }
   })
 }

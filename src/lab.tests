@@ -1,4 +1,10 @@
 // Made-up turbines in a laboratory's own units, whose best point is at speed 100 and flow 200.
+import random { Rng }
+import ./analysis { Analysis }
+import ./campaign { Campaign, Reading }
+import ./drift { Corrected }
+import ./duty { DutyPoint }
+import ./rig { reading }
 
 // This one falls faster toward part load, so no quadratic fits it.
 pub fn skewed_hill(n: F64, q: F64) -> F64 {
@@ -29,4 +35,52 @@ pub fn Opening.sweeps(self, at_speeds: [F64], at_flows: [F64]) -> List<(F64, F64
       or (self != :low_flow and at_flows.first() == q)
       or (self != :high_flow and at_flows.last() == q)
   })
+}
+
+// A campaign that aims at `places`, and misses each speed and flow by about the fraction `wobble`.
+pub data Plan { hill: fn(F64, F64) -> F64, places: List<(F64, F64)>, wobble: F64 = 0.0 }
+
+// The rows are in a drawn order, and the noise is just what the uncertainty says.
+pub fn Plan.measure(self, edit rng: Rng, gain: F64 = 0.0) -> Corrected {
+  var readings = @places.map(((speed, flow)) => {
+    (n, q) = (speed * (1.0 + @wobble * rng.normal()), flow * (1.0 + @wobble * rng.normal()))
+    Reading { ..reading(n, q, @hill(n, q) + gain + 0.04 * rng.normal()), uncertainty: 0.08 }
+  })
+
+  rng.shuffle(edit readings)
+  drift.correct(Campaign { readings })
+}
+
+const seed_count = 200
+
+// Runs the plan as the first campaign, with a later one at the `probes`.
+pub fn Plan.trials(self, probes: [(F64, F64)], gain: F64 = 0.0) -> List<Analysis> {
+  later = Plan { hill: @hill, places: probes }
+  List.filled_by(seed_count, seed => {
+    var rng = random.new(seed)
+    analysis.analyze(@measure(edit rng), later.measure(edit rng, gain))
+  })
+}
+
+// On an unchanged turbine, each kind of false finding at the `probes` stays within 5%, whether the
+// plan is the first campaign, or the later one under a duty.
+pub fn Plan.expect_no_change(self, probes: [(F64, F64)]) {
+  results = @trials(probes)
+  wrong = results.sum(result => result.tally.better + result.tally.worse)
+  expect 20 * wrong <= wrong + results.sum(result => result.tally.indistinguishable)
+  expect 20 * results.count(result => not result.regions.is_empty()) <= seed_count
+  expect 20 * results.count(result => result.offset?.verdict() is some(:better | :worse)) <= seed_count
+
+  first = Plan { hill: @hill, places: grid(speeds, flows) }
+  duty_points = probes.map(((speed, flow)) => DutyPoint { name: "", speed, flow, weight: 1.0 })
+  duties = List.filled_by(seed_count, seed => {
+    var rng = random.new(seed)
+    analysis.analyze(first.measure(edit rng), @measure(edit rng), duty_points: duty_points).duty
+      else panic("there's a duty")
+  })
+
+  at_points = duties.flat_map(found => found.outcomes.filter_map(outcome => outcome.contrast))
+  for contrasts in [at_points, duties.filter_map(found => found.average)] {
+    expect 20 * contrasts.count(found => found.verdict() != :indistinguishable) <= contrasts.size
+  }
 }

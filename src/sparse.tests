@@ -3,6 +3,7 @@ import random { Rng }
 import ./analysis { Analysis }
 import ./campaign { Campaign }
 import ./drift { Corrected }
+import ./lab
 import ./rig { hill, reading }
 
 const seed_count = 100
@@ -67,4 +68,27 @@ test "a gain is still found on two sweeps, and between them if they're close" {
   results = plan.trials(each(wobbles), reach: if plan == :close { 1.0 } else { 0.0 }, gain: 1.5)
   missed = count_compared(results) - results.sum(result => result.tally.better)
   expect count_compared(results) > 10 * seed_count and 20 * missed <= count_compared(results)
+}
+
+const inside: List<(F64, F64)> = lab.grid(lab.steps(85.0, 115.0, 6), lab.steps(170.0, 230.0, 6))
+
+test "the hill inside a U of three sweeps is seldom taken for a change, however close its points are" {
+  set_time_limit(120s)
+  (speed_count, flow_count) = each((9, 9), (5, 5), (4, 21), (21, 4))
+  places = each(lab.Opening.all)
+    .sweeps(lab.steps(80.0, 120.0, speed_count), lab.steps(160.0, 240.0, flow_count))
+  lab.Plan { hill: lab.skewed_hill, places, wobble: each(0.0, 0.003) }.expect_no_change(inside)
+}
+
+test "nor is it if the U flares, bends, leans, has a short arm or has a point in a corner" {
+  set_time_limit(120s)
+  plain = lab.Opening.high_flow.sweeps(lab.speeds, lab.flows)
+  places = each(
+    plain.map(((n, q)) => (100.0 + (n - 100.0) * (q - 40.0) / 200.0, q)),
+    plain.map(((n, q)) => (n + 0.002 * (q - 200.0).powi(2), q)),
+    plain.map(((n, q)) => (n + 0.1 * (q - 200.0), q - 0.4 * (n - 100.0))),
+    plain.filter(((n, q)) => n < 120.0 or q < 215.0),
+    plain + [(86.0, 172.0)],
+  )
+  lab.Plan { hill: lab.skewed_hill, places, wobble: each(0.0, 0.003) }.expect_no_change(inside)
 }

@@ -66,10 +66,9 @@ Drift and uncertainty
   uncertainty, it takes its place. If the repeats are too close in time for a line, that's their sample
   standard deviation about each reference point's own mean, pooled.
 - A difference has to clear its uncertainty by 0.001, the last digit that's printed.
-- Where the first campaign is too sparse to show curvature, the variation across the triangle is the
-  curvature's uncertainty, or what the sweeps' own bend allows if that's more, and the report gives a
-  caution. Two sweeps are too sparse even if they wobble. Across them, the hill is taken to bend up to
-  four times as sharply as along them, with speed and flow as fractions of their largest values.
+- Where the first campaign is too sparse to show curvature, the ± grows by the variation across the
+  triangle, or by what the sweeps' own bend allows if that's more. Bends go by speed and flow as fractions
+  of their largest values. Any curvature that can still be fitted there is used, and adds to the ± too.
 - The wider ± at a dip, a hump or an odd earlier reading fades out within about four edges of the mesh.
   A bend that's within the earlier readings' own uncertainty doesn't widen it.
 - Interpolation's uncertainty doesn't average out, so a dip widens the offset's ± too.

@@ -177,6 +177,18 @@ The limit is that this goes by where the points are:
 - Two staggered sweeps can pass for one if they're much closer than their own points. Six scattered
   points pass for one curve about two times in five.
 
+### A sparse first campaign
+
+Two sweeps can't show how the hill bends from one to the other. A point between them is still compared,
+but its ± allows for a bend four times as sharp as the sweeps show, and the report cautions that the
+campaign is too sparse.
+
+**That goes for any triangle that reaches right across the campaign,** as inside three sweeps in a U. It
+does if one of its sides has no earlier point beyond either end, by over a tenth of its length.
+
+The limit is that this ± can be many percentage points, so a real change there goes unseen. A sweep through
+the middle mends that. A single point there does less, and can leave the ± too narrow at a dip.
+
 ### What the first campaign can't show
 
 A dip or a hump is allowed for if the first campaign shows it at three or more successive points.

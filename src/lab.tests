@@ -6,6 +6,10 @@ import ./drift { Corrected }
 import ./duty { DutyPoint }
 import ./rig { reading }
 
+pub fn round_hill(n: F64, q: F64) -> F64 {
+  93.0 - 0.004 * (n - 100.0).powi(2) - 0.001 * (q - 200.0).powi(2)
+}
+
 // This one falls faster toward part load, so no quadratic fits it.
 pub fn skewed_hill(n: F64, q: F64) -> F64 {
   93.0 - 0.004 * (n - 100.0).powi(2) - 160.0 * (200.0 / q - 1.0).powi(2)
@@ -69,7 +73,8 @@ pub fn Plan.expect_no_change(self, probes: [(F64, F64)]) {
   wrong = results.sum(result => result.tally.better + result.tally.worse)
   expect 20 * wrong <= wrong + results.sum(result => result.tally.indistinguishable)
   expect 20 * results.count(result => not result.regions.is_empty()) <= seed_count
-  expect 20 * results.count(result => result.offset?.verdict() is some(:better | :worse)) <= seed_count
+  expect 20 * results.count(result => result.offset?.verdict() is some(:better | :worse))
+    <= seed_count
 
   first = Plan { hill: @hill, places: grid(speeds, flows) }
   duty_points = probes.map(((speed, flow)) => DutyPoint { name: "", speed, flow, weight: 1.0 })
@@ -83,4 +88,8 @@ pub fn Plan.expect_no_change(self, probes: [(F64, F64)]) {
   for contrasts in [at_points, duties.filter_map(found => found.average)] {
     expect 20 * contrasts.count(found => found.verdict() != :indistinguishable) <= contrasts.size
   }
+}
+
+pub fn is_called_sparse(result: Analysis) -> Bool {
+  result.findings.any(finding => finding.outcome.comparison?.expected.knows_curvature == false)
 }

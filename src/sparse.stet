@@ -1,7 +1,7 @@
 // The uncertainty of interpolating between two sweeps, which can't show how the hill bends from one
 // to the other. All there is to go by is how it bends along them.
 import sorted
-import ./curvature
+import ./curvature { Curvature }
 import ./mesh { Corner, Location, Mesh, Triangle }
 import ./plane { Axes, Point }
 import ./surface { Node }
@@ -9,22 +9,49 @@ import ./surface { Node }
 // The hill is taken to bend at most this many times as sharply across the sweeps as along them.
 const sharpness = 4.0
 
+// A node is beyond a side if it's ahead of its end by this fraction of its length.
+const least_lead = 0.1
+
+// It may be this many times as far aside as ahead. A flaring sweep's own nodes are further aside.
+const widest_slant = 2.0
+
 pub type Sweeps { axes: Axes, bend: F64 }
 
 pub fn measure(nodes: [Node], region: Mesh, axes: Axes) -> Sweeps {
   middle = plane.center(nodes.map(node => node.at))
   samples = nodes.map(node => node.seen_from(middle))
 
-  // This fit means nothing across the sweeps, so it's only read along them.
-  whole = curvature.fit_quadratic(samples).curvature
+  // Without a third sweep, this fit means nothing across the two, so it's only read along them.
+  whole = curvature.fit_quadratic(samples)
   bends = region.triangles.map(triangle => {
-    (start, end, _) = along_sweep_first(triangle)
-    (x, y) = plane.step(start.at, end.at)
-    whole.rise(x, y).abs() / squared_length(change(axes, start.at, end.at))
+    along = bend_on(along_sweep_first(triangle), whole.curvature, axes)
+    if not whole.is_determined { return along }
+    max(along, bend_on(triangle.long_side_first(), whole.curvature, axes))
   })
 
   // This is the sharper sweep's bend, even if a few of the sides aren't along either.
   Sweeps { axes, bend: if sorted.quantiles(bends, [0.9]) is some(high) { high[0] } else { 0.0 } }
+}
+
+fn bend_on(side: (Corner, Corner, Corner), hill: Curvature, axes: Axes) -> F64 {
+  (start, end, _) = side
+  (x, y) = plane.step(start.at, end.at)
+  hill.rise(x, y).abs() / squared_length(change(axes, start.at, end.at))
+}
+
+// Whether the triangle is between just two sweeps, whatever was measured elsewhere: one of its
+// sides has no node beyond either end. A sliver's long side only runs along the rim.
+pub fn reaches_across(triangle: Triangle, nodes: [Node]) -> Bool {
+  not triangle.is_sliver() and triangle.sides().any(((a, b, _)) => {
+    not nodes.any(node => is_beyond(a.at, b.at, node.at) or is_beyond(b.at, a.at, node.at))
+  })
+}
+
+fn is_beyond(start: Point, end: Point, point: Point) -> Bool {
+  (side, onward) = (plane.step(start, end), plane.step(end, point))
+  ahead = onward.0 * side.0 + onward.1 * side.1
+  aside = (onward.0 * side.1 - onward.1 * side.0).abs()
+  ahead > least_lead * squared_length(side) and aside < widest_slant * ahead
 }
 
 // This is zero on either sweep, and largest halfway between them.

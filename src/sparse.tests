@@ -92,3 +92,18 @@ test "nor is it if the U flares, bends, leans, has a short arm or has a point in
   )
   lab.Plan { hill: lab.skewed_hill, places, wobble: each(0.0, 0.003) }.expect_no_change(inside)
 }
+
+test "three sweeps side by side show a gain and the curvature, though they're uneven or wobble" {
+  set_time_limit(120s)
+  speeds = each([90.0, 100.0, 110.0], [90.0, 95.0, 110.0], [97.0, 100.0, 103.0])
+  plan = lab.Plan {
+    hill: lab.round_hill,
+    places: lab.grid(speeds, lab.flows),
+    wobble: each(0.0, 0.003),
+  }
+
+  probes = lab.grid(lab.steps(speeds[0] + 1.0, speeds[2] - 1.0, 4), lab.steps(175.0, 225.0, 4))
+  results = plan.trials(probes, gain: 0.5)
+  expect 20 * results.sum(result => result.tally.better) >= 19 * probes.size * results.size
+  expect not results.any(lab.is_called_sparse)
+}

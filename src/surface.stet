@@ -224,12 +224,11 @@ fn Surface.interpolate(self, location: Location, point: Point) -> Estimate {
 
   efficiency = if bulges.is_empty() { flat } else { flat + bulges.sum() / F64(bulges.size) }
 
-  // With no curvature to go by, the slope across the triangle has to stand in for it. At a crest
-  // there's no slope, but a single sweep can show the bend.
-  from_curvature = bulges.map(bulge => bulge.abs()).max() else max(
-    @blend(shares, node => (node.efficiency - flat).abs()),
-    @roughness.along_sweeps(@nodes, shares) + @sweeps.uncertainty(location),
-  )
+  // A curvature that the sweeps here can't show may be far off, even in its sign. Then the hill's
+  // whole bend is uncertain, on top of the correction.
+  knows_curvature = not bulges.is_empty() and not sparse.reaches_across(location.triangle, @nodes)
+  from_curvature = (bulges.map(bulge => bulge.abs()).max() else 0.0)
+    + if knows_curvature { 0.0 } else { @unknown_bend(location, flat) }
 
   Estimate {
     at: point,
@@ -240,8 +239,18 @@ fn Surface.interpolate(self, location: Location, point: Point) -> Estimate {
     // Both errors come from the hill's shape, so they aren't independent, and add in full.
     interpolation_uncertainty: from_curvature
       + @roughness.uncertainty(@nodes, location, point, efficiency),
-    knows_curvature: not bulges.is_empty(),
+    knows_curvature,
   }
+}
+
+// With no curvature to go by, the slope across the triangle has to stand in for it. At a crest
+// there's no slope, but a single sweep can show the bend.
+fn Surface.unknown_bend(self, location: Location, flat: F64) -> F64 {
+  shares = location.shares()
+  max(
+    @blend(shares, node => (node.efficiency - flat).abs()),
+    @roughness.along_sweeps(@nodes, shares) + @sweeps.uncertainty(location),
+  )
 }
 
 fn Surface.blend(self, shares: [(Size, F64)], value: fn(Node) -> F64) -> F64 {

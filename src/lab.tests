@@ -10,6 +10,10 @@ pub fn round_hill(n: F64, q: F64) -> F64 {
   93.0 - 0.004 * (n - 100.0).powi(2) - 0.001 * (q - 200.0).powi(2)
 }
 
+pub fn dipped_hill(n: F64, q: F64) -> F64 {
+  round_hill(n, q) - 1.5 * (-((q - 185.0) / 14.0).powi(2)).exp()
+}
+
 // This one falls faster toward part load, so no quadratic fits it.
 pub fn skewed_hill(n: F64, q: F64) -> F64 {
   93.0 - 0.004 * (n - 100.0).powi(2) - 160.0 * (200.0 / q - 1.0).powi(2)

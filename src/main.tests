@@ -1532,3 +1532,24 @@ test "an unchanged turbine isn't better inside three sweeps in a U, in any order
     }
   })
 }
+
+test "three points that are each measured three times are thin, with or without labels"
+    with scenarios {
+  with_tool(() => {
+    is_labeled = each(true, false)
+    rows = lab.grid([100.0, 99.7, 100.3], [160.0, 200.0, 240.0]).map(((n, q)) => {
+      label = if is_labeled { "R{q}" } else { "" }
+      "{n},{q},{lab.dipped_hill(n, q).to_fixed(4)},{label}\n"
+    })
+
+    printed = compare_files(
+      "n,q,eta,reference\n" + rows.join(""),
+      finely_measured(lab.grid([100.0], lab.steps(165.0, 235.0, 15)), lab.dipped_hill),
+      calibrated_formulas,
+    ).stdout
+    expect printed_counts(printed) == [0, 0, 0, 15] and printed.contains(no_region)
+    expect printed.ends_with(
+      "\nCaution: the before campaign has fewer than six operating points, so nothing between them is compared.\n"
+    )
+  })
+}

@@ -11,6 +11,7 @@ import ./offset { Offset }
 import ./plane { Range }
 import ./regions
 import ./surface { Surface }
+import ./thin
 import ./verdict { Change, Direction, Tally, Verdict }
 
 // A verdict is borderline if the difference is within this fraction of its uncertainty's edge.
@@ -141,10 +142,12 @@ pub fn analyze(
       and finding.outcome.respects_each_source(after.calibration)
   }
 
-  // Nothing is guessed between a handful of earlier points.
-  claim every finding in result.findings {
-    if result.surface.nodes.size < 6 and finding.outcome.comparison is some(found) {
-      result.surface.was_measured_at(found.expected.at)
+  // Nothing is guessed between a handful of earlier points, however often they were repeated.
+  claim if result.surface.nodes.size < 6 or thin.count_by_label(before.readings) < 6 {
+    every finding in result.findings {
+      if finding.outcome.comparison is some(found) {
+        result.surface.was_measured_at(found.expected.at)
+      }
     }
   }
 

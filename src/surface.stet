@@ -56,6 +56,7 @@ pub fn build(readings: [Reading], max_gap: F64? = none) -> Surface {
 
   claim result.is_built_from(readings)
   claim (result.thinness == :few_points) == (result.nodes.size < 6)
+  claim if thin.count_by_label(readings) < 6 { result.thinness == :few_points }
   claim if max_gap is some(given) { identical(result.mesh.max_gap, given) }
 
   axes = axes_of(readings)

@@ -2,6 +2,7 @@
 // compared if it's at one of them.
 //
 // The factors were chosen by simulation, and thin.tests checks them from both sides.
+import ./campaign { Reading }
 import ./curvature { Curvature }
 import ./mesh { Mesh }
 import ./plane { Axes, Coordinate, Point }
@@ -23,6 +24,15 @@ const end_fraction = 0.15
 pub table Thinness | words: Str {
   few_points       | "has fewer than six operating points"
   one_curve        | "has all its points along one curve"
+}
+
+// How many readings there are, if those with the same `reference` count once.
+pub spec fn count_by_label(readings: [Reading]) -> Int {
+  last = readings.last() else return 0
+  others = readings[..readings.size - 1]
+  is_repeat = last.reference is not none
+    and any other in others { other.reference == last.reference }
+  count_by_label(others) + if is_repeat { 0 } else { 1 }
 }
 
 // `curvatures` has an item for each node.

@@ -4,6 +4,7 @@ import random { Rng }
 import ./analysis { Analysis }
 import ./campaign { Campaign, Reading }
 import ./drift
+import ./lab
 import ./rig { reading }
 
 fn analyzed(before: List<Reading>, after: List<Reading>) -> Analysis {
@@ -258,4 +259,26 @@ test "a stray point far from a full campaign doesn't make it one curve" {
   before =
     rig.grid(9, 0.0, (_, _) => 90.0) + [reading(each(5.0, 20.0, 40.0), each(0.5, 20.0), 90.0)]
   expect analyzed(before, [reading(0.4, 0.4, 90.3)]).tally.better == 1
+}
+
+const few_places: List<List<(F64, F64)>> = [
+  lab.grid([100.0], [160.0, 200.0, 240.0]),
+  lab.grid([80.0, 120.0], [160.0, 240.0]),
+  lab.grid([100.0], [160.0, 200.0, 240.0]) + lab.grid([80.0, 120.0], [200.0]),
+]
+
+test "repeats that miss their places don't make a handful of points or one sweep a full campaign" {
+  set_time_limit(120s)
+  (places, times) = (each(few_places + [lab.grid([100.0], lab.flows)]), each(2, 4))
+  plan = lab.Plan {
+    hill: lab.dipped_hill,
+    places: places.flat_map(place => List.filled(times, place)),
+    wobble: 0.003,
+    has_labels: each(false, true),
+  }
+
+  probes = lab.grid([100.0], lab.steps(165.0, 235.0, 15))
+  plan.expect_no_change(probes)
+  results = plan.trials(probes)
+  expect 20 * results.count(result => result.surface.thinness is none) <= results.size
 }

@@ -15,7 +15,8 @@
 7. A real change is still found where the hill is smooth, at a point that the first campaign
    measured exactly, and between the points of three or more ordinary sweeps.
 8. An unchanged turbine isn't called better or worse because the first campaign is one sweep or a
-   handful of points, which is fewer than six: false verdicts there stay within 5%.
+   handful of points, which is fewer than six, however often each is read: false verdicts and runs with
+   a false region each stay within 5%.
 9. Reference readings that are too close in time never correct any efficiency.
 10. A weighted average is given only for the whole duty, and never rests on extrapolating either
     campaign.
@@ -79,12 +80,14 @@ The measured region
 - Speed and flow are each scaled to the first campaign's range, and rounded to a billionth of it.
 - Readings within 0.5% of that range are one operating point. In the first campaign they're averaged,
   and the uncertainty grows if they disagree. In the later one, each still has its own verdict, as a
-  reference reading does, but together they count once toward the offset.
+  reference reading does, but together they count once toward the offset. README.md's wider rule for
+  repeats only decides whether a campaign is thin.
 - By default, a triangle spans a gap if its longest side is over twice the upper quartile of those.
 - A point on an edge is inside, though that rounding can move it just off a slanted edge of the rim.
 - Rule 1 comes before rule 7, so an earlier reading that's outside the mesh is not comparable. That's one
   whose triangles all span gaps, or the outermost of some repeats on the rim, whose node is at their mean.
-- If the first campaign has no triangle, no point is comparable.
+- If the first campaign has no triangle, no point is comparable. It has none if it's three to five operating
+  points exactly in line, even if their repeats stray enough to make six or more nodes.
 - Points are along one curve if, in fractions of the largest speed and flow, the path through them never
   turns by over 45°. Steps of up to 1% of its length are left out, as repeats. Points that together can't
   show the hill's curvature, such as a ring, count too, unless they're two straight sweeps of three or more.

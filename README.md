@@ -169,8 +169,14 @@ The first campaign is thin if it has **fewer than six operating points**, or if 
 curve**, as a single sweep does, whichever way it runs or bends. Then a later point is only compared if
 it's exactly at one of them, and the report ends with a caution.
 
+**Repeats count as one operating point for this.** Those are readings with the same `reference`, and also
+any that are within 1.8% of the largest speed and flow from the slowest of them. In a small campaign, they
+have to be within a tenth of its longer range too.
+
 The limit is that this goes by where the points are:
 
+- Repeats without a label can count as several points if the rig misses by well over 0.3%. Points or sweeps
+  that really are under 1.8% apart can count as one.
 - One sweep can pass for scattered points if it wobbles by over about a tenth of its spacing, or has a
   point or two beside it. It's then interpolated, and a dip or a hump can give false verdicts.
 - One that turns a sharp corner counts as two sweeps, whose limit is below.
@@ -242,10 +248,10 @@ range from one of them.
   their ranges. Unless the first campaign is thin, every point in a triangle of the mesh is compared.
   Choosing the triangles, and so what counts as a gap, is only tested, as is the rounding of a range
   that's too wide for a float.
-- **A thin first campaign.** With fewer than six nodes, it's thin. In a thin campaign, a point is compared
-  if and only if it's both in a triangle and exactly at an earlier reading or a node. An exactly straight
-  sweep has no triangle, so nothing is compared with it. Telling whether six or more nodes lie along one
-  curve is only tested.
+- **A thin first campaign.** It's thin if it has fewer than six nodes, or fewer than six readings once those
+  with the same `reference` count as one. In a thin campaign, a point is compared if and only if it's both
+  in a triangle and exactly at an earlier reading or a node. Finding repeats that have no label is only
+  tested, as are telling whether points lie along one curve, and that a full campaign isn't called thin.
 - **A point's verdict.** A compared point is better or worse if and only if its difference exceeds its
   combined uncertainty by over 0.001. That uncertainty is at least each of its parts: measurement, drift
   and calibration in either campaign, and interpolation.

@@ -11,7 +11,6 @@ import ./offset { Offset }
 import ./plane { Range }
 import ./regions
 import ./surface { Surface }
-import ./thin
 import ./verdict { Change, Direction, Tally, Verdict }
 
 // A verdict is borderline if the difference is within this fraction of its uncertainty's edge.
@@ -143,7 +142,7 @@ pub fn analyze(
   }
 
   // Nothing is guessed between a handful of earlier points, however often they were repeated.
-  claim if result.surface.nodes.size < 6 or thin.count_by_label(before.readings) < 6 {
+  claim if result.surface.is_a_handful(before.readings) {
     every finding in result.findings {
       if finding.outcome.comparison is some(found) {
         result.surface.was_measured_at(found.expected.at)
@@ -172,7 +171,7 @@ pub fn analyze(
   claim (result.duty is none) == (duty_points is none)
   claim if result.duty is some(found) and duty_points is some(points) {
     found.later.is_built_from(after.readings)
-      and (found.later.thinness == :few_points) == (found.later.nodes.size < 6)
+      and (if found.later.is_a_handful(after.readings) { found.later.thinness == :few_points })
       and found.is_sound(points, result.surface)
       and found.respects(before.calibration)
       and found.respects(after.calibration)

@@ -46,13 +46,22 @@ pub fn Opening.sweeps(self, at_speeds: [F64], at_flows: [F64]) -> List<(F64, F64
 }
 
 // A campaign that aims at `places`, and misses each speed and flow by about the fraction `wobble`.
-pub data Plan { hill: fn(F64, F64) -> F64, places: List<(F64, F64)>, wobble: F64 = 0.0, has_labels: Bool = false }
+pub data Plan {
+  hill: fn(F64, F64) -> F64,
+  places: List<(F64, F64)>,
+  wobble: F64 = 0.0,
+  has_labels: Bool = false,
+}
 
 // The rows are in a drawn order, and the noise is just what the uncertainty says.
 pub fn Plan.measure(self, edit rng: Rng, gain: F64 = 0.0) -> Corrected {
   var readings = @places.map(((speed, flow)) => {
     (n, q) = (speed * (1.0 + @wobble * rng.normal()), flow * (1.0 + @wobble * rng.normal()))
-    Reading { ..reading(n, q, @hill(n, q) + gain + 0.04 * rng.normal()), uncertainty: 0.08, reference: if @has_labels { "{speed} {flow}" } else { none } }
+    Reading {
+      ..reading(n, q, @hill(n, q) + gain + 0.04 * rng.normal()),
+      uncertainty: 0.08,
+      reference: if @has_labels { "{speed} {flow}" } else { none },
+    }
   })
 
   rng.shuffle(edit readings)

@@ -129,28 +129,28 @@ pub fn is_in_circle(a: Point, b: Point, c: Point, p: Point) -> Bool {
 }
 
 // Gathers the indexes of the points into operating points. Each point joins the first group whose
-// first point is within `repeat_radius`, or else starts a group.
-pub fn group_repeats(points: [Point]) -> List<List<Size>> {
-  claim result.is_empty() == points.is_empty()
+// first point is within `radius`, or else starts a group.
+pub fn group_repeats(points: [Point], radius: Coordinate = repeat_radius) -> List<List<Size>> {
+  require radius > 0
+
+  claim result.is_empty() == points.is_empty() and result.size <= points.size
   claim result.sum(group => group.size) == points.size
-  claim every group in result { are_repeats(group, points) }
+  claim every group in result { are_repeats(group, points, radius) }
 
   var groups = List<List<Size>>(), groups_by_cell = Map<(Int, Int), List<Size>>()
   for index, point in points {
-    invariant groups.sum(group => group.size) == index
+    invariant groups.sum(group => group.size) == index and groups.size <= index
     invariant every group in groups {
-      are_repeats(group, points) and every member in group { member < index }
+      are_repeats(group, points, radius) and every member in group { member < index }
     }
 
-    (column, row) = (point.x / repeat_radius, point.y / repeat_radius)
+    (column, row) = (point.x / radius, point.y / radius)
     var nearby = List<Size>()
     for x in column - 1..=column + 1 {
       for y in row - 1..=row + 1 { nearby.extend(groups_by_cell.get((x, y)) else continue) }
     }
 
-    nearby.retain(
-      group => squared_distance(points[groups[group][0]], point) <= repeat_radius * repeat_radius
-    )
+    nearby.retain(group => squared_distance(points[groups[group][0]], point) <= radius * radius)
     if nearby.min() is some(group) {
       groups[group].push(index)
     } else {
@@ -162,12 +162,12 @@ pub fn group_repeats(points: [Point]) -> List<List<Size>> {
   groups
 }
 
-// These are indexes of different points, all within 0.5% of the range from the first.
-pub spec fn are_repeats(group: [Size], points: [Point]) -> Bool {
+// These are indexes of different points, all within `radius` of the first.
+pub spec fn are_repeats(group: [Size], points: [Point], radius: Int) -> Bool {
   group.size > 0
     and (every index in group { index < points.size })
     and (every i in 1..group.size { group[i - 1] < group[i] })
     and every index in group {
-      squared_distance(points[group[0]], points[index]) <= 5_000_000 * 5_000_000
+      squared_distance(points[group[0]], points[index]) <= radius * radius
     }
 }

@@ -55,8 +55,11 @@ pub fn build(readings: [Reading], max_gap: F64? = none) -> Surface {
   require not readings.is_empty()
 
   claim result.is_built_from(readings)
-  claim (result.thinness == :few_points) == (result.nodes.size < 6)
-  claim if thin.count_by_label(readings) < 6 { result.thinness == :few_points }
+  claim if result.is_a_handful(readings) { result.thinness == :few_points }
+  claim if thin.operating_points(readings, result.axes) returns points {
+    (result.thinness == :few_points) == (result.nodes.size < 6 or points.size < 6)
+  }
+
   claim if max_gap is some(given) { identical(result.mesh.max_gap, given) }
 
   axes = axes_of(readings)
@@ -65,14 +68,21 @@ pub fn build(readings: [Reading], max_gap: F64? = none) -> Surface {
   )
   groups = plane.group_repeats(places)
   nodes = groups.map(group => average(group.map(i => readings[i]), group.map(i => places[i])))
-  region = mesh.build(nodes.map(node => node.at), max_gap)
+  operating_points = thin.operating_points(readings, axes)
+  corners: List<Point> = if thin.has_only_wobble_for_area(nodes, operating_points) {
+    []
+  } else {
+    nodes.map(node => node.at)
+  }
+
+  region = mesh.build(corners, max_gap)
   neighbors = region.neighbors(nodes.size)
   curvatures = List.filled_by(nodes.size, node => curvature_at(node, nodes, neighbors))
   Surface {
     axes,
     nodes,
     mesh: region,
-    thinness: thin.judge(nodes, region, curvatures, axes),
+    thinness: thin.judge(nodes, operating_points, region, curvatures, axes),
     nodes_by_place: index_by_place(nodes),
     reading_places: Set.of(places),
     curvatures,
@@ -91,10 +101,15 @@ pub spec fn Surface.is_built_from(self, readings: [Reading]) -> Bool {
     and (every i, reading in readings { @axes.place(reading.speed, reading.flow) == @places[i] })
     and @groups.size == @nodes.size
     and (every i, group in @groups {
-      plane.are_repeats(group, @places)
+      plane.are_repeats(group, @places, 5_000_000)  // That's 0.5% of the range.
         and plane.is_center(@nodes[i].at, group.map(index => @places[index]))
     })
     and @mesh.joins(@nodes.map(node => node.at))
+}
+
+// There are fewer than six nodes, or fewer than six readings once each `reference` counts as one.
+pub spec fn Surface.is_a_handful(self, readings: [Reading]) -> Bool {
+  @nodes.size < 6 or thin.count_by_label(readings) < 6
 }
 
 fn axes_of(readings: [Reading]) -> Axes {

@@ -4,12 +4,21 @@
 // The factors were chosen by simulation, and thin.tests checks them from both sides.
 import ./campaign { Reading }
 import ./curvature { Curvature }
+import ./delaunay
 import ./mesh { Mesh }
 import ./plane { Axes, Coordinate, Point }
 import ./surface { Node }
 
 // It takes this many points to show how a hill curves.
-const fewest_nodes = 6
+const fewest_points = 6
+
+// Readings are of one operating point if they're within this fraction of the largest speed and
+// flow. That allows for a rig that misses each by about 0.3%.
+const repeat_distance = 0.018
+
+// They also have to be within this fraction of the longer range, or a small grid would be one
+// point.
+const repeat_share = 0.1
 
 // A step of up to this fraction of a sweep's length is only a repeat, and may go in any direction.
 const repeat_fraction = 0.01
@@ -35,11 +44,56 @@ pub spec fn count_by_label(readings: [Reading]) -> Int {
   count_by_label(others) + if is_repeat { 0 } else { 1 }
 }
 
-// `curvatures` has an item for each node.
-pub fn judge(nodes: [Node], region: Mesh, curvatures: [Curvature?], axes: Axes) -> Thinness? {
-  claim (result == :few_points) == (nodes.size < 6)
+// The places that the rig was set to, to scale. The nodes can't tell, since they go by the ranges,
+// and a range can be nothing but wobble.
+pub fn operating_points(readings: [Reading], axes: Axes) -> List<Point> {
+  claim result.size <= count_by_label(readings)
 
-  if nodes.size < fewest_nodes { return :few_points }
+  points = to_scale(one_for_each_label(readings, axes), axes).sorted_by(point => (point.x, point.y))
+  radius = shrunk(plane.extent, min(repeat_distance / longer_range(axes), repeat_share))
+  plane.group_repeats(points, radius).map(group => plane.center(group.map(i => points[i])))
+}
+
+fn one_for_each_label(readings: [Reading], axes: Axes) -> List<Point> {
+  claim result.size == count_by_label(readings)
+
+  var unlabeled = List<Point>(), by_label = Map<Text, List<Point>>()
+  for index, reading in readings {
+    invariant unlabeled.size + by_label.size == count_by_label(readings[..index])
+    invariant every label: Text {
+      by_label.has(label) == any other in readings[..index] { other.reference == label }
+    }
+
+    place = axes.place(reading.speed, reading.flow) else panic("the axes span every reading")
+    if reading.reference is some(label) {
+      by_label.get_or_insert(label, []).push(place)
+    } else {
+      unlabeled.push(place)
+    }
+  }
+
+  unlabeled + by_label.values().map(places => plane.center(places))
+}
+
+// A few operating points that are exactly in line have no area, though their repeats make enough
+// nodes to seem a full campaign. Any two are in line, so those keep their triangles, in which a
+// change can be found at their own readings.
+pub fn has_only_wobble_for_area(nodes: [Node], operating_points: [Point]) -> Bool {
+  2 < operating_points.size < fewest_points <= nodes.size
+    and delaunay.triangulate(operating_points).is_empty()
+}
+
+// `curvatures` has an item for each node.
+pub fn judge(
+  nodes: [Node],
+  operating_points: [Point],
+  region: Mesh,
+  curvatures: [Curvature?],
+  axes: Axes,
+) -> Thinness? {
+  claim (result == :few_points) == (nodes.size < 6 or operating_points.size < 6)
+
+  if min(nodes.size, operating_points.size) < fewest_points { return :few_points }
   if region.triangles.is_empty() { return none }  // Nothing is compared anyway.
 
   // A stray point is in no triangle, and would make all the others look like one line.
@@ -50,24 +104,33 @@ pub fn judge(nodes: [Node], region: Mesh, curvatures: [Curvature?], axes: Axes) 
   // Together, points only fail to show a curvature if they're along one curve or two lines.
   hides_curvature = joined.any(node => curvatures[node] is none)
     and curvature.fit(joined.map(node => nodes[node].seen_from(points[0]))) is none
-  is_one_curve =
-    are_in_single_file(points, axes) or (hides_curvature and not are_two_sweeps(points))
+  is_one_curve = are_in_single_file(to_scale(points, axes))
+    or (joined.size == nodes.size and are_in_single_file(operating_points))
+    or (hides_curvature and not are_two_sweeps(points))
   if is_one_curve { :one_curve } else { none }
 }
 
 // A sweep's wobble can be all of its range across, and then looks like scattered points. So this
-// goes by fractions of the largest speed and flow.
-fn are_in_single_file(points: [Point], axes: Axes) -> Bool {
-  (speed, flow) = (axes.speed.relative_length(), axes.flow.relative_length())
-  to_scale = points.map(point => Point {
-    x: shrunk(point.x, speed / max(speed, flow)),
-    y: shrunk(point.y, flow / max(speed, flow)),
+// goes by fractions of the largest speed and flow, where the longer range keeps its length.
+fn to_scale(points: [Point], axes: Axes) -> List<Point> {
+  longer = longer_range(axes)
+  if longer == 0.0 { return copy points }
+  points.map(point => Point {
+    x: shrunk(point.x, axes.speed.relative_length() / longer),
+    y: shrunk(point.y, axes.flow.relative_length() / longer),
   })
+}
 
-  line = Line.along(to_scale)
+fn longer_range(axes: Axes) -> F64 {
+  max(axes.speed.relative_length(), axes.flow.relative_length())
+}
+
+// The points have to be to scale.
+fn are_in_single_file(points: [Point]) -> Bool {
+  line = Line.along(points)
   shortest_step = repeat_fraction * plane.distance(line.start, line.end)
   var path: List<Point> = [line.start]
-  for point in to_scale.sorted_by(other => plane.squared_distance(line.start, other)) {
+  for point in points.sorted_by(other => plane.squared_distance(line.start, other)) {
     if plane.distance(path[path.size - 1], point) > shortest_step { path.push(point) }
   }
 

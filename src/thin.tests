@@ -262,6 +262,7 @@ test "a stray point far from a full campaign doesn't make it one curve" {
 }
 
 const few_places: List<List<(F64, F64)>> = [
+  lab.grid([100.0], [160.0, 240.0]),
   lab.grid([100.0], [160.0, 200.0, 240.0]),
   lab.grid([80.0, 120.0], [160.0, 240.0]),
   lab.grid([100.0], [160.0, 200.0, 240.0]) + lab.grid([80.0, 120.0], [200.0]),
@@ -281,4 +282,42 @@ test "repeats that miss their places don't make a handful of points or one sweep
   plan.expect_no_change(probes)
   results = plan.trials(probes)
   expect 20 * results.count(result => result.surface.thinness is none) <= results.size
+}
+
+test "a gain is still found at each of a handful of points' repeats" {
+  for seed in 0..20 {
+    var rng = random.new(seed)
+    places = few_places[seed % few_places.size].flat_map(place => List.filled(3, place))
+    before = lab.Plan { hill: lab.dipped_hill, places, wobble: 0.003 }.measure(edit rng).readings
+    result =
+      analyzed(before, before.map(point => Reading { ..point, efficiency: point.efficiency + 0.5 }))
+
+    // Readings that are close enough to share a node are only beside it, and may be off the mesh.
+    expect result.tally.better > 0
+    for finding in result.findings {
+      place = result.surface.axes.place(finding.outcome.reading.speed, finding.outcome.reading.flow)
+      if result.surface.nodes.any(node => place == node.at) {
+        expect finding.outcome.verdict() == :better
+      }
+    }
+  }
+}
+
+test "a label joins repeats that are too far apart to be joined without one" {
+  has_labels = each(false, true)
+  before = lab.grid([99.05, 100.95], [160.0, 200.0, 240.0]).map(((n, q)) => {
+    Reading { ..reading(n, q, 90.0), reference: if has_labels { "R{q}" } else { none } }
+  })
+
+  expect (analyzed(before, before).surface.thinness == :few_points) == has_labels
+}
+
+test "a small grid or three close sweeps aren't taken for repeats" {
+  places = each(
+    lab.grid(lab.steps(99.5, 100.5, 5), lab.steps(199.0, 201.0, 5)),
+    lab.grid([100.0, 99.0, 101.0], lab.flows),
+    lab.grid([100.0, 99.0, 101.0], [160.0, 200.0, 240.0]),
+  )
+  result = analyzed(places.map(((n, q)) => reading(n, q, 90.0)), [reading(100.1, 200.2, 90.3)])
+  expect result.tally.better == 1 and not lab.is_called_sparse(result)
 }

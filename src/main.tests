@@ -1553,3 +1553,64 @@ test "three points that are each measured three times are thin, with or without 
     )
   })
 }
+
+// In these first campaigns, each word is a row.
+const crossing_sweeps = """
+  99.9,160,91.4 99.8,170,92.06 100.5,180,92.63 99.6,190,92.87 100.4,200,93.06
+  100.4,210,92.84 100.5,220,92.57 99.9,230,92.15 99.8,240,91.4 80,200.3,91.34
+  85,200.9,92.16 90,199.7,92.55 95,200.6,92.92 105,199.4,92.85 110,199.2,92.6
+  115,199.5,92.07 120,199.6,91.41
+  """
+
+const parallel_sweeps = """
+  95,160.2,91.3 95.1,170.5,92.05 95.4,179.5,92.5 94.8,189.6,92.78 95.1,200.3,92.92
+  95.6,210.5,92.75 95.1,219.6,92.5 95.4,229.8,91.95 95.1,239.8,91.27 104.7,159.7,91.29
+  104.9,170,92.08 104.7,179.6,92.48 105.3,189.6,92.83 104.6,199.4,92.91 104.7,209.6,92.84
+  105.2,220.1,92.48 105.4,230.3,91.96 105.4,239.4,91.34
+  """
+
+const three_sweeps = """
+  90.3,160,91.0236 90.1,169.4,91.6716 89.8,179.6,92.1677 89.7,190.2,92.4796
+  90,200.6,92.5996 90.3,210.3,92.5175 90.2,219.6,92.2317 89.9,229.4,91.7276
+  89.7,239.9,90.9836 99.8,160.3,91.4238 100.1,170.6,92.1356 100.3,180.1,92.6036
+  100.2,189.5,92.8896 99.9,199.5,92.9997 99.7,210,92.8996 99.9,220.6,92.5756
+  100.2,230.4,92.0757 100.3,239.8,91.4156 110.1,159.4,90.9436 109.8,169.6,91.6917
+  109.7,180.2,92.2316 110,190.6,92.5116 110.3,200.3,92.5756 110.2,209.6,92.4917
+  109.9,219.4,92.2316 109.7,229.9,91.7296 109.8,240.5,90.9756
+  """
+
+fn as_campaign(rows: Str) -> Text { "n,q,eta\n" + rows.words().list().join("\n") }
+
+test "two sweeps that wobble are too sparse, whether they cross or not" with scenarios {
+  with_tool(() => {
+    (earlier, later, formula_text) = each(
+      (crossing_sweeps, sweeps([92, 96, 104, 108], [184, 192, 208, 216]), calibrated_formulas),
+      (parallel_sweeps, lab.grid([97.5, 100.0, 102.5], lab.steps(165.0, 235.0, 8)), lab_formulas),
+    )
+    printed = compare_files(
+      as_campaign(earlier),
+      finely_measured(later, lab.round_hill),
+      formula_text,
+    ).stdout
+    expect printed_counts(printed) == [0, 0, later.size, 0] and printed.contains(no_region)
+    expect printed_offset(printed).2 == "indistinguishable"
+    expect printed.ends_with(
+      "\nCaution: the before campaign is too sparse to show the hill's curvature at {later.size} later points.\n"
+    )
+  })
+}
+
+test "three sweeps that wobble show a gain" with scenarios {
+  with_tool(() => {
+    later = sweeps([93, 97, 103, 107], [175, 195, 205, 225])
+    printed = compare_files(
+      as_campaign(three_sweeps),
+      finely_measured(later, (n, q) => lab.round_hill(n, q) + 0.5),
+      calibrated_formulas,
+    ).stdout
+    expect printed_counts(printed) == [16, 0, 0, 0] and printed.contains(no_region)
+    (difference, _, words) = printed_offset(printed)
+    expect words == "better" and difference.is_near(0.5, 0.01)
+    expect not printed.contains("too sparse") and not printed.contains("nothing between them")
+  })
+}

@@ -107,3 +107,27 @@ test "three sweeps side by side show a gain and the curvature, though they're un
   expect 20 * results.sum(result => result.tally.better) >= 19 * probes.size * results.size
   expect not results.any(lab.is_called_sparse)
 }
+
+// A sweep of `count` points, from one speed and flow to another.
+fn sweep(from: (F64, F64), to: (F64, F64), count: Int) -> List<(F64, F64)> {
+  lab.steps(0.0, 1.0, count).map(t => (from.0 + t * (to.0 - from.0), from.1 + t * (to.1 - from.1)))
+}
+
+test "any two straight sweeps that miss their places by 0.3% are sparse, and seldom show a false change" {
+  set_time_limit(120s)
+  count = each(5, 9)
+  places = each(
+    sweep((95.0, 160.0), (95.0, 240.0), count) + sweep((105.0, 160.0), (105.0, 240.0), count),
+    sweep((80.0, 194.0), (120.0, 194.0), count) + sweep((80.0, 206.0), (120.0, 206.0), count),
+    sweep((80.0, 197.0), (105.0, 190.0), count) + sweep((95.0, 210.0), (120.0, 203.0), count),
+    sweep((80.0, 203.0), (95.0, 190.0), count) + sweep((105.0, 210.0), (120.0, 197.0), count),
+    sweep((100.0, 160.0), (100.0, 240.0), count) + sweep((80.0, 200.0), (120.0, 200.0), count),
+    sweep((100.0, 180.0), (100.0, 220.0), count) + sweep((90.0, 200.0), (110.0, 200.0), count),
+    sweep((90.0, 180.0), (110.0, 220.0), count) + sweep((90.0, 220.0), (110.0, 180.0), count),
+    sweep((90.0, 180.0), (90.0, 240.0), count) + sweep((90.0, 180.0), (120.0, 180.0), count),
+  )
+  plan = lab.Plan { hill: lab.round_hill, places, wobble: 0.003 }
+  probes = lab.grid(lab.steps(92.0, 108.0, 5), lab.steps(184.0, 216.0, 9))
+  plan.expect_no_change(probes)
+  expect plan.trials(probes).all(lab.is_called_sparse)
+}

@@ -27,9 +27,10 @@
 13. What a skipped reading measured never changes another reading's result, the offset or the weighted
     average.
 14. No reading is skipped unless I named it, and the report lists each one that is.
+15. On an unchanged turbine, with two sweeps or three in a U, false verdicts and runs with a false region
+    each stay within 5%, also if the rig misses its places by about 0.3%.
 
-README.md gives the limits of rules 4, 5, 7 and 8: small changes, narrow or slanted dips, sweeps that
-pass for something else, and a hill that bends over four times as sharply across two sweeps as along them.
+README.md gives the limits of rules 4, 5, 7, 8 and 15.
 
 ## Other rules
 

@@ -189,7 +189,12 @@ Two sweeps can't show how the hill bends from one to the other. A point between 
 but its ± allows for a bend four times as sharp as the sweeps show, and the report cautions that the
 campaign is too sparse.
 
-**That goes for any triangle that reaches right across the campaign,** as inside three sweeps in a U. It
+**A campaign is two sweeps if its points are within 0.5% of two lines,** in root mean square, as a fraction
+of the largest speed and flow. That allows for a rig that misses its places by about 0.3%. The limit is that
+sweeps that bend, or that wobble by a tenth of the distance between them, can go without the caution and the
+wider ±. A third sweep that's very near another, or a single extra point, may not count.
+
+**The same goes for any triangle that reaches right across the campaign,** as inside three sweeps in a U. It
 does if one of its sides has no earlier point beyond either end, by over a tenth of its length.
 
 The limit is that this ± can be many percentage points, so a real change there goes unseen. A sweep through

@@ -8,7 +8,7 @@ pub data Sample { x: F64, y: F64, efficiency: F64 }
 pub data Curvature { xx: F64, xy: F64, yy: F64 }
 
 // A surface that was fitted to samples. Any term that they don't determine is 0.
-pub data Quadratic { level: F64, x: F64, y: F64, curvature: Curvature, is_determined: Bool }
+pub data Quadratic { level: F64, x: F64, y: F64, curvature: Curvature, spread: F64 }
 
 const term_count = 6
 
@@ -18,6 +18,9 @@ const rounding_independence = 1e-9
 // Three even sweeps have a spread of about 0.3. Two have this much if they wobble by about 2% of
 // the distance between them.
 const least_spread = 0.004
+
+// It takes a wobble of about a tenth of that distance to give two sweeps this much.
+const clear_spread = 0.15
 
 // How far the surface is above its tangent plane, at this distance from where they touch.
 pub fn Curvature.rise(self, x: F64, y: F64) -> F64 { @xx * x * x + @xy * x * y + @yy * y * y }
@@ -33,7 +36,43 @@ pub fn Quadratic.miss(self, sample: Sample) -> F64 { sample.efficiency - @at(sam
 // they lie close to two lines.
 pub fn fit(samples: [Sample]) -> Curvature? {
   found = fit_quadratic(samples)
-  if found.is_determined { found.curvature } else { none }
+  if found.spread >= least_spread { found.curvature } else { none }
+}
+
+// Whether the samples that it was fitted to determine it, even if each x and y could be off two
+// sweeps by its `wobble`. Three even sweeps do, however close they are.
+pub fn Quadratic.is_determined_despite(self, samples: [Sample], wobble: (F64, F64)) -> Bool {
+  @spread >= clear_spread or (@spread >= least_spread and are_off_every_conic(samples, wobble))
+}
+
+// A conic, such as a pair of lines, is where some quadratic is zero. A sample's distance from it is
+// about that quadratic's value over its slope. So they're further than `wobble` from every conic,
+// in root mean square, if the squared values less the squared slopes are a positive definite form.
+fn are_off_every_conic(samples: [Sample], wobble: (F64, F64)) -> Bool {
+  var form = [[0.0; term_count]; term_count]
+  for sample in samples {
+    (x, y) = (sample.x, sample.y)
+    values = [1.0, x, y, x * x, x * y, y * y]
+    x_slopes = [0.0, 1.0, 0.0, 2.0 * x, y, 0.0]
+    y_slopes = [0.0, 0.0, 1.0, 0.0, x, 2.0 * y]
+    for row in 0..term_count {
+      for column in 0..term_count {
+        form[row][column] += values[row] * values[column]
+          - wobble.0 * wobble.0 * x_slopes[row] * x_slopes[column]
+          - wobble.1 * wobble.1 * y_slopes[row] * y_slopes[column]
+      }
+    }
+  }
+
+  for pivot in 0..term_count {
+    if form[pivot][pivot] <= 0.0 { return false }
+    for row in pivot + 1..term_count {
+      factor = form[row][pivot] / form[pivot][pivot]
+      for column in pivot..term_count { form[row][column] -= factor * form[pivot][column] }
+    }
+  }
+
+  true
 }
 
 // Fits by least squares. A term is undetermined if the terms before it explain all but the fraction
@@ -72,14 +111,13 @@ pub fn fit_quadratic(
     solution[term] = equations[term][term_count] / equations[term][term]
   }
 
+  has_every_term = samples.size >= term_count and determined.size == term_count
   Quadratic {
     level: solution[0],
     x: solution[1],
     y: solution[2],
     curvature: Curvature { xx: solution[3], xy: solution[4], yy: solution[5] },
-    is_determined: samples.size >= term_count
-      and determined.size == term_count
-      and spread(equations) >= least_spread,
+    spread: if has_every_term { spread(equations) } else { 0.0 },
   }
 }
 

@@ -1,3 +1,4 @@
+import math { pi }
 import random
 
 fn sampled(columns: Int, rows: Int, spacing: F64) -> List<Sample> {
@@ -40,4 +41,15 @@ test "three sweeps show a curvature and two don't, however they're turned, stret
   })
 
   expect (fit(samples) is not none) == (sweeps == 3)
+}
+
+test "two zigzag sweeps only determine a curvature if they're further from straight than the wobble" {
+  (wobble, is_determined) = each((0.004, true), (0.006, false))
+  samples = sampled(2, 12, 0.1).map(sample => {
+    Sample { ..sample, x: sample.x + 0.005 * (10.0 * pi * sample.y).cos() }
+  })
+
+  expect fit_quadratic(samples).is_determined_despite(samples, (wobble, 0.0)) == is_determined
+  turned = samples.map(sample => Sample { ..sample, x: sample.y, y: sample.x })
+  expect fit_quadratic(turned).is_determined_despite(turned, (0.0, wobble)) == is_determined
 }

@@ -74,6 +74,11 @@ pub fn Triangle.is_sliver(self) -> Bool {
   plane.is_nearly_straight(start.at, facing.at, end.at)
 }
 
+// The nodes that are in some triangle.
+pub fn Mesh.joined_nodes(self) -> List<Size> {
+  Set.of(@triangles.flat_map(triangle => triangle.corners().map(corner => corner.node))).keys()
+}
+
 // For each node, the corners of the triangles that it's in, itself included.
 pub fn Mesh.neighbors(self, node_count: Size) -> List<Set<Size>> {
   var neighbors = List.filled(node_count, Set<Size>())

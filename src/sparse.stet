@@ -9,28 +9,36 @@ import ./surface { Node }
 // The hill is taken to bend at most this many times as sharply across the sweeps as along them.
 const sharpness = 4.0
 
+// A rig's points are taken to be off their sweep by up to this fraction of the largest speed and
+// flow, in root mean square. That allows for one that misses each by about 0.3%.
+const widest_wobble = 0.005
+
 // A node is beyond a side if it's ahead of its end by this fraction of its length.
 const least_lead = 0.1
 
 // It may be this many times as far aside as ahead. A flaring sweep's own nodes are further aside.
 const widest_slant = 2.0
 
-pub type Sweeps { axes: Axes, bend: F64 }
+pub type Sweeps { axes: Axes, are_only_two: Bool, bend: F64 }
 
 pub fn measure(nodes: [Node], region: Mesh, axes: Axes) -> Sweeps {
   middle = plane.center(nodes.map(node => node.at))
-  samples = nodes.map(node => node.seen_from(middle))
-
-  // Without a third sweep, this fit means nothing across the two, so it's only read along them.
+  samples = region.joined_nodes().map(node => nodes[node].seen_from(middle))
   whole = curvature.fit_quadratic(samples)
+  wobble =
+    (widest_wobble / axes.speed.relative_length(), widest_wobble / axes.flow.relative_length())
+  are_only_two = not whole.is_determined_despite(samples, wobble)
+
+  // Without a third sweep, the fit means nothing across the two, so it's only read along them.
   bends = region.triangles.map(triangle => {
     along = bend_on(along_sweep_first(triangle), whole.curvature, axes)
-    if not whole.is_determined { return along }
+    if are_only_two { return along }
     max(along, bend_on(triangle.long_side_first(), whole.curvature, axes))
   })
 
   // This is the sharper sweep's bend, even if a few of the sides aren't along either.
-  Sweeps { axes, bend: if sorted.quantiles(bends, [0.9]) is some(high) { high[0] } else { 0.0 } }
+  bend = if sorted.quantiles(bends, [0.9]) is some(high) { high[0] } else { 0.0 }
+  Sweeps { axes, are_only_two, bend }
 }
 
 fn bend_on(side: (Corner, Corner, Corner), hill: Curvature, axes: Axes) -> F64 {
@@ -39,9 +47,13 @@ fn bend_on(side: (Corner, Corner, Corner), hill: Curvature, axes: Axes) -> F64 {
   hill.rise(x, y).abs() / squared_length(change(axes, start.at, end.at))
 }
 
+pub fn Sweeps.show_curvature_in(self, triangle: Triangle, nodes: [Node]) -> Bool {
+  not @are_only_two and not reaches_across(triangle, nodes)
+}
+
 // Whether the triangle is between just two sweeps, whatever was measured elsewhere: one of its
 // sides has no node beyond either end. A sliver's long side only runs along the rim.
-pub fn reaches_across(triangle: Triangle, nodes: [Node]) -> Bool {
+fn reaches_across(triangle: Triangle, nodes: [Node]) -> Bool {
   not triangle.is_sliver() and triangle.sides().any(((a, b, _)) => {
     not nodes.any(node => is_beyond(a.at, b.at, node.at) or is_beyond(b.at, a.at, node.at))
   })
@@ -60,7 +72,11 @@ pub fn Sweeps.uncertainty(self, location: Location) -> F64 {
   (along, away) = (change(@axes, start.at, end.at), change(@axes, start.at, across.at))
   squared_gap = (along.0 * away.1 - along.1 * away.0).powi(2) / squared_length(along)
   share = location.shares().sum(((node, weight)) => if node == across.node { weight } else { 0.0 })
-  sharpness * @bend * squared_gap * share * (1.0 - share)
+
+  // A triangle that leans past its shortest side also spans some of the bend along the sweeps.
+  lead = (along.0 * away.0 + along.1 * away.1) / squared_length(along)
+  squared_lean = max(lead * (lead - 1.0), 0.0) * squared_length(along)
+  @bend * (sharpness * squared_gap + squared_lean) * share * (1.0 - share)
 }
 
 // The ends of the shortest side, which runs along a sweep, and then the corner on the other sweep.

@@ -242,7 +242,7 @@ fn Surface.interpolate(self, location: Location, point: Point) -> Estimate {
 
   // A curvature that the sweeps here can't show may be far off, even in its sign. Then the hill's
   // whole bend is uncertain, on top of the correction.
-  knows_curvature = not bulges.is_empty() and not sparse.reaches_across(location.triangle, @nodes)
+  knows_curvature = not bulges.is_empty() and @sweeps.show_curvature_in(location.triangle, @nodes)
   from_curvature = (bulges.map(bulge => bulge.abs()).max() else 0.0)
     + if knows_curvature { 0.0 } else { @unknown_bend(location, flat) }
 

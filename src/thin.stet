@@ -97,8 +97,7 @@ pub fn judge(
   if region.triangles.is_empty() { return none }  // Nothing is compared anyway.
 
   // A stray point is in no triangle, and would make all the others look like one line.
-  corners = region.triangles.flat_map(triangle => triangle.corners().map(corner => corner.node))
-  joined = Set.of(corners).keys()
+  joined = region.joined_nodes()
   points = joined.map(node => nodes[node].at)
 
   // Together, points only fail to show a curvature if they're along one curve or two lines.

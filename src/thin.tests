@@ -255,10 +255,11 @@ test "points between two sweeps are still compared, if they lean apart or cross"
   expect result.tally.better == 1
 }
 
-test "a stray point far from a full campaign doesn't make it one curve" {
+test "a stray point far from a full campaign doesn't make it one curve or two sweeps" {
   before =
     rig.grid(9, 0.0, (_, _) => 90.0) + [reading(each(5.0, 20.0, 40.0), each(0.5, 20.0), 90.0)]
-  expect analyzed(before, [reading(0.4, 0.4, 90.3)]).tally.better == 1
+  result = analyzed(before, [reading(0.4, 0.4, 90.3)])
+  expect result.tally.better == 1 and not lab.is_called_sparse(result)
 }
 
 const few_places: List<List<(F64, F64)>> = [

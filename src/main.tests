@@ -1614,3 +1614,62 @@ test "three sweeps that wobble show a gain" with scenarios {
     expect not printed.contains("too sparse") and not printed.contains("nothing between them")
   })
 }
+
+test "reading each later point twice doesn't shrink the offset" with scenarios {
+  with_tool(() => {
+    expected = """
+      Before: 25 readings
+      After: 50 readings
+      Measured region: 32 triangles within speed 90.000 to 110.00 and flow 180.00 to 220.00
+
+      Differences are after minus before, in percentage points, with ± at 95%.
+
+      Overall offset: +0.400 ± 0.023, better
+        Shared by 25 of 25 operating points
+        Uncertainty: measurement 0.023, drift 0.000, interpolation 0.000, calibration 0.000
+
+      Weighted average efficiency: +0.400 ± 0.043, better
+        Before 92.867, after 93.267
+        Uncertainty: measurement 0.043, drift 0.000, interpolation 0.000, calibration 0.000
+        Beyond the offset: 0.000 ± 0.048, indistinguishable
+
+      Duty points: 9
+        point     speed    flow  weight  before   after      difference  verdict
+        line 2   95.000  190.00   11.1%  92.800  93.200  +0.400 ± 0.128  better
+        line 3   95.000  200.00   11.1%  92.900  93.300  +0.400 ± 0.128  better
+        line 4   95.000  210.00   11.1%  92.800  93.200  +0.400 ± 0.128  better
+        line 5   100.00  190.00   11.1%  92.900  93.300  +0.400 ± 0.128  better
+        line 6   100.00  200.00   11.1%  93.000  93.400  +0.400 ± 0.128  better
+        line 7   100.00  210.00   11.1%  92.900  93.300  +0.400 ± 0.128  better
+        line 8   105.00  190.00   11.1%  92.800  93.200  +0.400 ± 0.128  better
+        line 9   105.00  200.00   11.1%  92.900  93.300  +0.400 ± 0.128  better
+        line 10  105.00  210.00   11.1%  92.800  93.200  +0.400 ± 0.128  better
+
+      Later points: 50
+        better             50
+        worse               0
+        indistinguishable   0
+        not comparable      0
+
+      Regions of local change: none
+
+      Worth measuring again: none
+
+      Caution: the before campaign repeats no reference point, so its drift is unknown.
+      Caution: the before campaign has no calibration uncertainty, so ± may be too small.
+      Caution: the after campaign repeats no reference point, so its drift is unknown.
+      Caution: the after campaign has no calibration uncertainty, so ± may be too small.
+
+      """
+    places = lab.grid(lab.speeds[2..7], lab.flows[2..7])
+    rows = places.flat_map(
+      ((n, q)) => [0.35, 0.45].map(gain => "{n},{q},{(lab.round_hill(n, q) + gain).to_fixed(2)}\n")
+    )
+    duty_rows = lab.grid(lab.speeds[3..6], lab.flows[3..6]).map(((n, q)) => "{n},{q},1\n")
+    expect compare_on_duty(
+      measured(places, lab.round_hill),
+      "n,q,eta\n" + rows.join(""),
+      duty_rows.join(""),
+    ) == CommandResult { stdout: expected }
+  })
+}

@@ -147,3 +147,30 @@ test "a clear change at a few precise readings gives many noisy ones no more ver
   // Chance is about 50 of the 1,000 runs, and they needn't be just the same ones.
   expect together <= by_chance + 10
 }
+
+test "readings that are spread evenly about a change give the offset of one reading each" (
+  tenths: i8,
+  spreads: List<u8>,
+) {
+  change = F64(tenths) / 10.0
+  once = grid(3, 0.0, (_, _) => 90.0 + change)
+  var errors = spreads.flat_map(spread => [F64(spread) / 1000.0, -F64(spread) / 1000.0])
+  if errors.is_empty() or each(false, true) { errors.push(0.0) }
+
+  found = offset_of(errors.flat_map(error => {
+    once.map(point => Reading { ..point, efficiency: point.efficiency + error })
+  }))
+
+  expect found.difference.is_near(change, 1e-9)
+  expect found == Offset { ..offset_of(once), difference: found.difference }
+}
+
+test "an operating point gives the mean of its middle two readings, with the ± of the smaller change" {
+  sign = each(1.0, -1.0)
+  repeats = [(3.0, 0.1), (0.3, 0.2), (0.1, 0.3), (0.5, 0.4)].map(((size, uncertainty)) => {
+    Reading { ..reading(0.5, 0.5, 90.0 + sign * size), uncertainty }
+  })
+
+  expect offset_of(repeats).difference.is_near(sign * 0.4, 1e-9)
+  expect offset_of(repeats).budget == offset_of(repeats[1..2]).budget
+}

@@ -7,7 +7,7 @@
 3. Every later point is counted exactly once: better, worse, indistinguishable or not comparable.
    One that's skipped is not comparable, and keeps its row in `--points`.
 4. A uniform offset isn't reported as a local change, and a clear change at a minority of the points
-   doesn't become the offset.
+   doesn't become the offset. Reading points several times doesn't shift it.
 5. Steady drift of the rig, or the curve of the hill between measured points, isn't taken for a change.
    That includes a dip or a hump that the first campaign shows at three or more successive points: on
    an unchanged turbine, false verdicts and runs with a false region each stay within 5%.
@@ -100,6 +100,8 @@ Findings
   after the offset, so they are called "above" or "below the offset", and never improvements.
 - The offset is what most operating points share. If most later points lie in the changed area, that
   change becomes the offset, and the rest becomes a region.
+- A repeated operating point gives the offset its median difference. With an even number of readings,
+  that's the mean of the middle two, with the ± of the one that's nearer zero.
 - The offset's median is taken again without the points that stand out from it, so that they don't
   pull it their way.
 - The offset only gets a verdict if at least three operating points share it, and more than half.

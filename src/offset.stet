@@ -205,15 +205,35 @@ spec fn has_most(band: Range, points: [Comparison]) -> Bool {
 // A point that was repeated, as a reference is, still has one say.
 fn one_for_each_place(comparisons: [Comparison]) -> List<Comparison> {
   claim result.is_empty() == comparisons.is_empty()
-  claim every point in result { is_among(point, comparisons) }
+  claim every point in result { stands_for(point, comparisons) }
   claim if plane.group_repeats(comparisons.map(found => found.expected.at)) returns places {
     result.size == places.size and every i, repeats in places {
-      any index in repeats { identical(result[i], comparisons[index]) }
+      stands_for(result[i], repeats.map(index => comparisons[index]))
     }
   }
 
   plane.group_repeats(comparisons.map(found => found.expected.at))
-    .map(repeats => median(repeats.map(index => comparisons[index])))
+    .map(repeats => as_one_point(repeats.map(index => comparisons[index])))
+}
+
+// Picking the same one of two middle readings at every point would shift the offset.
+fn as_one_point(repeats: [Comparison]) -> Comparison {
+  claim stands_for(result, repeats)
+
+  (low, high) = middles(repeats)
+  mean = (low.difference + high.difference) / 2.0
+  Comparison {
+    ..smaller_change(low, high),
+    difference: kept_among(mean, [low.difference, high.difference]),
+  }
+}
+
+// The point has the ± of one of the readings, and a difference that's between two of theirs.
+spec fn stands_for(point: Comparison, readings: [Comparison]) -> Bool {
+  (any reading in readings { identical(reading.budget, point.budget) })
+    and (point.difference.is_nan()
+      or ((any reading in readings { reading.difference <= point.difference })
+        and (any reading in readings { reading.difference >= point.difference })))
 }
 
 spec fn is_among(point: Comparison, points: [Comparison]) -> Bool {
@@ -244,7 +264,9 @@ fn near_median(points: [Comparison], voters: [Comparison]) -> List<Comparison> {
     }
   }
 
-  middle = median(voters).difference
+  // This isn't their mean, which no point might agree with.
+  (low, high) = middles(voters)
+  middle = smaller_change(low, high).difference
   points.filter(point => agrees_with(point, middle))
 }
 
@@ -261,11 +283,13 @@ fn agrees_with(point: Comparison, middle: F64) -> Bool {
   }.direction() is none
 }
 
-// Of two in the middle, this picks the one that claims the smaller change.
-fn median(comparisons: [Comparison]) -> Comparison {
-  claim is_among(result, comparisons)
+// The lower and the upper median, which are the same for an odd count.
+fn middles(comparisons: [Comparison]) -> (Comparison, Comparison) {
+  claim is_among(result.0, comparisons) and is_among(result.1, comparisons)
   claim every band: Range {
-    if has_most(band, comparisons) { band.has(result.difference) }
+    if has_most(band, comparisons) {
+      band.has(result.0.difference) and band.has(result.1.difference)
+    }
   }
 
   in_order = comparisons.sorted_by(found => found.difference)
@@ -279,7 +303,10 @@ fn median(comparisons: [Comparison]) -> Comparison {
     majority_has_middle(band, in_order, in_order.size / 2)  // An even count has two middles.
   }
 
-  (low, high) = (in_order[(in_order.size - 1) / 2], in_order[in_order.size / 2])
+  (in_order[(in_order.size - 1) / 2], in_order[in_order.size / 2])
+}
+
+fn smaller_change(low: Comparison, high: Comparison) -> Comparison {
   if low.difference.abs() <= high.difference.abs() { low } else { high }
 }
 

@@ -1,5 +1,15 @@
 # Notes
 
+## Open questions
+
+- **Should a few points exactly in line be compared at their own readings?** Rule 7 would have it so. But
+  three flows at speeds 99.7, 100 and 100.3 were asked to compare nothing, though one later point was exactly
+  at a reading. So they count as a straight sweep, which has no measured region, and rule 1 comes first.
+- **Is rule 4 worth the regions that it hides?** Where most later points have a wide ±, any offset but zero
+  gets that ±. With drawn offsets and local changes on coarse meshes, about 8% of the true regions are lost.
+- **Should the inside of a U be not comparable?** It's compared with a wide ±, which holds on a smooth hill.
+  With a dip through it, some Us give up to 10% false verdicts, and a false region in up to a fifth of runs.
+
 ## Rules that must always hold
 
 1. A point outside the first campaign's measured region is never compared by extrapolation.
@@ -91,7 +101,7 @@ The measured region
   points exactly in line, even if their repeats stray enough to make six or more nodes.
 - Points are along one curve if, in fractions of the largest speed and flow, the path through them never
   turns by over 45°. Steps of up to 1% of its length are left out, as repeats. Points that together can't
-  show the hill's curvature, such as a ring, count too, unless they're two straight sweeps of three or more.
+  show the hill's curvature, such as a circle, count too, unless they're two straight sweeps of three or more.
 - A thin first campaign (see README.md) is compared exactly at each of its readings, and at the mean
   place of some repeats, if that's in a triangle. Every other later point counts as outside.
 

@@ -179,7 +179,9 @@ The limit is that this goes by where the points are:
   that really are under 1.8% apart can count as one.
 - One sweep can pass for scattered points if it wobbles by over about a tenth of its spacing, or has a
   point or two beside it. It's then interpolated, and a dip or a hump can give false verdicts.
-- One that turns a sharp corner counts as two sweeps, whose limit is below.
+- An exactly straight sweep of six or more points gets no caution. It has no triangle, so nothing at all is
+  compared with it. Nor is anything with three to five points exactly in line.
+- A sweep that turns a sharp corner counts as two sweeps, whose limit is below.
 - Two staggered sweeps can pass for one if they're much closer than their own points. Six scattered
   points pass for one curve about two times in five.
 
@@ -198,7 +200,7 @@ wider ±. A third sweep that's very near another, or a single extra point, may n
 does if one of its sides has no earlier point beyond either end, by over a tenth of its length.
 
 The limit is that this ± can be many percentage points, so a real change there goes unseen. A sweep through
-the middle mends that. A single point there does less, and can leave the ± too narrow at a dip.
+the middle mends that.
 
 ### What the first campaign can't show
 
@@ -210,12 +212,16 @@ better or worse there, or be given a region.** The data can't settle that. The s
   sweep to the next;
 - a dip that passes through a hole among scattered earlier points, if the hole is wider than the dip;
 - a dip that spans the whole range in three to five points, and looks there just like a parabola;
+- a dip that runs through the inside of a U, or of a bent sweep;
 - a hill that bends over four times as sharply across two sweeps as along them, if there are only two.
 
 Where you expect such a feature, measure the first campaign more closely, or repeat its points.
 
 If about three quarters of the first campaign's points are in one dense patch, the coarser rest is left
-out as gaps. The report says how many triangles that is, and `--max-gap` brings them back.
+out as gaps. The report says how many triangles that is, and `--max-gap` brings them back. Sweeps that
+wobble and have close points can need it too.
+
+The inside of a ring of sweeps counts as measured, though a hump or a dip there would pass for a change.
 
 The rim is strict. If the rig misses its places a little, running the same grid again leaves about 15% of
 the points just outside, and not comparable.
@@ -233,6 +239,17 @@ the points just outside, and not comparable.
   called better.
 - **Very uneven uncertainties make the offset a little too certain.** Where a few readings are ten times
   as certain as the rest, an unchanged turbine's offset gets a verdict in about 8% of runs.
+
+### Other limits
+
+- **A wandering reference point can outvote the others for the offset.** There, later readings that are over
+  0.5% of the range apart count as different operating points, even with the same `reference`.
+- **A slanted line of changed points can make no region,** since the mesh needn't join them. Each still has
+  its verdict.
+- **Only steady drift is corrected.** A step, a warm-up or references that are logged in bursts can pass for
+  a change.
+- **Only a column called `time` gives times.** One such as `time [h]` is ignored, with no caution.
+- **A file that's cut inside its last number is accepted,** with what's left of that number.
 
 ## What's proved, and what's tested
 
@@ -275,8 +292,6 @@ range from one of them.
 
   Only tested are the weights in the mean, leaving out a precise minority, that every compared point is
   considered, and that a point's repeats count once, by their median.
-  Repeats that are over 0.5% of the range apart can count as
-  different operating points, even if they have the same `reference`.
 - **Regions.** Each has three or more readings, all on the same side of the offset. Each reading is further
   from the offset than its own ±, and than the offset's, calibration apart. No reading is in two regions.
   That they're neighbors, and that a real change makes a region, are only tested.
@@ -312,7 +327,8 @@ points. In 95% of their runs, a local gain has to make a region: 0.3 on a smooth
 points, and 0.5 away from a dip. Other trials cover references that wander, first campaigns of one or
 two sweeps or a handful of points, repeated later points, and readings of unequal uncertainty. With a
 duty of 16 points in the middle of the hill, false verdicts stay within 5% at its points and on average.
-[REVIEWS.md](REVIEWS.md) has wrong answers on layouts that these trials miss.
+So they do with three sweeps in a U, two sweeps or a few repeated points as either campaign, on a rig that
+misses its places by 0.3%. Drawn changes at a precise minority of the points mustn't become the offset.
 
 Nothing has been checked against a real laboratory's data. Two campaigns of 100,000 readings take four
 to ten seconds, depending on the machine, and half a second more per 1,000 different reference labels. A

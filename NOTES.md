@@ -5,8 +5,9 @@
 - **Should a few points exactly in line be compared at their own readings?** Rule 7 would have it so. But
   three flows at speeds 99.7, 100 and 100.3 were asked to compare nothing, though one later point was exactly
   at a reading. So they count as a straight sweep, which has no measured region, and rule 1 comes first.
-- **Is rule 4 worth the regions that it hides?** Where most later points have a wide ±, any offset but zero
-  gets that ±. With drawn offsets and local changes on coarse meshes, about 8% of the true regions are lost.
+- **Is rule 4 worth what it hides?** Where most later points have a wide ±, any offset but zero gets that ±.
+  The example's turbine, measured at only 4 openings and 7 speeds, gives +0.416 ± 0.416, indistinguishable.
+  With drawn offsets and local changes on coarse meshes, the rule costs about 8% of the true regions.
 - **Should the inside of a U be not comparable?** It's compared with a wide ±, which holds on a smooth hill.
   With a dip through it, some Us give up to 10% false verdicts, and a false region in up to a fifth of runs.
 

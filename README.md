@@ -221,7 +221,7 @@ If about three quarters of the first campaign's points are in one dense patch, t
 out as gaps. The report says how many triangles that is, and `--max-gap` brings them back. Sweeps that
 wobble and have close points can need it too.
 
-The inside of a ring of sweeps counts as measured, though a hump or a dip there would pass for a change.
+The inside of a ring of sweeps counts as measured, though a hump or a dip there can pass for a change.
 
 The rim is strict. If the rig misses its places a little, running the same grid again leaves about 15% of
 the points just outside, and not comparable.

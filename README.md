@@ -160,7 +160,9 @@ left out. This goes by measurement and interpolation, and those points still cou
 The limit is that the readings can't tell whether the vague points changed too:
 
 - A uniform change that only the precise minority can show gets the vague points' wide ±. The offset may
-  then be indistinguishable, and hide a region. Each point keeps its own verdict.
+  then be indistinguishable, and hide a region. Each point keeps its own verdict. On a coarse mesh, that can
+  hide a real offset: the example's turbine, measured at only 4 openings and 7 speeds, gives +0.416 ± 0.416.
+  With drawn offsets and local changes on coarse meshes, it costs about 8% of the true regions.
 - A local change that just cancels the offset at the precise points can make the offset look like zero.
 
 ### A thin first campaign
@@ -180,7 +182,9 @@ The limit is that this goes by where the points are:
 - One sweep can pass for scattered points if it wobbles by over about a tenth of its spacing, or has a
   point or two beside it. It's then interpolated, and a dip or a hump can give false verdicts.
 - An exactly straight sweep of six or more points gets no caution. It has no triangle, so nothing at all is
-  compared with it. Nor is anything with three to five points exactly in line.
+  compared with it.
+- Three to five points exactly in line have no measured region, even if each is read several times and the
+  readings stray a little. Nothing is compared, not even at those readings.
 - A sweep that turns a sharp corner counts as two sweeps, whose limit is below.
 - Two staggered sweeps can pass for one if they're much closer than their own points. Six scattered
   points pass for one curve about two times in five.
@@ -200,7 +204,8 @@ wider ±. A third sweep that's very near another, or a single extra point, may n
 does if one of its sides has no earlier point beyond either end, by over a tenth of its length.
 
 The limit is that this ± can be many percentage points, so a real change there goes unseen. A sweep through
-the middle mends that.
+the middle mends that. A dip through the inside of a U can exceed even this ±: some Us then give up to 10%
+false verdicts, and a false region in up to a fifth of runs.
 
 ### What the first campaign can't show
 

@@ -11,7 +11,7 @@ import ./rig { reading }
 const seed_count = 200
 
 // Where the first campaign's points are. `wobble` is how far the rig misses each place by.
-table Plan     | speeds: Int | flows: Int | wobble: F64 {
+table Grid     | speeds: Int | flows: Int | wobble: F64 {
   square       | 10          | 10         | 0.0
   oblong       | 5           | 11         | 0.0
   coarse       | 6           | 6          | 0.0
@@ -22,7 +22,7 @@ table Plan     | speeds: Int | flows: Int | wobble: F64 {
   two_lines    | 2           | 7          | 0.0
 }
 
-fn Plan.places(self, edit rng: Rng) -> List<(F64, F64)> {
+fn Grid.places(self, edit rng: Rng) -> List<(F64, F64)> {
   List.filled_by(
     @speeds * @flows,
     i => (
@@ -32,13 +32,13 @@ fn Plan.places(self, edit rng: Rng) -> List<(F64, F64)> {
   )
 }
 
-// Later places at the plan's own speeds, but at any flow.
-fn Plan.along_sweeps(self, edit rng: Rng) -> List<(F64, F64)> {
+// Later places at the grid's own speeds, but at any flow.
+fn Grid.along_sweeps(self, edit rng: Rng) -> List<(F64, F64)> {
   (@places(edit rng) + @places(edit rng)).map(((speed, _)) => (speed, rng.float()))
 }
 
-// The middle of each cell of the plan.
-fn Plan.midway(self) -> List<(F64, F64)> {
+// The middle of each cell of the grid.
+fn Grid.midway(self) -> List<(F64, F64)> {
   (columns, rows) = (@speeds - 1, @flows - 1)
   List.filled_by(
     columns * rows,
@@ -55,15 +55,15 @@ type Course = along_speed | along_flow | slanted
 // A rounded hill with one straight bend, which is crossed by going in the direction `across`.
 type Turbine { steepness: F64, center: (F64, F64), across: (F64, F64), width: F64, height: F64 }
 
-// The bend is wide enough for the plan to show it at three successive points.
-fn draw_turbine(plan: Plan, course: Course, edit rng: Rng) -> Turbine {
+// The bend is wide enough for the grid to show it at three successive points.
+fn draw_turbine(grid: Grid, course: Course, edit rng: Rng) -> Turbine {
   angle = match course {
     :along_speed => 0.0
     :along_flow => pi / 2.0
     :slanted => pi * rng.float()
   }
 
-  spacing = max(angle.cos().abs() / F64(plan.speeds - 1), angle.sin() / F64(plan.flows - 1))
+  spacing = max(angle.cos().abs() / F64(grid.speeds - 1), angle.sin() / F64(grid.flows - 1))
   room = 1.0 - 2.0 * spacing
   Turbine {
     steepness: rng.float(),
@@ -130,11 +130,11 @@ fn expect_gain(results: [Analysis]) {
 
 test "a bend that the first campaign shows is seldom taken for a change" {
   set_time_limit(120s)
-  plan = each(Plan.square, Plan.oblong, Plan.coarse, Plan.uneven, Plan.five_sweeps)
+  grid = each(Grid.square, Grid.oblong, Grid.coarse, Grid.uneven, Grid.five_sweeps)
   course = each(Course.all)
   expect_no_change(trials((edit rng) => {
-    turbine = draw_turbine(plan, course, edit rng)
-    turbine.compare(plan.places(edit rng), anywhere(edit rng), edit rng)
+    turbine = draw_turbine(grid, course, edit rng)
+    turbine.compare(grid.places(edit rng), anywhere(edit rng), edit rng)
   }))
 }
 
@@ -148,20 +148,20 @@ test "a part-load dip is seldom taken for a change midway between the earlier po
     height: -2.0,
   }
 
-  midway = Plan.square.midway()
+  midway = Grid.square.midway()
   expect_no_change(
-    trials((edit rng) => turbine.compare(Plan.square.places(edit rng), midway, edit rng))
+    trials((edit rng) => turbine.compare(Grid.square.places(edit rng), midway, edit rng))
   )
 }
 
 test "a bend along the cells' diagonals is seldom taken for a change in their middles" {
   set_time_limit(120s)
-  plan = each(Plan.square, Plan.oblong, Plan.coarse, Plan.uneven, Plan.five_sweeps)
+  grid = each(Grid.square, Grid.oblong, Grid.coarse, Grid.uneven, Grid.five_sweeps)
   flows_per_speed = each(-1.5, -1.0, -0.5, 0.5, 1.0, 1.5)
-  across = (flows_per_speed * F64(plan.speeds - 1), F64(plan.flows - 1))
+  across = (flows_per_speed * F64(grid.speeds - 1), F64(grid.flows - 1))
   expect_no_change(trials((edit rng) => {
-    turbine = Turbine { ..draw_turbine(plan, :slanted, edit rng), across, width: 1.0 }
-    turbine.compare(plan.places(edit rng), plan.midway(), edit rng)
+    turbine = Turbine { ..draw_turbine(grid, :slanted, edit rng), across, width: 1.0 }
+    turbine.compare(grid.places(edit rng), grid.midway(), edit rng)
   }))
 }
 
@@ -169,14 +169,14 @@ test "a bend is seldom taken for a change where the outermost points lie on a pa
   set_time_limit(120s)
   expect_no_change(trials((edit rng) => {
     turbine = Turbine { ..draw_turbine(:oblong, :along_flow, edit rng), center: (0.0, 0.15) }
-    turbine.compare(Plan.oblong.places(edit rng), anywhere(edit rng), edit rng)
+    turbine.compare(Grid.oblong.places(edit rng), anywhere(edit rng), edit rng)
   }))
 }
 
 test "a bend is seldom taken for a change among scattered earlier points" {
   set_time_limit(120s)
   expect_no_change(trials((edit rng) => {
-    // A hundred scattered points leave holes as wide as the coarse plan's cells.
+    // A hundred scattered points leave holes as wide as the coarse grid's cells.
     turbine = draw_turbine(:coarse, :slanted, edit rng)
     turbine.compare(anywhere(edit rng), anywhere(edit rng), edit rng)
   }))
@@ -184,10 +184,10 @@ test "a bend is seldom taken for a change among scattered earlier points" {
 
 test "a bend is seldom taken for a change when the same sweeps are run again" {
   set_time_limit(120s)
-  plan = each(Plan.five_sweeps, Plan.three_sweeps, Plan.two_sweeps, Plan.two_lines)
+  grid = each(Grid.five_sweeps, Grid.three_sweeps, Grid.two_sweeps, Grid.two_lines)
   expect_no_change(trials((edit rng) => {
-    turbine = draw_turbine(plan, :along_flow, edit rng)
-    turbine.compare(plan.places(edit rng), plan.along_sweeps(edit rng), edit rng)
+    turbine = draw_turbine(grid, :along_flow, edit rng)
+    turbine.compare(grid.places(edit rng), grid.along_sweeps(edit rng), edit rng)
   }))
 }
 
@@ -201,36 +201,36 @@ test "a bend is seldom taken for a change near the end of two wobbly sweeps" {
     }
 
     later = anywhere(edit rng).map(((speed, flow)) => (speed.round(), 0.5 * flow))
-    turbine.compare(Plan.two_sweeps.places(edit rng), later, edit rng)
+    turbine.compare(Grid.two_sweeps.places(edit rng), later, edit rng)
   }))
 }
 
 test "a rounded crest is seldom taken for a change along two sweeps" {
   set_time_limit(120s)
-  plan = each(Plan.two_sweeps, Plan.two_lines)
+  grid = each(Grid.two_sweeps, Grid.two_lines)
   expect_no_change(trials((edit rng) => {
-    turbine = Turbine { ..draw_turbine(plan, :along_flow, edit rng), steepness: 3.0, height: 0.0 }
+    turbine = Turbine { ..draw_turbine(grid, :along_flow, edit rng), steepness: 3.0, height: 0.0 }
     crest = List.filled_by(30, _ => (F64(rng.below(2)), 0.4 + 0.4 * rng.float()))
-    turbine.compare(plan.places(edit rng), crest, edit rng)
+    turbine.compare(grid.places(edit rng), crest, edit rng)
   }))
 }
 
 test "a small gain is still found away from a bend" {
   set_time_limit(120s)
-  plan = each(Plan.square, Plan.oblong, Plan.uneven, Plan.five_sweeps)
+  grid = each(Grid.square, Grid.oblong, Grid.uneven, Grid.five_sweeps)
   expect_gain(trials((edit rng) => {
-    turbine = draw_turbine(plan, :along_flow, edit rng)
+    turbine = draw_turbine(grid, :along_flow, edit rng)
     away = anywhere(edit rng).filter(((speed, flow)) => turbine.widths_from_bend(speed, flow) > 4.0)
-    turbine.compare(plan.places(edit rng), away, edit rng, gain: 0.3)
+    turbine.compare(grid.places(edit rng), away, edit rng, gain: 0.3)
   }))
 }
 
 test "a small gain is still found at the earlier points, even in a bend" {
   set_time_limit(120s)
-  plan = each(Plan.all)
+  grid = each(Grid.all)
   expect_gain(trials((edit rng) => {
-    turbine = draw_turbine(plan, :along_flow, edit rng)
-    places = plan.places(edit rng)
+    turbine = draw_turbine(grid, :along_flow, edit rng)
+    places = grid.places(edit rng)
     in_bend = places.filter(((speed, flow)) => turbine.widths_from_bend(speed, flow) < 2.0)
     turbine.compare(places, in_bend, edit rng, gain: 0.25)
   }))
@@ -271,33 +271,33 @@ fn expect_region(results: [Analysis]) {
 
 test "a small local gain makes a region on a smooth hill" {
   set_time_limit(120s)
-  plan = each(Plan.square, Plan.oblong, Plan.uneven, Plan.five_sweeps)
+  grid = each(Grid.square, Grid.oblong, Grid.uneven, Grid.five_sweeps)
   expect_region(trials((edit rng) => {
-    turbine = Turbine { ..draw_turbine(plan, :along_flow, edit rng), height: 0.0 }
-    turbine.compare_with_local_gain(plan.places(edit rng), anywhere(edit rng), edit rng, 0.3)
+    turbine = Turbine { ..draw_turbine(grid, :along_flow, edit rng), height: 0.0 }
+    turbine.compare_with_local_gain(grid.places(edit rng), anywhere(edit rng), edit rng, 0.3)
   }))
 }
 
 test "a small local gain makes a region at the earlier points, even in a bend" {
   set_time_limit(120s)
-  plan = each(Plan.all)
+  grid = each(Grid.all)
   expect_region(trials((edit rng) => {
-    turbine = Turbine { ..draw_turbine(plan, :along_flow, edit rng), center: (0.0, 0.8) }
-    places = plan.places(edit rng)
+    turbine = Turbine { ..draw_turbine(grid, :along_flow, edit rng), center: (0.0, 0.8) }
+    places = grid.places(edit rng)
     turbine.compare_with_local_gain(places, places, edit rng, 0.3)
   }))
 }
 
 test "a larger local gain makes a region away from a part-load dip" {
   set_time_limit(120s)
-  plan = each(Plan.square, Plan.oblong, Plan.uneven, Plan.five_sweeps)
+  grid = each(Grid.square, Grid.oblong, Grid.uneven, Grid.five_sweeps)
   expect_region(trials((edit rng) => {
     turbine = Turbine {
-      ..draw_turbine(plan, :along_flow, edit rng),
+      ..draw_turbine(grid, :along_flow, edit rng),
       center: (0.0, 0.3),
       height: -2.0,
     }
 
-    turbine.compare_with_local_gain(plan.places(edit rng), anywhere(edit rng), edit rng, 0.5)
+    turbine.compare_with_local_gain(grid.places(edit rng), anywhere(edit rng), edit rng, 0.5)
   }))
 }

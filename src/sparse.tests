@@ -11,10 +11,10 @@ const seed_count = 100
 // How far the rig misses each place by, as a fraction of the hill's width.
 const wobbles: List<F64> = [0.0, 0.0005, 0.002]
 
-type Plan = two_speeds | two_openings | leaning | corner | cross | close
+type SweepPair = two_speeds | two_openings | leaning | corner | cross | close
 
 // The place that's the fraction `along` from the start of sweep 0 or 1.
-fn Plan.place(self, sweep: F64, along: F64) -> (F64, F64) {
+fn SweepPair.place(self, sweep: F64, along: F64) -> (F64, F64) {
   match self {
     :two_speeds => (sweep, along)
     :two_openings => (along, 0.3 + 0.7 * sweep - 0.15 * along * (1.0 + sweep))
@@ -36,7 +36,7 @@ fn noisy(places: [(F64, F64)], gain: F64, wobble: F64, edit rng: Rng) -> Correct
 }
 
 // Each later point is up to the fraction `reach` of the way from one sweep to the other.
-fn Plan.trials(self, wobble: F64, reach: F64, gain: F64) -> List<Analysis> {
+fn SweepPair.trials(self, wobble: F64, reach: F64, gain: F64) -> List<Analysis> {
   earlier = List.filled_by(22, i => @place(F64(i % 2), F64(i / 2) / 10.0))
   List.filled_by(seed_count, seed => {
     var rng = random.new(seed)
@@ -55,7 +55,7 @@ fn count_compared(results: [Analysis]) -> Int {
 }
 
 test "the hill between two sweeps is seldom taken for a change" {
-  results = each(Plan.all).trials(each(wobbles), reach: 1.0, gain: 0.0)
+  results = each(SweepPair.all).trials(each(wobbles), reach: 1.0, gain: 0.0)
   wrong = results.sum(result => result.tally.better + result.tally.worse)
   expect count_compared(results) > 30 * seed_count and 20 * wrong <= count_compared(results)
   expect 20 * results.count(result => not result.regions.is_empty()) <= seed_count
@@ -64,8 +64,8 @@ test "the hill between two sweeps is seldom taken for a change" {
 }
 
 test "a gain is still found on two sweeps, and between them if they're close" {
-  plan = each(Plan.all)
-  results = plan.trials(each(wobbles), reach: if plan == :close { 1.0 } else { 0.0 }, gain: 1.5)
+  pair = each(SweepPair.all)
+  results = pair.trials(each(wobbles), reach: if pair == :close { 1.0 } else { 0.0 }, gain: 1.5)
   missed = count_compared(results) - results.sum(result => result.tally.better)
   expect count_compared(results) > 10 * seed_count and 20 * missed <= count_compared(results)
 }

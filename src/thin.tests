@@ -67,12 +67,12 @@ fn Shape.at(self, progress: F64) -> (F64, F64) {
 
 // Sweeps side by side. The lengths are fractions of the best point's speed and flow, and `wobble`
 // is how far the rig misses each place by.
-type Plan { shape: Shape, depth: F64, wobble: F64, sweeps: Int = 1, gap: F64 = 0.0 }
+type Sweeps { shape: Shape, depth: F64, wobble: F64, count: Int = 1, gap: F64 = 0.0 }
 
 // The sweeps run along speed, along flow or at a slant.
-fn Plan.places(self, points_in_sweep: Int, edit rng: Rng) -> List<(F64, F64)> {
+fn Sweeps.places(self, points_in_sweep: Int, edit rng: Rng) -> List<(F64, F64)> {
   angle = if rng.below(2) == 0 { F64(rng.below(4)) * pi / 2.0 } else { 2.0 * pi * rng.float() }
-  List.filled_by(@sweeps * points_in_sweep, i => {
+  List.filled_by(@count * points_in_sweep, i => {
     (along, across) = @shape.at(2.0 * F64(i % points_in_sweep) / F64(points_in_sweep - 1) - 1.0)
     x = 0.3 * along + @wobble * rng.normal()
     y = @depth * across + @gap * F64(i / points_in_sweep) + @wobble * rng.normal()
@@ -132,14 +132,14 @@ fn expect_no_change(results: [Analysis]) {
 
 test "an unchanged turbine is seldom called changed beside one sweep, however it bends or wobbles" {
   set_time_limit(120s)
-  plan = Plan {
+  sweeps = Sweeps {
     shape: each(Shape.all),
     depth: each(0.02, 0.15),
     wobble: each(0.0, 0.0005, 0.002, 0.005),
   }
 
   expect_no_change(trials((edit rng) => {
-    before = plan.places(6 + rng.below(25), edit rng)
+    before = sweeps.places(6 + rng.below(25), edit rng)
     compare_on_hill(before, among(before, edit rng), 0.0, edit rng)
   }))
 }
@@ -195,14 +195,14 @@ fn expect_gain(results: [Analysis], fewest_compared: Int) {
 
 test "a gain is found at the points of one sweep" {
   set_time_limit(120s)
-  plan = Plan {
+  sweeps = Sweeps {
     shape: each(Shape.arch, Shape.half_circle, Shape.wave),
     depth: 0.02,
     wobble: each(0.0, 0.002),
   }
 
   results = trials((edit rng) => {
-    before = plan.places(13, edit rng)
+    before = sweeps.places(13, edit rng)
     compare_on_hill(before, before, 0.3, edit rng)
   })
 
@@ -211,16 +211,16 @@ test "a gain is found at the points of one sweep" {
 
 test "a gain is found between the points of three or more sweeps, however they bend or wobble" {
   set_time_limit(120s)
-  plan = Plan {
+  sweeps = Sweeps {
     shape: each(Shape.straight, Shape.arch, Shape.half_arch),
     depth: 0.02,
     wobble: each(0.0, 0.0005),
-    sweeps: each(3, 5),
+    count: each(3, 5),
     gap: 0.03,
   }
 
   results = trials((edit rng) => {
-    before = plan.places(13, edit rng)
+    before = sweeps.places(13, edit rng)
     compare_on_hill(before, among(before, edit rng), 2.0, edit rng)
   })
 
@@ -229,16 +229,16 @@ test "a gain is found between the points of three or more sweeps, however they b
 
 test "points between two sweeps are still compared, however they bend or wobble" {
   set_time_limit(120s)
-  plan = Plan {
+  sweeps = Sweeps {
     shape: :arch,
     depth: each(0.0, 0.005, 0.05),
     wobble: each(0.0, 0.002),
-    sweeps: 2,
+    count: 2,
     gap: each(0.03, 0.2),
   }
 
   results = trials((edit rng) => {
-    before = plan.places(3 + rng.below(30), edit rng)
+    before = sweeps.places(3 + rng.below(30), edit rng)
     compare_on_hill(before, among(before, edit rng), 0.0, edit rng)
   })
 

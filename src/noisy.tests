@@ -11,10 +11,10 @@ import ./rig { grid, hill, reading }
 const seed_count = 200
 
 // Where a campaign's points are.
-type Plan = sweeps | coarse | scattered | dense_middle | repeated | two_sweeps | mistyped_speed
+type Pattern = sweeps | coarse | scattered | dense_middle | repeated | two_sweeps | mistyped_speed
 
-fn places(plan: Plan, edit rng: Rng) -> List<(F64, F64)> {
-  match plan {
+fn places(pattern: Pattern, edit rng: Rng) -> List<(F64, F64)> {
+  match pattern {
     :sweeps => sweeps(8, 14)
     :coarse => sweeps(4, 5)
     :scattered => List.filled_by(100, _ => (rng.float(), rng.float()))
@@ -41,13 +41,13 @@ fn turbine(speed: F64, flow: F64) -> F64 {
 // Every tenth reading is of the reference point. The noise is just what the uncertainty of 0.1
 // says.
 fn measure(
-  plan: Plan,
+  pattern: Pattern,
   total_drift: F64,
   edit rng: Rng,
   gain: fn(F64, F64) -> F64,
 ) -> drift.Corrected {
   var targets = List<((F64, F64), Text?)>()
-  for index, place in places(plan, edit rng) {
+  for index, place in places(pattern, edit rng) {
     if index % 9 == 0 { targets.push(((0.52, 0.57), "R")) }
     targets.push((place, none))
   }
@@ -60,11 +60,11 @@ fn measure(
     readings.push(Reading { ..reading(speed, flow, efficiency), time, reference })
   }
 
-  if plan == :mistyped_speed { readings[5].speed = 10.0 }
+  if pattern == :mistyped_speed { readings[5].speed = 10.0 }
   drift.correct(Campaign { readings })
 }
 
-fn trials(before: Plan, after: Plan, gain: fn(F64, F64) -> F64) -> List<Analysis> {
+fn trials(before: Pattern, after: Pattern, gain: fn(F64, F64) -> F64) -> List<Analysis> {
   List.filled_by(seed_count, seed => {
     var rng = random.new(seed)
     first = measure(before, 0.5, edit rng, (_, _) => 0.0)
@@ -81,7 +81,7 @@ fn count_offsets_that_miss(results: [Analysis], truth: F64) -> Int {
 
 test "an unchanged turbine is seldom called better or worse" {
   set_time_limit(120s)
-  results = trials(each(Plan.all), :scattered, (_, _) => 0.0)
+  results = trials(each(Pattern.all), :scattered, (_, _) => 0.0)
   wrong = results.sum(result => result.tally.better + result.tally.worse)
   right = results.sum(result => result.tally.indistinguishable)
   expect right > 10 * seed_count and 20 * wrong <= right + wrong
@@ -90,16 +90,20 @@ test "an unchanged turbine is seldom called better or worse" {
 
 test "a uniform gain is found, and is seldom taken for a region" {
   set_time_limit(120s)
-  results = trials(each(Plan.all), each(Plan.scattered, Plan.repeated), (_, _) => 0.7)
+  results = trials(each(Pattern.all), each(Pattern.scattered, Pattern.repeated), (_, _) => 0.7)
   expect 20 * count_offsets_that_miss(results, 0.7) <= seed_count
   expect 20 * results.count(result => not result.regions.is_empty()) <= seed_count
 }
 
 test "a local loss is found where it is, and stays out of the offset" {
   set_time_limit(120s)
-  results = trials(:sweeps, each(Plan.scattered, Plan.sweeps, Plan.repeated), (speed, flow) => {
-    if speed > 0.55 and flow < 0.4 { -0.5 } else { 0.3 }
-  })
+  results = trials(
+    :sweeps,
+    each(Pattern.scattered, Pattern.sweeps, Pattern.repeated),
+    (speed, flow) => {
+      if speed > 0.55 and flow < 0.4 { -0.5 } else { 0.3 }
+    },
+  )
 
   expect 20 * count_offsets_that_miss(results, 0.3) <= seed_count
   for result in results {
@@ -231,11 +235,11 @@ test "a campaign gives a duty point what it would give a later point, were it th
 
 test "an unchanged turbine is seldom better or worse at a duty point, or on average" {
   set_time_limit(120s)
-  plan = each(Plan.all)
+  pattern = each(Pattern.all)
   results = List.filled_by(seed_count, seed => {
     var rng = random.new(seed)
     first = measure(:sweeps, 0.5, edit rng, (_, _) => 0.0)
-    second = measure(plan, -0.4, edit rng, (_, _) => 0.0)
+    second = measure(pattern, -0.4, edit rng, (_, _) => 0.0)
     analysis.analyze(first, second, duty_points: duty_at(grid(4, 0.42, hill))).duty
       else panic("there's a duty")
   })

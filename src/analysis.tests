@@ -1,12 +1,5 @@
-import ./campaign { Campaign, Reading }
-import ./rig { grid, hill, reading }
-
-fn analyzed(before: List<Reading>, after: List<Reading>, calibration: F64 = 0.0) -> Analysis {
-  analyze(
-    drift.correct(Campaign { readings: before, calibration }),
-    drift.correct(Campaign { readings: after, calibration }),
-  )
-}
+import ./campaign { Reading }
+import ./rig { analyzed, grid, hill, reading }
 
 fn level(efficiency: F64) -> List<Reading> { grid(5, 0.0, (_, _) => efficiency) }
 

@@ -1,14 +1,11 @@
-// Noisy campaigns on turbines with a dip or a hump, whose place, size and direction are drawn. An
-// uncertainty at 95% may be wrong one time in twenty, so these tests count mistakes over many
-// seeds.
+// Noisy campaigns on turbines with a dip or a hump, whose place, size and direction are drawn.
 import math { pi }
 import random { Rng }
 import ./analysis { Analysis }
 import ./campaign { Campaign, Reading }
 import ./drift { Corrected }
 import ./rig { reading }
-
-const seed_count = 200
+import ./trials
 
 // Where the first campaign's points are. `wobble` is how far the rig misses each place by.
 table Grid     | speeds: Int | flows: Int | wobble: F64 {
@@ -103,39 +100,16 @@ fn Turbine.compare(
   analysis.analyze(@measure(before, edit rng), @measure(after, edit rng, gain))
 }
 
-fn trials(run: fn(edit Rng) -> Analysis) -> List<Analysis> {
-  List.filled_by(seed_count, seed => {
-    var rng = random.new(seed)
-    run(edit rng)
-  })
-}
-
-fn count_compared(results: [Analysis]) -> Int {
-  results.sum(result => result.findings.size - result.tally.not_comparable)
-}
-
-fn expect_no_change(results: [Analysis]) {
-  compared = count_compared(results)
-  false_verdicts = results.sum(result => result.tally.better + result.tally.worse)
-  false_regions = results.count(result => not result.regions.is_empty())
-  expect compared > 10 * seed_count and 20 * false_verdicts <= compared
-  expect 20 * false_regions <= seed_count
-}
-
-fn expect_gain(results: [Analysis]) {
-  compared = count_compared(results)
-  missed = compared - results.sum(result => result.tally.better)
-  expect compared > seed_count and 20 * missed <= compared
-}
-
 test "a bend that the first campaign shows is seldom taken for a change" {
   set_time_limit(120s)
   grid = each(Grid.square, Grid.oblong, Grid.coarse, Grid.uneven, Grid.five_sweeps)
   course = each(Course.all)
-  expect_no_change(trials((edit rng) => {
+  results = trials.run((edit rng) => {
     turbine = draw_turbine(grid, course, edit rng)
     turbine.compare(grid.places(edit rng), anywhere(edit rng), edit rng)
-  }))
+  })
+
+  trials.expect_no_change(results, compared_per_run: 11)
 }
 
 test "a part-load dip is seldom taken for a change midway between the earlier points" {
@@ -149,9 +123,9 @@ test "a part-load dip is seldom taken for a change midway between the earlier po
   }
 
   midway = Grid.square.midway()
-  expect_no_change(
-    trials((edit rng) => turbine.compare(Grid.square.places(edit rng), midway, edit rng))
-  )
+  results =
+    trials.run((edit rng) => turbine.compare(Grid.square.places(edit rng), midway, edit rng))
+  trials.expect_no_change(results, compared_per_run: 11)
 }
 
 test "a bend along the cells' diagonals is seldom taken for a change in their middles" {
@@ -159,41 +133,49 @@ test "a bend along the cells' diagonals is seldom taken for a change in their mi
   grid = each(Grid.square, Grid.oblong, Grid.coarse, Grid.uneven, Grid.five_sweeps)
   flows_per_speed = each(-1.5, -1.0, -0.5, 0.5, 1.0, 1.5)
   across = (flows_per_speed * F64(grid.speeds - 1), F64(grid.flows - 1))
-  expect_no_change(trials((edit rng) => {
+  results = trials.run((edit rng) => {
     turbine = Turbine { ..draw_turbine(grid, :slanted, edit rng), across, width: 1.0 }
     turbine.compare(grid.places(edit rng), grid.midway(), edit rng)
-  }))
+  })
+
+  trials.expect_no_change(results, compared_per_run: 11)
 }
 
 test "a bend is seldom taken for a change where the outermost points lie on a parabola" {
   set_time_limit(120s)
-  expect_no_change(trials((edit rng) => {
+  results = trials.run((edit rng) => {
     turbine = Turbine { ..draw_turbine(:oblong, :along_flow, edit rng), center: (0.0, 0.15) }
     turbine.compare(Grid.oblong.places(edit rng), anywhere(edit rng), edit rng)
-  }))
+  })
+
+  trials.expect_no_change(results, compared_per_run: 11)
 }
 
 test "a bend is seldom taken for a change among scattered earlier points" {
   set_time_limit(120s)
-  expect_no_change(trials((edit rng) => {
+  results = trials.run((edit rng) => {
     // A hundred scattered points leave holes as wide as the coarse grid's cells.
     turbine = draw_turbine(:coarse, :slanted, edit rng)
     turbine.compare(anywhere(edit rng), anywhere(edit rng), edit rng)
-  }))
+  })
+
+  trials.expect_no_change(results, compared_per_run: 11)
 }
 
 test "a bend is seldom taken for a change when the same sweeps are run again" {
   set_time_limit(120s)
   grid = each(Grid.five_sweeps, Grid.three_sweeps, Grid.two_sweeps, Grid.two_lines)
-  expect_no_change(trials((edit rng) => {
+  results = trials.run((edit rng) => {
     turbine = draw_turbine(grid, :along_flow, edit rng)
     turbine.compare(grid.places(edit rng), grid.along_sweeps(edit rng), edit rng)
-  }))
+  })
+
+  trials.expect_no_change(results, compared_per_run: 11)
 }
 
 test "a bend is seldom taken for a change near the end of two wobbly sweeps" {
   set_time_limit(120s)
-  expect_no_change(trials((edit rng) => {
+  results = trials.run((edit rng) => {
     turbine = Turbine {
       ..draw_turbine(:two_sweeps, :along_flow, edit rng),
       center: (0.0, 0.15),
@@ -202,38 +184,46 @@ test "a bend is seldom taken for a change near the end of two wobbly sweeps" {
 
     later = anywhere(edit rng).map(((speed, flow)) => (speed.round(), 0.5 * flow))
     turbine.compare(Grid.two_sweeps.places(edit rng), later, edit rng)
-  }))
+  })
+
+  trials.expect_no_change(results, compared_per_run: 11)
 }
 
 test "a rounded crest is seldom taken for a change along two sweeps" {
   set_time_limit(120s)
   grid = each(Grid.two_sweeps, Grid.two_lines)
-  expect_no_change(trials((edit rng) => {
+  results = trials.run((edit rng) => {
     turbine = Turbine { ..draw_turbine(grid, :along_flow, edit rng), steepness: 3.0, height: 0.0 }
     crest = List.filled_by(30, _ => (F64(rng.below(2)), 0.4 + 0.4 * rng.float()))
     turbine.compare(grid.places(edit rng), crest, edit rng)
-  }))
+  })
+
+  trials.expect_no_change(results, compared_per_run: 11)
 }
 
 test "a small gain is still found away from a bend" {
   set_time_limit(120s)
   grid = each(Grid.square, Grid.oblong, Grid.uneven, Grid.five_sweeps)
-  expect_gain(trials((edit rng) => {
+  results = trials.run((edit rng) => {
     turbine = draw_turbine(grid, :along_flow, edit rng)
     away = anywhere(edit rng).filter(((speed, flow)) => turbine.widths_from_bend(speed, flow) > 4.0)
     turbine.compare(grid.places(edit rng), away, edit rng, gain: 0.3)
-  }))
+  })
+
+  trials.expect_gain(results, compared_per_run: 2)
 }
 
 test "a small gain is still found at the earlier points, even in a bend" {
   set_time_limit(120s)
   grid = each(Grid.all)
-  expect_gain(trials((edit rng) => {
+  results = trials.run((edit rng) => {
     turbine = draw_turbine(grid, :along_flow, edit rng)
     places = grid.places(edit rng)
     in_bend = places.filter(((speed, flow)) => turbine.widths_from_bend(speed, flow) < 2.0)
     turbine.compare(places, in_bend, edit rng, gain: 0.25)
-  }))
+  })
+
+  trials.expect_gain(results, compared_per_run: 2)
 }
 
 // The later campaign has gained only above this flow.
@@ -265,33 +255,33 @@ fn shows_local_gain(result: Analysis) -> Bool {
   right > 0 and 5 * right >= 4 * max(gained, above.size)
 }
 
-fn expect_region(results: [Analysis]) {
-  expect 20 * results.count(result => not shows_local_gain(result)) <= seed_count
-}
-
 test "a small local gain makes a region on a smooth hill" {
   set_time_limit(120s)
   grid = each(Grid.square, Grid.oblong, Grid.uneven, Grid.five_sweeps)
-  expect_region(trials((edit rng) => {
+  results = trials.run((edit rng) => {
     turbine = Turbine { ..draw_turbine(grid, :along_flow, edit rng), height: 0.0 }
     turbine.compare_with_local_gain(grid.places(edit rng), anywhere(edit rng), edit rng, 0.3)
-  }))
+  })
+
+  trials.expect_seldom(results, result => not shows_local_gain(result))
 }
 
 test "a small local gain makes a region at the earlier points, even in a bend" {
   set_time_limit(120s)
   grid = each(Grid.all)
-  expect_region(trials((edit rng) => {
+  results = trials.run((edit rng) => {
     turbine = Turbine { ..draw_turbine(grid, :along_flow, edit rng), center: (0.0, 0.8) }
     places = grid.places(edit rng)
     turbine.compare_with_local_gain(places, places, edit rng, 0.3)
-  }))
+  })
+
+  trials.expect_seldom(results, result => not shows_local_gain(result))
 }
 
 test "a larger local gain makes a region away from a part-load dip" {
   set_time_limit(120s)
   grid = each(Grid.square, Grid.oblong, Grid.uneven, Grid.five_sweeps)
-  expect_region(trials((edit rng) => {
+  results = trials.run((edit rng) => {
     turbine = Turbine {
       ..draw_turbine(grid, :along_flow, edit rng),
       center: (0.0, 0.3),
@@ -299,5 +289,7 @@ test "a larger local gain makes a region away from a part-load dip" {
     }
 
     turbine.compare_with_local_gain(grid.places(edit rng), anywhere(edit rng), edit rng, 0.5)
-  }))
+  })
+
+  trials.expect_seldom(results, result => not shows_local_gain(result))
 }

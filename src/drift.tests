@@ -1,5 +1,6 @@
 import random { Rng }
 import ./rig { grid, hill, reading }
+import ./trials
 
 fn at(time: F64, efficiency: F64, reference: Text? = none, speed: F64 = 1.0) -> Reading {
   Reading { line: 2, speed, flow: 1.0, efficiency, uncertainty: 0.1, time, reference }
@@ -95,10 +96,7 @@ fn wandering_drift(points: [Reading], repeats: Int, wander: F64, edit rng: Rng) 
 }
 
 fn wandering_drifts(points: [Reading], repeats: Int, wander: F64) -> List<Drift> {
-  List.filled_by(200, seed => {
-    var rng = random.new(seed)
-    wandering_drift(points, repeats, wander, edit rng)
-  })
+  trials.run((edit rng) => wandering_drift(points, repeats, wander, edit rng))
 }
 
 fn one_sweep() -> List<Reading> { List.filled_by(15, i => reading(0.5, F64(i) / 14.0, 0.0)) }
@@ -106,7 +104,7 @@ fn one_sweep() -> List<Reading> { List.filled_by(15, i => reading(0.5, F64(i) / 
 test "the true drift is within the ±, wherever the reference is and however it wanders" {
   drifts =
     wandering_drifts(each(grid(7, 0.0, hill), one_sweep()), each(2, 3, 11), each(0.01, 0.028))
-  expect 20 * drifts.count(found => not found.total.is_near(0.5, found.uncertainty)) <= drifts.size
+  trials.expect_seldom(drifts, found => not found.total.is_near(0.5, found.uncertainty))
 }
 
 test "a reference that's repeated closely hardly widens the drift's ±" {

@@ -5,6 +5,7 @@ import ./campaign { Campaign, Reading }
 import ./drift { Corrected }
 import ./duty { DutyPoint }
 import ./rig { reading }
+import ./trials
 
 pub fn round_hill(n: F64, q: F64) -> F64 {
   93.0 - 0.004 * (n - 100.0).powi(2) - 0.001 * (q - 200.0).powi(2)
@@ -68,39 +69,25 @@ pub fn Plan.measure(self, edit rng: Rng, gain: F64 = 0.0) -> Corrected {
   drift.correct(Campaign { readings })
 }
 
-const seed_count = 200
-
 // Runs the plan as the first campaign, with a later one at the `probes`.
-pub fn Plan.trials(self, probes: [(F64, F64)], gain: F64 = 0.0) -> List<Analysis> {
+pub fn Plan.runs_as_first(self, probes: [(F64, F64)], gain: F64 = 0.0) -> List<Analysis> {
   later = Plan { hill: @hill, places: probes }
-  List.filled_by(seed_count, seed => {
-    var rng = random.new(seed)
-    analysis.analyze(@measure(edit rng), later.measure(edit rng, gain))
-  })
+  trials.run((edit rng) => analysis.analyze(@measure(edit rng), later.measure(edit rng, gain)))
 }
 
-// On an unchanged turbine, each kind of false finding at the `probes` stays within 5%, whether the
-// plan is the first campaign, or the later one under a duty.
-pub fn Plan.expect_no_change(self, probes: [(F64, F64)]) {
-  results = @trials(probes)
-  wrong = results.sum(result => result.tally.better + result.tally.worse)
-  expect 20 * wrong <= wrong + results.sum(result => result.tally.indistinguishable)
-  expect 20 * results.count(result => not result.regions.is_empty()) <= seed_count
-  expect 20 * results.count(result => result.offset?.verdict() is some(:better | :worse))
-    <= seed_count
-
+// Runs the plan as the later campaign of an unchanged turbine, with a duty at the `probes`. A plan
+// needn't cover them.
+pub fn Plan.expect_no_change_on_duty(self, probes: [(F64, F64)]) {
   first = Plan { hill: @hill, places: grid(speeds, flows) }
   duty_points = probes.map(((speed, flow)) => DutyPoint { name: "", speed, flow, weight: 1.0 })
-  duties = List.filled_by(seed_count, seed => {
-    var rng = random.new(seed)
+  duties = trials.run((edit rng) => {
     analysis.analyze(first.measure(edit rng), @measure(edit rng), duty_points: duty_points).duty
       else panic("there's a duty")
   })
 
   at_points = duties.flat_map(found => found.outcomes.filter_map(outcome => outcome.contrast))
-  for contrasts in [at_points, duties.filter_map(found => found.average)] {
-    expect 20 * contrasts.count(found => found.verdict() != :indistinguishable) <= contrasts.size
-  }
+  trials.expect_few_false_contrasts(at_points)
+  trials.expect_few_false_contrasts(duties.filter_map(found => found.average))
 }
 
 pub fn is_called_sparse(result: Analysis) -> Bool {

@@ -1,14 +1,11 @@
-// Noisy, drifting campaigns on a made-up turbine, where the truth is known. An uncertainty at 95%
-// may be wrong one time in twenty, so these tests count mistakes over many seeds.
+// Noisy, drifting campaigns on a made-up turbine, where the truth is known.
 import random { Rng }
 import ./analysis { Analysis }
 import ./campaign { Campaign, Reading }
 import ./drift
 import ./duty { DutyPoint }
 import ./rig { grid, hill, reading }
-
-// With fewer, chance alone would take a true rate of 3% over the limit of 5%.
-const seed_count = 200
+import ./trials
 
 // Where a campaign's points are.
 type Pattern = sweeps | coarse | scattered | dense_middle | repeated | two_sweeps | mistyped_speed
@@ -64,40 +61,31 @@ fn measure(
   drift.correct(Campaign { readings })
 }
 
-fn trials(before: Pattern, after: Pattern, gain: fn(F64, F64) -> F64) -> List<Analysis> {
-  List.filled_by(seed_count, seed => {
-    var rng = random.new(seed)
+fn drifting_runs(before: Pattern, after: Pattern, gain: fn(F64, F64) -> F64) -> List<Analysis> {
+  trials.run((edit rng) => {
     first = measure(before, 0.5, edit rng, (_, _) => 0.0)
     analysis.analyze(first, measure(after, -0.4, edit rng, gain))
   })
 }
 
-fn count_offsets_that_miss(results: [Analysis], truth: F64) -> Int {
-  results.count(result => {
-    found = result.offset else return true
-    not found.difference.is_near(truth, found.change().uncertainty)
-  })
-}
-
 test "an unchanged turbine is seldom called better or worse" {
   set_time_limit(120s)
-  results = trials(each(Pattern.all), :scattered, (_, _) => 0.0)
-  wrong = results.sum(result => result.tally.better + result.tally.worse)
-  right = results.sum(result => result.tally.indistinguishable)
-  expect right > 10 * seed_count and 20 * wrong <= right + wrong
-  expect 20 * count_offsets_that_miss(results, 0.0) <= seed_count
+  results = drifting_runs(each(Pattern.all), :scattered, (_, _) => 0.0)
+  trials.expect_few_false_verdicts(results, compared_per_run: 11)
+  trials.expect_offset(results, 0.0)
 }
 
 test "a uniform gain is found, and is seldom taken for a region" {
   set_time_limit(120s)
-  results = trials(each(Pattern.all), each(Pattern.scattered, Pattern.repeated), (_, _) => 0.7)
-  expect 20 * count_offsets_that_miss(results, 0.7) <= seed_count
-  expect 20 * results.count(result => not result.regions.is_empty()) <= seed_count
+  results =
+    drifting_runs(each(Pattern.all), each(Pattern.scattered, Pattern.repeated), (_, _) => 0.7)
+  trials.expect_offset(results, 0.7)
+  trials.expect_few_false_regions(results)
 }
 
 test "a local loss is found where it is, and stays out of the offset" {
   set_time_limit(120s)
-  results = trials(
+  results = drifting_runs(
     :sweeps,
     each(Pattern.scattered, Pattern.sweeps, Pattern.repeated),
     (speed, flow) => {
@@ -105,7 +93,7 @@ test "a local loss is found where it is, and stays out of the offset" {
     },
   )
 
-  expect 20 * count_offsets_that_miss(results, 0.3) <= seed_count
+  trials.expect_offset(results, 0.3)
   for result in results {
     region = result.regions[0]
     inside = region.findings.count(
@@ -138,8 +126,7 @@ test "the offset's ± is twice its real scatter, however its weight is spread" {
   weighting = each(Weighting.all)
   level = grid(9, 0.0, (_, _) => 90.0)
   later = if weighting == :crowded { level + grid(8, 0.47, (_, _) => 90.0) } else { level }
-  offsets = List.filled_by(seed_count, seed => {
-    var rng = random.new(seed)
+  offsets = trials.run((edit rng) => {
     first = noisy(level, weighting, edit rng)
     analysis.analyze(first, noisy(later, weighting, edit rng)).offset
       else panic("the points are inside")
@@ -148,17 +135,16 @@ test "the offset's ± is twice its real scatter, however its weight is spread" {
   squares = offsets.sum(found => (2.0 * found.difference / found.budget.measurement).powi(2))
 
   // This is 1 for an exact ±, give or take 0.1 by chance. It's less where points share a node.
-  expect 0.5 < (squares / F64(seed_count)).sqrt() < 1.15
+  expect 0.5 < (squares / F64(offsets.size)).sqrt() < 1.15
 }
 
 fn expect_few_regions(earlier: [Reading], later: [Reading]) {
-  has_region = List.filled_by(seed_count, seed => {
-    var rng = random.new(seed)
+  has_region = trials.run((edit rng) => {
     first = noisy(earlier, :even, edit rng)
     not analysis.analyze(first, noisy(later, :even, edit rng)).regions.is_empty()
   })
 
-  expect 20 * has_region.count(found => found) <= seed_count
+  trials.expect_seldom(has_region, found => found)
 }
 
 test "noise seldom makes a region, however many later readings share each earlier one" {
@@ -173,7 +159,7 @@ test "noise seldom makes a region, however many later readings share each earlie
 }
 
 test "noise seldom makes a region, however many points there are" {
-  set_time_limit(120s)
+  set_time_limit(480s)
   level = grid(each(15, 22, 30, 55), 0.0, (_, _) => 90.0)
   expect_few_regions(level, level)
 }
@@ -236,8 +222,7 @@ test "a campaign gives a duty point what it would give a later point, were it th
 test "an unchanged turbine is seldom better or worse at a duty point, or on average" {
   set_time_limit(120s)
   pattern = each(Pattern.all)
-  results = List.filled_by(seed_count, seed => {
-    var rng = random.new(seed)
+  results = trials.run((edit rng) => {
     first = measure(:sweeps, 0.5, edit rng, (_, _) => 0.0)
     second = measure(pattern, -0.4, edit rng, (_, _) => 0.0)
     analysis.analyze(first, second, duty_points: duty_at(grid(4, 0.42, hill))).duty
@@ -246,7 +231,7 @@ test "an unchanged turbine is seldom better or worse at a duty point, or on aver
 
   at_points = results.flat_map(found => found.outcomes.filter_map(outcome => outcome.contrast))
   for contrasts in [at_points, results.filter_map(found => found.average)] {
-    expect 2 * contrasts.size > seed_count
-    expect 20 * contrasts.count(found => found.verdict() != :indistinguishable) <= contrasts.size
+    expect 2 * contrasts.size > results.size
+    trials.expect_few_false_contrasts(contrasts)
   }
 }

@@ -3,6 +3,7 @@ import ./campaign { Reading }
 import ./lab
 import ./rig { grid, reading }
 import ./surface
+import ./trials
 
 fn offset_of(later: [Reading], calibration: F64 = 0.0) -> Offset {
   before = surface.build(grid(5, 0.0, (_, _) => 90.0))
@@ -61,8 +62,7 @@ test "a tilt, an even split or two points make no uniform offset" {
 test "a clear change over two fifths of noisy points doesn't pull the offset its way" {
   set_time_limit(120s)
   change = each(-1.0, 0.4, 3.0)
-  pulls = List.filled_by(200, seed => {
-    var rng = random.new(seed)
+  pulls = trials.run((edit rng) => {
     noisy = grid(10, 0.0, (speed, _) => {
       90.0 + 0.07 * rng.normal() + if speed < 0.4 { change } else { 0.0 }
     })
@@ -71,8 +71,8 @@ test "a clear change over two fifths of noisy points doesn't pull the offset its
   })
 
   // Sixty such points give an offset of about ± 0.018.
-  expect (pulls.sum() / 200.0).abs() < 0.002
-  expect 20 * pulls.count(pull => pull.abs() > 0.009) <= 200
+  expect (pulls.sum() / F64(pulls.size)).abs() < 0.002
+  trials.expect_seldom(pulls, pull => pull.abs() > 0.009)
 }
 
 test "the offset's verdict allows for calibration, and needs points that share it" {

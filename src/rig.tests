@@ -1,5 +1,7 @@
 // A made-up turbine for the tests, whose true efficiency is known everywhere.
-import ./campaign { Reading }
+import ./analysis { Analysis }
+import ./campaign { Campaign, Reading }
+import ./drift
 
 pub fn hill(speed: F64, flow: F64) -> F64 {
   (x, y) = (speed - 0.5, flow - 0.6)
@@ -17,4 +19,11 @@ pub fn grid(size: Int, margin: F64, efficiency: fn(F64, F64) -> F64) -> List<Rea
     (speed, flow) = (margin + F64(i % size) * spacing, margin + F64(i / size) * spacing)
     Reading { ..reading(speed, flow, efficiency(speed, flow)), line: i + 2, time: F64(i) }
   })
+}
+
+pub fn analyzed(before: List<Reading>, after: List<Reading>, calibration: F64 = 0.0) -> Analysis {
+  analysis.analyze(
+    drift.correct(Campaign { readings: before, calibration }),
+    drift.correct(Campaign { readings: after, calibration }),
+  )
 }

@@ -5,8 +5,7 @@ import ./campaign { Campaign }
 import ./drift { Corrected }
 import ./lab
 import ./rig { hill, reading }
-
-const seed_count = 100
+import ./trials
 
 // How far the rig misses each place by, as a fraction of the hill's width.
 const wobbles: List<F64> = [0.0, 0.0005, 0.002]
@@ -36,10 +35,9 @@ fn noisy(places: [(F64, F64)], gain: F64, wobble: F64, edit rng: Rng) -> Correct
 }
 
 // Each later point is up to the fraction `reach` of the way from one sweep to the other.
-fn SweepPair.trials(self, wobble: F64, reach: F64, gain: F64) -> List<Analysis> {
+fn SweepPair.runs(self, wobble: F64, reach: F64, gain: F64) -> List<Analysis> {
   earlier = List.filled_by(22, i => @place(F64(i % 2), F64(i / 2) / 10.0))
-  List.filled_by(seed_count, seed => {
-    var rng = random.new(seed)
+  trials.run(seeds: 100, (edit rng) => {
     later = List.filled_by(40, i => {
       (start, end) = (@place(F64(i % 2), rng.float()), @place(F64(1 - i % 2), rng.float()))
       share = reach * rng.float()
@@ -50,24 +48,15 @@ fn SweepPair.trials(self, wobble: F64, reach: F64, gain: F64) -> List<Analysis> 
   })
 }
 
-fn count_compared(results: [Analysis]) -> Int {
-  results.sum(result => result.findings.size - result.tally.not_comparable)
-}
-
 test "the hill between two sweeps is seldom taken for a change" {
-  results = each(SweepPair.all).trials(each(wobbles), reach: 1.0, gain: 0.0)
-  wrong = results.sum(result => result.tally.better + result.tally.worse)
-  expect count_compared(results) > 30 * seed_count and 20 * wrong <= count_compared(results)
-  expect 20 * results.count(result => not result.regions.is_empty()) <= seed_count
-  expect 20 * results.count(result => result.offset?.verdict() is some(:better | :worse))
-    <= seed_count
+  results = each(SweepPair.all).runs(each(wobbles), reach: 1.0, gain: 0.0)
+  trials.expect_no_change(results, compared_per_run: 31)
 }
 
 test "a gain is still found on two sweeps, and between them if they're close" {
   pair = each(SweepPair.all)
-  results = pair.trials(each(wobbles), reach: if pair == :close { 1.0 } else { 0.0 }, gain: 1.5)
-  missed = count_compared(results) - results.sum(result => result.tally.better)
-  expect count_compared(results) > 10 * seed_count and 20 * missed <= count_compared(results)
+  results = pair.runs(each(wobbles), reach: if pair == :close { 1.0 } else { 0.0 }, gain: 1.5)
+  trials.expect_gain(results, compared_per_run: 11)
 }
 
 const inside: List<(F64, F64)> = lab.grid(lab.steps(85.0, 115.0, 6), lab.steps(170.0, 230.0, 6))
@@ -77,7 +66,9 @@ test "the hill inside a U of three sweeps is seldom taken for a change, however 
   (speed_count, flow_count) = each((9, 9), (5, 5), (4, 21), (21, 4))
   places = each(lab.Opening.all)
     .sweeps(lab.steps(80.0, 120.0, speed_count), lab.steps(160.0, 240.0, flow_count))
-  lab.Plan { hill: lab.skewed_hill, places, wobble: each(0.0, 0.003) }.expect_no_change(inside)
+  plan = lab.Plan { hill: lab.skewed_hill, places, wobble: each(0.0, 0.003) }
+  trials.expect_no_change(plan.runs_as_first(inside), compared_per_run: 1)
+  plan.expect_no_change_on_duty(inside)
 }
 
 test "nor is it if the U flares, bends, leans, has a short arm or has a point in a corner" {
@@ -90,7 +81,9 @@ test "nor is it if the U flares, bends, leans, has a short arm or has a point in
     plain.filter(((n, q)) => n < 120.0 or q < 215.0),
     plain + [(86.0, 172.0)],
   )
-  lab.Plan { hill: lab.skewed_hill, places, wobble: each(0.0, 0.003) }.expect_no_change(inside)
+  plan = lab.Plan { hill: lab.skewed_hill, places, wobble: each(0.0, 0.003) }
+  trials.expect_no_change(plan.runs_as_first(inside), compared_per_run: 1)
+  plan.expect_no_change_on_duty(inside)
 }
 
 test "three sweeps side by side show a gain and the curvature, though they're uneven or wobble" {
@@ -103,8 +96,11 @@ test "three sweeps side by side show a gain and the curvature, though they're un
   }
 
   probes = lab.grid(lab.steps(speeds[0] + 1.0, speeds[2] - 1.0, 4), lab.steps(175.0, 225.0, 4))
-  results = plan.trials(probes, gain: 0.5)
-  expect 20 * results.sum(result => result.tally.better) >= 19 * probes.size * results.size
+  results = plan.runs_as_first(probes, gain: 0.5)
+
+  // A point that isn't compared counts as missed too.
+  chances = probes.size * results.size
+  trials.expect_within_5_percent(chances - results.sum(result => result.tally.better), of: chances)
   expect not results.any(lab.is_called_sparse)
 }
 
@@ -128,6 +124,8 @@ test "any two straight sweeps that miss their places by 0.3% are sparse, and sel
   )
   plan = lab.Plan { hill: lab.round_hill, places, wobble: 0.003 }
   probes = lab.grid(lab.steps(92.0, 108.0, 5), lab.steps(184.0, 216.0, 9))
-  plan.expect_no_change(probes)
-  expect plan.trials(probes).all(lab.is_called_sparse)
+  results = plan.runs_as_first(probes)
+  trials.expect_no_change(results, compared_per_run: 1)
+  expect results.all(lab.is_called_sparse)
+  plan.expect_no_change_on_duty(probes)
 }

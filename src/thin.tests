@@ -2,17 +2,10 @@
 import math { pi }
 import random { Rng }
 import ./analysis { Analysis }
-import ./campaign { Campaign, Reading }
-import ./drift
+import ./campaign { Reading }
 import ./lab
-import ./rig { reading }
-
-fn analyzed(before: List<Reading>, after: List<Reading>) -> Analysis {
-  analysis.analyze(
-    drift.correct(Campaign { readings: before }),
-    drift.correct(Campaign { readings: after }),
-  )
-}
+import ./rig { analyzed, reading }
+import ./trials
 
 type Cell = Int where 0 <= it <= 6
 type Handful = List<(Cell, Cell)> where 1 <= it.size <= 5
@@ -48,7 +41,8 @@ test "six points are enough to compare between" {
   expect analyzed(before, at_cells([(2, 2)], 90.3)).tally.better == 1
 }
 
-const seed_count = 200
+// Between a thin campaign's points, comparing nothing is the right answer.
+const may_be_none = 0
 
 // How a sweep bends.
 type Shape = straight | arch | half_arch | half_circle | wave | ring
@@ -111,25 +105,6 @@ fn compare_on_hill(
   analyzed(readings, later.map(point => Reading { ..point, efficiency: point.efficiency + gain }))
 }
 
-fn trials(run: fn(edit Rng) -> Analysis) -> List<Analysis> {
-  List.filled_by(seed_count, seed => {
-    var rng = random.new(seed)
-    run(edit rng)
-  })
-}
-
-fn count_compared(results: [Analysis]) -> Int {
-  results.sum(result => result.findings.size - result.tally.not_comparable)
-}
-
-fn expect_no_change(results: [Analysis]) {
-  expect 20 * results.sum(result => result.tally.better + result.tally.worse)
-    <= count_compared(results)
-  expect 20 * results.count(result => result.offset?.verdict() is some(:better | :worse))
-    <= seed_count
-  expect 20 * results.count(result => not result.regions.is_empty()) <= seed_count
-}
-
 test "an unchanged turbine is seldom called changed beside one sweep, however it bends or wobbles" {
   set_time_limit(120s)
   sweeps = Sweeps {
@@ -138,16 +113,18 @@ test "an unchanged turbine is seldom called changed beside one sweep, however it
     wobble: each(0.0, 0.0005, 0.002, 0.005),
   }
 
-  expect_no_change(trials((edit rng) => {
+  results = trials.run((edit rng) => {
     before = sweeps.places(6 + rng.below(25), edit rng)
     compare_on_hill(before, among(before, edit rng), 0.0, edit rng)
-  }))
+  })
+
+  trials.expect_no_change(results, compared_per_run: may_be_none)
 }
 
 test "one wobbly sweep with a repeated point doesn't pass for scattered points, and hide a dip" {
   set_time_limit(120s)
   (depth, wobble, count) = (each(0.0, 0.02), each(0.0002, 0.001), each(9, 13, 21))
-  results = trials((edit rng) => {
+  results = trials.run((edit rng) => {
     speeds = List.filled_by(count, i => 0.7 + 0.6 * F64(i) / F64(count - 1))
     before = (speeds + [speeds[4]; 2]).map(speed => {
       (speed, 1.0 + depth * ((speed - 1.0) / 0.3).powi(2) + wobble * rng.normal())
@@ -163,8 +140,8 @@ test "one wobbly sweep with a repeated point doesn't pass for scattered points, 
   })
 
   // At most a run or two compare anything, which is too few for a rate among the compared points.
-  expect count_compared(results) <= 2 * 30
-  expect 20 * results.count(result => not result.regions.is_empty()) <= seed_count
+  expect trials.count_compared(results) <= 2 * 30
+  trials.expect_few_false_regions(results)
 }
 
 type Scatter = anywhere | repeated_corners | one_off_a_line
@@ -182,15 +159,12 @@ fn Scatter.place(self, index: Int, edit rng: Rng) -> (F64, F64) {
 test "an unchanged turbine is seldom called changed among a handful of points" {
   set_time_limit(120s)
   (scatter, count) = (each(Scatter.all), each(3..=9))
-  expect_no_change(trials((edit rng) => {
+  results = trials.run((edit rng) => {
     before = List.filled_by(count, i => scatter.place(i, edit rng))
     compare_on_hill(before, among(before, edit rng), 0.0, edit rng)
-  }))
-}
+  })
 
-fn expect_gain(results: [Analysis], fewest_compared: Int) {
-  expect count_compared(results) >= fewest_compared
-  expect 20 * results.sum(result => result.tally.better) >= 19 * count_compared(results)
+  trials.expect_no_change(results, compared_per_run: may_be_none)
 }
 
 test "a gain is found at the points of one sweep" {
@@ -201,12 +175,12 @@ test "a gain is found at the points of one sweep" {
     wobble: each(0.0, 0.002),
   }
 
-  results = trials((edit rng) => {
+  results = trials.run((edit rng) => {
     before = sweeps.places(13, edit rng)
     compare_on_hill(before, before, 0.3, edit rng)
   })
 
-  expect_gain(results, 12 * seed_count)
+  trials.expect_gain(results, compared_per_run: 12)
 }
 
 test "a gain is found between the points of three or more sweeps, however they bend or wobble" {
@@ -219,12 +193,12 @@ test "a gain is found between the points of three or more sweeps, however they b
     gap: 0.03,
   }
 
-  results = trials((edit rng) => {
+  results = trials.run((edit rng) => {
     before = sweeps.places(13, edit rng)
     compare_on_hill(before, among(before, edit rng), 2.0, edit rng)
   })
 
-  expect_gain(results, 25 * seed_count)
+  trials.expect_gain(results, compared_per_run: 25)
 }
 
 test "points between two sweeps are still compared, however they bend or wobble" {
@@ -237,7 +211,7 @@ test "points between two sweeps are still compared, however they bend or wobble"
     gap: each(0.03, 0.2),
   }
 
-  results = trials((edit rng) => {
+  results = trials.run((edit rng) => {
     before = sweeps.places(3 + rng.below(30), edit rng)
     compare_on_hill(before, among(before, edit rng), 0.0, edit rng)
   })
@@ -245,7 +219,7 @@ test "points between two sweeps are still compared, however they bend or wobble"
   expect results.all(result => result.surface.thinness is none)
 
   // Some of the 30 later points are in long triangles on the rim, which are left out as gaps.
-  expect count_compared(results) >= 20 * seed_count
+  trials.expect_compared(results, compared_per_run: 20)
 }
 
 test "points between two sweeps are still compared, if they lean apart or cross" {
@@ -280,9 +254,10 @@ test "repeats that miss their places don't make a handful of points or one sweep
   }
 
   probes = lab.grid([100.0], lab.steps(165.0, 235.0, 15))
-  plan.expect_no_change(probes)
-  results = plan.trials(probes)
-  expect 20 * results.count(result => result.surface.thinness is none) <= results.size
+  results = plan.runs_as_first(probes)
+  trials.expect_no_change(results, compared_per_run: may_be_none)
+  trials.expect_seldom(results, result => result.surface.thinness is none)
+  plan.expect_no_change_on_duty(probes)
 }
 
 test "a gain is still found at each of a handful of points' repeats" {

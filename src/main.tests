@@ -4,11 +4,31 @@ import random
 import server/scenarios { CommandResult, check_all_or_nothing, read_file, run_command, write_file }
 import ./lab
 
-const formulas =
+fn with_tool(scene: fn()) { scenarios.run(main, autostart: false, scene) }
+
+const uncalibrated_formulas = "speed = n\nflow = q\nefficiency = eta\nuncertainty = 0.08\n"
+const calibrated_formulas = uncalibrated_formulas + "calibration = 0.12\n"
+
+// What one run's input files hold.
+data Inputs { formulas: Text = calibrated_formulas, before: Text, after: Text, duty: Text? = none }
+
+// Writes the files, and returns the arguments that name them.
+fn Inputs.write(self) -> Text {
+  write_file("formulas", @formulas)
+  write_file("before.csv", @before)
+  write_file("after.csv", @after)
+  rows = @duty else return "formulas before.csv after.csv"
+  write_file("duty.csv", rows)
+  "formulas before.csv after.csv --duty duty.csv"
+}
+
+fn Inputs.run(self, options: Str = "") -> CommandResult { run_command("{@write()} {options}") }
+
+const small_formulas =
   "speed = n / 10\nflow = q\nefficiency = eta\nuncertainty = 0.1\ncalibration = 0.1\n"
 
 // A plane, 80 + n + q, whose reference shows no drift.
-const before = """
+const small_before = """
   n,q,eta,reference
   2,2,84,R
   1,1,82,
@@ -24,7 +44,7 @@ const before = """
 
 // The plane is 0.5 higher, and 1 more where n is 3. Point b is 1 too low, and h is outside. The rig
 // drifts by 0.01 for each unit of time.
-const after = """
+const small_after = """
   id,time,n,q,eta,reference
   r1,0,2,2,84.5,R
   a,0,1,1,82.5,
@@ -39,7 +59,9 @@ const after = """
   r2,10,2,2,84.6,R
   """
 
-const expected_report = """
+const small = Inputs { formulas: small_formulas, before: small_before, after: small_after }
+
+const small_report = """
   Before: 10 readings, corrected for a drift of 0.000 ± 0.141 from 2 reference readings
   After: 11 readings, corrected for a drift of +0.100 ± 0.141 from 2 reference readings
   Measured region: 8 triangles within speed 0.10000 to 0.30000 and flow 1.0000 to 3.0000
@@ -69,26 +91,15 @@ const expected_report = """
 
   """
 
-fn with_tool(scene: fn()) {
-  scenarios.run(
-    main,
-    autostart: false,
-    files: [("f", formulas), ("before", before), ("after", after)],
-    scene,
-  )
-}
-
 test "the whole report of a small comparison" with scenarios {
-  with_tool(() => {
-    expect run_command("f before after") == CommandResult { stdout: expected_report }
-  })
+  with_tool(() => { expect small.run() == CommandResult { stdout: small_report } })
 }
 
 test "a campaign that can't be compared is still counted, with cautions" with scenarios {
   with_tool(() => {
-    write_file("f", formulas.replace("calibration = 0.1", ""))
-    write_file("one", "n,q,eta\n1,1,90\n")
-    result = run_command("f one after")
+    inputs = Inputs { ..small, formulas: small.formulas.replace("calibration = 0.1", "") }
+    one = "n,q,eta\n1,1,90\n"
+    result = Inputs { ..inputs, before: one }.run()
     expect result.exit_code == 0
     expect result.stdout.contains("Overall offset: unknown")
     expect result.stdout.contains("not comparable     11\n")
@@ -96,9 +107,10 @@ test "a campaign that can't be compared is still counted, with cautions" with sc
     expect result.stdout.contains("the after campaign has no calibration uncertainty")
     expect result.stdout.contains("the before campaign has fewer than six operating points")
 
-    write_file("six", "n,q,eta\n1,1,80\n2,1,80\n3,1,80\n1,3,80\n2,3,80\n3,3,80\n")
-    expect run_command("f six after").stdout.ends_with("curvature at 10 later points.\n")
-    expect run_command("f before one").stdout.contains("too few points share it")
+    six = "n,q,eta\n1,1,80\n2,1,80\n3,1,80\n1,3,80\n2,3,80\n3,3,80\n"
+    expect Inputs { ..inputs, before: six }.run().stdout
+      .ends_with("curvature at 10 later points.\n")
+    expect Inputs { ..inputs, after: one }.run().stdout.contains("too few points share it")
   })
 }
 
@@ -110,24 +122,18 @@ test "each campaign is rescaled by its own formulas, and the offset's verdict is
       ("-0.5", "-0.500 ± 0.180, worse"),
       ("0.15", "+0.150 ± 0.180, indistinguishable"),
     )
-    write_file(
-      "f",
-      formulas.replace(
-        "efficiency = eta",
-        "before.efficiency = eta + 0.5\nafter.efficiency = eta + {added}",
-      ),
+    formulas = small.formulas.replace(
+      "efficiency = eta",
+      "before.efficiency = eta + 0.5\nafter.efficiency = eta + {added}",
     )
-    expect run_command("f before after").stdout.contains("Overall offset: {line}\n")
+    expect Inputs { ..small, formulas }.run().stdout.contains("Overall offset: {line}\n")
   })
 }
 
 test "a local loss is printed as below the offset" with scenarios {
   with_tool(() => {
-    write_file(
-      "after",
-      after.replace("85.6", "83.6").replace("86.6", "84.6").replace("87.6", "85.6"),
-    )
-    report_text = run_command("f before after").stdout
+    after = small.after.replace("85.6", "83.6").replace("86.6", "84.6").replace("87.6", "85.6")
+    report_text = Inputs { ..small, after }.run().stdout
 
     // Point b was as low already, and no later point lies between it and g.
     expect report_text.contains("1. 4 points below the offset, by -1.000 on average")
@@ -137,32 +143,33 @@ test "a local loss is printed as below the offset" with scenarios {
 
 test "--max-gap narrows the measured region" with scenarios {
   with_tool(() => {
-    report_text = run_command("f before after --max-gap 0.7").stdout
+    report_text = small.run("--max-gap 0.7").stdout
     expect report_text.contains("Left out as gaps: 8 with a side over 0.700")
     expect report_text.contains("not comparable     11\n")
-    expect run_command("f before after --max-gap 0").exit_code == 2
+    expect small.run("--max-gap 0").exit_code == 2
   })
 }
 
 test "a problem names its file and line" with scenarios {
   with_tool(() => {
-    write_file("bad", after.replace("83.6", "8x"))
-    expect run_command("f before bad") == CommandResult {
+    expect Inputs { ..small, after: small.after.replace("83.6", "8x") }.run() == CommandResult {
       exit_code: 1,
-      stderr: "hilldiff: bad:6: eta is \"8x\", which isn't a number\n",
+      stderr: "hilldiff: after.csv:6: eta is \"8x\", which isn't a number\n",
     }
 
-    expect run_command("before f after").stderr.starts_with("hilldiff: before:1: ")
-    expect run_command("f x after")
+    _ = small.write()
+    expect run_command("before.csv formulas after.csv").stderr
+      .starts_with("hilldiff: before.csv:1: ")
+    expect run_command("formulas x after.csv")
       == CommandResult { exit_code: 2, stderr: "hilldiff: x: no such file or folder\n" }
-    expect run_command("f before").exit_code == 2
+    expect run_command("formulas before.csv").exit_code == 2
     expect run_command("--help").stdout.contains("usage")
   })
 }
 
 test "--points has one row for each later point" with scenarios {
   with_tool(() => {
-    expect run_command("f before after --points out") == CommandResult { stdout: expected_report }
+    expect small.run("--points out") == CommandResult { stdout: small_report }
     rows = csv.rows(read_file("out") else "", ',').map(cells => cells.join(","))
     expect rows.size == 12
     expect rows[0].starts_with("line,id,speed,flow,after,before,difference,uncertainty,verdict,")
@@ -173,7 +180,7 @@ test "--points has one row for each later point" with scenarios {
   })
 }
 
-// Rows of a later campaign, and their verdicts against `before`.
+// Rows of a later campaign, and their verdicts against `small.before`.
 table Row | cells: Str     | verdict: Str? {
   gained  | "1.5,2.5,84.3" | "better"
   lost    | "3,3,85.7"     | "worse"
@@ -192,8 +199,7 @@ test "each row gets its own verdict, in the report and in --points" (others: Lis
       if row.verdict is some(words) { expected.push(["{index + 2}", id, words]) }
     }
 
-    write_file("after", text)
-    printed = run_command("f before after --points out").stdout
+    printed = Inputs { ..small, after: text }.run("--points out").stdout
       .lines()
       .map(line => line.words().list().join(" "))
     saved = csv.rows(read_file("out") else "", ',')
@@ -207,8 +213,8 @@ test "each row gets its own verdict, in the report and in --points" (others: Lis
 
 test "--points follows a file with semicolons and decimal commas" with scenarios {
   with_tool(() => {
-    write_file("norsk", after.replace(",", ";").replace(".", ","))
-    expect run_command("f before norsk --points out") == CommandResult { stdout: expected_report }
+    after = small.after.replace(",", ";").replace(".", ",")
+    expect Inputs { ..small, after }.run("--points out") == CommandResult { stdout: small_report }
     saved = read_file("out") else ""
     expect saved.starts_with("\u{feff}line;id;")
     expect saved.contains(`"4";"b";"0,10000";"3,0000";"83,500";"84,000";"-0,500";"0,221";"worse";`)
@@ -217,17 +223,17 @@ test "--points follows a file with semicolons and decimal commas" with scenarios
 
 test "--points never overwrites an input" with scenarios {
   with_tool(() => {
-    name = each("f", "before", "./after")
-    contents = read_file(name.trim_prefix("./"))
-    expect run_command("f before after --points {name}")
+    (name, contents) =
+      each(("formulas", small.formulas), ("before.csv", small.before), ("./after.csv", small.after))
+    expect small.run("--points {name}")
       == CommandResult { exit_code: 2, stderr: "hilldiff: --points would overwrite an input\n" }
-    expect contents is not none and read_file(name.trim_prefix("./")) == contents
-    expect run_command("f before after --points nowhere/out").exit_code == 3
+    expect read_file(name.trim_prefix("./")) == contents
+    expect small.run("--points nowhere/out").exit_code == 3
   })
 }
 
 test "whatever fails, --points is written whole or not at all" with scenarios {
-  with_tool(() => check_all_or_nothing("f before after --points out"))
+  with_tool(() => check_all_or_nothing("{small.write()} --points out"))
 }
 
 // Replaces one byte, or cuts the text there.
@@ -238,18 +244,19 @@ fn damaged(text: Str, position: u16, new_byte: u8?) -> List<u8> {
   bytes
 }
 
-table Input | contents: Str {
-  f         | formulas
-  before    | before
-  after     | after
+table Input | file: Str    | contents: Str {
+  formulas  | "formulas"   | small.formulas
+  before    | "before.csv" | small.before
+  after     | "after.csv"  | small.after
 }
 
 test "a damaged file gives a report or one message" (input: Input, position: u16, new_byte: u8?)
     with scenarios {
   with_tool(() => {
     bytes = damaged(input.contents, position, new_byte)
-    write_file(input.name, bytes)
-    result = run_command("f before after --points out")
+    arguments = small.write()
+    write_file(input.file, bytes)
+    result = run_command("{arguments} --points out")
     if result.stdout.is_empty() {
       expect result.exit_code == if bytes.utf8() is none { 2 } else { 1 }
       expect result.stderr.lines().size == 1
@@ -284,25 +291,13 @@ fn extreme_campaign(rows: [(Extreme, Extreme, Extreme, Bool)]) -> Text {
 test "extreme numbers give a finite report" (first: Extremes, second: Extremes, is_exact: Bool)
     with scenarios {
   with_tool(() => {
-    write_file(
-      "f",
-      "speed = n\nflow = q\nefficiency = eta\nuncertainty = {if is_exact { 5e-324 } else { 100.0 }}",
-    )
-    write_file("before", extreme_campaign(first))
-    write_file("after", extreme_campaign(second))
-    result = run_command("f before after")
+    formulas =
+      "speed = n\nflow = q\nefficiency = eta\nuncertainty = {if is_exact { 5e-324 } else { 100.0 }}"
+    result =
+      Inputs { formulas, before: extreme_campaign(first), after: extreme_campaign(second) }.run()
     expect result.exit_code == 0
     expect not result.stdout.contains("NaN") and not result.stdout.contains("Infinity")
   })
-}
-
-const lab_formulas = "speed = n\nflow = q\nefficiency = eta\nuncertainty = 0.08\n"
-
-fn compare_files(first: Str, second: Str, formula_text: Str = lab_formulas) -> CommandResult {
-  write_file("f", formula_text)
-  write_file("before", first)
-  write_file("after", second)
-  run_command("f before after")
 }
 
 // A campaign at these speeds and flows, on a rounded hill whose top is at 100 and 200.
@@ -323,10 +318,18 @@ fn printed_counts(printed: Str) -> List<Int> {
 
 test "an unchanged turbine isn't better inside four earlier points" with scenarios {
   with_tool(() => {
-    printed = compare_files(
-      on_hill([(80.0, 180.0), (120.0, 180.0), (80.0, 220.0), (120.0, 220.0)]),
-      on_hill([(100.0, 200.0), (95.0, 195.0), (105.0, 195.0), (100.0, 207.0), (80.0, 180.0)]),
-    ).stdout
+    printed = Inputs {
+      formulas: uncalibrated_formulas,
+      before: on_hill([(80.0, 180.0), (120.0, 180.0), (80.0, 220.0), (120.0, 220.0)]),
+      after: on_hill([
+        (100.0, 200.0),
+        (95.0, 195.0),
+        (105.0, 195.0),
+        (100.0, 207.0),
+        (80.0, 180.0),
+      ]),
+    }.run().stdout
+
     expect printed_counts(printed) == [0, 0, 1, 4]
     expect printed.contains("Regions of local change: none\n")
     expect printed.ends_with(
@@ -345,7 +348,12 @@ const sweep_speeds: List<F64> = List.filled_by(13, i => 70.0 + 5.0 * F64(i))
 test "an unchanged turbine isn't better just beside one curved sweep" with scenarios {
   with_tool(() => {
     later = curved_sweep(List.filled_by(10, i => 82.0 + 4.0 * F64(i)), more_flow: 1.0)
-    printed = compare_files(on_hill(curved_sweep(sweep_speeds)), on_hill(later)).stdout
+    printed = Inputs {
+      formulas: uncalibrated_formulas,
+      before: on_hill(curved_sweep(sweep_speeds)),
+      after: on_hill(later),
+    }.run().stdout
+
     expect printed_counts(printed) == [0, 0, 0, 10]
     expect printed.contains("Overall offset: unknown")
     expect printed.contains("Regions of local change: none\n")
@@ -358,7 +366,12 @@ test "an unchanged turbine isn't better just beside one curved sweep" with scena
 test "a gain is found at the points of one curved sweep" with scenarios {
   with_tool(() => {
     sweep = curved_sweep(sweep_speeds)
-    printed = compare_files(on_hill(sweep), on_hill(sweep, gain: 0.3)).stdout
+    printed = Inputs {
+      formulas: uncalibrated_formulas,
+      before: on_hill(sweep),
+      after: on_hill(sweep, gain: 0.3),
+    }.run().stdout
+
     expect printed_counts(printed) == [13, 0, 0, 0]
     expect printed.contains("Overall offset: +0.300 ± 0.031, better\n")
     expect printed.contains("Regions of local change: none\n")
@@ -416,7 +429,8 @@ test "two reference readings in a row give no drift, and don't hide a gain" with
       Caution: the after campaign has no calibration uncertainty, so ± may be too small.
 
       """
-    expect compare_files(on_plane(), later) == CommandResult { stdout: expected }
+    expect Inputs { formulas: uncalibrated_formulas, before: on_plane(), after: later }.run()
+      == CommandResult { stdout: expected }
   })
 }
 
@@ -450,7 +464,8 @@ test "repeats at the same time still show how much readings scatter" with scenar
       Caution: the after campaign has no calibration uncertainty, so ± may be too small.
 
       """
-    expect compare_files(on_plane(), later) == CommandResult { stdout: expected }
+    expect Inputs { formulas: uncalibrated_formulas, before: on_plane(), after: later }.run()
+      == CommandResult { stdout: expected }
   })
 }
 
@@ -462,10 +477,14 @@ test "a column called pi isn't read as the constant" with scenarios {
       "n,q,pi,power\n" + rows.join("")
     })
 
-    expect compare_files(files[0], files[1], lab_formulas.replace("eta", "100 * power / pi"))
+    expect Inputs {
+      formulas: uncalibrated_formulas.replace("eta", "100 * power / pi"),
+      before: files[0],
+      after: files[1],
+    }.run()
       == CommandResult {
         exit_code: 1,
-        stderr: "hilldiff: before: the formulas use the constant pi, so no column may be called pi\n",
+        stderr: "hilldiff: before.csv: the formulas use the constant pi, so no column may be called pi\n",
       }
   })
 }
@@ -505,8 +524,11 @@ test "lines of spaces are skipped, and repeats a tenth of the campaign apart giv
       Caution: the after campaign has no calibration uncertainty, so ± may be too small.
 
       """
-    expect compare_files(on_plane(), later.replace("A5,", "   \nA5,") + " \t \n")
-      == CommandResult { stdout: expected }
+    expect Inputs {
+      formulas: uncalibrated_formulas,
+      before: on_plane(),
+      after: later.replace("A5,", "   \nA5,") + " \t \n",
+    }.run() == CommandResult { stdout: expected }
   })
 }
 
@@ -515,30 +537,16 @@ test "a name for the later campaign is refused if only the first one's formulas 
   with_tool(() => {
     scaled = on_plane().replace("\n", ",1\n").replace("eta,1", "eta,scale")
     definitions = "after.scale = 1.01\nbefore.efficiency = eta * scale\nafter.efficiency = eta"
-    expect compare_files(scaled, scaled, lab_formulas.replace("efficiency = eta", definitions))
-      == CommandResult { exit_code: 1, stderr: "hilldiff: f:3: no later formula uses scale\n" }
+    expect Inputs {
+      formulas: uncalibrated_formulas.replace("efficiency = eta", definitions),
+      before: scaled,
+      after: scaled,
+    }.run()
+      == CommandResult {
+        exit_code: 1,
+        stderr: "hilldiff: formulas:3: no later formula uses scale\n",
+      }
   })
-}
-
-const calibrated_formulas = lab_formulas + "calibration = 0.12\n"
-
-fn run_with_duty(
-  first: Str,
-  second: Str,
-  duty_text: Str,
-  options: Str = "",
-  formula_text: Str = calibrated_formulas,
-) -> CommandResult {
-  write_file("f", formula_text)
-  write_file("before", first)
-  write_file("after", second)
-  write_file("duty", duty_text)
-  run_command("f before after --duty duty {options}")
-}
-
-// `rows` each give a speed, a flow and a weight.
-fn compare_on_duty(first: Str, second: Str, rows: Str, options: Str = "") -> CommandResult {
-  run_with_duty(first, second, "speed,flow,weight\n{rows}", options, lab_formulas)
 }
 
 // A sweep of the speeds at each flow.
@@ -550,13 +558,18 @@ const lab_speeds: List<Int> = [80, 90, 100, 110, 120]
 const lab_flows: List<Int> = [160, 180, 200, 220, 240]
 const lab_grid: List<(F64, F64)> = sweeps(lab_speeds, lab_flows)
 
+// `rows` each give a speed, a flow and a weight.
+fn duty_of(rows: Str) -> Text { "speed,flow,weight\n{rows}" }
+
 test "the duty's cautions count its compared points, whatever their weight" with scenarios {
   with_tool(() => {
-    printed = compare_on_duty(
-      on_hill(sweeps(lab_speeds, [180, 220])),
-      on_hill(curved_sweep(sweep_speeds)),
-      "100,200,1\n90,200.4,-0\n100,201,0\n70,203.6,0\n",
-    ).stdout
+    printed = Inputs {
+      formulas: uncalibrated_formulas,
+      before: on_hill(sweeps(lab_speeds, [180, 220])),
+      after: on_hill(curved_sweep(sweep_speeds)),
+      duty: duty_of("100,200,1\n90,200.4,-0\n100,201,0\n70,203.6,0\n"),
+    }.run().stdout
+
     expected = """
         line 5  70.000  203.60    0.0%          91.148                  not comparable: only after covers it
       Caution: the before campaign is too sparse to show the hill's curvature at 2 duty points.
@@ -574,33 +587,35 @@ test "a gap in the later campaign leaves a duty point uncovered, unless --max-ga
   with_tool(() => {
     later = on_hill(sweeps([80, 82, 84, 86, 114, 116, 118, 120], lab_flows))
     (options, ending) = each(("", "only before covers it"), ("--max-gap 2", "indistinguishable"))
-    expect compare_on_duty(on_hill(lab_grid), later, "100,200,1", options).stdout
-      .contains("{ending}\n\nLater points")
+    expect Inputs {
+      formulas: uncalibrated_formulas,
+      before: on_hill(lab_grid),
+      after: later,
+      duty: duty_of("100,200,1"),
+    }.run(options).stdout.contains("{ending}\n\nLater points")
   })
 }
 
 test "--duty changes neither the rest of the report nor --points" with scenarios {
   with_tool(() => {
-    write_file("duty", "speed,flow,weight\n0.2,2,1\n")
-    printed = run_command("f before after --duty duty --points with").stdout
-    expect run_command("f before after --points without").exit_code == 0
+    printed = Inputs { ..small, duty: duty_of("0.2,2,1\n") }.run("--points with").stdout
+    expect small.run("--points without").exit_code == 0
     expect read_file("with") == read_file("without")
 
-    (opening, some(closing)) =
-      expected_report.cut_text("Later points") else panic("it has the counts")
+    (opening, some(closing)) = small_report.cut_text("Later points") else panic("it has the counts")
     expect printed.starts_with(opening) and printed.ends_with("\n\nLater points{closing}")
   })
 }
 
 test "a bad duty file is refused, and nothing is written" with scenarios {
   with_tool(() => {
-    write_file("duty.csv", "id,speed,flow,weight\npart,100,180,10\n\nfull,100,220,-5\n")
-    expect run_command("f before after --duty duty.csv --points out") == CommandResult {
+    rows = "id,speed,flow,weight\npart,100,180,10\n\nfull,100,220,-5\n"
+    expect Inputs { ..small, duty: rows }.run("--points out") == CommandResult {
       exit_code: 1,
       stderr: "hilldiff: duty.csv:4: weight is \"-5\", which is negative\n",
     }
 
-    expect run_command("f before after --duty x --points out")
+    expect small.run("--duty x --points out")
       == CommandResult { exit_code: 2, stderr: "hilldiff: x: no such file or folder\n" }
     expect read_file("out") is none
   })
@@ -611,8 +626,7 @@ const three_loads =
 
 test "--points never overwrites the duty" with scenarios {
   with_tool(() => {
-    write_file("duty.csv", three_loads)
-    expect run_command("f before after --duty duty.csv --points ./duty.csv")
+    expect Inputs { ..small, duty: three_loads }.run("--points ./duty.csv")
       == CommandResult { exit_code: 2, stderr: "hilldiff: --points would overwrite an input\n" }
     expect read_file("duty.csv") == three_loads
   })
@@ -621,11 +635,21 @@ test "--points never overwrites the duty" with scenarios {
 test "an average can be above the offset, and is given even if there's no offset" with scenarios {
   with_tool(() => {
     raised = on_hill(lab_grid).replace("100,200,93.000", "100,200,93.500")
-    expect compare_on_duty(on_hill(lab_grid), raised, "100,200,1").stdout
-      .contains("\n  Beyond the offset: +0.500 ± 0.116, above\n\nDuty points: 1\n")
+    expect Inputs {
+      formulas: uncalibrated_formulas,
+      before: on_hill(lab_grid),
+      after: raised,
+      duty: duty_of("100,200,1"),
+    }.run().stdout.contains("\n  Beyond the offset: +0.500 ± 0.116, above\n\nDuty points: 1\n")
 
     around = on_hill(sweeps([60, 75, 125, 140], lab_flows))
-    printed = compare_on_duty(on_hill(lab_grid), around, "100,200,1").stdout
+    printed = Inputs {
+      formulas: uncalibrated_formulas,
+      before: on_hill(lab_grid),
+      after: around,
+      duty: duty_of("100,200,1"),
+    }.run().stdout
+
     expect printed.contains("Overall offset: unknown") and not printed.contains("Beyond")
     expect printed.contains("\n  Before 93.000, after 93.000\n")
   })
@@ -682,7 +706,7 @@ test "a uniform gain is the same over the duty" with scenarios {
 
       """
     later = on_slope(sweeps([81, 91, 101, 111], [162, 182, 202, 222]), gain: 0.3)
-    expect run_with_duty(on_slope(lab_grid), later, three_loads)
+    expect Inputs { before: on_slope(lab_grid), after: later, duty: three_loads }.run()
       == CommandResult { stdout: expected }
   })
 }
@@ -735,7 +759,7 @@ test "the plant can lose although the offset is better" with scenarios {
     })
 
     seasons = "Weight;Speed;Flow;note\n0,2;100;200;summer\n0,5;100;220;winter\n0,3;110;240;flood\n0;100;260,5;overload\n\n"
-    expect run_with_duty(measured(lab_grid, low_hill), later, seasons)
+    expect Inputs { before: measured(lab_grid, low_hill), after: later, duty: seasons }.run()
       == CommandResult { stdout: expected }
   })
 }
@@ -784,7 +808,8 @@ test "there's no average if a small part of the duty isn't covered" with scenari
       """
     later = on_slope(sweeps([90, 100, 110, 120, 130], lab_flows), gain: 0.3)
     loads = "id,speed,flow,weight\nbest,100,200,97\nhigh head,81,200,1\nlow head,129,200,1\noverload,100,250,1\n"
-    expect run_with_duty(on_slope(lab_grid), later, loads) == CommandResult { stdout: expected }
+    expect Inputs { before: on_slope(lab_grid), after: later, duty: loads }.run()
+      == CommandResult { stdout: expected }
   })
 }
 
@@ -844,8 +869,11 @@ test "many hours beside two operating points count as two measurements" with sce
       hours += "H{i + 1},{n},{q},{if q == 220.0 { 2 } else { 1 }}\n"
     }
 
-    expect run_with_duty(on_slope(lab_grid), on_slope(lab_grid, gain: 0.15), hours)
-      == CommandResult { stdout: expected }
+    expect Inputs {
+      before: on_slope(lab_grid),
+      after: on_slope(lab_grid, gain: 0.15),
+      duty: hours,
+    }.run() == CommandResult { stdout: expected }
   })
 }
 
@@ -943,7 +971,7 @@ test "the duty allows for drift, and for the curve of the hill in both campaigns
 
       """
     loads = "id,speed,flow,weight\npart,93,185,20\nbest,101,202,50\nfull,108,225,30\n"
-    expect run_with_duty(uneven_before, drifting_after, loads, "--max-gap 2")
+    expect Inputs { before: uneven_before, after: drifting_after, duty: loads }.run("--max-gap 2")
       == CommandResult { stdout: expected }
   })
 }
@@ -992,8 +1020,12 @@ test "a thin later campaign only covers its own points" with scenarios {
       """
     later = "n,q,eta\n90,180,93\n110,180,93\n100,220,93.8\n"
     loads = "id,speed,flow,weight\nmeasured,100,220,1\nbetween,100,200,0\n"
-    expect run_with_duty(measured(lab_grid, low_hill), later, loads, formula_text: lab_formulas)
-      == CommandResult { stdout: expected }
+    expect Inputs {
+      formulas: uncalibrated_formulas,
+      before: measured(lab_grid, low_hill),
+      after: later,
+      duty: loads,
+    }.run() == CommandResult { stdout: expected }
   })
 }
 
@@ -1001,11 +1033,11 @@ test "a damaged duty file gives a report or one message" (position: u16, new_byt
     with scenarios {
   with_tool(() => {
     bytes = damaged("id,speed,flow,weight\na,0.15,2.5,10\nb,0.3,1,0.5e1\n", position, new_byte)
-    write_file("duty", bytes)
-    result = run_command("f before after --duty duty")
+    write_file("duty.csv", bytes)
+    result = small.run("--duty duty.csv")
     if result.stdout.is_empty() {
       expect result.exit_code == if bytes.utf8() is none { 2 } else { 1 }
-      expect result.stderr.lines().size == 1 and result.stderr.starts_with("hilldiff: duty:")
+      expect result.stderr.lines().size == 1 and result.stderr.starts_with("hilldiff: duty.csv:")
     } else {
       expect result.exit_code == 0 and not result.stdout.contains("NaN")
     }
@@ -1016,11 +1048,13 @@ test "extreme numbers give a finite report on the duty" (first: Extremes, second
     with scenarios {
   with_tool(() => {
     rows = first.map(((n, q, weight, _)) => "{n.text},{q.text},{weight.text.trim_prefix("-")}\n")
-    result = compare_on_duty(
-      extreme_campaign(first),
-      extreme_campaign(first + second),
-      rows.join("") + "{first[0].0.text},{first[0].1.text},5e-324",
-    )
+    result = Inputs {
+      formulas: uncalibrated_formulas,
+      before: extreme_campaign(first),
+      after: extreme_campaign(first + second),
+      duty: duty_of(rows.join("") + "{first[0].0.text},{first[0].1.text},5e-324"),
+    }.run()
+
     expect result.exit_code == 0 and result.stdout.contains("Duty points: {first.size + 1}\n")
     expect not result.stdout.contains("NaN") and not result.stdout.contains("Infinity")
   })
@@ -1079,13 +1113,6 @@ const gained_after = """
 
   """
 
-fn run_skipping(first: Str, options: Str, second: Str = gained_after) -> CommandResult {
-  write_file("f", calibrated_formulas)
-  write_file("before.csv", first)
-  write_file("after.csv", second)
-  run_command("f before.csv after.csv {options}")
-}
-
 test "a skipped reading leaves the mesh" with scenarios {
   with_tool(() => {
     expected = """
@@ -1115,7 +1142,8 @@ test "a skipped reading leaves the mesh" with scenarios {
       Caution: the after campaign repeats no reference point, so its drift is unknown.
 
       """
-    expect run_skipping(spoiled_before, "--skip-before B13") == CommandResult { stdout: expected }
+    expect Inputs { before: spoiled_before, after: gained_after }.run("--skip-before B13")
+      == CommandResult { stdout: expected }
   })
 }
 
@@ -1180,8 +1208,10 @@ test "a skipped reference reading has no part in the drift" with scenarios {
       Caution: the after campaign repeats no reference point, so its drift is unknown.
 
       """
-    expect run_skipping(first, "").stdout.contains("Overall offset: -0.199 ± 0.788")
-    expect run_skipping(first, "--skip-before R4") == CommandResult { stdout: expected }
+    expect Inputs { before: first, after: gained_after }.run().stdout
+      .contains("Overall offset: -0.199 ± 0.788")
+    expect Inputs { before: first, after: gained_after }.run("--skip-before R4")
+      == CommandResult { stdout: expected }
   })
 }
 
@@ -1248,7 +1278,8 @@ test "without times, the rows after a skipped one keep their places" with scenar
       "--skip-before 'line 11, line 9,line 11'",
       "--skip-before 'line 11' --skip-before ' line 9 '",
     )
-    expect run_skipping(first, options) == CommandResult { stdout: expected }
+    expect Inputs { before: first, after: gained_after }.run(options)
+      == CommandResult { stdout: expected }
   })
 }
 
@@ -1256,7 +1287,7 @@ test "a skipped sweep no longer covers the duty" with scenarios {
   with_tool(() => {
     var first = spoiled_before.replace("91.498", "92.998").replace("92.754", "91.754")
     for number in 21..=25 { first = first.replace("B{number}", "top") }
-    write_file("duty.csv", "id,speed,flow,weight\nbest,101,202,70\nfull,102,226,30\n")
+    loads = "id,speed,flow,weight\nbest,101,202,70\nfull,102,226,30\n"
     expected = """
       Before: 19 readings
         Skipped: B7, top, top, top, top, top
@@ -1296,8 +1327,9 @@ test "a skipped sweep no longer covers the duty" with scenarios {
       Caution: the after campaign repeats no reference point, so its drift is unknown.
 
       """
-    expect run_skipping(first, "--duty duty.csv --skip-before 'top,line 8'")
-      == CommandResult { stdout: expected }
+    expect Inputs { before: first, after: gained_after, duty: loads }.run(
+      "--skip-before 'top,line 8'"
+    ) == CommandResult { stdout: expected }
   })
 }
 
@@ -1332,11 +1364,13 @@ test "skipping a reference reading can leave the others too close in time" with 
       Caution: the after campaign repeats no reference point, so its drift is unknown.
 
       """
-    expect run_skipping(first, "--skip-before R3") == CommandResult { stdout: expected }
+    expect Inputs { before: first, after: gained_after }.run("--skip-before R3")
+      == CommandResult { stdout: expected }
 
     // Nor is it refused for being too far from its reference point.
-    expect run_skipping(first.replace("R3,104", "R3,140"), "--skip-before R3")
-      == CommandResult { stdout: expected }
+    expect Inputs { before: first.replace("R3,104", "R3,140"), after: gained_after }.run(
+      "--skip-before R3"
+    ) == CommandResult { stdout: expected }
   })
 }
 
@@ -1353,7 +1387,7 @@ test "a bad name, a bad skipped row and skipping everything are refused" with sc
         ":14: the efficiency is 914, which isn't from -100 to 100%",
       ),
     )
-    expect run_skipping(first, "--skip-before {names} --points out")
+    expect Inputs { before: first, after: gained_after }.run("--skip-before {names} --points out")
       == CommandResult { exit_code: 1, stderr: "hilldiff: before.csv{message}\n" }
     expect read_file("out") is none
   })
@@ -1362,15 +1396,16 @@ test "a bad name, a bad skipped row and skipping everything are refused" with sc
 test "every skipped row is listed, on one line" with scenarios {
   with_tool(() => {
     first = spoiled_before + "x,1,1,1\n".repeat(20) + "\"y\nz\",1,1,1\n"
-    expect run_skipping(first, "--skip-before 'line 47,x'").stdout.starts_with(
-      "Before: 25 readings\n  Skipped: {"x, ".repeat(20)}y\u{fffd}z\nAfter: 16 readings\n"
-    )
+    expect Inputs { before: first, after: gained_after }.run("--skip-before 'line 47,x'").stdout
+      .starts_with(
+        "Before: 25 readings\n  Skipped: {"x, ".repeat(20)}y\u{fffd}z\nAfter: 16 readings\n"
+      )
   })
 }
 
 test "a skipped later reading is listed, and counted as not comparable" with scenarios {
   with_tool(() => {
-    printed = run_command("f before after --skip-after 'line 10,b' --points out").stdout
+    printed = small.run("--skip-after 'line 10,b' --points out").stdout
     expect printed.lines()[1..3] == [
       "After: 9 readings, corrected for a drift of +0.100 ± 0.141 from 2 reference readings",
       "  Skipped: b, h",
@@ -1389,16 +1424,18 @@ test "a skipped later reading is listed, and counted as not comparable" with sce
 
 test "a name only applies to its own campaign" with scenarios {
   with_tool(() => {
-    expect run_skipping(spoiled_before, "--skip-after B13") == CommandResult {
-      exit_code: 1,
-      stderr: "hilldiff: after.csv: can't skip \"B13\", which matches no row\n",
-    }
+    expect Inputs { before: spoiled_before, after: gained_after }.run("--skip-after B13")
+      == CommandResult {
+        exit_code: 1,
+        stderr: "hilldiff: after.csv: can't skip \"B13\", which matches no row\n",
+      }
 
-    expect run_skipping(spoiled_before, "--skip-after A1", "id,n,q,eta\nA1,100,200,93\n")
-      == CommandResult { exit_code: 1, stderr: "hilldiff: after.csv: can't skip every reading\n" }
+    expect Inputs { before: spoiled_before, after: "id,n,q,eta\nA1,100,200,93\n" }.run(
+      "--skip-after A1"
+    ) == CommandResult { exit_code: 1, stderr: "hilldiff: after.csv: can't skip every reading\n" }
 
     options = "--skip-after 'line 3' --skip-before 'line 14' --skip-after A1"
-    expect run_skipping(spoiled_before, options).stdout
+    expect Inputs { before: spoiled_before, after: gained_after }.run(options).stdout
       .starts_with("Before: 24 readings\n  Skipped: B13\nAfter: 14 readings\n  Skipped: A1, A2\n")
   })
 }
@@ -1450,11 +1487,19 @@ test "whatever the skipped rows measured, the results are those of files without
     (first, clean_first) = with_and_without(early, 0.0)
     (second, clean_second) = with_and_without(late, 0.4)
     lines = "speed = n\nflow = q\nefficiency = eta\nuncertainty = error\ncalibration = error\n"
-    clean = run_with_duty(clean_first, clean_second, three_loads, "--points clean", lines).stdout
+    clean = Inputs {
+      formulas: lines,
+      before: clean_first,
+      after: clean_second,
+      duty: three_loads,
+    }.run("--points clean").stdout
+
     expect clean.contains("Regions of local change: 1") and clean.contains("Beyond the offset")
 
     options = "--skip-before bad --skip-after bad --points out"
-    printed = run_with_duty(first, second, three_loads, options, lines).stdout
+    printed = Inputs { formulas: lines, before: first, after: second, duty: three_loads }.run(
+      options
+    ).stdout
     expect results_in(printed) == results_in(clean)
     expect printed.lines().filter(line => not line.starts_with("  Skipped: bad"))[..4]
       == clean.lines()[..4]
@@ -1469,7 +1514,7 @@ test "whatever the skipped rows measured, the results are those of files without
     expect saved.filter(cells => cells[1] != "bad") == csv.rows(read_file("clean") else "", ',')
     expect saved[1..].map(cells => cells[0].to_int() else 0)
       == List.filled_by(27 + late.size, i => i + 2)
-    expect read_file("before") == first and read_file("after") == second
+    expect read_file("before.csv") == first and read_file("after.csv") == second
   })
 }
 
@@ -1491,11 +1536,10 @@ const no_region = "\nRegions of local change: none\n"
 fn beside_coarse_sweeps(gain: fn(F64) -> F64) -> Text {
   later = lab.grid([90.0, 100.0, 110.0], [170.0, 180.0, 190.0])
     + lab.grid([90.0, 95.0, 100.0, 115.0, 120.0], [200.0])
-  compare_files(
-    finely_measured(lab.grid(lab.speeds, [160.0, 200.0, 240.0]), lab.skewed_hill),
-    finely_measured(later, (n, q) => lab.skewed_hill(n, q) + gain(n)),
-    calibrated_formulas,
-  ).stdout
+  Inputs {
+    before: finely_measured(lab.grid(lab.speeds, [160.0, 200.0, 240.0]), lab.skewed_hill),
+    after: finely_measured(later, (n, q) => lab.skewed_hill(n, q) + gain(n)),
+  }.run().stdout
 }
 
 test "a gain at 2 of 14 points isn't the offset, though most others have a wide ±" with scenarios {
@@ -1521,11 +1565,11 @@ test "an unchanged turbine isn't better inside three sweeps in a U, in any order
     var earlier = each(lab.Opening.all).sweeps(lab.speeds, lab.flows), rng = random.new(0)
     later = lab.grid(lab.speeds[2..7], lab.flows[2..7])
     for _ in 0..5 {
-      printed = compare_files(
-        finely_measured(earlier, lab.skewed_hill),
-        finely_measured(later, lab.skewed_hill),
-        calibrated_formulas,
-      ).stdout
+      printed = Inputs {
+        before: finely_measured(earlier, lab.skewed_hill),
+        after: finely_measured(later, lab.skewed_hill),
+      }.run().stdout
+
       expect printed_counts(printed) == [0, 0, 25, 0] and printed.contains(no_region)
       expect printed_offset(printed).2 == "indistinguishable"
       rng.shuffle(edit earlier)
@@ -1542,11 +1586,11 @@ test "three points that are each measured three times are thin, with or without 
       "{n},{q},{lab.dipped_hill(n, q).to_fixed(4)},{label}\n"
     })
 
-    printed = compare_files(
-      "n,q,eta,reference\n" + rows.join(""),
-      finely_measured(lab.grid([100.0], lab.steps(165.0, 235.0, 15)), lab.dipped_hill),
-      calibrated_formulas,
-    ).stdout
+    printed = Inputs {
+      before: "n,q,eta,reference\n" + rows.join(""),
+      after: finely_measured(lab.grid([100.0], lab.steps(165.0, 235.0, 15)), lab.dipped_hill),
+    }.run().stdout
+
     expect printed_counts(printed) == [0, 0, 0, 15] and printed.contains(no_region)
     expect printed.ends_with(
       "\nCaution: the before campaign has fewer than six operating points, so nothing between them is compared.\n"
@@ -1585,13 +1629,18 @@ test "two sweeps that wobble are too sparse, whether they cross or not" with sce
   with_tool(() => {
     (earlier, later, formula_text) = each(
       (crossing_sweeps, sweeps([92, 96, 104, 108], [184, 192, 208, 216]), calibrated_formulas),
-      (parallel_sweeps, lab.grid([97.5, 100.0, 102.5], lab.steps(165.0, 235.0, 8)), lab_formulas),
+      (
+        parallel_sweeps,
+        lab.grid([97.5, 100.0, 102.5], lab.steps(165.0, 235.0, 8)),
+        uncalibrated_formulas,
+      ),
     )
-    printed = compare_files(
-      as_campaign(earlier),
-      finely_measured(later, lab.round_hill),
-      formula_text,
-    ).stdout
+    printed = Inputs {
+      formulas: formula_text,
+      before: as_campaign(earlier),
+      after: finely_measured(later, lab.round_hill),
+    }.run().stdout
+
     expect printed_counts(printed) == [0, 0, later.size, 0] and printed.contains(no_region)
     expect printed_offset(printed).2 == "indistinguishable"
     expect printed.ends_with(
@@ -1603,11 +1652,11 @@ test "two sweeps that wobble are too sparse, whether they cross or not" with sce
 test "three sweeps that wobble show a gain" with scenarios {
   with_tool(() => {
     later = sweeps([93, 97, 103, 107], [175, 195, 205, 225])
-    printed = compare_files(
-      as_campaign(three_sweeps),
-      finely_measured(later, (n, q) => lab.round_hill(n, q) + 0.5),
-      calibrated_formulas,
-    ).stdout
+    printed = Inputs {
+      before: as_campaign(three_sweeps),
+      after: finely_measured(later, (n, q) => lab.round_hill(n, q) + 0.5),
+    }.run().stdout
+
     expect printed_counts(printed) == [16, 0, 0, 0] and printed.contains(no_region)
     (difference, _, words) = printed_offset(printed)
     expect words == "better" and difference.is_near(0.5, 0.01)
@@ -1666,10 +1715,11 @@ test "reading each later point twice doesn't shrink the offset" with scenarios {
       ((n, q)) => [0.35, 0.45].map(gain => "{n},{q},{(lab.round_hill(n, q) + gain).to_fixed(2)}\n")
     )
     duty_rows = lab.grid(lab.speeds[3..6], lab.flows[3..6]).map(((n, q)) => "{n},{q},1\n")
-    expect compare_on_duty(
-      measured(places, lab.round_hill),
-      "n,q,eta\n" + rows.join(""),
-      duty_rows.join(""),
-    ) == CommandResult { stdout: expected }
+    expect Inputs {
+      formulas: uncalibrated_formulas,
+      before: measured(places, lab.round_hill),
+      after: "n,q,eta\n" + rows.join(""),
+      duty: duty_of(duty_rows.join("")),
+    }.run() == CommandResult { stdout: expected }
   })
 }

@@ -11,6 +11,14 @@ pub fn round_hill(n: F64, q: F64) -> F64 {
   93.0 - 0.004 * (n - 100.0).powi(2) - 0.001 * (q - 200.0).powi(2)
 }
 
+pub fn steep_hill(n: F64, q: F64) -> F64 {
+  93.0 - 0.002 * (n - 100.0).powi(2) - 0.004 * (q - 200.0).powi(2)
+}
+
+pub fn low_hill(n: F64, q: F64) -> F64 {
+  93.0 - 0.001 * (n - 100.0).powi(2) - 0.0005 * (q - 200.0).powi(2)
+}
+
 pub fn dipped_hill(n: F64, q: F64) -> F64 {
   round_hill(n, q) - 1.5 * (-((q - 185.0) / 14.0).powi(2)).exp()
 }
@@ -20,6 +28,8 @@ pub fn skewed_hill(n: F64, q: F64) -> F64 {
   93.0 - 0.004 * (n - 100.0).powi(2) - 160.0 * (200.0 / q - 1.0).powi(2)
 }
 
+pub fn slope(n: F64, q: F64) -> F64 { 86.8 + 0.02 * n + 0.01 * q }
+
 // `count` evenly spaced values.
 pub fn steps(first: F64, last: F64, count: Int) -> List<F64> {
   List.filled_by(count, i => first + (last - first) * F64(i) / F64(count - 1))
@@ -28,10 +38,20 @@ pub fn steps(first: F64, last: F64, count: Int) -> List<F64> {
 pub const speeds: List<F64> = steps(80.0, 120.0, 9)
 pub const flows: List<F64> = steps(160.0, 240.0, 9)
 
-// A sweep of the flows at each speed.
-pub fn grid(at_speeds: [F64], at_flows: [F64]) -> List<(F64, F64)> {
-  at_speeds.flat_map(n => at_flows.map(q => (n, q)))
+// What varies from one row to the next. It matters where a report names a reading by its line.
+pub type Swept = flow | speed
+
+// Each of the flows at each of the speeds.
+pub fn grid(at_speeds: [F64], at_flows: [F64], swept: Swept = :flow) -> List<(F64, F64)> {
+  match swept {
+    :flow => at_speeds.flat_map(n => at_flows.map(q => (n, q)))
+    :speed => at_flows.flat_map(q => at_speeds.map(n => (n, q)))
+  }
 }
+
+pub const coarse_speeds: List<F64> = steps(80.0, 120.0, 5)
+pub const coarse_flows: List<F64> = steps(160.0, 240.0, 5)
+pub const coarse_grid: List<(F64, F64)> = grid(coarse_speeds, coarse_flows, swept: :speed)
 
 // The side that a U leaves open.
 pub type Opening = high_flow | low_flow | high_speed | low_speed

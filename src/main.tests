@@ -24,6 +24,16 @@ fn Inputs.write(self) -> Text {
 
 fn Inputs.run(self, options: Str = "") -> CommandResult { run_command("{@write()} {options}") }
 
+// A campaign's file, with a reading at each speed and flow.
+fn measured(
+  places: [(F64, F64)],
+  hill: fn(F64, F64) -> F64,
+  gain: F64 = 0.0,
+  digits: Int = 3,
+) -> Text {
+  "n,q,eta\n" + places.map(((n, q)) => "{n},{q},{(hill(n, q) + gain).to_fixed(digits)}\n").join("")
+}
+
 const small_formulas =
   "speed = n / 10\nflow = q\nefficiency = eta\nuncertainty = 0.1\ncalibration = 0.1\n"
 
@@ -300,16 +310,6 @@ test "extreme numbers give a finite report" (first: Extremes, second: Extremes, 
   })
 }
 
-// A campaign at these speeds and flows, on a rounded hill whose top is at 100 and 200.
-fn on_hill(places: [(F64, F64)], gain: F64 = 0.0) -> Text {
-  rows = places.map(((n, q)) => {
-    eta = 93.0 - 0.002 * (n - 100.0).powi(2) - 0.004 * (q - 200.0).powi(2) + gain
-    "{n},{q},{eta.to_fixed(3)}\n"
-  })
-
-  "n,q,eta\n" + rows.join("")
-}
-
 // How many points the report calls better, worse, indistinguishable and not comparable.
 fn printed_counts(printed: Str) -> List<Int> {
   section = printed.cut_text("Later points:").1 else panic("every report has the counts")
@@ -318,16 +318,12 @@ fn printed_counts(printed: Str) -> List<Int> {
 
 test "an unchanged turbine isn't better inside four earlier points" with scenarios {
   with_tool(() => {
+    corners = [(80.0, 180.0), (120.0, 180.0), (80.0, 220.0), (120.0, 220.0)]
+    later = [(100.0, 200.0), (95.0, 195.0), (105.0, 195.0), (100.0, 207.0), (80.0, 180.0)]
     printed = Inputs {
       formulas: uncalibrated_formulas,
-      before: on_hill([(80.0, 180.0), (120.0, 180.0), (80.0, 220.0), (120.0, 220.0)]),
-      after: on_hill([
-        (100.0, 200.0),
-        (95.0, 195.0),
-        (105.0, 195.0),
-        (100.0, 207.0),
-        (80.0, 180.0),
-      ]),
+      before: measured(corners, lab.steep_hill),
+      after: measured(later, lab.steep_hill),
     }.run().stdout
 
     expect printed_counts(printed) == [0, 0, 1, 4]
@@ -350,8 +346,8 @@ test "an unchanged turbine isn't better just beside one curved sweep" with scena
     later = curved_sweep(List.filled_by(10, i => 82.0 + 4.0 * F64(i)), more_flow: 1.0)
     printed = Inputs {
       formulas: uncalibrated_formulas,
-      before: on_hill(curved_sweep(sweep_speeds)),
-      after: on_hill(later),
+      before: measured(curved_sweep(sweep_speeds), lab.steep_hill),
+      after: measured(later, lab.steep_hill),
     }.run().stdout
 
     expect printed_counts(printed) == [0, 0, 0, 10]
@@ -368,8 +364,8 @@ test "a gain is found at the points of one curved sweep" with scenarios {
     sweep = curved_sweep(sweep_speeds)
     printed = Inputs {
       formulas: uncalibrated_formulas,
-      before: on_hill(sweep),
-      after: on_hill(sweep, gain: 0.3),
+      before: measured(sweep, lab.steep_hill),
+      after: measured(sweep, lab.steep_hill, gain: 0.3),
     }.run().stdout
 
     expect printed_counts(printed) == [13, 0, 0, 0]
@@ -378,22 +374,18 @@ test "a gain is found at the points of one curved sweep" with scenarios {
   })
 }
 
-// The whole speeds and flows from 1 to 5, each with its efficiency on a plane.
-const plane_points: List<(Int, Int, F64)> = List.filled_by(25, i => {
-  (n, q) = (i % 5 + 1, i / 5 + 1)
-  (n, q, 88.0 + 0.2 * F64(n) + 0.1 * F64(q))
-})
+// The whole speeds and flows from 1 to 5.
+const plane_places: List<(F64, F64)> =
+  lab.grid(lab.steps(1.0, 5.0, 5), lab.steps(1.0, 5.0, 5), swept: :speed)
 
-fn on_plane() -> Text {
-  "n,q,eta\n" + plane_points.map(((n, q, eta)) => "{n},{q},{eta.to_fixed(3)}\n").join("")
-}
+fn plane(n: F64, q: F64) -> F64 { 88.0 + 0.2 * n + 0.1 * q }
 
 // Starts with the times and efficiencies of the middle point's repeats. The plane's other points
 // follow at even times, and are 0.5 higher.
 fn after_repeats(repeats: [(Int, F64)], first_time: Int, interval: Int) -> Text {
   var rows: List<Text> = repeats.map(((time, eta)) => "{time},3,3,{eta.to_fixed(3)},BEP")
-  for i, (n, q, eta) in plane_points.filter(((n, q, _)) => (n, q) != (3, 3)) {
-    rows.push("{first_time + i * interval},{n},{q},{(eta + 0.5).to_fixed(3)},")
+  for i, (n, q) in plane_places.filter(place => place != (3.0, 3.0)) {
+    rows.push("{first_time + i * interval},{n},{q},{(plane(n, q) + 0.5).to_fixed(3)},")
   }
 
   "id,time,n,q,eta,reference\n" + List.filled_by(rows.size, i => "A{i + 1},{rows[i]}\n").join("")
@@ -429,8 +421,13 @@ test "two reference readings in a row give no drift, and don't hide a gain" with
       Caution: the after campaign has no calibration uncertainty, so ± may be too small.
 
       """
-    expect Inputs { formulas: uncalibrated_formulas, before: on_plane(), after: later }.run()
-      == CommandResult { stdout: expected }
+    inputs = Inputs {
+      formulas: uncalibrated_formulas,
+      before: measured(plane_places, plane),
+      after: later,
+    }
+
+    expect inputs.run() == CommandResult { stdout: expected }
   })
 }
 
@@ -464,28 +461,35 @@ test "repeats at the same time still show how much readings scatter" with scenar
       Caution: the after campaign has no calibration uncertainty, so ± may be too small.
 
       """
-    expect Inputs { formulas: uncalibrated_formulas, before: on_plane(), after: later }.run()
-      == CommandResult { stdout: expected }
+    inputs = Inputs {
+      formulas: uncalibrated_formulas,
+      before: measured(plane_places, plane),
+      after: later,
+    }
+
+    expect inputs.run() == CommandResult { stdout: expected }
   })
 }
 
 test "a column called pi isn't read as the constant" with scenarios {
   with_tool(() => {
     files = [3.0, 3.1].map(input => {
-      rows =
-        plane_points.map(((n, q, eta)) => "{n},{q},{input},{(input * eta / 100.0).to_fixed(4)}\n")
+      rows = plane_places.map(
+        ((n, q)) => "{n},{q},{input},{(input * plane(n, q) / 100.0).to_fixed(4)}\n"
+      )
       "n,q,pi,power\n" + rows.join("")
     })
 
-    expect Inputs {
+    inputs = Inputs {
       formulas: uncalibrated_formulas.replace("eta", "100 * power / pi"),
       before: files[0],
       after: files[1],
-    }.run()
-      == CommandResult {
-        exit_code: 1,
-        stderr: "hilldiff: before.csv: the formulas use the constant pi, so no column may be called pi\n",
-      }
+    }
+
+    expect inputs.run() == CommandResult {
+      exit_code: 1,
+      stderr: "hilldiff: before.csv: the formulas use the constant pi, so no column may be called pi\n",
+    }
   })
 }
 
@@ -524,39 +528,33 @@ test "lines of spaces are skipped, and repeats a tenth of the campaign apart giv
       Caution: the after campaign has no calibration uncertainty, so ± may be too small.
 
       """
-    expect Inputs {
+    inputs = Inputs {
       formulas: uncalibrated_formulas,
-      before: on_plane(),
+      before: measured(plane_places, plane),
       after: later.replace("A5,", "   \nA5,") + " \t \n",
-    }.run() == CommandResult { stdout: expected }
+    }
+
+    expect inputs.run() == CommandResult { stdout: expected }
   })
 }
 
 test "a name for the later campaign is refused if only the first one's formulas use it"
     with scenarios {
   with_tool(() => {
-    scaled = on_plane().replace("\n", ",1\n").replace("eta,1", "eta,scale")
+    scaled = measured(plane_places, plane).replace("\n", ",1\n").replace("eta,1", "eta,scale")
     definitions = "after.scale = 1.01\nbefore.efficiency = eta * scale\nafter.efficiency = eta"
-    expect Inputs {
+    inputs = Inputs {
       formulas: uncalibrated_formulas.replace("efficiency = eta", definitions),
       before: scaled,
       after: scaled,
-    }.run()
-      == CommandResult {
-        exit_code: 1,
-        stderr: "hilldiff: formulas:3: no later formula uses scale\n",
-      }
+    }
+
+    expect inputs.run() == CommandResult {
+      exit_code: 1,
+      stderr: "hilldiff: formulas:3: no later formula uses scale\n",
+    }
   })
 }
-
-// A sweep of the speeds at each flow.
-fn sweeps(speeds: [Int], flows: [Int]) -> List<(F64, F64)> {
-  flows.flat_map(q => speeds.map(n => (F64(n), F64(q))))
-}
-
-const lab_speeds: List<Int> = [80, 90, 100, 110, 120]
-const lab_flows: List<Int> = [160, 180, 200, 220, 240]
-const lab_grid: List<(F64, F64)> = sweeps(lab_speeds, lab_flows)
 
 // `rows` each give a speed, a flow and a weight.
 fn duty_of(rows: Str) -> Text { "speed,flow,weight\n{rows}" }
@@ -565,8 +563,8 @@ test "the duty's cautions count its compared points, whatever their weight" with
   with_tool(() => {
     printed = Inputs {
       formulas: uncalibrated_formulas,
-      before: on_hill(sweeps(lab_speeds, [180, 220])),
-      after: on_hill(curved_sweep(sweep_speeds)),
+      before: measured(lab.grid(lab.coarse_speeds, [180.0, 220.0], swept: :speed), lab.steep_hill),
+      after: measured(curved_sweep(sweep_speeds), lab.steep_hill),
       duty: duty_of("100,200,1\n90,200.4,-0\n100,201,0\n70,203.6,0\n"),
     }.run().stdout
 
@@ -585,14 +583,17 @@ test "the duty's cautions count its compared points, whatever their weight" with
 test "a gap in the later campaign leaves a duty point uncovered, unless --max-gap allows it"
     with scenarios {
   with_tool(() => {
-    later = on_hill(sweeps([80, 82, 84, 86, 114, 116, 118, 120], lab_flows))
+    speeds = [80.0, 82.0, 84.0, 86.0, 114.0, 116.0, 118.0, 120.0]
+    later = measured(lab.grid(speeds, lab.coarse_flows, swept: :speed), lab.steep_hill)
     (options, ending) = each(("", "only before covers it"), ("--max-gap 2", "indistinguishable"))
-    expect Inputs {
+    inputs = Inputs {
       formulas: uncalibrated_formulas,
-      before: on_hill(lab_grid),
+      before: measured(lab.coarse_grid, lab.steep_hill),
       after: later,
       duty: duty_of("100,200,1"),
-    }.run(options).stdout.contains("{ending}\n\nLater points")
+    }
+
+    expect inputs.run(options).stdout.contains("{ending}\n\nLater points")
   })
 }
 
@@ -634,18 +635,24 @@ test "--points never overwrites the duty" with scenarios {
 
 test "an average can be above the offset, and is given even if there's no offset" with scenarios {
   with_tool(() => {
-    raised = on_hill(lab_grid).replace("100,200,93.000", "100,200,93.500")
-    expect Inputs {
+    raised = measured(lab.coarse_grid, lab.steep_hill).replace("100,200,93.000", "100,200,93.500")
+    inputs = Inputs {
       formulas: uncalibrated_formulas,
-      before: on_hill(lab_grid),
+      before: measured(lab.coarse_grid, lab.steep_hill),
       after: raised,
       duty: duty_of("100,200,1"),
-    }.run().stdout.contains("\n  Beyond the offset: +0.500 ± 0.116, above\n\nDuty points: 1\n")
+    }
 
-    around = on_hill(sweeps([60, 75, 125, 140], lab_flows))
+    expect inputs.run().stdout
+      .contains("\n  Beyond the offset: +0.500 ± 0.116, above\n\nDuty points: 1\n")
+
+    around = measured(
+      lab.grid([60.0, 75.0, 125.0, 140.0], lab.coarse_flows, swept: :speed),
+      lab.steep_hill,
+    )
     printed = Inputs {
       formulas: uncalibrated_formulas,
-      before: on_hill(lab_grid),
+      before: measured(lab.coarse_grid, lab.steep_hill),
       after: around,
       duty: duty_of("100,200,1"),
     }.run().stdout
@@ -653,18 +660,6 @@ test "an average can be above the offset, and is given even if there's no offset
     expect printed.contains("Overall offset: unknown") and not printed.contains("Beyond")
     expect printed.contains("\n  Before 93.000, after 93.000\n")
   })
-}
-
-fn measured(places: [(F64, F64)], efficiency: fn(F64, F64) -> F64) -> Text {
-  "n,q,eta\n" + places.map(((n, q)) => "{n},{q},{efficiency(n, q).to_fixed(3)}\n").join("")
-}
-
-fn on_slope(places: [(F64, F64)], gain: F64 = 0.0) -> Text {
-  measured(places, (n, q) => 86.8 + 0.02 * n + 0.01 * q + gain)
-}
-
-fn low_hill(n: F64, q: F64) -> F64 {
-  93.0 - 0.001 * (n - 100.0).powi(2) - 0.0005 * (q - 200.0).powi(2)
 }
 
 test "a uniform gain is the same over the duty" with scenarios {
@@ -705,9 +700,18 @@ test "a uniform gain is the same over the duty" with scenarios {
       Caution: the after campaign repeats no reference point, so its drift is unknown.
 
       """
-    later = on_slope(sweeps([81, 91, 101, 111], [162, 182, 202, 222]), gain: 0.3)
-    expect Inputs { before: on_slope(lab_grid), after: later, duty: three_loads }.run()
-      == CommandResult { stdout: expected }
+    later = measured(
+      lab.grid([81.0, 91.0, 101.0, 111.0], [162.0, 182.0, 202.0, 222.0], swept: :speed),
+      lab.slope,
+      gain: 0.3,
+    )
+    inputs = Inputs {
+      before: measured(lab.coarse_grid, lab.slope),
+      after: later,
+      duty: three_loads,
+    }
+
+    expect inputs.run() == CommandResult { stdout: expected }
   })
 }
 
@@ -754,13 +758,14 @@ test "the plant can lose although the offset is better" with scenarios {
       Caution: the after campaign repeats no reference point, so its drift is unknown.
 
       """
-    later = measured(lab_grid, (n, q) => {
-      low_hill(n, q) + if 90.0 <= n <= 110.0 and q >= 220.0 { -0.6 } else { 0.3 }
+    later = measured(lab.coarse_grid, (n, q) => {
+      lab.low_hill(n, q) + if 90.0 <= n <= 110.0 and q >= 220.0 { -0.6 } else { 0.3 }
     })
 
     seasons = "Weight;Speed;Flow;note\n0,2;100;200;summer\n0,5;100;220;winter\n0,3;110;240;flood\n0;100;260,5;overload\n\n"
-    expect Inputs { before: measured(lab_grid, low_hill), after: later, duty: seasons }.run()
-      == CommandResult { stdout: expected }
+    inputs = Inputs { before: measured(lab.coarse_grid, lab.low_hill), after: later, duty: seasons }
+
+    expect inputs.run() == CommandResult { stdout: expected }
   })
 }
 
@@ -806,9 +811,13 @@ test "there's no average if a small part of the duty isn't covered" with scenari
       Caution: the after campaign repeats no reference point, so its drift is unknown.
 
       """
-    later = on_slope(sweeps([90, 100, 110, 120, 130], lab_flows), gain: 0.3)
+    later = measured(
+      lab.grid([90.0, 100.0, 110.0, 120.0, 130.0], lab.coarse_flows, swept: :speed),
+      lab.slope,
+      gain: 0.3,
+    )
     loads = "id,speed,flow,weight\nbest,100,200,97\nhigh head,81,200,1\nlow head,129,200,1\noverload,100,250,1\n"
-    expect Inputs { before: on_slope(lab_grid), after: later, duty: loads }.run()
+    expect Inputs { before: measured(lab.coarse_grid, lab.slope), after: later, duty: loads }.run()
       == CommandResult { stdout: expected }
   })
 }
@@ -865,15 +874,18 @@ test "many hours beside two operating points count as two measurements" with sce
 
       """
     var hours = "id,speed,flow,weight\n"
-    for i, (n, q) in sweeps([99, 100, 100, 101], [180, 182, 218, 220]) {
+    places = lab.grid([99.0, 100.0, 100.0, 101.0], [180.0, 182.0, 218.0, 220.0], swept: :speed)
+    for i, (n, q) in places {
       hours += "H{i + 1},{n},{q},{if q == 220.0 { 2 } else { 1 }}\n"
     }
 
-    expect Inputs {
-      before: on_slope(lab_grid),
-      after: on_slope(lab_grid, gain: 0.15),
+    inputs = Inputs {
+      before: measured(lab.coarse_grid, lab.slope),
+      after: measured(lab.coarse_grid, lab.slope, gain: 0.15),
       duty: hours,
-    }.run() == CommandResult { stdout: expected }
+    }
+
+    expect inputs.run() == CommandResult { stdout: expected }
   })
 }
 
@@ -1020,12 +1032,14 @@ test "a thin later campaign only covers its own points" with scenarios {
       """
     later = "n,q,eta\n90,180,93\n110,180,93\n100,220,93.8\n"
     loads = "id,speed,flow,weight\nmeasured,100,220,1\nbetween,100,200,0\n"
-    expect Inputs {
+    inputs = Inputs {
       formulas: uncalibrated_formulas,
-      before: measured(lab_grid, low_hill),
+      before: measured(lab.coarse_grid, lab.low_hill),
       after: later,
       duty: loads,
-    }.run() == CommandResult { stdout: expected }
+    }
+
+    expect inputs.run() == CommandResult { stdout: expected }
   })
 }
 
@@ -1208,10 +1222,9 @@ test "a skipped reference reading has no part in the drift" with scenarios {
       Caution: the after campaign repeats no reference point, so its drift is unknown.
 
       """
-    expect Inputs { before: first, after: gained_after }.run().stdout
-      .contains("Overall offset: -0.199 ± 0.788")
-    expect Inputs { before: first, after: gained_after }.run("--skip-before R4")
-      == CommandResult { stdout: expected }
+    inputs = Inputs { before: first, after: gained_after }
+    expect inputs.run().stdout.contains("Overall offset: -0.199 ± 0.788")
+    expect inputs.run("--skip-before R4") == CommandResult { stdout: expected }
   })
 }
 
@@ -1327,9 +1340,8 @@ test "a skipped sweep no longer covers the duty" with scenarios {
       Caution: the after campaign repeats no reference point, so its drift is unknown.
 
       """
-    expect Inputs { before: first, after: gained_after, duty: loads }.run(
-      "--skip-before 'top,line 8'"
-    ) == CommandResult { stdout: expected }
+    inputs = Inputs { before: first, after: gained_after, duty: loads }
+    expect inputs.run("--skip-before 'top,line 8'") == CommandResult { stdout: expected }
   })
 }
 
@@ -1368,9 +1380,8 @@ test "skipping a reference reading can leave the others too close in time" with 
       == CommandResult { stdout: expected }
 
     // Nor is it refused for being too far from its reference point.
-    expect Inputs { before: first.replace("R3,104", "R3,140"), after: gained_after }.run(
-      "--skip-before R3"
-    ) == CommandResult { stdout: expected }
+    moved = Inputs { before: first.replace("R3,104", "R3,140"), after: gained_after }
+    expect moved.run("--skip-before R3") == CommandResult { stdout: expected }
   })
 }
 
@@ -1396,10 +1407,10 @@ test "a bad name, a bad skipped row and skipping everything are refused" with sc
 test "every skipped row is listed, on one line" with scenarios {
   with_tool(() => {
     first = spoiled_before + "x,1,1,1\n".repeat(20) + "\"y\nz\",1,1,1\n"
-    expect Inputs { before: first, after: gained_after }.run("--skip-before 'line 47,x'").stdout
-      .starts_with(
-        "Before: 25 readings\n  Skipped: {"x, ".repeat(20)}y\u{fffd}z\nAfter: 16 readings\n"
-      )
+    inputs = Inputs { before: first, after: gained_after }
+    expect inputs.run("--skip-before 'line 47,x'").stdout.starts_with(
+      "Before: 25 readings\n  Skipped: {"x, ".repeat(20)}y\u{fffd}z\nAfter: 16 readings\n"
+    )
   })
 }
 
@@ -1424,18 +1435,18 @@ test "a skipped later reading is listed, and counted as not comparable" with sce
 
 test "a name only applies to its own campaign" with scenarios {
   with_tool(() => {
-    expect Inputs { before: spoiled_before, after: gained_after }.run("--skip-after B13")
-      == CommandResult {
-        exit_code: 1,
-        stderr: "hilldiff: after.csv: can't skip \"B13\", which matches no row\n",
-      }
+    inputs = Inputs { before: spoiled_before, after: gained_after }
+    expect inputs.run("--skip-after B13") == CommandResult {
+      exit_code: 1,
+      stderr: "hilldiff: after.csv: can't skip \"B13\", which matches no row\n",
+    }
 
-    expect Inputs { before: spoiled_before, after: "id,n,q,eta\nA1,100,200,93\n" }.run(
-      "--skip-after A1"
-    ) == CommandResult { exit_code: 1, stderr: "hilldiff: after.csv: can't skip every reading\n" }
+    single = Inputs { before: spoiled_before, after: "id,n,q,eta\nA1,100,200,93\n" }
+    expect single.run("--skip-after A1")
+      == CommandResult { exit_code: 1, stderr: "hilldiff: after.csv: can't skip every reading\n" }
 
     options = "--skip-after 'line 3' --skip-before 'line 14' --skip-after A1"
-    expect Inputs { before: spoiled_before, after: gained_after }.run(options).stdout
+    expect inputs.run(options).stdout
       .starts_with("Before: 24 readings\n  Skipped: B13\nAfter: 14 readings\n  Skipped: A1, A2\n")
   })
 }
@@ -1457,8 +1468,8 @@ type Strays = List<Stray> where 1 <= it.size <= 4
 fn with_and_without(strays: [Stray], gain: F64) -> (Text, Text) {
   center = (100.0, 200.0)
   var rows = List<Text>()
-  for time, (n, q) in [center] + lab_grid + [center] {
-    eta = low_hill(n, q) + 0.01 * F64(time) + gain * if n > 115.0 { 3.0 } else { 1.0 }
+  for time, (n, q) in [center] + lab.coarse_grid + [center] {
+    eta = lab.low_hill(n, q) + 0.01 * F64(time) + gain * if n > 115.0 { 3.0 } else { 1.0 }
     rows.push(",{time},{n},{q},{eta},0.1,{if (n, q) == center { "R" } else { "" }}")
   }
 
@@ -1497,9 +1508,8 @@ test "whatever the skipped rows measured, the results are those of files without
     expect clean.contains("Regions of local change: 1") and clean.contains("Beyond the offset")
 
     options = "--skip-before bad --skip-after bad --points out"
-    printed = Inputs { formulas: lines, before: first, after: second, duty: three_loads }.run(
-      options
-    ).stdout
+    inputs = Inputs { formulas: lines, before: first, after: second, duty: three_loads }
+    printed = inputs.run(options).stdout
     expect results_in(printed) == results_in(clean)
     expect printed.lines().filter(line => not line.starts_with("  Skipped: bad"))[..4]
       == clean.lines()[..4]
@@ -1518,10 +1528,6 @@ test "whatever the skipped rows measured, the results are those of files without
   })
 }
 
-fn finely_measured(places: [(F64, F64)], efficiency: fn(F64, F64) -> F64) -> Text {
-  "n,q,eta\n" + places.map(((n, q)) => "{n},{q},{efficiency(n, q).to_fixed(4)}\n").join("")
-}
-
 // The offset's difference, its ± and the words after them.
 fn printed_offset(printed: Str) -> (F64, F64, Text) {
   rest = printed.cut_text("Overall offset: ").1 else panic("every report has the offset")
@@ -1537,8 +1543,8 @@ fn beside_coarse_sweeps(gain: fn(F64) -> F64) -> Text {
   later = lab.grid([90.0, 100.0, 110.0], [170.0, 180.0, 190.0])
     + lab.grid([90.0, 95.0, 100.0, 115.0, 120.0], [200.0])
   Inputs {
-    before: finely_measured(lab.grid(lab.speeds, [160.0, 200.0, 240.0]), lab.skewed_hill),
-    after: finely_measured(later, (n, q) => lab.skewed_hill(n, q) + gain(n)),
+    before: measured(lab.grid(lab.speeds, [160.0, 200.0, 240.0]), lab.skewed_hill, digits: 4),
+    after: measured(later, (n, q) => lab.skewed_hill(n, q) + gain(n), digits: 4),
   }.run().stdout
 }
 
@@ -1566,8 +1572,8 @@ test "an unchanged turbine isn't better inside three sweeps in a U, in any order
     later = lab.grid(lab.speeds[2..7], lab.flows[2..7])
     for _ in 0..5 {
       printed = Inputs {
-        before: finely_measured(earlier, lab.skewed_hill),
-        after: finely_measured(later, lab.skewed_hill),
+        before: measured(earlier, lab.skewed_hill, digits: 4),
+        after: measured(later, lab.skewed_hill, digits: 4),
       }.run().stdout
 
       expect printed_counts(printed) == [0, 0, 25, 0] and printed.contains(no_region)
@@ -1588,7 +1594,7 @@ test "three points that are each measured three times are thin, with or without 
 
     printed = Inputs {
       before: "n,q,eta,reference\n" + rows.join(""),
-      after: finely_measured(lab.grid([100.0], lab.steps(165.0, 235.0, 15)), lab.dipped_hill),
+      after: measured(lab.grid([100.0], lab.steps(165.0, 235.0, 15)), lab.dipped_hill, digits: 4),
     }.run().stdout
 
     expect printed_counts(printed) == [0, 0, 0, 15] and printed.contains(no_region)
@@ -1627,8 +1633,12 @@ fn as_campaign(rows: Str) -> Text { "n,q,eta\n" + rows.words().list().join("\n")
 
 test "two sweeps that wobble are too sparse, whether they cross or not" with scenarios {
   with_tool(() => {
-    (earlier, later, formula_text) = each(
-      (crossing_sweeps, sweeps([92, 96, 104, 108], [184, 192, 208, 216]), calibrated_formulas),
+    (earlier, later, formulas) = each(
+      (
+        crossing_sweeps,
+        lab.grid([92.0, 96.0, 104.0, 108.0], [184.0, 192.0, 208.0, 216.0], swept: :speed),
+        calibrated_formulas,
+      ),
       (
         parallel_sweeps,
         lab.grid([97.5, 100.0, 102.5], lab.steps(165.0, 235.0, 8)),
@@ -1636,9 +1646,9 @@ test "two sweeps that wobble are too sparse, whether they cross or not" with sce
       ),
     )
     printed = Inputs {
-      formulas: formula_text,
+      formulas,
       before: as_campaign(earlier),
-      after: finely_measured(later, lab.round_hill),
+      after: measured(later, lab.round_hill, digits: 4),
     }.run().stdout
 
     expect printed_counts(printed) == [0, 0, later.size, 0] and printed.contains(no_region)
@@ -1651,10 +1661,10 @@ test "two sweeps that wobble are too sparse, whether they cross or not" with sce
 
 test "three sweeps that wobble show a gain" with scenarios {
   with_tool(() => {
-    later = sweeps([93, 97, 103, 107], [175, 195, 205, 225])
+    later = lab.grid([93.0, 97.0, 103.0, 107.0], [175.0, 195.0, 205.0, 225.0], swept: :speed)
     printed = Inputs {
       before: as_campaign(three_sweeps),
-      after: finely_measured(later, (n, q) => lab.round_hill(n, q) + 0.5),
+      after: measured(later, lab.round_hill, gain: 0.5, digits: 4),
     }.run().stdout
 
     expect printed_counts(printed) == [16, 0, 0, 0] and printed.contains(no_region)
@@ -1715,11 +1725,13 @@ test "reading each later point twice doesn't shrink the offset" with scenarios {
       ((n, q)) => [0.35, 0.45].map(gain => "{n},{q},{(lab.round_hill(n, q) + gain).to_fixed(2)}\n")
     )
     duty_rows = lab.grid(lab.speeds[3..6], lab.flows[3..6]).map(((n, q)) => "{n},{q},1\n")
-    expect Inputs {
+    inputs = Inputs {
       formulas: uncalibrated_formulas,
       before: measured(places, lab.round_hill),
       after: "n,q,eta\n" + rows.join(""),
       duty: duty_of(duty_rows.join("")),
-    }.run() == CommandResult { stdout: expected }
+    }
+
+    expect inputs.run() == CommandResult { stdout: expected }
   })
 }

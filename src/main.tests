@@ -4,16 +4,21 @@ import random
 import server/scenarios { CommandResult, check_all_or_nothing, read_file, run_command, write_file }
 import ./lab
 
-fn with_tool(scene: fn()) { scenarios.run(main, autostart: false, scene) }
+pub fn with_tool(scene: fn()) { scenarios.run(main, autostart: false, scene) }
 
-const uncalibrated_formulas = "speed = n\nflow = q\nefficiency = eta\nuncertainty = 0.08\n"
+pub const uncalibrated_formulas = "speed = n\nflow = q\nefficiency = eta\nuncertainty = 0.08\n"
 const calibrated_formulas = uncalibrated_formulas + "calibration = 0.12\n"
 
 // What one run's input files hold.
-data Inputs { formulas: Text = calibrated_formulas, before: Text, after: Text, duty: Text? = none }
+pub data Inputs {
+  formulas: Text = calibrated_formulas,
+  before: Text,
+  after: Text,
+  duty: Text? = none,
+}
 
 // Writes the files, and returns the arguments that name them.
-fn Inputs.write(self) -> Text {
+pub fn Inputs.write(self) -> Text {
   write_file("formulas", @formulas)
   write_file("before.csv", @before)
   write_file("after.csv", @after)
@@ -22,10 +27,10 @@ fn Inputs.write(self) -> Text {
   "formulas before.csv after.csv --duty duty.csv"
 }
 
-fn Inputs.run(self, options: Str = "") -> CommandResult { run_command("{@write()} {options}") }
+pub fn Inputs.run(self, options: Str = "") -> CommandResult { run_command("{@write()} {options}") }
 
 // A campaign's file, with a reading at each speed and flow.
-fn measured(
+pub fn measured(
   places: [(F64, F64)],
   hill: fn(F64, F64) -> F64,
   gain: F64 = 0.0,
@@ -69,9 +74,9 @@ const small_after = """
   r2,10,2,2,84.6,R
   """
 
-const small = Inputs { formulas: small_formulas, before: small_before, after: small_after }
+pub const small = Inputs { formulas: small_formulas, before: small_before, after: small_after }
 
-const small_report = """
+pub const small_report = """
   Before: 10 readings, corrected for a drift of 0.000 ± 0.141 from 2 reference readings
   After: 11 readings, corrected for a drift of +0.100 ± 0.141 from 2 reference readings
   Measured region: 8 triangles within speed 0.10000 to 0.30000 and flow 1.0000 to 3.0000
@@ -276,7 +281,7 @@ test "a damaged file gives a report or one message" (input: Input, position: u16
   })
 }
 
-table Extreme     | text: Str {
+pub table Extreme | text: Str {
   zero            | "0"
   tiny            | "5e-324"
   small           | "1e-200"
@@ -311,7 +316,7 @@ test "extreme numbers give a finite report" (first: Extremes, second: Extremes, 
 }
 
 // How many points the report calls better, worse, indistinguishable and not comparable.
-fn printed_counts(printed: Str) -> List<Int> {
+pub fn printed_counts(printed: Str) -> List<Int> {
   section = printed.cut_text("Later points:").1 else panic("every report has the counts")
   section.lines()[1..5].filter_map(line => line.words().last()?.to_int())
 }
@@ -335,11 +340,11 @@ test "an unchanged turbine isn't better inside four earlier points" with scenari
 }
 
 // Flow varies by 2% along this sweep.
-fn curved_sweep(speeds: [F64], more_flow: F64 = 0.0) -> List<(F64, F64)> {
+pub fn curved_sweep(speeds: [F64], more_flow: F64 = 0.0) -> List<(F64, F64)> {
   speeds.map(n => (n, (200.0 + 0.004 * (n - 100.0).powi(2) + more_flow).round_to(2)))
 }
 
-const sweep_speeds: List<F64> = List.filled_by(13, i => 70.0 + 5.0 * F64(i))
+pub const sweep_speeds: List<F64> = List.filled_by(13, i => 70.0 + 5.0 * F64(i))
 
 test "an unchanged turbine isn't better just beside one curved sweep" with scenarios {
   with_tool(() => {
@@ -557,56 +562,7 @@ test "a name for the later campaign is refused if only the first one's formulas 
 }
 
 // `rows` each give a speed, a flow and a weight.
-fn duty_of(rows: Str) -> Text { "speed,flow,weight\n{rows}" }
-
-test "the duty's cautions count its compared points, whatever their weight" with scenarios {
-  with_tool(() => {
-    printed = Inputs {
-      formulas: uncalibrated_formulas,
-      before: measured(lab.grid(lab.coarse_speeds, [180.0, 220.0], swept: :speed), lab.steep_hill),
-      after: measured(curved_sweep(sweep_speeds), lab.steep_hill),
-      duty: duty_of("100,200,1\n90,200.4,-0\n100,201,0\n70,203.6,0\n"),
-    }.run().stdout
-
-    expected = """
-        line 5  70.000  203.60    0.0%          91.148                  not comparable: only after covers it
-      Caution: the before campaign is too sparse to show the hill's curvature at 2 duty points.
-      Caution: the after campaign is too sparse to show the hill's curvature at 2 duty points.
-      Caution: the after campaign has all its points along one curve, so nothing between them is compared.
-
-      Later points: 13
-      """
-    expect printed.contains(expected) and not printed.contains("-0.0%")
-  })
-}
-
-test "a gap in the later campaign leaves a duty point uncovered, unless --max-gap allows it"
-    with scenarios {
-  with_tool(() => {
-    speeds = [80.0, 82.0, 84.0, 86.0, 114.0, 116.0, 118.0, 120.0]
-    later = measured(lab.grid(speeds, lab.coarse_flows, swept: :speed), lab.steep_hill)
-    (options, ending) = each(("", "only before covers it"), ("--max-gap 2", "indistinguishable"))
-    inputs = Inputs {
-      formulas: uncalibrated_formulas,
-      before: measured(lab.coarse_grid, lab.steep_hill),
-      after: later,
-      duty: duty_of("100,200,1"),
-    }
-
-    expect inputs.run(options).stdout.contains("{ending}\n\nLater points")
-  })
-}
-
-test "--duty changes neither the rest of the report nor --points" with scenarios {
-  with_tool(() => {
-    printed = Inputs { ..small, duty: duty_of("0.2,2,1\n") }.run("--points with").stdout
-    expect small.run("--points without").exit_code == 0
-    expect read_file("with") == read_file("without")
-
-    (opening, some(closing)) = small_report.cut_text("Later points") else panic("it has the counts")
-    expect printed.starts_with(opening) and printed.ends_with("\n\nLater points{closing}")
-  })
-}
+pub fn duty_of(rows: Str) -> Text { "speed,flow,weight\n{rows}" }
 
 test "a bad duty file is refused, and nothing is written" with scenarios {
   with_tool(() => {
@@ -622,7 +578,7 @@ test "a bad duty file is refused, and nothing is written" with scenarios {
   })
 }
 
-const three_loads =
+pub const three_loads =
   "id,speed,flow,weight\npart,100.5,181,1000\nbest,100.5,201,3000\nfull,100.5,221,4000\n"
 
 test "--points never overwrites the duty" with scenarios {
@@ -630,416 +586,6 @@ test "--points never overwrites the duty" with scenarios {
     expect Inputs { ..small, duty: three_loads }.run("--points ./duty.csv")
       == CommandResult { exit_code: 2, stderr: "hilldiff: --points would overwrite an input\n" }
     expect read_file("duty.csv") == three_loads
-  })
-}
-
-test "an average can be above the offset, and is given even if there's no offset" with scenarios {
-  with_tool(() => {
-    raised = measured(lab.coarse_grid, lab.steep_hill).replace("100,200,93.000", "100,200,93.500")
-    inputs = Inputs {
-      formulas: uncalibrated_formulas,
-      before: measured(lab.coarse_grid, lab.steep_hill),
-      after: raised,
-      duty: duty_of("100,200,1"),
-    }
-
-    expect inputs.run().stdout
-      .contains("\n  Beyond the offset: +0.500 ± 0.116, above\n\nDuty points: 1\n")
-
-    around = measured(
-      lab.grid([60.0, 75.0, 125.0, 140.0], lab.coarse_flows, swept: :speed),
-      lab.steep_hill,
-    )
-    printed = Inputs {
-      formulas: uncalibrated_formulas,
-      before: measured(lab.coarse_grid, lab.steep_hill),
-      after: around,
-      duty: duty_of("100,200,1"),
-    }.run().stdout
-
-    expect printed.contains("Overall offset: unknown") and not printed.contains("Beyond")
-    expect printed.contains("\n  Before 93.000, after 93.000\n")
-  })
-}
-
-test "a uniform gain is the same over the duty" with scenarios {
-  with_tool(() => {
-    expected = """
-      Before: 25 readings
-      After: 16 readings
-      Measured region: 32 triangles within speed 80.000 to 120.00 and flow 160.00 to 240.00
-
-      Differences are after minus before, in percentage points, with ± at 95%.
-
-      Overall offset: +0.300 ± 0.172, better
-        Shared by 16 of 16 operating points
-        Uncertainty: measurement 0.028, drift 0.000, interpolation 0.000, calibration 0.170
-
-      Weighted average efficiency: +0.300 ± 0.184, better
-        Before 90.895, after 91.195
-        Uncertainty: measurement 0.072, drift 0.000, interpolation 0.000, calibration 0.170
-        Beyond the offset: 0.000 ± 0.077, indistinguishable
-
-      Duty points: 3
-        point   speed    flow  weight  before   after      difference  verdict
-        part   100.50  181.00   12.5%  90.620  90.920  +0.300 ± 0.204  better
-        best   100.50  201.00   37.5%  90.820  91.120  +0.300 ± 0.204  better
-        full   100.50  221.00   50.0%  91.020  91.320  +0.300 ± 0.204  better
-
-      Later points: 16
-        better             16
-        worse               0
-        indistinguishable   0
-        not comparable      0
-
-      Regions of local change: none
-
-      Worth measuring again: none
-
-      Caution: the before campaign repeats no reference point, so its drift is unknown.
-      Caution: the after campaign repeats no reference point, so its drift is unknown.
-
-      """
-    later = measured(
-      lab.grid([81.0, 91.0, 101.0, 111.0], [162.0, 182.0, 202.0, 222.0], swept: :speed),
-      lab.slope,
-      gain: 0.3,
-    )
-    inputs = Inputs {
-      before: measured(lab.coarse_grid, lab.slope),
-      after: later,
-      duty: three_loads,
-    }
-
-    expect inputs.run() == CommandResult { stdout: expected }
-  })
-}
-
-test "the plant can lose although the offset is better" with scenarios {
-  with_tool(() => {
-    expected = """
-      Before: 25 readings
-      After: 25 readings
-      Measured region: 32 triangles within speed 80.000 to 120.00 and flow 160.00 to 240.00
-
-      Differences are after minus before, in percentage points, with ± at 95%.
-
-      Overall offset: +0.300 ± 0.172, better
-        Shared by 19 of 25 operating points
-        Uncertainty: measurement 0.030, drift 0.000, interpolation 0.000, calibration 0.170
-
-      Weighted average efficiency: -0.420 ± 0.183, worse
-        Before 92.630, after 92.210
-        Uncertainty: measurement 0.070, drift 0.000, interpolation 0.000, calibration 0.170
-        Beyond the offset: -0.720 ± 0.076, below
-
-      Duty points: 4
-        point    speed    flow  weight  before   after      difference  verdict
-        line 2  100.00  200.00   20.0%  93.000  93.300  +0.300 ± 0.204  better
-        line 3  100.00  220.00   50.0%  92.800  92.200  -0.600 ± 0.204  worse
-        line 4  110.00  240.00   30.0%  92.100  91.500  -0.600 ± 0.204  worse
-        line 5  100.00  260.50    0.0%                                  not comparable: neither covers it
-
-      Later points: 25
-        better             19
-        worse               6
-        indistinguishable   0
-        not comparable      0
-
-      Regions of local change: 1
-        1. 6 points below the offset, by -0.900 on average and -0.900 ± 0.117 at the peak
-           Speed 90.000 to 110.00, flow 220.00 to 240.00
-           With the offset included: 6 worse
-           Points: line 18, line 19, line 20, line 23, line 24, line 25
-
-      Worth measuring again: none
-
-      Caution: the before campaign repeats no reference point, so its drift is unknown.
-      Caution: the after campaign repeats no reference point, so its drift is unknown.
-
-      """
-    later = measured(lab.coarse_grid, (n, q) => {
-      lab.low_hill(n, q) + if 90.0 <= n <= 110.0 and q >= 220.0 { -0.6 } else { 0.3 }
-    })
-
-    seasons = "Weight;Speed;Flow;note\n0,2;100;200;summer\n0,5;100;220;winter\n0,3;110;240;flood\n0;100;260,5;overload\n\n"
-    inputs = Inputs { before: measured(lab.coarse_grid, lab.low_hill), after: later, duty: seasons }
-
-    expect inputs.run() == CommandResult { stdout: expected }
-  })
-}
-
-test "there's no average if a small part of the duty isn't covered" with scenarios {
-  with_tool(() => {
-    expected = """
-      Before: 25 readings
-      After: 25 readings
-      Measured region: 32 triangles within speed 80.000 to 120.00 and flow 160.00 to 240.00
-
-      Differences are after minus before, in percentage points, with ± at 95%.
-
-      Overall offset: +0.300 ± 0.172, better
-        Shared by 20 of 20 operating points
-        Uncertainty: measurement 0.025, drift 0.000, interpolation 0.000, calibration 0.170
-
-      Weighted average efficiency: unknown, since part of the duty is not comparable
-
-      Duty points: 4
-        point       speed    flow  weight  before   after      difference  verdict
-        best       100.00  200.00   97.0%  90.800  91.100  +0.300 ± 0.204  better
-        high head  81.000  200.00    1.0%  90.420                          not comparable: only before covers it
-        low head   129.00  200.00    1.0%          91.680                  not comparable: only after covers it
-        overload   100.00  250.00    1.0%                                  not comparable: neither covers it
-
-      Later points: 25
-        better             20
-        worse               0
-        indistinguishable   0
-        not comparable      5
-
-      Regions of local change: none
-
-      Worth measuring again: 5
-        point     speed    flow  difference  why
-        line 6   130.00  160.00              outside the measured region: move inside it
-        line 11  130.00  180.00              outside the measured region: move inside it
-        line 16  130.00  200.00              outside the measured region: move inside it
-        line 21  130.00  220.00              outside the measured region: move inside it
-        line 26  130.00  240.00              outside the measured region: move inside it
-
-      Caution: the before campaign repeats no reference point, so its drift is unknown.
-      Caution: the after campaign repeats no reference point, so its drift is unknown.
-
-      """
-    later = measured(
-      lab.grid([90.0, 100.0, 110.0, 120.0, 130.0], lab.coarse_flows, swept: :speed),
-      lab.slope,
-      gain: 0.3,
-    )
-    loads = "id,speed,flow,weight\nbest,100,200,97\nhigh head,81,200,1\nlow head,129,200,1\noverload,100,250,1\n"
-    expect Inputs { before: measured(lab.coarse_grid, lab.slope), after: later, duty: loads }.run()
-      == CommandResult { stdout: expected }
-  })
-}
-
-test "many hours beside two operating points count as two measurements" with scenarios {
-  with_tool(() => {
-    expected = """
-      Before: 25 readings
-      After: 25 readings
-      Measured region: 32 triangles within speed 80.000 to 120.00 and flow 160.00 to 240.00
-
-      Differences are after minus before, in percentage points, with ± at 95%.
-
-      Overall offset: +0.150 ± 0.171, indistinguishable
-        Shared by 25 of 25 operating points
-        Uncertainty: measurement 0.023, drift 0.000, interpolation 0.000, calibration 0.170
-
-      Weighted average efficiency: +0.150 ± 0.188, indistinguishable
-        Before 90.840, after 90.990
-        Uncertainty: measurement 0.082, drift 0.000, interpolation 0.000, calibration 0.170
-        Beyond the offset: 0.000 ± 0.085, indistinguishable
-
-      Duty points: 16
-        point   speed    flow  weight  before   after      difference  verdict
-        H1     99.000  180.00    5.0%  90.580  90.730  +0.150 ± 0.204  indistinguishable
-        H2     100.00  180.00    5.0%  90.600  90.750  +0.150 ± 0.204  indistinguishable
-        H3     100.00  180.00    5.0%  90.600  90.750  +0.150 ± 0.204  indistinguishable
-        H4     101.00  180.00    5.0%  90.620  90.770  +0.150 ± 0.204  indistinguishable
-        H5     99.000  182.00    5.0%  90.600  90.750  +0.150 ± 0.204  indistinguishable
-        H6     100.00  182.00    5.0%  90.620  90.770  +0.150 ± 0.204  indistinguishable
-        H7     100.00  182.00    5.0%  90.620  90.770  +0.150 ± 0.204  indistinguishable
-        H8     101.00  182.00    5.0%  90.640  90.790  +0.150 ± 0.204  indistinguishable
-        H9     99.000  218.00    5.0%  90.960  91.110  +0.150 ± 0.204  indistinguishable
-        H10    100.00  218.00    5.0%  90.980  91.130  +0.150 ± 0.204  indistinguishable
-        H11    100.00  218.00    5.0%  90.980  91.130  +0.150 ± 0.204  indistinguishable
-        H12    101.00  218.00    5.0%  91.000  91.150  +0.150 ± 0.204  indistinguishable
-        H13    99.000  220.00   10.0%  90.980  91.130  +0.150 ± 0.204  indistinguishable
-        H14    100.00  220.00   10.0%  91.000  91.150  +0.150 ± 0.204  indistinguishable
-        H15    100.00  220.00   10.0%  91.000  91.150  +0.150 ± 0.204  indistinguishable
-        H16    101.00  220.00   10.0%  91.020  91.170  +0.150 ± 0.204  indistinguishable
-
-      Later points: 25
-        better              0
-        worse               0
-        indistinguishable  25
-        not comparable      0
-
-      Regions of local change: none
-
-      Worth measuring again: none
-
-      Caution: the before campaign repeats no reference point, so its drift is unknown.
-      Caution: the after campaign repeats no reference point, so its drift is unknown.
-
-      """
-    var hours = "id,speed,flow,weight\n"
-    places = lab.grid([99.0, 100.0, 100.0, 101.0], [180.0, 182.0, 218.0, 220.0], swept: :speed)
-    for i, (n, q) in places {
-      hours += "H{i + 1},{n},{q},{if q == 220.0 { 2 } else { 1 }}\n"
-    }
-
-    inputs = Inputs {
-      before: measured(lab.coarse_grid, lab.slope),
-      after: measured(lab.coarse_grid, lab.slope, gain: 0.15),
-      duty: hours,
-    }
-
-    expect inputs.run() == CommandResult { stdout: expected }
-  })
-}
-
-const uneven_before = """
-  n,q,eta
-  79.2,157.6,91.668
-  89.7,157.9,92.008
-  98.7,159.4,92.174
-  111.3,161.8,92.143
-  120.8,158.3,91.698
-  80.1,178.7,92.377
-  89,177.6,92.628
-  99.1,182.6,92.848
-  111,181.8,92.713
-  120.9,178.2,92.326
-  79.4,200.8,92.575
-  90.7,202.1,92.911
-  101.1,197.5,92.996
-  110.3,201,92.893
-  120,198.1,92.598
-  79.9,217.5,92.443
-  91.3,222.2,92.678
-  100.1,218.8,92.823
-  111.2,220.4,92.666
-  121.1,222.1,92.311
-  80,239.5,91.82
-  90.3,239.6,92.122
-  99,238.8,92.246
-  110.9,237.3,92.186
-  118.6,240.8,91.822
-  """
-
-const drifting_after = """
-  n,q,eta,reference
-  100,200,93.5,R
-  83.3,170.2,92.759,
-  91.9,169.1,92.921,
-  101.5,168.2,92.938,
-  107.7,168.2,92.862,
-  116.4,168.7,92.65,
-  83.6,191.5,93.086,
-  91.5,190.4,93.254,
-  101.2,187.6,93.276,
-  106.7,188.4,93.224,
-  116.8,190.7,92.993,
-  100,200,93.3,R
-  83.2,209,92.959,
-  91,209.8,93.135,
-  98.6,211.2,93.181,
-  109.2,212.7,93.062,
-  116.7,212.8,92.848,
-  82.6,228.7,92.476,
-  93.4,231.7,92.627,
-  99.7,232.7,92.62,
-  108.4,231.9,92.557,
-  115.4,228.1,92.486,
-  100,200,93.1,R
-  """
-
-test "the duty allows for drift, and for the curve of the hill in both campaigns" with scenarios {
-  with_tool(() => {
-    expected = """
-      Before: 25 readings
-      After: 23 readings, corrected for a drift of -0.400 ± 0.113 from 3 reference readings
-      Measured region: 41 triangles within speed 79.200 to 121.10 and flow 157.60 to 240.80
-
-      Differences are after minus before, in percentage points, with ± at 95%.
-
-      Overall offset: +0.500 ± 0.190, better
-        Shared by 21 of 21 operating points
-        Uncertainty: measurement 0.030, drift 0.053, interpolation 0.060, calibration 0.170
-
-      Weighted average efficiency: +0.500 ± 0.204, better
-        Before 92.853, after 93.353
-        Uncertainty: measurement 0.070, drift 0.064, interpolation 0.061, calibration 0.170
-        Beyond the offset: 0.000 ± 0.141, indistinguishable
-
-      Duty points: 3
-        point   speed    flow  weight  before   after      difference  verdict
-        part   93.000  185.00   20.0%  92.838  93.338  +0.500 ± 0.223  better
-        best   101.00  202.00   50.0%  92.997  93.497  +0.500 ± 0.217  better
-        full   108.00  225.00   30.0%  92.623  93.124  +0.500 ± 0.236  better
-
-      Later points: 23
-        better             23
-        worse               0
-        indistinguishable   0
-        not comparable      0
-
-      Regions of local change: none
-
-      Worth measuring again: none
-
-      Caution: the before campaign repeats no reference point, so its drift is unknown.
-
-      """
-    loads = "id,speed,flow,weight\npart,93,185,20\nbest,101,202,50\nfull,108,225,30\n"
-    expect Inputs { before: uneven_before, after: drifting_after, duty: loads }.run("--max-gap 2")
-      == CommandResult { stdout: expected }
-  })
-}
-
-test "a thin later campaign only covers its own points" with scenarios {
-  with_tool(() => {
-    expected = """
-      Before: 25 readings
-      After: 3 readings
-      Measured region: 32 triangles within speed 80.000 to 120.00 and flow 160.00 to 240.00
-
-      Differences are after minus before, in percentage points, with ± at 95%.
-
-      Overall offset: +0.300 ± 0.092, but too few points share it to call it uniform
-        Shared by 2 of 3 operating points
-        Uncertainty: measurement 0.092, drift 0.000, interpolation 0.000, calibration 0.000
-
-      Weighted average efficiency: +1.000 ± 0.113, better
-        Before 92.800, after 93.800
-        Uncertainty: measurement 0.113, drift 0.000, interpolation 0.000, calibration 0.000
-
-      Duty points: 2
-        point      speed    flow  weight  before   after      difference  verdict
-        measured  100.00  220.00  100.0%  92.800  93.800  +1.000 ± 0.113  better
-        between   100.00  200.00    0.0%  93.000                          not comparable: only before covers it
-      Caution: the after campaign is too sparse to show the hill's curvature at 1 duty point.
-      Caution: the after campaign has fewer than six operating points, so nothing between them is compared.
-
-      Later points: 3
-        better             3
-        worse              0
-        indistinguishable  0
-        not comparable     0
-
-      Regions of local change: none
-
-      Worth measuring again: 1
-        point    speed    flow      difference  why
-        line 4  100.00  220.00  +1.000 ± 0.113  stands out, but its neighbors don't confirm it
-
-      Caution: the before campaign repeats no reference point, so its drift is unknown.
-      Caution: the before campaign has no calibration uncertainty, so ± may be too small.
-      Caution: the after campaign repeats no reference point, so its drift is unknown.
-      Caution: the after campaign has no calibration uncertainty, so ± may be too small.
-
-      """
-    later = "n,q,eta\n90,180,93\n110,180,93\n100,220,93.8\n"
-    loads = "id,speed,flow,weight\nmeasured,100,220,1\nbetween,100,200,0\n"
-    inputs = Inputs {
-      formulas: uncalibrated_formulas,
-      before: measured(lab.coarse_grid, lab.low_hill),
-      after: later,
-      duty: loads,
-    }
-
-    expect inputs.run() == CommandResult { stdout: expected }
   })
 }
 
@@ -1071,460 +617,6 @@ test "extreme numbers give a finite report on the duty" (first: Extremes, second
 
     expect result.exit_code == 0 and result.stdout.contains("Duty points: {first.size + 1}\n")
     expect not result.stdout.contains("NaN") and not result.stdout.contains("Infinity")
-  })
-}
-
-// B13 is 1.5 too low.
-const spoiled_before = """
-  id,n,q,eta
-  B1,79.4,160.2,91.942
-  B2,89.7,160.5,92.27
-  B3,100.3,157.9,92.291
-  B4,108.8,161.6,92.333
-  B5,119.4,158.7,91.941
-  B6,81.2,179.9,92.485
-  B7,90.8,179.9,92.754
-  B8,100.3,178.3,92.812
-  B9,110.3,181.8,92.761
-  B10,120.1,181.2,92.455
-  B11,80.4,197.9,92.614
-  B12,90.6,200.4,92.912
-  B13,99.5,197.7,91.498
-  B14,110.9,199.9,92.881
-  B15,120.5,201.8,92.578
-  B16,80.5,222.0,92.426
-  B17,89.7,221.4,92.711
-  B18,99.9,222.1,92.805
-  B19,110.9,218.1,92.75
-  B20,119.1,218.6,92.497
-  B21,81.1,239.7,92.012
-  B22,90.3,239.0,92.298
-  B23,100.0,239.5,92.376
-  B24,109.6,240.4,92.255
-  B25,120.2,241.9,91.89
-
-  """
-
-// The turbine has gained 0.4.
-const gained_after = """
-  id,n,q,eta
-  A1,86.3,173.2,92.925
-  A2,95.7,174.1,93.113
-  A3,105.6,174.0,93.098
-  A4,112.9,171.8,92.915
-  A5,87.1,191.7,93.206
-  A6,96.0,189.1,93.336
-  A7,104.9,189.8,93.334
-  A8,114.1,191.4,93.172
-  A9,84.8,207.6,93.146
-  A10,94.5,211.0,93.321
-  A11,105.6,207.4,93.347
-  A12,114.7,207.3,93.163
-  A13,86.3,226.2,92.938
-  A14,93.8,229.8,93.006
-  A15,104.3,226.6,93.098
-  A16,115.2,229.8,92.814
-
-  """
-
-test "a skipped reading leaves the mesh" with scenarios {
-  with_tool(() => {
-    expected = """
-      Before: 24 readings
-        Skipped: B13
-      After: 16 readings
-      Measured region: 37 triangles within speed 79.400 to 120.50 and flow 157.90 to 241.90
-        Left out as gaps: 1 with a side over 0.862 of the range (--max-gap)
-
-      Differences are after minus before, in percentage points, with ± at 95%.
-
-      Overall offset: +0.400 ± 0.185, better
-        Shared by 16 of 16 operating points
-        Uncertainty: measurement 0.042, drift 0.000, interpolation 0.061, calibration 0.170
-
-      Later points: 16
-        better             16
-        worse               0
-        indistinguishable   0
-        not comparable      0
-
-      Regions of local change: none
-
-      Worth measuring again: none
-
-      Caution: the before campaign repeats no reference point, so its drift is unknown.
-      Caution: the after campaign repeats no reference point, so its drift is unknown.
-
-      """
-    expect Inputs { before: spoiled_before, after: gained_after }.run("--skip-before B13")
-      == CommandResult { stdout: expected }
-  })
-}
-
-test "a skipped reference reading has no part in the drift" with scenarios {
-  with_tool(() => {
-    first = """
-      id,time,n,q,eta,reference
-      R1,0,104,208,92.958,BEP
-      B1,5,79.4,160.2,91.952,
-      B2,10,89.7,160.5,92.29,
-      B3,15,100.3,157.9,92.321,
-      B4,20,108.8,161.6,92.373,
-      B5,25,119.4,158.7,91.991,
-      B6,30,81.2,179.9,92.545,
-      B7,35,90.8,179.9,92.824,
-      B8,40,100.3,178.3,92.892,
-      R2,45,104,208,93.048,BEP
-      B9,50,110.3,181.8,92.861,
-      B10,55,120.1,181.2,92.565,
-      B11,60,80.4,197.9,92.734,
-      B12,65,90.6,200.4,93.042,
-      B13,70,99.5,197.7,93.138,
-      B14,75,110.9,199.9,93.031,
-      B15,80,120.5,201.8,92.738,
-      B16,85,80.5,222.0,92.596,
-      R3,90,104,208,93.138,BEP
-      B17,95,89.7,221.4,92.901,
-      B18,100,99.9,222.1,93.005,
-      B19,105,110.9,218.1,92.96,
-      B20,110,119.1,218.6,92.717,
-      B21,115,81.1,239.7,92.242,
-      B22,120,90.3,239.0,92.538,
-      B23,125,100.0,239.5,92.626,
-      B24,130,109.6,240.4,92.515,
-      B25,135,120.2,241.9,92.16,
-      R4,140,104,208,91.738,BEP
-
-      """
-    expected = """
-      Before: 28 readings, corrected for a drift of +0.270 ± 0.170 from 3 reference readings
-        Skipped: R4
-      After: 16 readings
-      Measured region: 40 triangles within speed 79.400 to 120.50 and flow 157.90 to 241.90
-        Left out as gaps: 2 with a side over 0.706 of the range (--max-gap)
-
-      Differences are after minus before, in percentage points, with ± at 95%.
-
-      Overall offset: +0.400 ± 0.197, better
-        Shared by 16 of 16 operating points
-        Uncertainty: measurement 0.036, drift 0.077, interpolation 0.053, calibration 0.170
-
-      Later points: 16
-        better             16
-        worse               0
-        indistinguishable   0
-        not comparable      0
-
-      Regions of local change: none
-
-      Worth measuring again: none
-
-      Caution: the after campaign repeats no reference point, so its drift is unknown.
-
-      """
-    inputs = Inputs { before: first, after: gained_after }
-    expect inputs.run().stdout.contains("Overall offset: -0.199 ± 0.788")
-    expect inputs.run("--skip-before R4") == CommandResult { stdout: expected }
-  })
-}
-
-test "without times, the rows after a skipped one keep their places" with scenarios {
-  with_tool(() => {
-    first = """
-      n,q,eta,reference
-      104,208,92.958,BEP
-      79.4,160.2,91.962,
-      89.7,160.5,92.31,
-      100.3,157.9,92.351,
-      108.8,161.6,92.413,
-      119.4,158.7,92.041,
-      81.2,179.9,92.605,
-      90.8,179.9,93.794,
-      100.3,178.3,92.972,
-      110.3,181.8,93.841,
-      120.1,181.2,92.655,
-      80.4,197.9,92.834,
-      90.6,200.4,93.152,
-      104,208,93.218,BEP
-      99.5,197.7,93.278,
-      110.9,199.9,93.181,
-      120.5,201.8,92.898,
-      80.5,222.0,92.766,
-      89.7,221.4,93.071,
-      99.9,222.1,93.185,
-      110.9,218.1,93.15,
-      119.1,218.6,92.917,
-      81.1,239.7,92.452,
-      90.3,239.0,92.758,
-      100.0,239.5,92.856,
-      109.6,240.4,92.755,
-      120.2,241.9,92.41,
-
-      """
-    expected = """
-      Before: 25 readings, corrected for a drift of +0.520 ± 0.226 from 2 reference readings
-        Skipped: line 9, line 11
-      After: 16 readings
-      Measured region: 37 triangles within speed 79.400 to 120.50 and flow 157.90 to 241.90
-        Left out as gaps: 1 with a side over 0.918 of the range (--max-gap)
-
-      Differences are after minus before, in percentage points, with ± at 95%.
-
-      Overall offset: +0.400 ± 0.211, better
-        Shared by 16 of 16 operating points
-        Uncertainty: measurement 0.042, drift 0.099, interpolation 0.065, calibration 0.170
-
-      Later points: 16
-        better             16
-        worse               0
-        indistinguishable   0
-        not comparable      0
-
-      Regions of local change: none
-
-      Worth measuring again: none
-
-      Caution: the after campaign repeats no reference point, so its drift is unknown.
-
-      """
-    options = each(
-      "--skip-before 'line 11, line 9,line 11'",
-      "--skip-before 'line 11' --skip-before ' line 9 '",
-    )
-    expect Inputs { before: first, after: gained_after }.run(options)
-      == CommandResult { stdout: expected }
-  })
-}
-
-test "a skipped sweep no longer covers the duty" with scenarios {
-  with_tool(() => {
-    var first = spoiled_before.replace("91.498", "92.998").replace("92.754", "91.754")
-    for number in 21..=25 { first = first.replace("B{number}", "top") }
-    loads = "id,speed,flow,weight\nbest,101,202,70\nfull,102,226,30\n"
-    expected = """
-      Before: 19 readings
-        Skipped: B7, top, top, top, top, top
-      After: 16 readings
-      Measured region: 27 triangles within speed 79.400 to 120.50 and flow 157.90 to 222.10
-        Left out as gaps: 1 with a side over 0.930 of the range (--max-gap)
-
-      Differences are after minus before, in percentage points, with ± at 95%.
-
-      Overall offset: +0.400 ± 0.187, better
-        Shared by 12 of 12 operating points
-        Uncertainty: measurement 0.046, drift 0.000, interpolation 0.063, calibration 0.170
-
-      Weighted average efficiency: unknown, since part of the duty is not comparable
-
-      Duty points: 2
-        point   speed    flow  weight  before   after      difference  verdict
-        best   101.00  202.00   70.0%  92.998  93.397  +0.400 ± 0.217  better
-        full   102.00  226.00   30.0%          93.125                  not comparable: only after covers it
-
-      Later points: 16
-        better             12
-        worse               0
-        indistinguishable   0
-        not comparable      4
-
-      Regions of local change: none
-
-      Worth measuring again: 4
-        point   speed    flow  difference  why
-        A13    86.300  226.20              outside the measured region: move inside it
-        A14    93.800  229.80              outside the measured region: move inside it
-        A15    104.30  226.60              outside the measured region: move inside it
-        A16    115.20  229.80              outside the measured region: move inside it
-
-      Caution: the before campaign repeats no reference point, so its drift is unknown.
-      Caution: the after campaign repeats no reference point, so its drift is unknown.
-
-      """
-    inputs = Inputs { before: first, after: gained_after, duty: loads }
-    expect inputs.run("--skip-before 'top,line 8'") == CommandResult { stdout: expected }
-  })
-}
-
-test "skipping a reference reading can leave the others too close in time" with scenarios {
-  with_tool(() => {
-    rows = spoiled_before.replace("91.498", "92.998").lines()[1..].map(row => "{row},\n").join("")
-    first = "id,n,q,eta,reference\nR1,104,208,92.958,BEP\nR2,104,208,92.958,BEP\n{rows}R3,104,208,91.458,BEP\n"
-    expected = """
-      Before: 27 readings
-        Skipped: R3
-      After: 16 readings
-      Measured region: 40 triangles within speed 79.400 to 120.50 and flow 157.90 to 241.90
-        Left out as gaps: 2 with a side over 0.706 of the range (--max-gap)
-
-      Differences are after minus before, in percentage points, with ± at 95%.
-
-      Overall offset: +0.400 ± 0.181, better
-        Shared by 16 of 16 operating points
-        Uncertainty: measurement 0.035, drift 0.000, interpolation 0.053, calibration 0.170
-
-      Later points: 16
-        better             16
-        worse               0
-        indistinguishable   0
-        not comparable      0
-
-      Regions of local change: none
-
-      Worth measuring again: none
-
-      Caution: the before campaign's reference repeats are too close in time, so its drift is unknown.
-      Caution: the after campaign repeats no reference point, so its drift is unknown.
-
-      """
-    expect Inputs { before: first, after: gained_after }.run("--skip-before R3")
-      == CommandResult { stdout: expected }
-
-    // Nor is it refused for being too far from its reference point.
-    moved = Inputs { before: first.replace("R3,104", "R3,140"), after: gained_after }
-    expect moved.run("--skip-before R3") == CommandResult { stdout: expected }
-  })
-}
-
-test "a bad name, a bad skipped row and skipping everything are refused" with scenarios {
-  with_tool(() => {
-    (first, names, message) = each(
-      ("{spoiled_before}", "B1,A1", `: can't skip "A1", which matches no row`),
-      ("{spoiled_before}", "''", `: can't skip "", which is an empty name`),
-      (spoiled_before.lines()[..3].join("\n"), "B1,B2", ": can't skip every reading"),
-      (spoiled_before.replace("91.498", "9x.1"), "B13", `:14: eta is "9x.1", which isn't a number`),
-      (
-        spoiled_before.replace("91.498", "914"),
-        "B13",
-        ":14: the efficiency is 914, which isn't from -100 to 100%",
-      ),
-    )
-    expect Inputs { before: first, after: gained_after }.run("--skip-before {names} --points out")
-      == CommandResult { exit_code: 1, stderr: "hilldiff: before.csv{message}\n" }
-    expect read_file("out") is none
-  })
-}
-
-test "every skipped row is listed, on one line" with scenarios {
-  with_tool(() => {
-    first = spoiled_before + "x,1,1,1\n".repeat(20) + "\"y\nz\",1,1,1\n"
-    inputs = Inputs { before: first, after: gained_after }
-    expect inputs.run("--skip-before 'line 47,x'").stdout.starts_with(
-      "Before: 25 readings\n  Skipped: {"x, ".repeat(20)}y\u{fffd}z\nAfter: 16 readings\n"
-    )
-  })
-}
-
-test "a skipped later reading is listed, and counted as not comparable" with scenarios {
-  with_tool(() => {
-    printed = small.run("--skip-after 'line 10,b' --points out").stdout
-    expect printed.lines()[1..3] == [
-      "After: 9 readings, corrected for a drift of +0.100 ± 0.141 from 2 reference readings",
-      "  Skipped: b, h",
-    ]
-    expect printed.contains("  Shared by 5 of 8 operating points\n")
-    expect printed.contains("Later points: 11\n") and printed_counts(printed) == [9, 0, 0, 2]
-    expect printed.ends_with("Worth measuring again: none\n")
-
-    rows = csv.rows(read_file("out") else "", ',').map(cells => cells.join(","))
-    expect rows.size == 12
-    expect rows[3] == "4,b,0.10000,3.0000,,,,,not comparable,,,,"
-    expect rows[6].starts_with("7,e,0.30000,1.0000,85.500,84.000,1.500,0.249,better,")
-    expect rows[9] == "10,h,0.35000,3.0000,,,,,not comparable,,,,"
-  })
-}
-
-test "a name only applies to its own campaign" with scenarios {
-  with_tool(() => {
-    inputs = Inputs { before: spoiled_before, after: gained_after }
-    expect inputs.run("--skip-after B13") == CommandResult {
-      exit_code: 1,
-      stderr: "hilldiff: after.csv: can't skip \"B13\", which matches no row\n",
-    }
-
-    single = Inputs { before: spoiled_before, after: "id,n,q,eta\nA1,100,200,93\n" }
-    expect single.run("--skip-after A1")
-      == CommandResult { exit_code: 1, stderr: "hilldiff: after.csv: can't skip every reading\n" }
-
-    options = "--skip-after 'line 3' --skip-before 'line 14' --skip-after A1"
-    expect inputs.run(options).stdout
-      .starts_with("Before: 24 readings\n  Skipped: B13\nAfter: 14 readings\n  Skipped: A1, A2\n")
-  })
-}
-
-// A row that may be anywhere, at any time, with any valid efficiency and uncertainties.
-data Stray {
-  position: u8,
-  n: Extreme,
-  q: u8,
-  time: Extreme,
-  eta: i8,
-  error: u8,
-  is_reference: Bool,
-}
-
-type Strays = List<Stray> where 1 <= it.size <= 4
-
-// A drifting campaign with the strays among its rows, and the same with blank lines in their place.
-fn with_and_without(strays: [Stray], gain: F64) -> (Text, Text) {
-  center = (100.0, 200.0)
-  var rows = List<Text>()
-  for time, (n, q) in [center] + lab.coarse_grid + [center] {
-    eta = lab.low_hill(n, q) + 0.01 * F64(time) + gain * if n > 115.0 { 3.0 } else { 1.0 }
-    rows.push(",{time},{n},{q},{eta},0.1,{if (n, q) == center { "R" } else { "" }}")
-  }
-
-  for stray in strays {
-    cells = "{stray.time.text},{stray.n.text},{stray.q},{stray.eta % 101},{1 + stray.error % 100}"
-    label = if stray.is_reference { "R" } else { "" }
-    rows.insert(Int(stray.position) % (rows.size + 1), "bad,{cells},{label}")
-  }
-
-  header = "id,time,n,q,eta,error,reference\n"
-  blanked = rows.map(row => if row.starts_with("bad") { "" } else { "{row}" })
-  (header + rows.join("\n"), header + blanked.join("\n"))
-}
-
-// The report's sections after its opening, apart from the counts.
-fn results_in(printed: Str) -> List<Text> {
-  sections = printed.split_text("\n\n").map(section => "{section}")
-  sections[1..].filter(section => not section.starts_with("Later points:"))
-}
-
-test "whatever the skipped rows measured, the results are those of files without them" (
-  early: Strays,
-  late: Strays,
-) with scenarios {
-  with_tool(() => {
-    (first, clean_first) = with_and_without(early, 0.0)
-    (second, clean_second) = with_and_without(late, 0.4)
-    lines = "speed = n\nflow = q\nefficiency = eta\nuncertainty = error\ncalibration = error\n"
-    clean = Inputs {
-      formulas: lines,
-      before: clean_first,
-      after: clean_second,
-      duty: three_loads,
-    }.run("--points clean").stdout
-
-    expect clean.contains("Regions of local change: 1") and clean.contains("Beyond the offset")
-
-    options = "--skip-before bad --skip-after bad --points out"
-    inputs = Inputs { formulas: lines, before: first, after: second, duty: three_loads }
-    printed = inputs.run(options).stdout
-    expect results_in(printed) == results_in(clean)
-    expect printed.lines().filter(line => not line.starts_with("  Skipped: bad"))[..4]
-      == clean.lines()[..4]
-    expect printed.contains("\n  Skipped: bad{", bad".repeat(early.size - 1)}\nAfter: ")
-    expect printed.contains("\n  Skipped: bad{", bad".repeat(late.size - 1)}\nMeasured region: ")
-
-    var counts = printed_counts(clean)
-    counts[3] += late.size
-    expect printed_counts(printed) == counts
-
-    saved = csv.rows(read_file("out") else "", ',')
-    expect saved.filter(cells => cells[1] != "bad") == csv.rows(read_file("clean") else "", ',')
-    expect saved[1..].map(cells => cells[0].to_int() else 0)
-      == List.filled_by(27 + late.size, i => i + 2)
-    expect read_file("before.csv") == first and read_file("after.csv") == second
   })
 }
 

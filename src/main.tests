@@ -1,7 +1,6 @@
 // These tests run the real main on a simulated machine.
-import csv
 import random
-import server/scenarios { CommandResult, check_all_or_nothing, read_file, run_command, write_file }
+import server/scenarios { CommandResult, run_command, write_file }
 import ./lab
 
 pub fn with_tool(scene: fn()) { scenarios.run(main, autostart: false, scene) }
@@ -165,122 +164,6 @@ test "--max-gap narrows the measured region" with scenarios {
   })
 }
 
-test "a problem names its file and line" with scenarios {
-  with_tool(() => {
-    expect Inputs { ..small, after: small.after.replace("83.6", "8x") }.run() == CommandResult {
-      exit_code: 1,
-      stderr: "hilldiff: after.csv:6: eta is \"8x\", which isn't a number\n",
-    }
-
-    _ = small.write()
-    expect run_command("before.csv formulas after.csv").stderr
-      .starts_with("hilldiff: before.csv:1: ")
-    expect run_command("formulas x after.csv")
-      == CommandResult { exit_code: 2, stderr: "hilldiff: x: no such file or folder\n" }
-    expect run_command("formulas before.csv").exit_code == 2
-    expect run_command("--help").stdout.contains("usage")
-  })
-}
-
-test "--points has one row for each later point" with scenarios {
-  with_tool(() => {
-    expect small.run("--points out") == CommandResult { stdout: small_report }
-    rows = csv.rows(read_file("out") else "", ',').map(cells => cells.join(","))
-    expect rows.size == 12
-    expect rows[0].starts_with("line,id,speed,flow,after,before,difference,uncertainty,verdict,")
-    expect rows[3]
-      == "4,b,0.10000,3.0000,83.500,84.000,-0.500,0.221,worse,-1.000,0.203,,unconfirmed"
-    expect rows[6] == "7,e,0.30000,1.0000,85.500,84.000,1.500,0.249,better,1.000,0.234,1,"
-    expect rows[9] == "10,h,0.35000,3.0000,89.900,,,,not comparable,,,,outside"
-  })
-}
-
-// Rows of a later campaign, and their verdicts against `small.before`.
-table Row | cells: Str     | verdict: Str? {
-  gained  | "1.5,2.5,84.3" | "better"
-  lost    | "3,3,85.7"     | "worse"
-  within  | "1,1,82.2"     | "indistinguishable"
-  outside | "3.001,2,99"   | "not comparable"
-  blank   | " ,,"          | none
-}
-
-test "each row gets its own verdict, in the report and in --points" (others: List<Row>)
-    with scenarios {
-  with_tool(() => {
-    var text = "id,n,q,eta", expected = List<List<Text>>()
-    for index, row in others + [Row.outside] {
-      id: Text = if row == :blank { "" } else { "p, {index}" }
-      text += "\n\"{id}\",{row.cells}"
-      if row.verdict is some(words) { expected.push(["{index + 2}", id, words]) }
-    }
-
-    printed = Inputs { ..small, after: text }.run("--points out").stdout
-      .lines()
-      .map(line => line.words().list().join(" "))
-    saved = csv.rows(read_file("out") else "", ',')
-    expect saved.size == expected.size + 1 and printed.has("Later points: {expected.size}")
-    for i, cells in saved[1..] { expect expected[i] == [cells[0], cells[1], cells[8]] }
-    for words in Row.all.filter_map(row => row.verdict) {
-      expect printed.has("{words} {expected.count(cells => cells[2] == words)}")
-    }
-  })
-}
-
-test "--points follows a file with semicolons and decimal commas" with scenarios {
-  with_tool(() => {
-    after = small.after.replace(",", ";").replace(".", ",")
-    expect Inputs { ..small, after }.run("--points out") == CommandResult { stdout: small_report }
-    saved = read_file("out") else ""
-    expect saved.starts_with("\u{feff}line;id;")
-    expect saved.contains(`"4";"b";"0,10000";"3,0000";"83,500";"84,000";"-0,500";"0,221";"worse";`)
-  })
-}
-
-test "--points never overwrites an input" with scenarios {
-  with_tool(() => {
-    (name, contents) =
-      each(("formulas", small.formulas), ("before.csv", small.before), ("./after.csv", small.after))
-    expect small.run("--points {name}")
-      == CommandResult { exit_code: 2, stderr: "hilldiff: --points would overwrite an input\n" }
-    expect read_file(name.trim_prefix("./")) == contents
-    expect small.run("--points nowhere/out").exit_code == 3
-  })
-}
-
-test "whatever fails, --points is written whole or not at all" with scenarios {
-  with_tool(() => check_all_or_nothing("{small.write()} --points out"))
-}
-
-// Replaces one byte, or cuts the text there.
-fn damaged(text: Str, position: u16, new_byte: u8?) -> List<u8> {
-  var bytes = copy text.bytes
-  index = Int(position) % bytes.size
-  if new_byte is some(byte) { bytes[index] = byte } else { bytes.truncate(index) }
-  bytes
-}
-
-table Input | file: Str    | contents: Str {
-  formulas  | "formulas"   | small.formulas
-  before    | "before.csv" | small.before
-  after     | "after.csv"  | small.after
-}
-
-test "a damaged file gives a report or one message" (input: Input, position: u16, new_byte: u8?)
-    with scenarios {
-  with_tool(() => {
-    bytes = damaged(input.contents, position, new_byte)
-    arguments = small.write()
-    write_file(input.file, bytes)
-    result = run_command("{arguments} --points out")
-    if result.stdout.is_empty() {
-      expect result.exit_code == if bytes.utf8() is none { 2 } else { 1 }
-      expect result.stderr.lines().size == 1
-    } else {
-      expect result.exit_code == 0 and not result.stdout.contains("NaN")
-    }
-  })
-}
-
 pub table Extreme | text: Str {
   zero            | "0"
   tiny            | "5e-324"
@@ -290,29 +173,6 @@ pub table Extreme | text: Str {
   two             | "2"
   huge            | "1.7e308"
   hugely_negative | "-1.7e308"
-}
-
-type Extremes = List<(Extreme, Extreme, Extreme, Bool)> where 1 <= it.size <= 30
-
-fn extreme_campaign(rows: [(Extreme, Extreme, Extreme, Bool)]) -> Text {
-  "n,q,time,eta,reference\n"
-    + rows
-      .map(((n, q, time, is_high)) => {
-        "{n.text},{q.text},{time.text},{if is_high { 100 } else { -100 }},{n.name} {q.name}\n"
-      })
-      .join("")
-}
-
-test "extreme numbers give a finite report" (first: Extremes, second: Extremes, is_exact: Bool)
-    with scenarios {
-  with_tool(() => {
-    formulas =
-      "speed = n\nflow = q\nefficiency = eta\nuncertainty = {if is_exact { 5e-324 } else { 100.0 }}"
-    result =
-      Inputs { formulas, before: extreme_campaign(first), after: extreme_campaign(second) }.run()
-    expect result.exit_code == 0
-    expect not result.stdout.contains("NaN") and not result.stdout.contains("Infinity")
-  })
 }
 
 // How many points the report calls better, worse, indistinguishable and not comparable.
@@ -380,10 +240,10 @@ test "a gain is found at the points of one curved sweep" with scenarios {
 }
 
 // The whole speeds and flows from 1 to 5.
-const plane_places: List<(F64, F64)> =
+pub const plane_places: List<(F64, F64)> =
   lab.grid(lab.steps(1.0, 5.0, 5), lab.steps(1.0, 5.0, 5), swept: :speed)
 
-fn plane(n: F64, q: F64) -> F64 { 88.0 + 0.2 * n + 0.1 * q }
+pub fn plane(n: F64, q: F64) -> F64 { 88.0 + 0.2 * n + 0.1 * q }
 
 // Starts with the times and efficiencies of the middle point's repeats. The plane's other points
 // follow at even times, and are 0.5 higher.
@@ -476,28 +336,6 @@ test "repeats at the same time still show how much readings scatter" with scenar
   })
 }
 
-test "a column called pi isn't read as the constant" with scenarios {
-  with_tool(() => {
-    files = [3.0, 3.1].map(input => {
-      rows = plane_places.map(
-        ((n, q)) => "{n},{q},{input},{(input * plane(n, q) / 100.0).to_fixed(4)}\n"
-      )
-      "n,q,pi,power\n" + rows.join("")
-    })
-
-    inputs = Inputs {
-      formulas: uncalibrated_formulas.replace("eta", "100 * power / pi"),
-      before: files[0],
-      after: files[1],
-    }
-
-    expect inputs.run() == CommandResult {
-      exit_code: 1,
-      stderr: "hilldiff: before.csv: the formulas use the constant pi, so no column may be called pi\n",
-    }
-  })
-}
-
 test "lines of spaces are skipped, and repeats a tenth of the campaign apart give a drift"
     with scenarios {
   with_tool(() => {
@@ -543,82 +381,11 @@ test "lines of spaces are skipped, and repeats a tenth of the campaign apart giv
   })
 }
 
-test "a name for the later campaign is refused if only the first one's formulas use it"
-    with scenarios {
-  with_tool(() => {
-    scaled = measured(plane_places, plane).replace("\n", ",1\n").replace("eta,1", "eta,scale")
-    definitions = "after.scale = 1.01\nbefore.efficiency = eta * scale\nafter.efficiency = eta"
-    inputs = Inputs {
-      formulas: uncalibrated_formulas.replace("efficiency = eta", definitions),
-      before: scaled,
-      after: scaled,
-    }
-
-    expect inputs.run() == CommandResult {
-      exit_code: 1,
-      stderr: "hilldiff: formulas:3: no later formula uses scale\n",
-    }
-  })
-}
-
 // `rows` each give a speed, a flow and a weight.
 pub fn duty_of(rows: Str) -> Text { "speed,flow,weight\n{rows}" }
 
-test "a bad duty file is refused, and nothing is written" with scenarios {
-  with_tool(() => {
-    rows = "id,speed,flow,weight\npart,100,180,10\n\nfull,100,220,-5\n"
-    expect Inputs { ..small, duty: rows }.run("--points out") == CommandResult {
-      exit_code: 1,
-      stderr: "hilldiff: duty.csv:4: weight is \"-5\", which is negative\n",
-    }
-
-    expect small.run("--duty x --points out")
-      == CommandResult { exit_code: 2, stderr: "hilldiff: x: no such file or folder\n" }
-    expect read_file("out") is none
-  })
-}
-
 pub const three_loads =
   "id,speed,flow,weight\npart,100.5,181,1000\nbest,100.5,201,3000\nfull,100.5,221,4000\n"
-
-test "--points never overwrites the duty" with scenarios {
-  with_tool(() => {
-    expect Inputs { ..small, duty: three_loads }.run("--points ./duty.csv")
-      == CommandResult { exit_code: 2, stderr: "hilldiff: --points would overwrite an input\n" }
-    expect read_file("duty.csv") == three_loads
-  })
-}
-
-test "a damaged duty file gives a report or one message" (position: u16, new_byte: u8?)
-    with scenarios {
-  with_tool(() => {
-    bytes = damaged("id,speed,flow,weight\na,0.15,2.5,10\nb,0.3,1,0.5e1\n", position, new_byte)
-    write_file("duty.csv", bytes)
-    result = small.run("--duty duty.csv")
-    if result.stdout.is_empty() {
-      expect result.exit_code == if bytes.utf8() is none { 2 } else { 1 }
-      expect result.stderr.lines().size == 1 and result.stderr.starts_with("hilldiff: duty.csv:")
-    } else {
-      expect result.exit_code == 0 and not result.stdout.contains("NaN")
-    }
-  })
-}
-
-test "extreme numbers give a finite report on the duty" (first: Extremes, second: Extremes)
-    with scenarios {
-  with_tool(() => {
-    rows = first.map(((n, q, weight, _)) => "{n.text},{q.text},{weight.text.trim_prefix("-")}\n")
-    result = Inputs {
-      formulas: uncalibrated_formulas,
-      before: extreme_campaign(first),
-      after: extreme_campaign(first + second),
-      duty: duty_of(rows.join("") + "{first[0].0.text},{first[0].1.text},5e-324"),
-    }.run()
-
-    expect result.exit_code == 0 and result.stdout.contains("Duty points: {first.size + 1}\n")
-    expect not result.stdout.contains("NaN") and not result.stdout.contains("Infinity")
-  })
-}
 
 // The offset's difference, its ± and the words after them.
 fn printed_offset(printed: Str) -> (F64, F64, Text) {

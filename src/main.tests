@@ -39,7 +39,11 @@ pub fn measured(
 }
 
 // The same, from a text in which each word is a row.
-pub fn as_campaign(rows: Str) -> Text { "n,q,eta\n" + rows.words().list().join("\n") }
+pub fn as_campaign(rows: Str, header: Str = "n,q,eta") -> Text {
+  "{header}\n" + rows.words().list().join("\n")
+}
+
+pub const with_ids = "id,n,q,eta"
 
 // `rows` each give a speed, a flow and a weight.
 pub fn duty_of(rows: Str) -> Text { "speed,flow,weight\n{rows}" }

@@ -1,6 +1,8 @@
 // Runs with repeats of a reference point.
 import server/scenarios { CommandResult }
-import ../main { Inputs, measured, plane, plane_places, uncalibrated_formulas, with_tool }
+import ../main {
+  Inputs, as_campaign, measured, plane, plane_places, uncalibrated_formulas, with_ids, with_tool,
+}
 
 // Starts with the times and efficiencies of the middle point's repeats. The plane's other points
 // follow at even times, and are 0.5 higher.
@@ -135,5 +137,30 @@ test "lines of spaces are skipped, and repeats a tenth of the campaign apart giv
     }
 
     expect inputs.run() == CommandResult { stdout: expected }
+  })
+}
+
+test "a repeat that's over 2% from its reference point is refused" with scenarios {
+  with_tool(() => {
+    first = """
+      B1,79.6,160.8,91.816 B2,80.3,179.4,92.4 B3,80,199.9,92.6 B4,80.2,220.7,92.394
+      B5,79.5,238.9,91.823 B6,90.4,159.8,92.1 B7,90.3,178.8,92.681 B8,89.9,200.5,92.898
+      B9,89.7,221.1,92.671 B10,90.5,238.9,92.153 B11,99.4,160.1,92.204 B12,100.5,179.7,92.794
+      B13,99.7,199.8,93.0 B14,99.4,219.3,92.813 B15,99.9,240,92.2 B16,109.7,159.4,92.082
+      B17,109.7,179.9,92.704 B18,109.7,198.9,92.905 B19,110.4,220.1,92.69 B20,110.2,239.2,92.128
+      B21,120.6,160.9,91.811 B22,119.5,179.6,92.412 B23,120.3,200.5,92.588 B24,120.5,219.8,92.384
+      B25,120.4,240.4,91.768
+      """
+    later = """
+      id,n,q,eta,reference
+      A1,100,200,93.3,BEP
+      A2,90,180,93,
+      A3,110,220,93,
+      A4,102.3,200,93.295,BEP
+      """
+    expect Inputs { before: as_campaign(first, with_ids), after: later }.run() == CommandResult {
+      exit_code: 1,
+      stderr: "hilldiff: after.csv:5: reference \"BEP\" has another speed or flow on line 2\n",
+    }
   })
 }

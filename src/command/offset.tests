@@ -2,8 +2,8 @@
 import server/scenarios { CommandResult }
 import ../lab
 import ../main {
-  Inputs, duty_of, measured, no_region, printed_counts, printed_offset, small,
-  uncalibrated_formulas, with_tool,
+  Inputs, as_campaign, duty_of, measured, no_region, printed_counts, printed_offset, small,
+  uncalibrated_formulas, with_ids, with_tool,
 }
 
 test "each campaign is rescaled by its own formulas, and the offset's verdict is printed"
@@ -108,6 +108,58 @@ test "reading each later point twice doesn't shrink the offset" with scenarios {
       duty: duty_of(duty_rows.join("")),
     }
 
+    expect inputs.run() == CommandResult { stdout: expected }
+  })
+}
+
+// README.md gives this limit.
+test "a uniform gain that only a precise minority can show gets the others' wide ±" with scenarios {
+  with_tool(() => {
+    first = """
+      B1,80.4,160.8,89.927 B2,80,199.4,91.4 B3,79.4,240.4,89.67 B4,100,160.6,91.448
+      B5,99.8,200.6,92.999 B6,99.7,240.7,91.343 B7,120.3,159.8,89.736 B8,120,200.4,91.4
+      B9,119.6,240.1,89.855
+      """
+    later = """
+      A1,80,199.4,91.9 A2,99.8,200.6,93.499 A3,120,200.4,91.9 A4,88.8,177.2,92.478
+      A5,89.2,183,92.744 A6,89,215.7,92.77 A7,88.5,222,92.487 A8,110.4,177.8,92.575
+      A9,110.5,183,92.77 A10,110.9,216.8,92.743 A11,110.5,221.3,92.605
+      """
+    expected = """
+      Before: 9 readings
+      After: 11 readings
+      Measured region: 10 triangles within speed 79.400 to 120.30 and flow 159.80 to 240.70
+
+      Differences are after minus before, in percentage points, with ± at 95%.
+
+      Overall offset: +0.500 ± 0.799, indistinguishable
+        Shared by 11 of 11 operating points
+        Uncertainty: measurement 0.053, drift 0.000, interpolation 0.779, calibration 0.170
+
+      Later points: 11
+        better             3
+        worse              0
+        indistinguishable  8
+        not comparable     0
+
+      Regions of local change: none
+
+      Worth measuring again: 8
+        point   speed    flow      difference  why
+        A6     89.000  215.70  +0.501 ± 0.814  interpolation hides the answer: move nearer an earlier point
+        A10    110.90  216.80  +0.501 ± 0.796  interpolation hides the answer: move nearer an earlier point
+        A5     89.200  183.00  +0.500 ± 0.789  interpolation hides the answer: move nearer an earlier point
+        A4     88.800  177.20  +0.500 ± 0.781  interpolation hides the answer: move nearer an earlier point
+        A9     110.50  183.00  +0.500 ± 0.816  interpolation hides the answer: move nearer an earlier point
+        A7     88.500  222.00  +0.500 ± 0.830  interpolation hides the answer: move nearer an earlier point
+        A11    110.50  221.30  +0.500 ± 0.805  interpolation hides the answer: move nearer an earlier point
+        A8     110.40  177.80  +0.500 ± 0.819  interpolation hides the answer: move nearer an earlier point
+
+      Caution: the before campaign repeats no reference point, so its drift is unknown.
+      Caution: the after campaign repeats no reference point, so its drift is unknown.
+
+      """
+    inputs = Inputs { before: as_campaign(first, with_ids), after: as_campaign(later, with_ids) }
     expect inputs.run() == CommandResult { stdout: expected }
   })
 }

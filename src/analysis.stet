@@ -141,7 +141,7 @@ pub fn analyze(
       and finding.outcome.respects_each_source(after.calibration)
   }
 
-  // Nothing is guessed between a handful of earlier points, however often they were repeated.
+  // Nothing is guessed between a handful of earlier points, however often they were read.
   claim if result.surface.is_a_handful(before.readings) {
     every finding in result.findings {
       if finding.outcome.comparison is some(found) {

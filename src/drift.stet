@@ -1,5 +1,6 @@
 // Estimates how the rig drifted during one campaign, from its repeated reference points, and
-// corrects each reading back to the campaign's start.
+// corrects each reading back to the campaign's start. A repeat is one of several readings that
+// have the same `reference` label.
 import ./campaign { Campaign, Reading }
 import ./plane { Range }
 import ./problem { Problem }
@@ -7,7 +8,7 @@ import ./verdict
 
 // How far a repeat may be from the first reading of its reference point, as a fraction of the
 // campaign's largest speed or flow.
-const repeat_tolerance = 0.02
+const reference_tolerance = 0.02
 
 // For a drift, some reference point's readings have to span this fraction of the campaign's time.
 // It's a hair under a tenth, since rounding makes 0.3 - 0.2 less than 0.1.
@@ -108,8 +109,8 @@ fn Scale.step(self, from: Reading, to: Reading) -> (F64, F64) {
 }
 
 fn Scale.could_repeat(self, first: Reading, reading: Reading) -> Bool {
-  reading.speed.is_near(first.speed, repeat_tolerance * @speed)
-    and reading.flow.is_near(first.flow, repeat_tolerance * @flow)
+  reading.speed.is_near(first.speed, reference_tolerance * @speed)
+    and reading.flow.is_near(first.flow, reference_tolerance * @flow)
 }
 
 // Returns the readings of each reference point that was measured more than once.
@@ -179,8 +180,8 @@ fn wander_error(repeats: [Reading], all: [Reading], scale: Scale) -> F64 {
   2.0 * steepness_at(repeats[0], all, scale) * speed_trend.hypot(flow_trend)
 }
 
-// The steepest slope to the next operating point, in any of eight directions. Just the nearest
-// points could all be on one sweep.
+// The steepest slope to the next reading that couldn't be a repeat, in any of eight directions.
+// Just the nearest points could all be on one sweep.
 fn steepness_at(center: Reading, all: [Reading], scale: Scale) -> F64 {
   var distances = [F64.infinity(); 8], slopes = [0.0; 8]
   for other in all {

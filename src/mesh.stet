@@ -13,7 +13,7 @@ pub data Triangle { a: Corner, b: Corner, c: Corner }
 
 pub data Mesh {
   triangles: List<Triangle>,
-  max_gap: F64,   // the longest side allowed, as a fraction of the first campaign's range
+  max_gap: F64,   // the longest side allowed, as a fraction of the campaign's range
   left_out: Int,  // how many triangles were longer
 }
 

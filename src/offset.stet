@@ -86,16 +86,16 @@ pub fn estimate(comparisons: [Comparison]) -> Offset? {
   }
 
   // A clear change at a minority of the operating points has no part in the offset.
-  claim if result is some(found) and one_for_each_place(comparisons) returns places {
-    found.operating_points == places.size and every band: Range {
-      if is_clear_majority(band, places) {
+  claim if result is some(found) and one_for_each_operating_point(comparisons) returns merged {
+    found.operating_points == merged.size and every band: Range {
+      if is_clear_majority(band, merged) {
         band.admits(found.difference)
-          and found.agreeing == places.count(point => band.has(point.difference))
+          and found.agreeing == merged.count(point => band.has(point.difference))
       }
     }
   }
 
-  points = one_for_each_place(comparisons)
+  points = one_for_each_operating_point(comparisons)
   if points.is_empty() { return none }
 
   agreeing = consensus(points, points)
@@ -202,25 +202,25 @@ spec fn has_most(band: Range, points: [Comparison]) -> Bool {
     and every point in points { not point.difference.is_nan() }
 }
 
-// A point that was repeated, as a reference is, still has one say.
-fn one_for_each_place(comparisons: [Comparison]) -> List<Comparison> {
+// An operating point has one say, however often it was read.
+fn one_for_each_operating_point(comparisons: [Comparison]) -> List<Comparison> {
   claim result.is_empty() == comparisons.is_empty()
   claim every point in result { stands_for(point, comparisons) }
-  claim if plane.group_repeats(comparisons.map(found => found.expected.at)) returns places {
-    result.size == places.size and every i, repeats in places {
-      stands_for(result[i], repeats.map(index => comparisons[index]))
+  claim if plane.operating_points(comparisons.map(found => found.expected.at)) returns groups {
+    result.size == groups.size and every i, group in groups {
+      stands_for(result[i], group.map(index => comparisons[index]))
     }
   }
 
-  plane.group_repeats(comparisons.map(found => found.expected.at))
-    .map(repeats => as_one_point(repeats.map(index => comparisons[index])))
+  plane.operating_points(comparisons.map(found => found.expected.at))
+    .map(group => as_one_point(group.map(index => comparisons[index])))
 }
 
 // Picking the same one of two middle readings at every point would shift the offset.
-fn as_one_point(repeats: [Comparison]) -> Comparison {
-  claim stands_for(result, repeats)
+fn as_one_point(readings: [Comparison]) -> Comparison {
+  claim stands_for(result, readings)
 
-  (low, high) = middles(repeats)
+  (low, high) = middles(readings)
   mean = (low.difference + high.difference) / 2.0
   Comparison {
     ..smaller_change(low, high),

@@ -1,11 +1,12 @@
 // The plane of speed and flow. Its coordinates are whole numbers, so that whether a point is inside
-// a triangle or a circle has an exact answer.
+// a triangle or a circle has an exact answer. Each campaign that's meshed has its own plane,
+// which spans its ranges of speed and flow. A reading's point in that plane is its place.
 
-// The number of steps across the first campaign's range of speed, and of flow.
+// The number of steps across the campaign's range of speed, and of flow.
 pub const extent = 1_000_000_000
 
-// Readings this close to each other are repeats of one operating point.
-const repeat_radius = extent / 200
+// Readings are of one operating point if their places are this close, which is 0.5% of the range.
+const operating_point_radius = extent / 200
 
 // The cosine of an angle that's nearly straight, about 135°.
 const straight_cosine = -0.7
@@ -106,10 +107,10 @@ pub fn squared_distance(a: Point, b: Point) -> Int {
   (a.x - b.x) * (a.x - b.x) + (a.y - b.y) * (a.y - b.y)
 }
 
-// The distance as a fraction of the first campaign's range.
+// The distance as a fraction of the campaign's range.
 pub fn distance(a: Point, b: Point) -> F64 { F64(squared_distance(a, b)).sqrt() / F64(extent) }
 
-// The way from a to b in speed and in flow, as fractions of the first campaign's ranges.
+// The way from a to b in speed and in flow, as fractions of the campaign's ranges.
 pub fn step(a: Point, b: Point) -> (F64, F64) {
   (F64(b.x - a.x) / F64(extent), F64(b.y - a.y) / F64(extent))
 }
@@ -128,20 +129,26 @@ pub fn is_in_circle(a: Point, b: Point, c: Point, p: Point) -> Bool {
   from_a + from_b + from_c > 0
 }
 
-// Gathers the indexes of the points into operating points. Each point joins the first group whose
-// first point is within `radius`, or else starts a group.
-pub fn group_repeats(points: [Point], radius: Coordinate = repeat_radius) -> List<List<Size>> {
+// For each operating point, the indexes of its readings' places. An operating point is one node of
+// the mesh, and has one say in the offset and in a region.
+pub fn operating_points(places: [Point]) -> List<List<Size>> {
+  group_nearby(places, operating_point_radius)
+}
+
+// Each point's index joins the first group whose first point is within `radius`, or else starts a
+// group.
+pub fn group_nearby(points: [Point], radius: Coordinate) -> List<List<Size>> {
   require radius > 0
 
   claim result.is_empty() == points.is_empty() and result.size <= points.size
   claim result.sum(group => group.size) == points.size
-  claim every group in result { are_repeats(group, points, radius) }
+  claim every group in result { are_nearby(group, points, radius) }
 
   var groups = List<List<Size>>(), groups_by_cell = Map<(Int, Int), List<Size>>()
   for index, point in points {
     invariant groups.sum(group => group.size) == index and groups.size <= index
     invariant every group in groups {
-      are_repeats(group, points, radius) and every member in group { member < index }
+      are_nearby(group, points, radius) and every member in group { member < index }
     }
 
     (column, row) = (point.x / radius, point.y / radius)
@@ -163,7 +170,7 @@ pub fn group_repeats(points: [Point], radius: Coordinate = repeat_radius) -> Lis
 }
 
 // These are indexes of different points, all within `radius` of the first.
-pub spec fn are_repeats(group: [Size], points: [Point], radius: Int) -> Bool {
+pub spec fn are_nearby(group: [Size], points: [Point], radius: Int) -> Bool {
   group.size > 0
     and (every index in group { index < points.size })
     and (every i in 1..group.size { group[i - 1] < group[i] })

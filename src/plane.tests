@@ -21,14 +21,19 @@ test "the tests of a turn and a circle are exact at full size" {
 }
 
 test "repeats are grouped, even across the edge of a cell" {
-  r = repeat_radius
-  expect group_repeats([at(r - 1, 0), at(9 * r, 0), at(r + 1, 1), at(2 * r - 1, 0), at(2 * r, 0)])
-    == [[0, 2, 3], [1], [4]]
+  r = operating_point_radius
+  expect operating_points([
+    at(r - 1, 0),
+    at(9 * r, 0),
+    at(r + 1, 1),
+    at(2 * r - 1, 0),
+    at(2 * r, 0),
+  ]) == [[0, 2, 3], [1], [4]]
 }
 
 test "each point is in one group, and near its first point" (cells: List<(u8, u8)>) {
   points = cells.map(((x, y)) => at(Int(x) * 1_000_000, Int(y) * 1_000_000))
-  groups = group_repeats(points)
+  groups = operating_points(points)
   expect groups.flat_map(group => group).sorted() == List.filled_by(points.size, i => i)
   for i, group in groups {
     expect group.all(member => distance(points[member], points[group[0]]) <= 0.005)

@@ -30,24 +30,25 @@ pub fn find(comparisons: [Comparison], overall: Offset) -> List<Region> {
   claim are_apart(result)
 
   directions = comparisons.map(found => overall.local_change(found).direction())
-  sites = plane.group_repeats(comparisons.map(found => found.expected.at))
-  site_directions = sites.map(repeats => majority(repeats.map(index => directions[index])))
+  operating_points = plane.operating_points(comparisons.map(found => found.expected.at))
+  point_directions = operating_points.map(group => majority(group.map(index => directions[index])))
 
   var linked = graph.UnionFind.new()
-  for (a, b) in neighbors(sites.map(repeats => comparisons[repeats[0]].expected.at)) {
-    if site_directions[a] == site_directions[b] { _ = linked.union(a, b) }
+  for (a, b) in neighbors(operating_points.map(group => comparisons[group[0]].expected.at)) {
+    if point_directions[a] == point_directions[b] { _ = linked.union(a, b) }
   }
 
-  // A reading belongs with its site's root, unless it disagrees with most of the site's repeats.
+  // A reading belongs with its operating point's root, unless it disagrees with most of that
+  // point's readings.
   var roots: List<Size?> = List.filled(comparisons.size, none)
-  for site, repeats in sites {
-    for index in repeats {
-      if directions[index] == site_directions[site] { roots[index] = linked.find(site) }
+  for point, group in operating_points {
+    for index in group {
+      if directions[index] == point_directions[point] { roots[index] = linked.find(point) }
     }
   }
 
   largest_first(
-    confirmed(gather(roots, directions), comparisons, overall, fewest_nodes(sites.size))
+    confirmed(gather(roots, directions), comparisons, overall, fewest_nodes(operating_points.size))
   )
 }
 

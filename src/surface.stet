@@ -11,7 +11,7 @@ import ./thin { Thinness }
 // A node's curvature comes from the nodes within two edges of it, or if need be within this many.
 const max_rings = 4
 
-// An operating point of the first campaign, with its repeats averaged.
+// An operating point of the first campaign, with its readings averaged.
 pub data Node { name: Text, at: Point, efficiency: F64, uncertainty: F64, drift_uncertainty: F64 }
 
 pub fn Node.seen_from(self, origin: Point) -> Sample {
@@ -56,7 +56,7 @@ pub fn build(readings: [Reading], max_gap: F64? = none) -> Surface {
 
   claim result.is_built_from(readings)
   claim if result.is_a_handful(readings) { result.thinness == :few_points }
-  claim if thin.operating_points(readings, result.axes) returns points {
+  claim if thin.set_points(readings, result.axes) returns points {
     (result.thinness == :few_points) == (result.nodes.size < 6 or points.size < 6)
   }
 
@@ -66,10 +66,10 @@ pub fn build(readings: [Reading], max_gap: F64? = none) -> Surface {
   places = readings.map(
     reading => axes.place(reading.speed, reading.flow) else panic("the axes span every reading")
   )
-  groups = plane.group_repeats(places)
+  groups = plane.operating_points(places)
   nodes = groups.map(group => average(group.map(i => readings[i]), group.map(i => places[i])))
-  operating_points = thin.operating_points(readings, axes)
-  corners: List<Point> = if thin.has_only_wobble_for_area(nodes, operating_points) {
+  set_points = thin.set_points(readings, axes)
+  corners: List<Point> = if thin.has_only_wobble_for_area(nodes, set_points) {
     []
   } else {
     nodes.map(node => node.at)
@@ -82,7 +82,7 @@ pub fn build(readings: [Reading], max_gap: F64? = none) -> Surface {
     axes,
     nodes,
     mesh: region,
-    thinness: thin.judge(nodes, operating_points, region, curvatures, axes),
+    thinness: thin.judge(nodes, set_points, region, curvatures, axes),
     nodes_by_place: index_by_place(nodes),
     reading_places: Set.of(places),
     curvatures,
@@ -93,7 +93,7 @@ pub fn build(readings: [Reading], max_gap: F64? = none) -> Surface {
   }
 }
 
-// The axes are the readings' ranges, each node is at the center of some repeats among the readings,
+// The axes are the readings' ranges, each node is at the center of some nearby readings,
 // and the mesh joins those nodes.
 pub spec fn Surface.is_built_from(self, readings: [Reading]) -> Bool {
   are_ranges_of(@axes, readings)
@@ -101,7 +101,7 @@ pub spec fn Surface.is_built_from(self, readings: [Reading]) -> Bool {
     and (every i, reading in readings { @axes.place(reading.speed, reading.flow) == @places[i] })
     and @groups.size == @nodes.size
     and (every i, group in @groups {
-      plane.are_repeats(group, @places, 5_000_000)  // That's 0.5% of the range.
+      plane.are_nearby(group, @places, 5_000_000)  // That's 0.5% of the range.
         and plane.is_center(@nodes[i].at, group.map(index => @places[index]))
     })
     and @mesh.joins(@nodes.map(node => node.at))
@@ -126,20 +126,20 @@ spec fn are_ranges_of(axes: Axes, readings: [Reading]) -> Bool {
     and axes.flow.spans(readings.map(reading => reading.flow))
 }
 
-// Repeats that are taken in a row share their errors, so averaging doesn't shrink the uncertainty.
+// Readings that are taken in a row share their errors, so averaging doesn't shrink the uncertainty.
 // It grows if they disagree.
-fn average(repeats: [Reading], places: [Point]) -> Node {
+fn average(readings: [Reading], places: [Point]) -> Node {
   claim plane.is_center(result.at, places)
 
-  count = F64(repeats.size)
-  efficiency = repeats.sum(reading => reading.efficiency) / count
-  variance = repeats.sum(reading => (reading.efficiency - efficiency).powi(2)) / count
+  count = F64(readings.size)
+  efficiency = readings.sum(reading => reading.efficiency) / count
+  variance = readings.sum(reading => (reading.efficiency - efficiency).powi(2)) / count
   Node {
-    name: repeats[0].name(),
+    name: readings[0].name(),
     at: plane.center(places),
     efficiency,
-    uncertainty: max(repeats.sum(reading => reading.uncertainty) / count, 2.0 * variance.sqrt()),
-    drift_uncertainty: repeats.sum(reading => reading.drift_uncertainty) / count,
+    uncertainty: max(readings.sum(reading => reading.uncertainty) / count, 2.0 * variance.sqrt()),
+    drift_uncertainty: readings.sum(reading => reading.drift_uncertainty) / count,
   }
 }
 
@@ -170,7 +170,7 @@ fn curvature_at(center: Size, nodes: [Node], neighbors: [Set<Size>]) -> Curvatur
   none
 }
 
-// The point is exactly at an earlier reading, or at the center of some repeats.
+// The point is exactly at an earlier reading, or at a node.
 pub spec fn Surface.was_measured_at(self, point: Point) -> Bool {
   @places.has(point) or any node in @nodes { node.at == point }
 }

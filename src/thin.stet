@@ -12,16 +12,17 @@ import ./surface { Node }
 // It takes this many points to show how a hill curves.
 const fewest_points = 6
 
-// Readings are of one operating point if they're within this fraction of the largest speed and
+// Readings are of one set point if they're within this fraction of the largest speed and
 // flow. That allows for a rig that misses each by about 0.3%.
-const repeat_distance = 0.018
+const set_point_radius = 0.018
 
 // They also have to be within this fraction of the longer range, or a small grid would be one
 // point.
-const repeat_share = 0.1
+const set_point_range_cap = 0.1
 
-// A step of up to this fraction of a sweep's length is only a repeat, and may go in any direction.
-const repeat_fraction = 0.01
+// A step of up to this fraction of a sweep's length stays at one set point, and may go in any
+// direction.
+const negligible_step = 0.01
 
 // A sweep's points are off its line by at most this fraction of what the furthest point is.
 const straightness = 0.15
@@ -29,7 +30,8 @@ const straightness = 0.15
 // A point that's within this fraction of a sweep's length from an end can't show how it bends.
 const end_fraction = 0.15
 
-// The words go on from "the before campaign" or "the after campaign".
+// The words go on from "the before campaign" or "the after campaign". They say "operating points"
+// for set points too, since a user needn't tell the two apart.
 pub table Thinness | words: Str {
   few_points       | "has fewer than six operating points"
   one_curve        | "has all its points along one curve"
@@ -44,14 +46,14 @@ pub spec fn count_by_label(readings: [Reading]) -> Int {
   count_by_label(others) + if is_repeat { 0 } else { 1 }
 }
 
-// The places that the rig was set to, to scale. The nodes can't tell, since they go by the ranges,
-// and a range can be nothing but wobble.
-pub fn operating_points(readings: [Reading], axes: Axes) -> List<Point> {
+// The places that the rig was set to, to scale. One set point can be several operating points,
+// since those go by the ranges, and a range can be nothing but wobble.
+pub fn set_points(readings: [Reading], axes: Axes) -> List<Point> {
   claim result.size <= count_by_label(readings)
 
   points = to_scale(one_for_each_label(readings, axes), axes).sorted_by(point => (point.x, point.y))
-  radius = shrunk(plane.extent, min(repeat_distance / longer_range(axes), repeat_share))
-  plane.group_repeats(points, radius).map(group => plane.center(group.map(i => points[i])))
+  radius = shrunk(plane.extent, min(set_point_radius / longer_range(axes), set_point_range_cap))
+  plane.group_nearby(points, radius).map(group => plane.center(group.map(i => points[i])))
 }
 
 fn one_for_each_label(readings: [Reading], axes: Axes) -> List<Point> {
@@ -75,25 +77,24 @@ fn one_for_each_label(readings: [Reading], axes: Axes) -> List<Point> {
   unlabeled + by_label.values().map(places => plane.center(places))
 }
 
-// A few operating points that are exactly in line have no area, though their repeats make enough
+// A few set points that are exactly in line have no area, though their readings make enough
 // nodes to seem a full campaign. Any two are in line, so those keep their triangles, in which a
 // change can be found at their own readings.
-pub fn has_only_wobble_for_area(nodes: [Node], operating_points: [Point]) -> Bool {
-  2 < operating_points.size < fewest_points <= nodes.size
-    and delaunay.triangulate(operating_points).is_empty()
+pub fn has_only_wobble_for_area(nodes: [Node], set_points: [Point]) -> Bool {
+  2 < set_points.size < fewest_points <= nodes.size and delaunay.triangulate(set_points).is_empty()
 }
 
 // `curvatures` has an item for each node.
 pub fn judge(
   nodes: [Node],
-  operating_points: [Point],
+  set_points: [Point],
   region: Mesh,
   curvatures: [Curvature?],
   axes: Axes,
 ) -> Thinness? {
-  claim (result == :few_points) == (nodes.size < 6 or operating_points.size < 6)
+  claim (result == :few_points) == (nodes.size < 6 or set_points.size < 6)
 
-  if min(nodes.size, operating_points.size) < fewest_points { return :few_points }
+  if min(nodes.size, set_points.size) < fewest_points { return :few_points }
   if region.triangles.is_empty() { return none }  // Nothing is compared anyway.
 
   // A stray point is in no triangle, and would make all the others look like one line.
@@ -104,7 +105,7 @@ pub fn judge(
   hides_curvature = joined.any(node => curvatures[node] is none)
     and curvature.fit(joined.map(node => nodes[node].seen_from(points[0]))) is none
   is_one_curve = are_in_single_file(to_scale(points, axes))
-    or (joined.size == nodes.size and are_in_single_file(operating_points))
+    or (joined.size == nodes.size and are_in_single_file(set_points))
     or (hides_curvature and not are_two_sweeps(points))
   if is_one_curve { :one_curve } else { none }
 }
@@ -127,7 +128,7 @@ fn longer_range(axes: Axes) -> F64 {
 // The points have to be to scale.
 fn are_in_single_file(points: [Point]) -> Bool {
   line = Line.along(points)
-  shortest_step = repeat_fraction * plane.distance(line.start, line.end)
+  shortest_step = negligible_step * plane.distance(line.start, line.end)
   var path: List<Point> = [line.start]
   for point in points.sorted_by(other => plane.squared_distance(line.start, other)) {
     if plane.distance(path[path.size - 1], point) > shortest_step { path.push(point) }

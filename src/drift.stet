@@ -4,6 +4,7 @@
 import ./campaign { Campaign, Reading }
 import ./plane { Range }
 import ./problem { Problem }
+import ./scale { Scale }
 import ./verdict
 
 // How far a repeat may be from the first reading of its reference point, as a fraction of the
@@ -24,9 +25,6 @@ pub data Drift {
 
 // Repeats that are too close in time give no drift.
 pub data Corrected { readings: List<Reading>, calibration: F64, drift: Drift?, has_repeats: Bool }
-
-// A campaign's largest speed and flow, in size.
-data Scale { speed: F64, flow: F64 }
 
 pub fn correct(measured: Campaign) -> Corrected {
   claim if succeeds { result.readings.size == measured.readings.size }
@@ -93,24 +91,8 @@ fn with_relative_times(readings: [Reading]) -> List<Reading> {
   })
 }
 
-fn Scale.of(readings: [Reading]) -> Scale {
-  Scale {
-    speed: readings.map(reading => reading.speed.abs()).max() else 0.0,
-    flow: readings.map(reading => reading.flow.abs()).max() else 0.0,
-  }
-}
-
-// The way from one reading to another, as fractions of the largest speed and flow.
-fn Scale.step(self, from: Reading, to: Reading) -> (F64, F64) {
-  (
-    if @speed > 0.0 { to.speed / @speed - from.speed / @speed } else { 0.0 },
-    if @flow > 0.0 { to.flow / @flow - from.flow / @flow } else { 0.0 },
-  )
-}
-
-fn Scale.could_repeat(self, first: Reading, reading: Reading) -> Bool {
-  reading.speed.is_near(first.speed, reference_tolerance * @speed)
-    and reading.flow.is_near(first.flow, reference_tolerance * @flow)
+fn could_repeat(first: Reading, reading: Reading, scale: Scale) -> Bool {
+  scale.are_within(reference_tolerance, first, reading)
 }
 
 // Returns the readings of each reference point that was measured more than once.
@@ -119,7 +101,7 @@ fn repeated_references(readings: [Reading], scale: Scale) -> List<List<Reading>>
   for reading in readings {
     label = reading.reference else continue
     edit repeats = by_label.get_or_insert(label, [])
-    if repeats.first() is some(first) and not scale.could_repeat(first, reading) {
+    if repeats.first() is some(first) and not could_repeat(first, reading, scale) {
       fail Problem.at(
         reading.line,
         "reference \"{label}\" has another speed or flow on line {first.line}",
@@ -171,7 +153,7 @@ fn twice_deviation(squared_misses: F64, freedom: Int) -> F64 {
 fn wander_error(repeats: [Reading], all: [Reading], scale: Scale) -> F64 {
   var speed_trend = 0.0, flow_trend = 0.0
   for repeat in centered(repeats) {
-    (speed, flow) = scale.step(repeats[0], repeat)
+    (speed, flow) = scale.step_between_readings(repeats[0], repeat)
     speed_trend += repeat.time * speed
     flow_trend += repeat.time * flow
   }
@@ -185,8 +167,8 @@ fn wander_error(repeats: [Reading], all: [Reading], scale: Scale) -> F64 {
 fn steepness_at(center: Reading, all: [Reading], scale: Scale) -> F64 {
   var distances = [F64.infinity(); 8], slopes = [0.0; 8]
   for other in all {
-    if scale.could_repeat(center, other) { continue }
-    (x, y) = scale.step(center, other)
+    if could_repeat(center, other, scale) { continue }
+    (x, y) = scale.step_between_readings(center, other)
     direction = 4 * Int(x > 0.0) + 2 * Int(y > 0.0) + Int(x.abs() > y.abs())
     distance = (x * x + y * y).sqrt()
     if distance < distances[direction] {

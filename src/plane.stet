@@ -35,12 +35,6 @@ pub fn Range.of(values: [F64]) -> Range {
   range
 }
 
-// The length as a fraction of the larger end, in size.
-pub fn Range.relative_length(self) -> F64 {
-  largest = max(@low.abs(), @high.abs())
-  if largest > 0.0 { @high / largest - @low / largest } else { 0.0 }
-}
-
 // The ends are the least and the greatest of the values.
 pub spec fn Range.spans(self, values: [F64]) -> Bool {
   (@low.is_nan() or (values.has(@low) and every value in values { @low <= value }))
@@ -79,6 +73,10 @@ fn Range.share(self, value: F64) -> F64 {
 
   // Halving keeps the differences from overflowing.
   (value / 2.0 - @low / 2.0) / (@high / 2.0 - @low / 2.0)
+}
+
+pub fn shrunk(coordinate: Coordinate, fraction: F64) -> Coordinate {
+  (F64(coordinate) * fraction).round().to_int(0, extent) else panic("the fraction is from 0 to 1")
 }
 
 // The mean of the points, rounded down.

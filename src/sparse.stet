@@ -3,7 +3,8 @@
 import sorted
 import ./curvature { Curvature }
 import ./mesh { Corner, Location, Mesh, Triangle }
-import ./plane { Axes, Point }
+import ./plane { Point }
+import ./scale { Scale }
 import ./surface { Node }
 
 // The hill is taken to bend at most this many times as sharply across the sweeps as along them.
@@ -19,32 +20,30 @@ const least_lead = 0.1
 // It may be this many times as far aside as ahead. A flaring sweep's own nodes are further aside.
 const widest_slant = 2.0
 
-pub type Sweeps { axes: Axes, are_only_two: Bool, bend: F64 }
+pub type Sweeps { scale: Scale, are_only_two: Bool, bend: F64 }
 
-pub fn measure(nodes: [Node], region: Mesh, axes: Axes) -> Sweeps {
+pub fn measure(nodes: [Node], region: Mesh, scale: Scale) -> Sweeps {
   middle = plane.center(nodes.map(node => node.at))
   samples = region.joined_nodes().map(node => nodes[node].seen_from(middle))
   whole = curvature.fit_quadratic(samples)
-  wobble =
-    (widest_wobble / axes.speed.relative_length(), widest_wobble / axes.flow.relative_length())
-  are_only_two = not whole.is_determined_despite(samples, wobble)
+  are_only_two = not whole.is_determined_despite(samples, scale.in_ranges(widest_wobble))
 
   // Without a third sweep, the fit means nothing across the two, so it's only read along them.
   bends = region.triangles.map(triangle => {
-    along = bend_on(along_sweep_first(triangle), whole.curvature, axes)
+    along = bend_on(along_sweep_first(triangle), whole.curvature, scale)
     if are_only_two { return along }
-    max(along, bend_on(triangle.long_side_first(), whole.curvature, axes))
+    max(along, bend_on(triangle.long_side_first(), whole.curvature, scale))
   })
 
   // This is the sharper sweep's bend, even if a few of the sides aren't along either.
   bend = if sorted.quantiles(bends, [0.9]) is some(high) { high[0] } else { 0.0 }
-  Sweeps { axes, are_only_two, bend }
+  Sweeps { scale, are_only_two, bend }
 }
 
-fn bend_on(side: (Corner, Corner, Corner), hill: Curvature, axes: Axes) -> F64 {
+fn bend_on(side: (Corner, Corner, Corner), hill: Curvature, scale: Scale) -> F64 {
   (start, end, _) = side
   (x, y) = plane.step(start.at, end.at)
-  hill.rise(x, y).abs() / squared_length(change(axes, start.at, end.at))
+  hill.rise(x, y).abs() / squared_length(scale.step_between_places(start.at, end.at))
 }
 
 pub fn Sweeps.show_curvature_in(self, triangle: Triangle, nodes: [Node]) -> Bool {
@@ -69,7 +68,8 @@ fn is_beyond(start: Point, end: Point, point: Point) -> Bool {
 // This is zero on either sweep, and largest halfway between them.
 pub fn Sweeps.uncertainty(self, location: Location) -> F64 {
   (start, end, across) = along_sweep_first(location.triangle)
-  (along, away) = (change(@axes, start.at, end.at), change(@axes, start.at, across.at))
+  (along, away) =
+    (@scale.step_between_places(start.at, end.at), @scale.step_between_places(start.at, across.at))
   squared_gap = (along.0 * away.1 - along.1 * away.0).powi(2) / squared_length(along)
   share = location.shares().sum(((node, weight)) => if node == across.node { weight } else { 0.0 })
 
@@ -83,12 +83,6 @@ pub fn Sweeps.uncertainty(self, location: Location) -> F64 {
 fn along_sweep_first(triangle: Triangle) -> (Corner, Corner, Corner) {
   triangle.sides().min_by(((start, end, _)) => plane.squared_distance(start.at, end.at))
     else panic("there are three")
-}
-
-// In fractions of the largest speed and flow. By their ranges, even close sweeps are far apart.
-fn change(axes: Axes, from: Point, to: Point) -> (F64, F64) {
-  (x, y) = plane.step(from, to)
-  (x * axes.speed.relative_length(), y * axes.flow.relative_length())
 }
 
 fn squared_length(step: (F64, F64)) -> F64 { step.0 * step.0 + step.1 * step.1 }

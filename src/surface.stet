@@ -5,6 +5,7 @@ import ./curvature { Curvature, Sample }
 import ./mesh { Location, Mesh }
 import ./plane { Axes, Point, Range }
 import ./roughness { Roughness }
+import ./scale { Scale }
 import ./sparse { Sweeps }
 import ./thin { Thinness }
 
@@ -56,7 +57,7 @@ pub fn build(readings: [Reading], max_gap: F64? = none) -> Surface {
 
   claim result.is_built_from(readings)
   claim if result.is_a_handful(readings) { result.thinness == :few_points }
-  claim if thin.set_points(readings, result.axes) returns points {
+  claim if thin.set_points(readings, result.axes, Scale.of(readings)) returns points {
     (result.thinness == :few_points) == (result.nodes.size < 6 or points.size < 6)
   }
 
@@ -68,7 +69,8 @@ pub fn build(readings: [Reading], max_gap: F64? = none) -> Surface {
   )
   groups = plane.operating_points(places)
   nodes = groups.map(group => average(group.map(i => readings[i]), group.map(i => places[i])))
-  set_points = thin.set_points(readings, axes)
+  scale = Scale.of(readings)
+  set_points = thin.set_points(readings, axes, scale)
   corners: List<Point> = if thin.has_only_wobble_for_area(nodes, set_points) {
     []
   } else {
@@ -82,12 +84,12 @@ pub fn build(readings: [Reading], max_gap: F64? = none) -> Surface {
     axes,
     nodes,
     mesh: region,
-    thinness: thin.judge(nodes, set_points, region, curvatures, axes),
+    thinness: thin.judge(nodes, set_points, region, curvatures, scale),
     nodes_by_place: index_by_place(nodes),
     reading_places: Set.of(places),
     curvatures,
     roughness: roughness.measure(nodes, region),
-    sweeps: sparse.measure(nodes, region, axes),
+    sweeps: sparse.measure(nodes, region, scale),
     places: proof_only(places),
     groups: proof_only(groups),
   }

@@ -6,7 +6,8 @@ import ./campaign { Reading }
 import ./curvature { Curvature }
 import ./delaunay
 import ./mesh { Mesh }
-import ./plane { Axes, Coordinate, Point }
+import ./plane { Axes, Point }
+import ./scale { Scale }
 import ./surface { Node }
 
 // It takes this many points to show how a hill curves.
@@ -48,11 +49,12 @@ pub spec fn count_by_label(readings: [Reading]) -> Int {
 
 // The places that the rig was set to, to scale. One set point can be several operating points,
 // since those go by the ranges, and a range can be nothing but wobble.
-pub fn set_points(readings: [Reading], axes: Axes) -> List<Point> {
+pub fn set_points(readings: [Reading], axes: Axes, scale: Scale) -> List<Point> {
   claim result.size <= count_by_label(readings)
 
-  points = to_scale(one_for_each_label(readings, axes), axes).sorted_by(point => (point.x, point.y))
-  radius = shrunk(plane.extent, min(set_point_radius / longer_range(axes), set_point_range_cap))
+  points = scale.redraw(one_for_each_label(readings, axes)).sorted_by(point => (point.x, point.y))
+  radius =
+    plane.shrunk(plane.extent, min(set_point_radius / scale.longer_range(), set_point_range_cap))
   plane.group_nearby(points, radius).map(group => plane.center(group.map(i => points[i])))
 }
 
@@ -90,7 +92,7 @@ pub fn judge(
   set_points: [Point],
   region: Mesh,
   curvatures: [Curvature?],
-  axes: Axes,
+  scale: Scale,
 ) -> Thinness? {
   claim (result == :few_points) == (nodes.size < 6 or set_points.size < 6)
 
@@ -104,25 +106,10 @@ pub fn judge(
   // Together, points only fail to show a curvature if they're along one curve or two lines.
   hides_curvature = joined.any(node => curvatures[node] is none)
     and curvature.fit(joined.map(node => nodes[node].seen_from(points[0]))) is none
-  is_one_curve = are_in_single_file(to_scale(points, axes))
+  is_one_curve = are_in_single_file(scale.redraw(points))
     or (joined.size == nodes.size and are_in_single_file(set_points))
     or (hides_curvature and not are_two_sweeps(points))
   if is_one_curve { :one_curve } else { none }
-}
-
-// A sweep's wobble can be all of its range across, and then looks like scattered points. So this
-// goes by fractions of the largest speed and flow, where the longer range keeps its length.
-fn to_scale(points: [Point], axes: Axes) -> List<Point> {
-  longer = longer_range(axes)
-  if longer == 0.0 { return copy points }
-  points.map(point => Point {
-    x: shrunk(point.x, axes.speed.relative_length() / longer),
-    y: shrunk(point.y, axes.flow.relative_length() / longer),
-  })
-}
-
-fn longer_range(axes: Axes) -> F64 {
-  max(axes.speed.relative_length(), axes.flow.relative_length())
 }
 
 // The points have to be to scale.
@@ -139,11 +126,6 @@ fn are_in_single_file(points: [Point]) -> Bool {
   }
 
   true
-}
-
-fn shrunk(coordinate: Coordinate, fraction: F64) -> Coordinate {
-  (F64(coordinate) * fraction).round().to_int(0, plane.extent)
-    else panic("the fraction is from 0 to 1")
 }
 
 // Of three outermost points, two would have to be the ends of the same sweep.

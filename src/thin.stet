@@ -5,6 +5,7 @@
 import ./campaign { Reading }
 import ./curvature { Curvature }
 import ./delaunay
+import ./line { Line }
 import ./mesh { Mesh }
 import ./plane { Axes, Point }
 import ./scale { Scale }
@@ -24,12 +25,6 @@ const set_point_range_cap = 0.1
 // A step of up to this fraction of a sweep's length stays at one set point, and may go in any
 // direction.
 const negligible_step = 0.01
-
-// A sweep's points are off its line by at most this fraction of what the furthest point is.
-const straightness = 0.15
-
-// A point that's within this fraction of a sweep's length from an end can't show how it bends.
-const end_fraction = 0.15
 
 // The words go on from "the before campaign" or "the after campaign". They say "operating points"
 // for set points too, since a user needn't tell the two apart.
@@ -114,10 +109,10 @@ pub fn judge(
 
 // The points have to be to scale.
 fn are_in_single_file(points: [Point]) -> Bool {
-  line = Line.along(points)
-  shortest_step = negligible_step * plane.distance(line.start, line.end)
-  var path: List<Point> = [line.start]
-  for point in points.sorted_by(other => plane.squared_distance(line.start, other)) {
+  Line { start, end } = Line.along(points)
+  shortest_step = negligible_step * plane.distance(start, end)
+  var path: List<Point> = [start]
+  for point in points.sorted_by(other => plane.squared_distance(start, other)) {
     if plane.distance(path[path.size - 1], point) > shortest_step { path.push(point) }
   }
 
@@ -145,33 +140,4 @@ fn is_one_of_two_sweeps(first: Line, points: [Point]) -> Bool {
   others.all(point => on_second.has(point))
     and first.has_middle(on_first)
     and second.has_middle(on_second)
-}
-
-type Line { start: Point, end: Point }
-
-// Runs between the two ends of some points.
-fn Line.along(points: [Point]) -> Line {
-  start = furthest_from(points[0], points)
-  Line { start, end: furthest_from(start, points) }
-}
-
-fn furthest_from(origin: Point, points: [Point]) -> Point {
-  points.max_by(point => plane.squared_distance(origin, point)) else panic("there are points")
-}
-
-// How far the point is to the left of the line, in a unit of the line's own.
-fn Line.offset(self, point: Point) -> F64 { F64(plane.turn(@start, @end, point)) }
-
-fn Line.furthest(self, points: [Point]) -> Point {
-  points.max_by(point => @offset(point).abs()) else panic("there are points")
-}
-
-fn Line.points_on(self, points: [Point]) -> Set<Point> {
-  limit = straightness * @offset(@furthest(points)).abs()
-  Set.of(points.filter(point => @offset(point).abs() <= limit))
-}
-
-fn Line.has_middle(self, points: Set<Point>) -> Bool {
-  limit = (1.0 - end_fraction) * plane.distance(@start, @end)
-  points.any(point => max(plane.distance(point, @start), plane.distance(point, @end)) < limit)
 }

@@ -36,6 +36,10 @@ pub fn build(points: [Point], max_gap: F64? = none) -> Mesh {
   Mesh { triangles, max_gap: limit, left_out: all.size - triangles.size }
 }
 
+pub fn empty(max_gap: F64?) -> Mesh {
+  Mesh { triangles: [], max_gap: max_gap else 0.0, left_out: 0 }
+}
+
 pub spec fn Mesh.joins(self, points: [Point]) -> Bool {
   every triangle in @triangles {
     triangle.a.is_one_of(points) and triangle.b.is_one_of(points) and triangle.c.is_one_of(points)

@@ -113,6 +113,8 @@ pub fn step(a: Point, b: Point) -> (F64, F64) {
   (F64(b.x - a.x) / F64(extent), F64(b.y - a.y) / F64(extent))
 }
 
+pub fn squared_length(step: (F64, F64)) -> F64 { step.0 * step.0 + step.1 * step.1 }
+
 // Whether b is more or less on the way from a to c. It isn't if it's at either of them.
 pub fn is_nearly_straight(a: Point, b: Point, c: Point) -> Bool {
   (to_a, to_c) = (step(b, a), step(b, c))

@@ -69,7 +69,8 @@ pub fn Roughness.uncertainty(
   from_corners(location.shares(), corner => @errors[corner]) + from_long_side
 }
 
-// The uncertainty that the bend of each corner's own sweep gives, where no curvature is known.
+// The uncertainty that the bend of each corner's own sweep gives, where no curvature can be
+// trusted.
 pub fn Roughness.along_sweeps(self, nodes: [Node], shares: [(Size, F64)]) -> F64 {
   from_corners(shares, corner => {
     var bend = 0.0

@@ -2,12 +2,12 @@
 // later campaign gets one too, just as if it were the first.
 import ./campaign { Reading }
 import ./curvature { Curvature, Sample }
+import ./layout { Survey, Thinness }
 import ./mesh { Location, Mesh }
 import ./plane { Axes, Point, Range }
 import ./roughness { Roughness }
 import ./scale { Scale }
 import ./sparse { Sweeps }
-import ./thin { Thinness }
 
 // A node's curvature comes from the nodes within two edges of it, or if need be within this many.
 const max_rings = 4
@@ -29,6 +29,7 @@ pub type Surface {
   reading_places: Set<Point>,
   curvatures: List<Curvature?>,  // one for each node
   roughness: Roughness,
+  survey: Survey,
   sweeps: Sweeps,
   pub readonly places: ProofOnly<List<Point>>,       // one for each reading
   pub readonly groups: ProofOnly<List<List<Size>>>,  // for each node, the indexes of its readings
@@ -57,7 +58,7 @@ pub fn build(readings: [Reading], max_gap: F64? = none) -> Surface {
 
   claim result.is_built_from(readings)
   claim if result.is_a_handful(readings) { result.thinness == :few_points }
-  claim if thin.set_points(readings, result.axes, Scale.of(readings)) returns points {
+  claim if layout.set_points(readings, result.axes, Scale.of(readings)) returns points {
     (result.thinness == :few_points) == (result.nodes.size < 6 or points.size < 6)
   }
 
@@ -70,26 +71,22 @@ pub fn build(readings: [Reading], max_gap: F64? = none) -> Surface {
   groups = plane.operating_points(places)
   nodes = groups.map(group => average(group.map(i => readings[i]), group.map(i => places[i])))
   scale = Scale.of(readings)
-  set_points = thin.set_points(readings, axes, scale)
-  corners: List<Point> = if thin.has_only_wobble_for_area(nodes, set_points) {
-    []
-  } else {
-    nodes.map(node => node.at)
-  }
-
-  region = mesh.build(corners, max_gap)
+  set_points = layout.set_points(readings, axes, scale)
+  region = layout.measured_region(nodes, set_points, max_gap)
+  survey = layout.survey(nodes, region, scale)
   neighbors = region.neighbors(nodes.size)
   curvatures = List.filled_by(nodes.size, node => curvature_at(node, nodes, neighbors))
   Surface {
     axes,
     nodes,
     mesh: region,
-    thinness: thin.judge(nodes, set_points, region, curvatures, scale),
+    thinness: layout.judge_thinness(nodes, set_points, region, curvatures, scale),
     nodes_by_place: index_by_place(nodes),
     reading_places: Set.of(places),
     curvatures,
     roughness: roughness.measure(nodes, region),
-    sweeps: sparse.measure(nodes, region, scale),
+    sweeps: sparse.measure(region, survey, scale),
+    survey,
     places: proof_only(places),
     groups: proof_only(groups),
   }
@@ -111,7 +108,7 @@ pub spec fn Surface.is_built_from(self, readings: [Reading]) -> Bool {
 
 // There are fewer than six nodes, or fewer than six readings once each `reference` counts as one.
 pub spec fn Surface.is_a_handful(self, readings: [Reading]) -> Bool {
-  @nodes.size < 6 or thin.count_by_label(readings) < 6
+  @nodes.size < 6 or layout.count_by_label(readings) < 6
 }
 
 fn axes_of(readings: [Reading]) -> Axes {
@@ -244,7 +241,7 @@ fn Surface.interpolate(self, location: Location, point: Point) -> Estimate {
 
   // A curvature that the sweeps here can't show may be far off, even in its sign. Then the hill's
   // whole bend is uncertain, on top of the correction.
-  knows_curvature = not bulges.is_empty() and @sweeps.show_curvature_in(location.triangle, @nodes)
+  knows_curvature = not bulges.is_empty() and @survey.shows_curvature_in(location.triangle, @nodes)
   from_curvature = (bulges.map(bulge => bulge.abs()).max() else 0.0)
     + if knows_curvature { 0.0 } else { @unknown_bend(location, flat) }
 
@@ -261,8 +258,9 @@ fn Surface.interpolate(self, location: Location, point: Point) -> Estimate {
   }
 }
 
-// With no curvature to go by, the slope across the triangle has to stand in for it. At a crest
-// there's no slope, but a single sweep can show the bend.
+// What the hill's bend could add where no curvature was fitted, or where the layout is too sparse
+// to trust the one that was. The slope across the triangle stands in for it. At a crest there's no
+// slope, but a single sweep can show the bend.
 fn Surface.unknown_bend(self, location: Location, flat: F64) -> F64 {
   shares = location.shares()
   max(

@@ -1,28 +1,17 @@
 // The whole comparison of two campaigns, from corrected readings to findings.
 part proofs/analysis
 
+import ./advice { Reason }
 import ./campaign { Reading }
 import ./comparison { Comparison, Outcome }
 import ./drift { Corrected }
 import ./duty { DutyPoint }
-import ./duty_average
-import ./duty_comparison { Contrast, DutyOutcome }
+import ./duty_analysis { DutyAnalysis }
 import ./offset { Offset }
 import ./plane { Range }
 import ./regions
 import ./surface { Surface }
 import ./verdict { Change, Direction, Tally, Verdict }
-
-// A verdict is borderline if the difference is within this fraction of its uncertainty's edge.
-const borderline_margin = 0.15
-
-// Why a point is worth measuring again, most pressing first.
-pub table Reason | words: Str {
-  unconfirmed    | "stands out, but its neighbors don't confirm it"
-  coarse_mesh    | "interpolation hides the answer: move nearer an earlier point"
-  borderline     | "on the edge of its uncertainty"
-  outside        | "outside the measured region: move inside it"
-}
 
 // All that's known about one later reading. `region` counts from 1.
 pub data Finding {
@@ -64,29 +53,6 @@ spec fn have_their_readings(described: [Region], findings: [Finding]) -> Bool {
 spec fn keeps_to(band: Range, outcome: Outcome) -> Bool {
   found = outcome.comparison else return true
   offset.is_clearly_in(band, found)
-}
-
-// The comparison where the plant runs. Only this needs the later campaign as a surface.
-pub data DutyAnalysis { later: Surface, outcomes: List<DutyOutcome>, average: Contrast? }
-
-// There's an average just if both campaigns cover every point that has any weight.
-spec fn DutyAnalysis.is_sound(self, points: [DutyPoint], earlier: Surface) -> Bool {
-  @outcomes.size == points.size
-    and (every i, point in points { identical(@outcomes[i].point, point) })
-    and (every outcome in @outcomes { outcome.is_sound(earlier, @later) })
-    and (@average is not none) == every point in points {
-      if point.weight > 0.0 {
-        earlier.covers(point.speed, point.flow) and @later.covers(point.speed, point.flow)
-      }
-    }
-}
-
-// However many points the duty has, a calibration error alone can't make their average a change.
-spec fn DutyAnalysis.respects(self, calibration: F64) -> Bool {
-  (every outcome in @outcomes { outcome.respects_each_source(calibration) })
-    and if @average is some(found) and found.verdict() is :better | :worse {
-      found.difference.abs() > calibration
-    }
 }
 
 pub data Analysis {
@@ -200,7 +166,7 @@ pub fn analyze(
     offset: overall,
     regions: described,
     duty: duty_points.map(points => {
-      analyze_duty(points, earlier, surface.build(after.readings, max_gap), calibration)
+      duty_analysis.analyze(points, earlier, surface.build(after.readings, max_gap), calibration)
     }),
     surface: earlier,
   }
@@ -231,19 +197,6 @@ fn skipped_finding(reading: Reading) -> Finding {
 
   outcome = Outcome { reading, comparison: none }
   Finding { outcome, local: none, region: none, remeasure: none, is_skipped: true }
-}
-
-fn analyze_duty(
-  points: [DutyPoint],
-  earlier: Surface,
-  take later: Surface,
-  calibration: F64,
-) -> DutyAnalysis {
-  claim identical(result.later, later)
-  claim result.is_sound(points, earlier) and result.respects(calibration)
-
-  outcomes = duty_comparison.compare(points, earlier, later, calibration)
-  DutyAnalysis { later, average: duty_average.estimate(outcomes, calibration), outcomes }
 }
 
 fn assess_all(
@@ -331,33 +284,13 @@ fn region_numbers(found: [regions.Region], count: Size) -> List<Int?> {
 fn assess(outcome: Outcome, overall: Offset?, region: Int?) -> Finding {
   claim identical(result.outcome, outcome) and result.region == region
 
-  found = outcome.comparison
-    else return Finding { outcome, local: none, region, remeasure: :outside }
-  local = (overall else panic("a compared point gives an offset")).local_change(found)
-  is_unconfirmed = local.direction() is not none and region is none
-  Finding {
-    outcome,
-    local,
-    region,
-    remeasure: if is_unconfirmed { :unconfirmed } else { doubt_about(found) },
-  }
-}
+  local = outcome.comparison.map(found => {
+    (overall else panic("a compared point gives an offset")).local_change(found)
+  })
 
-fn doubt_about(found: Comparison) -> Reason? {
-  change = found.change()
-  at_a_node = Comparison {
-    ..found,
-    budget: comparison.Budget { ..found.budget, interpolation: 0.0 },
-  }.change()
-
-  if change.direction() is none
-      and at_a_node.difference.abs() > (1.0 + borderline_margin) * at_a_node.uncertainty {
-    return :coarse_mesh
-  }
-
-  is_borderline =
-    change.difference.abs().is_near(change.uncertainty, borderline_margin * change.uncertainty)
-  if is_borderline { :borderline } else { none }
+  is_unconfirmed = local?.direction() is not none and region is none
+  remeasure = advice.reason_to_remeasure(outcome.comparison, is_unconfirmed)
+  Finding { outcome, local, region, remeasure }
 }
 
 fn describe(region: regions.Region, all: [Finding], earlier: Surface) -> Region {

@@ -1,10 +1,11 @@
 // The report that's printed.
 import printf
 import unicode
-import ./analysis { Analysis, DutyAnalysis, Finding, Region }
+import ./analysis { Analysis, Finding, Region }
 import ./campaign { Reading }
 import ./comparison { Budget }
 import ./drift { Corrected }
+import ./duty_analysis { DutyAnalysis }
 import ./duty_comparison { Contrast, DutyOutcome }
 import ./numbers { coordinate, percent, signed, with_uncertainty }
 import ./offset { Offset }

@@ -3,13 +3,13 @@ part proofs/analysis
 
 import ./advice { Reason }
 import ./campaign { Reading }
+import ./clusters { Cluster }
 import ./comparison { Comparison, Outcome }
 import ./drift { Corrected }
 import ./duty { DutyPoint }
 import ./duty_analysis { DutyAnalysis }
 import ./offset { Offset }
 import ./plane { Range }
-import ./regions
 import ./surface { Surface }
 import ./verdict { Change, Direction, Tally, Verdict }
 
@@ -228,9 +228,9 @@ fn assess_all(
 }
 
 // The regions' members are indexes of `outcomes`.
-fn find_regions(outcomes: [Outcome], overall: Offset) -> List<regions.Region> {
+fn find_regions(outcomes: [Outcome], overall: Offset) -> List<Cluster> {
   claim every region in result {
-    region.members.size >= 3 and regions.is_rising(region.members)
+    region.members.size >= 3 and clusters.is_rising(region.members)
   }
 
   claim every region in result {
@@ -239,11 +239,11 @@ fn find_regions(outcomes: [Outcome], overall: Offset) -> List<regions.Region> {
     }
   }
 
-  claim regions.are_apart(result)
+  claim clusters.are_apart(result)
 
   var indexes = List<Size>(), comparisons = List<Comparison>()
   for index, outcome in outcomes {
-    invariant indexes.size == comparisons.size and regions.is_rising(indexes)
+    invariant indexes.size == comparisons.size and clusters.is_rising(indexes)
     invariant every i, at in indexes {
       at < index and identical(outcomes[at].comparison, some(comparisons[i]))
     }
@@ -252,15 +252,13 @@ fn find_regions(outcomes: [Outcome], overall: Offset) -> List<regions.Region> {
     indexes.push(index)
   }
 
-  regions.find(comparisons, overall).map(region => regions.Region {
-    ..region,
-    members: region.members.map(member => indexes[member]),
-  })
+  clusters.find(comparisons, overall)
+    .map(region => Cluster { ..region, members: region.members.map(member => indexes[member]) })
 }
 
 // For each of `count` readings, the number of the region that it's in.
-fn region_numbers(found: [regions.Region], count: Size) -> List<Int?> {
-  proved require regions.are_apart(found)
+fn region_numbers(found: [Cluster], count: Size) -> List<Int?> {
+  proved require clusters.are_apart(found)
 
   claim result.size == count
   claim every index, region in found {
@@ -293,7 +291,7 @@ fn assess(outcome: Outcome, overall: Offset?, region: Int?) -> Finding {
   Finding { outcome, local, region, remeasure }
 }
 
-fn describe(region: regions.Region, all: [Finding], earlier: Surface) -> Region {
+fn describe(region: Cluster, all: [Finding], earlier: Surface) -> Region {
   claim result.is_made_of(region, all)
 
   findings = region.members.map(member => all[member])

@@ -2,7 +2,7 @@
 part of analysis
 
 // Just the first `whole` regions have their numbers, and `done` members of the next.
-spec fn are_numbered(numbers: [Int?], found: [regions.Region], whole: Int, done: Int) -> Bool {
+spec fn are_numbered(numbers: [Int?], found: [Cluster], whole: Int, done: Int) -> Bool {
   every index, region in found {
     every i, number in numbers {
       (number == index + 1) == any at, member in region.members {
@@ -12,7 +12,7 @@ spec fn are_numbered(numbers: [Int?], found: [regions.Region], whole: Int, done:
   }
 }
 
-spec fn Region.is_made_of(self, region: regions.Region, all: [Finding]) -> Bool {
+spec fn Region.is_made_of(self, region: Cluster, all: [Finding]) -> Bool {
   @direction == region.direction and are_picked(@findings, region.members, all)
 }
 
@@ -22,7 +22,7 @@ spec fn are_picked(picked: [Finding], members: [Size], all: [Finding]) -> Bool {
 }
 
 proof fn picking_is_filtering(picked: [Finding], members: [Size], all: [Finding], number: Int) {
-  require are_picked(picked, members, all), regions.is_rising(members)
+  require are_picked(picked, members, all), clusters.is_rising(members)
   require every i, finding in all { (finding.region == number) == members.has(i) }
   decreases all.size
 

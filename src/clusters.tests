@@ -3,7 +3,7 @@ import ./campaign { Reading }
 import ./rig { grid, reading }
 import ./surface
 
-fn regions_of(later: [Reading]) -> List<Region> {
+fn regions_of(later: [Reading]) -> List<Cluster> {
   before = surface.build(grid(5, 0.0, (_, _) => 90.0))
   comparisons = later.filter_map(point => comparison.compare(before, point, 0.0).comparison)
   find(comparisons, offset.estimate(comparisons) else panic("some points are inside"))
@@ -26,8 +26,8 @@ test "a uniform offset is no region" { expect regions_of(grid(6, 0.0, (_, _) => 
 
 test "neighbors on the same side form a region, but one or two points don't" {
   expect regions_of(drawn(["++-...", "+.--..", "...-..", "......", "+...--", "......"])) == [
-    Region { direction: :below, members: [2, 8, 9, 15] },
-    Region { direction: :above, members: [0, 1, 6] },
+    Cluster { direction: :below, members: [2, 8, 9, 15] },
+    Cluster { direction: :above, members: [0, 1, 6] },
   ]
 }
 
@@ -42,14 +42,14 @@ test "a sweep has regions, whether it's exactly straight or not" {
     )
   })
 
-  expect regions_of(sweep) == [Region { direction: :above, members: [9, 10, 11] }]
+  expect regions_of(sweep) == [Cluster { direction: :above, members: [9, 10, 11] }]
 }
 
 test "repeats confirm a point that stands out, unless most of them disagree" {
   level = grid(3, 0.0, (_, _) => 90.0)
   high = List.filled(3, reading(0.2, 0.2, 91.0))
   expect regions_of(level + high + [reading(0.2, 0.2, 90.0)])
-    == [Region { direction: :above, members: [9, 10, 11] }]
+    == [Cluster { direction: :above, members: [9, 10, 11] }]
   expect regions_of(level + high + List.filled(3, reading(0.2, 0.2, 90.0))).is_empty()
 }
 
@@ -67,7 +67,7 @@ test "a sweep's neighbors go by place, and not by the order of its rows" {
   sweep = [0, 5, 1, 6, 2, 7, 3, 4].map(
     step => reading(0.5, F64(step) / 7.0, if step >= 5 { 91.0 } else { 90.0 })
   )
-  expect regions_of(sweep) == [Region { direction: :above, members: [1, 3, 5] }]
+  expect regions_of(sweep) == [Cluster { direction: :above, members: [1, 3, 5] }]
 }
 
 // `size` by `size` unchanged points in the corner where speed and flow are lowest.
@@ -79,7 +79,7 @@ fn close_look(size: Int, width: F64) -> List<Reading> {
 test "a close look at one place doesn't hide a region elsewhere" {
   coarse = drawn([".....", ".....", "...++", "...++", "...++"])
   expect regions_of(coarse + close_look(12, 0.15))
-    == [Region { direction: :above, members: [13, 14, 18, 19, 23, 24] }]
+    == [Cluster { direction: :above, members: [13, 14, 18, 19, 23, 24] }]
 }
 
 test "a region is found whole, however closely either it or another place is measured" (seed: Int) {

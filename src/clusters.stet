@@ -1,5 +1,5 @@
-// Regions of local change: neighboring later points that stand out from the offset on the same
-// side.
+// Finds clusters: neighboring later points that stand out from the offset on the same side. Each
+// one is reported as a region of local change.
 import graph
 import ./comparison { Comparison }
 import ./mesh { Triangle }
@@ -11,19 +11,19 @@ import ./verdict { Direction }
 const fewest_readings = 3
 
 // More operating points give chance more tries. Beyond this many, and at each tenfold after that, a
-// region has to rest on one more node of the first campaign.
+// cluster has to rest on one more node of the first campaign.
 const small_campaign = 150
 
-// `members` are indexes of the comparisons, in order.
-pub data Region { direction: Direction, members: List<Size> }
+// `members` are indexes into the list that was searched, in order.
+pub data Cluster { direction: Direction, members: List<Size> }
 
-// Returns the largest region first.
-pub fn find(comparisons: [Comparison], overall: Offset) -> List<Region> {
-  claim every region in result { region.members.size >= 3 and is_rising(region.members) }
-  claim every region in result {
-    every member in region.members {
+// Returns the largest cluster first.
+pub fn find(comparisons: [Comparison], overall: Offset) -> List<Cluster> {
+  claim every cluster in result { cluster.members.size >= 3 and is_rising(cluster.members) }
+  claim every cluster in result {
+    every member in cluster.members {
       member < comparisons.size
-        and overall.local_change(comparisons[member]).direction() == region.direction
+        and overall.local_change(comparisons[member]).direction() == cluster.direction
     }
   }
 
@@ -53,25 +53,25 @@ pub fn find(comparisons: [Comparison], overall: Offset) -> List<Region> {
 }
 
 // Puts the readings that stand out together, if they have the same root and direction.
-fn gather(roots: [Size?], directions: [Direction?]) -> List<Region> {
-  claim every region in result { region.is_one_sided(directions) }
+fn gather(roots: [Size?], directions: [Direction?]) -> List<Cluster> {
+  claim every cluster in result { cluster.is_one_sided(directions) }
   claim are_apart(result)
 
-  var by_root = Map<(Size, Direction), Region>()
+  var by_root = Map<(Size, Direction), Cluster>()
   for index in 0..directions.size {
-    invariant every key, region in by_root {
-      region.direction == key.1 and region.is_one_sided(directions)
+    invariant every key, cluster in by_root {
+      cluster.direction == key.1 and cluster.is_one_sided(directions)
     }
 
-    invariant every _, region in by_root {
-      every member in region.members { member < index }
+    invariant every _, cluster in by_root {
+      every member in cluster.members { member < index }
     }
 
     invariant are_apart(by_root.values())
 
     root = roots[index] else continue
     direction = directions[index] else continue
-    by_root.get_or_insert((root, direction), Region { direction, members: [] }).members.push(index)
+    by_root.get_or_insert((root, direction), Cluster { direction, members: [] }).members.push(index)
   }
 
   by_root.values()
@@ -88,17 +88,17 @@ fn fewest_nodes(operating_points: Size) -> Int {
 }
 
 fn confirmed(
-  regions: [Region],
+  clusters: [Cluster],
   comparisons: [Comparison],
   overall: Offset,
   enough_nodes: Int,
-) -> List<Region> {
-  claim every region in result { regions.has(region) }
-  claim if are_apart(regions) { are_apart(result) }
+) -> List<Cluster> {
+  claim every cluster in result { clusters.has(cluster) }
+  claim if are_apart(clusters) { are_apart(result) }
 
-  regions.filter(
-    region => is_beyond_chance(
-      region.members.map(member => comparisons[member]),
+  clusters.filter(
+    cluster => is_beyond_chance(
+      cluster.members.map(member => comparisons[member]),
       overall,
       enough_nodes,
     )
@@ -116,16 +116,16 @@ fn is_beyond_chance(points: [Comparison], overall: Offset, enough_nodes: Int) ->
 }
 
 // Leaves out those that are too small.
-fn largest_first(regions: [Region]) -> List<Region> {
-  claim every region in result { region.members.size >= 3 and regions.has(region) }
-  claim if are_apart(regions) { are_apart(result) }
+fn largest_first(clusters: [Cluster]) -> List<Cluster> {
+  claim every cluster in result { cluster.members.size >= 3 and clusters.has(cluster) }
+  claim if are_apart(clusters) { are_apart(result) }
 
-  regions
-    .filter(region => region.members.size >= fewest_readings)
-    .sorted_by(region => -region.members.size)
+  clusters
+    .filter(cluster => cluster.members.size >= fewest_readings)
+    .sorted_by(cluster => -cluster.members.size)
 }
 
-spec fn Region.is_one_sided(self, directions: [Direction?]) -> Bool {
+spec fn Cluster.is_one_sided(self, directions: [Direction?]) -> Bool {
   is_rising(@members) and every member in @members {
     member < directions.size and directions[member] == @direction
   }
@@ -137,10 +137,10 @@ pub spec fn is_rising(members: [Size]) -> Bool {
   }
 }
 
-// No reading is in two of the regions.
-pub spec fn are_apart(regions: [Region]) -> Bool {
-  every j in 0..regions.size {
-    every i in 0..j { share_nothing(regions[i].members, regions[j].members) }
+// No reading is in two of the clusters.
+pub spec fn are_apart(clusters: [Cluster]) -> Bool {
+  every j in 0..clusters.size {
+    every i in 0..j { share_nothing(clusters[i].members, clusters[j].members) }
   }
 }
 

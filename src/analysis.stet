@@ -1,17 +1,15 @@
 // The whole comparison of two campaigns, from corrected readings to findings.
-part proofs/analysis
-
 import ./advice { Reason }
 import ./campaign { Reading }
-import ./clusters { Cluster }
-import ./comparison { Comparison, Outcome }
+import ./comparison { Outcome }
 import ./drift { Corrected }
 import ./duty { DutyPoint }
 import ./duty_analysis { DutyAnalysis }
 import ./offset { Offset }
 import ./plane { Range }
+import ./regions { Region }
 import ./surface { Surface }
-import ./verdict { Change, Direction, Tally, Verdict }
+import ./verdict { Change, Tally, Verdict }
 
 // All that's known about one later reading. `region` counts from 1.
 pub data Finding {
@@ -20,39 +18,6 @@ pub data Finding {
   region: Int?,
   remeasure: Reason?,
   is_skipped: Bool = false,
-}
-
-pub data Region {
-  direction: Direction,
-  findings: List<Finding>,
-  // A point of the first campaign that the whole region leans on, so that one bad reading there
-  // could explain it.
-  leans_on: Text?,
-}
-
-// There are three or more readings, each beyond its uncertainty on the same side of the offset.
-pub spec fn Region.stands_out_from(self, overall: Offset) -> Bool {
-  @findings.size >= 3
-    and every finding in @findings { stands_out(finding.outcome, overall, @direction) }
-}
-
-spec fn stands_out(outcome: Outcome, overall: Offset, side: Direction) -> Bool {
-  found = outcome.comparison else return false
-  above = found.difference - overall.difference
-  distance = if side == :above { above } else { -above }
-  distance > found.budget.without_calibration() and distance > overall.budget.without_calibration()
-}
-
-// A region is just the readings that have its number, so none is in two, or in one twice.
-spec fn have_their_readings(described: [Region], findings: [Finding]) -> Bool {
-  every index, region in described {
-    identical(region.findings, findings.filter(finding => finding.region == index + 1))
-  }
-}
-
-spec fn keeps_to(band: Range, outcome: Outcome) -> Bool {
-  found = outcome.comparison else return true
-  offset.is_clearly_in(band, found)
 }
 
 pub data Analysis {
@@ -121,14 +86,14 @@ pub fn analyze(
     found.difference.abs() > before.calibration and found.difference.abs() > after.calibration
   }
 
-  claim have_their_readings(result.regions, result.findings)
+  claim regions.have_their_readings(result.regions, result.findings)
   claim every region in result.regions {
     result.offset is some(found) and region.stands_out_from(found)
   }
 
   // A uniform offset, however large, is found and makes no region.
   claim every band: Range {
-    if every finding in result.findings { keeps_to(band, finding.outcome) } {
+    if every finding in result.findings { regions.keeps_to(band, finding.outcome) } {
       result.regions.is_empty()
         and if result.offset is some(found) { band.admits(found.difference) }
     }
@@ -153,11 +118,13 @@ pub fn analyze(
 
   (findings, described) = assess_all(outcomes, overall, earlier)
   prove every band: Range {
-    if every finding in findings { keeps_to(band, finding.outcome) } {
+    if every finding in findings { regions.keeps_to(band, finding.outcome) } {
       described.is_empty() and if overall is some(found) { band.admits(found.difference) }
     }
   } by {
-    if overall is some(found) { uniform_makes_no_region(band, found, findings, described) }
+    if overall is some(found) {
+      regions.uniform_makes_no_region(band, found, findings, described)
+    }
   }
 
   Analysis {
@@ -206,77 +173,17 @@ fn assess_all(
 ) -> (List<Finding>, List<Region>) {
   claim result.0.size == outcomes.size
   claim every i, outcome in outcomes { identical(result.0[i].outcome, outcome) }
-  claim have_their_readings(result.1, result.0)
+  claim regions.have_their_readings(result.1, result.0)
   claim every region in result.1 { overall is some(found) and region.stands_out_from(found) }
 
-  found_regions = if overall is some(found) { find_regions(outcomes, found) } else { [] }
-  numbers = region_numbers(found_regions, outcomes.size)
+  found_clusters = if overall is some(found) { regions.find_clusters(outcomes, found) } else { [] }
+  numbers = regions.number(found_clusters, outcomes.size)
   findings = List.filled_by(outcomes.size, i => assess(outcomes[i], overall, numbers[i]))
-  described = found_regions.map(region => describe(region, findings, earlier))
   prove every i, finding in findings {
     finding.region == numbers[i] and identical(finding.outcome, outcomes[i])
   }
 
-  prove every index, region in described { region.is_made_of(found_regions[index], findings) }
-  prove every index, region in described {
-    identical(region.findings, findings.filter(finding => finding.region == index + 1))
-  } by {
-    picking_is_filtering(region.findings, found_regions[index].members, findings, index + 1)
-  }
-
-  (findings, described)
-}
-
-// The regions' members are indexes of `outcomes`.
-fn find_regions(outcomes: [Outcome], overall: Offset) -> List<Cluster> {
-  claim every region in result {
-    region.members.size >= 3 and clusters.is_rising(region.members)
-  }
-
-  claim every region in result {
-    every member in region.members {
-      member < outcomes.size and stands_out(outcomes[member], overall, region.direction)
-    }
-  }
-
-  claim clusters.are_apart(result)
-
-  var indexes = List<Size>(), comparisons = List<Comparison>()
-  for index, outcome in outcomes {
-    invariant indexes.size == comparisons.size and clusters.is_rising(indexes)
-    invariant every i, at in indexes {
-      at < index and identical(outcomes[at].comparison, some(comparisons[i]))
-    }
-
-    comparisons.push(outcome.comparison else continue)
-    indexes.push(index)
-  }
-
-  clusters.find(comparisons, overall)
-    .map(region => Cluster { ..region, members: region.members.map(member => indexes[member]) })
-}
-
-// For each of `count` readings, the number of the region that it's in.
-fn region_numbers(found: [Cluster], count: Size) -> List<Int?> {
-  proved require clusters.are_apart(found)
-
-  claim result.size == count
-  claim every index, region in found {
-    every i in 0..count { (result[i] == index + 1) == region.members.has(i) }
-  }
-
-  var numbers: List<Int?> = List.filled(count, none)
-  for index, region in found {
-    invariant numbers.size == count and are_numbered(numbers, found, index, 0)
-
-    for done, member in region.members {
-      invariant numbers.size == count and are_numbered(numbers, found, index, done)
-
-      numbers[member] = index + 1
-    }
-  }
-
-  numbers
+  (findings, regions.describe_all(found_clusters, findings, earlier))
 }
 
 fn assess(outcome: Outcome, overall: Offset?, region: Int?) -> Finding {
@@ -289,24 +196,4 @@ fn assess(outcome: Outcome, overall: Offset?, region: Int?) -> Finding {
   is_unconfirmed = local?.direction() is not none and region is none
   remeasure = advice.reason_to_remeasure(outcome.comparison, is_unconfirmed)
   Finding { outcome, local, region, remeasure }
-}
-
-fn describe(region: Cluster, all: [Finding], earlier: Surface) -> Region {
-  claim result.is_made_of(region, all)
-
-  findings = region.members.map(member => all[member])
-  node_sets = findings.filter_map(finding => finding.outcome.comparison).map(found => {
-    found.expected.shares.filter(share => share.1 > 0.0).map(share => share.0)
-  })
-
-  // Of several nodes that all of its points use, name the one that they use most.
-  shared = node_sets[0].filter(node => node_sets.all(nodes => nodes.has(node)))
-  main = shared.max_by(
-    node => findings.count(finding => finding.outcome.comparison?.expected.main_node() == node)
-  )
-  Region {
-    direction: region.direction,
-    findings,
-    leans_on: main.map(node => earlier.nodes[node].name),
-  }
 }

@@ -1,7 +1,7 @@
 // The report that's printed.
 import printf
 import unicode
-import ./analysis { Analysis, Finding, Region }
+import ./analysis { Analysis, Finding }
 import ./campaign { Reading }
 import ./comparison { Budget }
 import ./drift { Corrected }
@@ -10,6 +10,7 @@ import ./duty_comparison { Contrast, DutyOutcome }
 import ./numbers { coordinate, percent, signed, with_uncertainty }
 import ./offset { Offset }
 import ./plane { Range }
+import ./regions { Region }
 import ./surface { Estimate, Surface }
 import ./verdict { Change, Tally, Verdict }
 

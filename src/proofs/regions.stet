@@ -1,19 +1,19 @@
 // The terms and lemmas that only the proofs about regions use.
-part of analysis
+part of regions
 
 // Just the first `whole` regions have their numbers, and `done` members of the next.
 spec fn are_numbered(numbers: [Int?], found: [Cluster], whole: Int, done: Int) -> Bool {
-  every index, region in found {
+  every index, cluster in found {
     every i, number in numbers {
-      (number == index + 1) == any at, member in region.members {
+      (number == index + 1) == any at, member in cluster.members {
         member == i and (index < whole or (index == whole and at < done))
       }
     }
   }
 }
 
-spec fn Region.is_made_of(self, region: Cluster, all: [Finding]) -> Bool {
-  @direction == region.direction and are_picked(@findings, region.members, all)
+pub spec fn Region.is_made_of(self, cluster: Cluster, all: [Finding]) -> Bool {
+  @direction == cluster.direction and are_picked(@findings, cluster.members, all)
 }
 
 spec fn are_picked(picked: [Finding], members: [Size], all: [Finding]) -> Bool {
@@ -40,7 +40,7 @@ proof fn picking_is_filtering(picked: [Finding], members: [Size], all: [Finding]
   }
 }
 
-proof fn uniform_makes_no_region(
+pub proof fn uniform_makes_no_region(
   band: Range,
   overall: Offset,
   findings: [Finding],

@@ -1,6 +1,5 @@
 // The whole comparison of two campaigns, from corrected readings to findings.
 import ./advice { Reason }
-import ./campaign { Reading }
 import ./comparison { Outcome }
 import ./drift { Corrected }
 import ./duty { DutyPoint }
@@ -137,33 +136,6 @@ pub fn analyze(
     }),
     surface: earlier,
   }
-}
-
-// A later reading that was skipped has no part in the comparison, but it's still a later point. So
-// it's counted as not comparable, in its place in the file.
-pub fn count_skipped(take compared: Analysis, skipped: [Reading]) -> Analysis {
-  claim result.findings.size == compared.findings.size + skipped.size and result.is_tallied()
-  claim is_permutation(result.findings, compared.findings + skipped.map(skipped_finding))
-  claim every i in 1..result.findings.size {
-    result.findings[i - 1].outcome.reading.line <= result.findings[i].outcome.reading.line
-  }
-
-  // Nothing but the list and its counts is touched.
-  claim identical(result, Analysis { ..compared, findings: result.findings, tally: result.tally })
-
-  var found = compared
-  found.findings.append(skipped.map(skipped_finding))
-  found.findings.sort_by_int(finding => finding.outcome.reading.line)
-  found.tally = verdict.tally(found.findings.map(finding => finding.outcome.verdict()))
-  found
-}
-
-fn skipped_finding(reading: Reading) -> Finding {
-  claim identical(result.outcome.reading, reading) and result.outcome.verdict() == :not_comparable
-  claim result.region is none
-
-  outcome = Outcome { reading, comparison: none }
-  Finding { outcome, local: none, region: none, remeasure: none, is_skipped: true }
 }
 
 fn assess_all(

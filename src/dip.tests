@@ -103,7 +103,7 @@ test "without the dip, a small gain is found everywhere" {
 }
 
 fn report_on(before: Corrected, after: Corrected) -> Text {
-  report.write(before, after, analysis.analyze(before, after))
+  report.write(before, after, analysis.analyze(before, after), skipped_before: [])
 }
 
 // The report when all `count` points have gained 0.2, and interpolation adds no uncertainty.

@@ -117,7 +117,7 @@ fn run(options: Options) {
 
   // There's a finding for each row of the later file, and those are what's counted and listed.
   claim if succeeds {
-    any analysis.count_skipped(_, _) returned found {
+    any skipping.count_skipped(_, _) returned found {
       (any io.read_text(path, _) returned text {
         path == options.after.path()
           and found.findings.size == campaign.row_count(text, csv_input.separator_of(text))
@@ -130,7 +130,7 @@ fn run(options: Options) {
   }
 
   // Those findings are the comparison's, with the skipped readings added.
-  claim before analysis.count_skipped(given, _) {
+  claim before skipping.count_skipped(given, _) {
     last analysis.analyze(_, _, _, _) returned compared and identical(given, compared)
   }
 
@@ -140,12 +140,12 @@ fn run(options: Options) {
   duty_points = options.duty.map(file => load(file, text => duty.parse(text)))
 
   compared = analysis.analyze(before.used, after.used, options.max_gap, duty_points)
-  found = analysis.count_skipped(compared, after.skipped)
+  found = skipping.count_skipped(compared, after.skipped)
   if options.points is some(file) {
     save_points(file, sheet.write(found.findings, after.separator), options)
   }
 
-  print_report(report.write(before.used, after.used, found, before.skipped, after.skipped))
+  print_report(report.write(before.used, after.used, found, before.skipped))
 }
 
 fn report_error(exit_code: u8, message: Str) -> u8 {

@@ -17,16 +17,20 @@ import ./verdict { Change, Tally, Verdict }
 // How many points a list shows, before it says how many more there are.
 const max_listed = 15
 
+// Skipped later readings are among the findings. The first campaign's have none, so they're passed.
 pub fn write(
   before: Corrected,
   after: Corrected,
   found: Analysis,
-  skipped_before: [Reading] = [],
-  skipped_after: [Reading] = [],
+  skipped_before: [Reading],
 ) -> Text {
   proved require found.is_tallied()
 
   claim result.contains(counts_of(found.findings))
+
+  skipped_after = found.findings.filter_map(finding => {
+    if finding.is_skipped { finding.outcome.reading } else { none }
+  })
 
   opening: List<Text> = [
     campaign_line("Before", before)

@@ -1,6 +1,10 @@
-// Sets aside the readings that the user named, before anything is worked out from a campaign.
+// Sets aside the readings that the user named, before anything is worked out from a campaign, and
+// counts the later ones once the rest are compared.
+import ./analysis { Analysis, Finding }
 import ./campaign { Campaign, Reading }
+import ./comparison { Outcome }
 import ./problem { Problem }
+import ./verdict
 
 // Both keep the file's order. `used` holds nothing that a skipped reading measured.
 pub data Selection { used: Campaign, skipped: List<Reading> }
@@ -94,4 +98,31 @@ fn check_names(readings: [Reading], names: [Text]) {
   if names.first_where(name => unmatched.has(name)) is some(name) {
     fail Problem { message: "can't skip \"{name}\", which matches no row" }
   }
+}
+
+// A later reading that was skipped has no part in the comparison, but it's still a later point. So
+// it's counted as not comparable, in its place in the file.
+pub fn count_skipped(take compared: Analysis, skipped: [Reading]) -> Analysis {
+  claim result.findings.size == compared.findings.size + skipped.size and result.is_tallied()
+  claim is_permutation(result.findings, compared.findings + skipped.map(skipped_finding))
+  claim every i in 1..result.findings.size {
+    result.findings[i - 1].outcome.reading.line <= result.findings[i].outcome.reading.line
+  }
+
+  // Nothing but the list and its counts is touched.
+  claim identical(result, Analysis { ..compared, findings: result.findings, tally: result.tally })
+
+  var found = compared
+  found.findings.append(skipped.map(skipped_finding))
+  found.findings.sort_by_int(finding => finding.outcome.reading.line)
+  found.tally = verdict.tally(found.findings.map(finding => finding.outcome.verdict()))
+  found
+}
+
+fn skipped_finding(reading: Reading) -> Finding {
+  claim identical(result.outcome.reading, reading) and result.outcome.verdict() == :not_comparable
+  claim result.region is none
+
+  outcome = Outcome { reading, comparison: none }
+  Finding { outcome, local: none, region: none, remeasure: none, is_skipped: true }
 }

@@ -1,4 +1,6 @@
 // The overall offset: the difference that most operating points share.
+part proofs/offset
+
 import ./comparison { Budget, Comparison }
 import ./plane { Range }
 import ./verdict { Change, Verdict, allows_for }
@@ -106,102 +108,6 @@ pub fn estimate(comparisons: [Comparison]) -> Offset? {
   mean_of(without_precise_minority(points, agreeing), agreeing.size, points.size)
 }
 
-fn mean_of(points: [Comparison], agreeing: Int, operating_points: Int) -> Offset {
-  claim result.agreeing == agreeing and result.operating_points == operating_points
-  claim every band: Range {
-    if every point in points { band.admits(point.difference) } { band.admits(result.difference) }
-  }
-
-  claim every least: F64 {
-    if every point in points { allows_for(point.budget.calibration, least) } {
-      allows_for(result.budget.calibration, least)
-    }
-  }
-
-  trimming = if agreeing < operating_points { trimming_factor } else { 1.0 }
-  Offset {
-    difference: weighted_mean(points, point => point.difference),
-    budget: Budget {
-      measurement: trimming * noise_of_mean(points),
-      drift: weighted_mean(points, point => point.budget.drift),
-      interpolation: weighted_mean(points, point => point.budget.interpolation),
-      calibration: weighted_mean(points, point => point.budget.calibration),
-    },
-    operating_points,
-    agreeing,
-  }
-}
-
-// Points with a wide ± agree with almost anything, and have almost no weight. So if it takes them
-// to make a majority, the far more precise ones are left out, since they might be all that changed.
-fn without_precise_minority(points: [Comparison], agreeing: [Comparison]) -> List<Comparison> {
-  claim every point in result { is_among(point, points) or is_among(point, agreeing) }
-  claim every band: Range {
-    if is_clear_majority(band, points)
-        and identical(agreeing, points.filter(point => band.has(point.difference))) {
-      every point in result { band.has(point.difference) }
-    }
-  }
-
-  by_precision = agreeing.sorted_by(own_uncertainty)
-  decisive = by_precision.get(points.size / 2) else return copy agreeing  // There's no majority.
-  others = points.filter(point => not is_far_more_precise(point, decisive))
-  voters = agreeing.filter(point => not is_far_more_precise(point, decisive))
-  prove is_among(decisive, voters)
-  prove every band: Range {
-    if is_clear_majority(band, points)
-        and identical(agreeing, points.filter(point => band.has(point.difference))) {
-      is_among(decisive, others) and is_clear_band(band, others) and has_most(band, voters)
-    }
-  } by {
-    all_are_most(band, voters)
-  }
-
-  // The precise points also drew the median their way.
-  consensus(others, voters)
-}
-
-fn is_far_more_precise(point: Comparison, other: Comparison) -> Bool {
-  claim if identical(point, other) { not result }
-
-  clear_factor * own_uncertainty(point) < own_uncertainty(other)
-}
-
-// Drift and calibration are left out, since each is one error that all the points share.
-fn own_uncertainty(point: Comparison) -> F64 {
-  verdict.combine([point.budget.measurement, point.budget.interpolation])
-}
-
-// Most of the points are clearly in the band, and each other is beyond it by over its uncertainty.
-spec fn is_clear_majority(band: Range, points: [Comparison]) -> Bool {
-  has_most(band, points) and every point in points { is_clearly_in_or_out(band, point) }
-}
-
-// The same, but only one of them has to be in the band.
-spec fn is_clear_band(band: Range, points: [Comparison]) -> Bool {
-  (any point in points { band.has(point.difference) })
-    and every point in points { is_clearly_in_or_out(band, point) }
-}
-
-spec fn is_clearly_in_or_out(band: Range, point: Comparison) -> Bool {
-  threshold = point.budget.without_calibration() + 0.001
-  is_clearly_in(band, point)
-    or (not band.has(point.difference)
-      and (point.difference - band.high > threshold or -(point.difference - band.low) > threshold))
-}
-
-// The point's difference is in the band, and within its uncertainty of both ends.
-pub spec fn is_clearly_in(band: Range, point: Comparison) -> Bool {
-  band.has(point.difference)
-    and (point.difference - band.low).abs() <= point.budget.without_calibration()
-    and (point.difference - band.high).abs() <= point.budget.without_calibration()
-}
-
-spec fn has_most(band: Range, points: [Comparison]) -> Bool {
-  2 * points.count(point => band.has(point.difference)) > points.size
-    and every point in points { not point.difference.is_nan() }
-}
-
 // An operating point has one say, however often it was read.
 fn one_for_each_operating_point(comparisons: [Comparison]) -> List<Comparison> {
   claim result.is_empty() == comparisons.is_empty()
@@ -226,18 +132,6 @@ fn as_one_point(readings: [Comparison]) -> Comparison {
     ..smaller_change(low, high),
     difference: kept_among(mean, [low.difference, high.difference]),
   }
-}
-
-// The point has the ± of one of the readings, and a difference that's between two of theirs.
-spec fn stands_for(point: Comparison, readings: [Comparison]) -> Bool {
-  (any reading in readings { identical(reading.budget, point.budget) })
-    and (point.difference.is_nan()
-      or ((any reading in readings { reading.difference <= point.difference })
-        and (any reading in readings { reading.difference >= point.difference })))
-}
-
-spec fn is_among(point: Comparison, points: [Comparison]) -> Bool {
-  any other in points { identical(other, point) }
 }
 
 // The points that agree with their own median. A local change pushes the median of all the points
@@ -310,25 +204,29 @@ fn smaller_change(low: Comparison, high: Comparison) -> Comparison {
   if low.difference.abs() <= high.difference.abs() { low } else { high }
 }
 
-proof fn all_are_most(band: Range, points: [Comparison]) {
-  require points.size > 0, every point in points { band.has(point.difference) }
-
-  claim has_most(band, points)
-}
-
-// If a middle point were outside the band, so would be the whole half on that side of it.
-proof fn majority_has_middle(band: Range, in_order: [Comparison], middle: Int) {
-  require has_most(band, in_order), in_order.size - 2 <= 2 * middle <= in_order.size
-  require every j in 0..in_order.size {
-    every i in 0..j { in_order[i].difference <= in_order[j].difference }
+fn mean_of(points: [Comparison], agreeing: Int, operating_points: Int) -> Offset {
+  claim result.agreeing == agreeing and result.operating_points == operating_points
+  claim every band: Range {
+    if every point in points { band.admits(point.difference) } { band.admits(result.difference) }
   }
 
-  claim band.has(in_order[middle].difference)
+  claim every least: F64 {
+    if every point in points { allows_for(point.budget.calibration, least) } {
+      allows_for(result.budget.calibration, least)
+    }
+  }
 
-  if in_order[middle].difference < band.low {
-    prove in_order[..middle + 1].count(point => band.has(point.difference)) == 0
-  } else if in_order[middle].difference > band.high {
-    prove in_order[middle..].count(point => band.has(point.difference)) == 0
+  trimming = if agreeing < operating_points { trimming_factor } else { 1.0 }
+  Offset {
+    difference: weighted_mean(points, point => point.difference),
+    budget: Budget {
+      measurement: trimming * noise_of_mean(points),
+      drift: weighted_mean(points, point => point.budget.drift),
+      interpolation: weighted_mean(points, point => point.budget.interpolation),
+      calibration: weighted_mean(points, point => point.budget.calibration),
+    },
+    operating_points,
+    agreeing,
   }
 }
 
@@ -349,6 +247,11 @@ fn noise_of_mean(points: [Comparison]) -> F64 {
   verdict.combine(by_node.values()) / points.sum(point => weight(point))
 }
 
+// The resolution keeps the weight finite, however small an uncertainty the formulas give.
+fn weight(point: Comparison) -> F64 {
+  (point.budget.without_calibration() + verdict.resolution).powi(-2)
+}
+
 // Rounding can take a mean just beyond all of its values, as when they're the same.
 fn kept_among(mean: F64, values: [F64]) -> F64 {
   claim result.is_nan()
@@ -358,7 +261,68 @@ fn kept_among(mean: F64, values: [F64]) -> F64 {
   min(max(mean, range.low), range.high)
 }
 
-// The resolution keeps the weight finite, however small an uncertainty the formulas give.
-fn weight(point: Comparison) -> F64 {
-  (point.budget.without_calibration() + verdict.resolution).powi(-2)
+// Points with a wide ± agree with almost anything, and have almost no weight. So if it takes them
+// to make a majority, the far more precise ones are left out, since they might be all that changed.
+fn without_precise_minority(points: [Comparison], agreeing: [Comparison]) -> List<Comparison> {
+  claim every point in result { is_among(point, points) or is_among(point, agreeing) }
+  claim every band: Range {
+    if is_clear_majority(band, points)
+        and identical(agreeing, points.filter(point => band.has(point.difference))) {
+      every point in result { band.has(point.difference) }
+    }
+  }
+
+  by_precision = agreeing.sorted_by(own_uncertainty)
+  decisive = by_precision.get(points.size / 2) else return copy agreeing  // There's no majority.
+  others = points.filter(point => not is_far_more_precise(point, decisive))
+  voters = agreeing.filter(point => not is_far_more_precise(point, decisive))
+  prove is_among(decisive, voters)
+  prove every band: Range {
+    if is_clear_majority(band, points)
+        and identical(agreeing, points.filter(point => band.has(point.difference))) {
+      is_among(decisive, others) and is_clear_band(band, others) and has_most(band, voters)
+    }
+  } by {
+    all_are_most(band, voters)
+  }
+
+  // The precise points also drew the median their way.
+  consensus(others, voters)
+}
+
+fn is_far_more_precise(point: Comparison, other: Comparison) -> Bool {
+  claim if identical(point, other) { not result }
+
+  clear_factor * own_uncertainty(point) < own_uncertainty(other)
+}
+
+// Drift and calibration are left out, since each is one error that all the points share.
+fn own_uncertainty(point: Comparison) -> F64 {
+  verdict.combine([point.budget.measurement, point.budget.interpolation])
+}
+
+// The rest of this file defines the terms of `estimate`'s claims.
+
+// Most of the points are clearly in the band, and each other is beyond it by over its uncertainty.
+spec fn is_clear_majority(band: Range, points: [Comparison]) -> Bool {
+  has_most(band, points) and every point in points { is_clearly_in_or_out(band, point) }
+}
+
+spec fn is_clearly_in_or_out(band: Range, point: Comparison) -> Bool {
+  threshold = point.budget.without_calibration() + 0.001
+  is_clearly_in(band, point)
+    or (not band.has(point.difference)
+      and (point.difference - band.high > threshold or -(point.difference - band.low) > threshold))
+}
+
+// The point's difference is in the band, and within its uncertainty of both ends.
+pub spec fn is_clearly_in(band: Range, point: Comparison) -> Bool {
+  band.has(point.difference)
+    and (point.difference - band.low).abs() <= point.budget.without_calibration()
+    and (point.difference - band.high).abs() <= point.budget.without_calibration()
+}
+
+spec fn has_most(band: Range, points: [Comparison]) -> Bool {
+  2 * points.count(point => band.has(point.difference)) > points.size
+    and every point in points { not point.difference.is_nan() }
 }

@@ -67,8 +67,13 @@ pub fn Offset.taken_from(self, difference: F64, budget: Budget) -> Change {
   }
 }
 
-// Starts from the median, which a local change can't drag away, and then averages the operating
-// points that agree with it. Returns none if nothing was compared.
+// Returns none if nothing was compared. The steps are:
+//
+// 1. Merge each operating point's readings into one point.
+// 2. Find the points that agree with the median, which a local change can't drag away.
+// 3. Take their weighted mean.
+// 4. If that's a change, do steps 2 and 3 again without any precise minority, since a few points
+//    mustn't show a change on behalf of all the others. They still count as agreeing.
 pub fn estimate(comparisons: [Comparison]) -> Offset? {
   claim (result is none) == comparisons.is_empty()
 
@@ -101,11 +106,20 @@ pub fn estimate(comparisons: [Comparison]) -> Offset? {
   if points.is_empty() { return none }
 
   agreeing = consensus(points, points)
-  of_all = mean_of(agreeing, agreeing.size, points.size)
-  if of_all.difference.abs() <= of_all.budget.without_calibration() { return of_all }
+  is_trimmed = agreeing.size < points.size
+  of_all = mean_of(agreeing, is_trimmed)
+  mean = if of_all.difference.abs() <= of_all.budget.without_calibration() {
+    of_all
+  } else {
+    mean_of(without_precise_minority(points, agreeing), is_trimmed)
+  }
 
-  // That's a change, which a few points mustn't show on behalf of all the others.
-  mean_of(without_precise_minority(points, agreeing), agreeing.size, points.size)
+  Offset {
+    difference: mean.difference,
+    budget: mean.budget,
+    operating_points: points.size,
+    agreeing: agreeing.size,
+  }
 }
 
 // An operating point has one say, however often it was read.
@@ -204,8 +218,10 @@ fn smaller_change(low: Comparison, high: Comparison) -> Comparison {
   if low.difference.abs() <= high.difference.abs() { low } else { high }
 }
 
-fn mean_of(points: [Comparison], agreeing: Int, operating_points: Int) -> Offset {
-  claim result.agreeing == agreeing and result.operating_points == operating_points
+data Mean { difference: F64, budget: Budget }
+
+// A mean is trimmed if some operating point was left out for standing out from the median.
+fn mean_of(points: [Comparison], is_trimmed: Bool) -> Mean {
   claim every band: Range {
     if every point in points { band.admits(point.difference) } { band.admits(result.difference) }
   }
@@ -216,8 +232,8 @@ fn mean_of(points: [Comparison], agreeing: Int, operating_points: Int) -> Offset
     }
   }
 
-  trimming = if agreeing < operating_points { trimming_factor } else { 1.0 }
-  Offset {
+  trimming = if is_trimmed { trimming_factor } else { 1.0 }
+  Mean {
     difference: weighted_mean(points, point => point.difference),
     budget: Budget {
       measurement: trimming * noise_of_mean(points),
@@ -225,8 +241,6 @@ fn mean_of(points: [Comparison], agreeing: Int, operating_points: Int) -> Offset
       interpolation: weighted_mean(points, point => point.budget.interpolation),
       calibration: weighted_mean(points, point => point.budget.calibration),
     },
-    operating_points,
-    agreeing,
   }
 }
 

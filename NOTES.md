@@ -111,4 +111,5 @@ The duty
   verdict, and counts in the caution for a sparse campaign.
 - A weight that isn't zero but is too small for a float, such as 1e-400, is refused and not read as zero.
 - A duty point rests mainly on the node with the largest share in it. Shares within a millionth are a tie,
-  which goes to the node whose first reading comes first in its file.
+  which goes to the node whose first reading comes first in its file. For a later point, only equal shares
+  tie, and the first such corner of its triangle is taken.

@@ -3,6 +3,7 @@
 import graph
 import ./comparison { Comparison }
 import ./mesh { Triangle }
+import ./noise
 import ./offset { Offset }
 import ./plane { Point }
 import ./verdict { Direction }
@@ -108,7 +109,7 @@ fn confirmed(
 // Readings that lean on the same earlier node share its noise, and stand out by chance together. So
 // with few nodes, one reading also has to be beyond twice its measurement's uncertainty.
 fn is_beyond_chance(points: [Comparison], overall: Offset, enough_nodes: Int) -> Bool {
-  node_count = Set.of(points.map(point => point.expected.main_node())).size
+  node_count = Set.of(points.map(point => noise.main_node(point.expected))).size
   node_count >= enough_nodes
     or points.any(
       point => overall.local_change(point).difference.abs() > 2.0 * point.budget.measurement

@@ -1,12 +1,9 @@
 // The weighted average efficiency over the plant's duty.
 import ./comparison { Budget }
 import ./duty_comparison { Contrast, DutyOutcome }
+import ./noise
 import ./surface { Estimate }
 import ./verdict
-
-// Shares in an interpolation that are this close are a tie. Rounding the places to a billionth
-// would otherwise settle it for a point that's midway between two nodes.
-const tie_margin = 1e-6
 
 // Returns none unless both campaigns cover every point that has any weight.
 pub fn estimate(outcomes: [DutyOutcome], calibration: F64) -> Contrast? {
@@ -26,8 +23,8 @@ pub fn estimate(outcomes: [DutyOutcome], calibration: F64) -> Contrast? {
     difference: mean(weighted, found => found.difference),
     budget: Budget {
       measurement: verdict.combine(
-        noise_by_node(weighted, outcome => outcome.before)
-          + noise_by_node(weighted, outcome => outcome.after)
+        errors_in(weighted, outcome => outcome.before)
+          + errors_in(weighted, outcome => outcome.after)
       ),
       drift: mean(weighted, found => found.budget.drift),
       interpolation: mean(weighted, found => found.budget.interpolation),
@@ -40,21 +37,10 @@ fn mean(outcomes: [DutyOutcome], value: fn(Contrast) -> F64) -> F64 {
   outcomes.sum(outcome => outcome.share * value(outcome.contrast else panic("both cover it")))
 }
 
-// One campaign's independent errors of measurement. Duty points that lean mainly on the same node
-// share its error, so theirs add in full.
-fn noise_by_node(outcomes: [DutyOutcome], campaign: fn(DutyOutcome) -> Estimate?) -> List<F64> {
-  var by_node = Map<Size, F64>()
-  for outcome in outcomes {
+// One campaign's independent errors of measurement.
+fn errors_in(outcomes: [DutyOutcome], campaign: fn(DutyOutcome) -> Estimate?) -> List<F64> {
+  noise.sum_by_node(outcomes.map(outcome => {
     found = campaign(outcome) else panic("both cover it")
-    by_node.get_or_insert(first_main_node(found), 0.0) += outcome.share * found.uncertainty
-  }
-
-  by_node.values()
-}
-
-// Of the nodes that have the largest share, the first in the file. That's how they're numbered.
-fn first_main_node(found: Estimate) -> Size {
-  largest = found.shares.map(((_, share)) => share).max() else panic("there are three")
-  tied = found.shares.filter(((_, share)) => share >= largest - tie_margin)
-  tied.map(((node, _)) => node).min() else panic("one has the largest")
+    (noise.earliest_main_node(found), outcome.share * found.uncertainty)
+  }))
 }

@@ -2,6 +2,7 @@
 part proofs/offset
 
 import ./comparison { Budget, Comparison }
+import ./noise
 import ./plane { Range }
 import ./verdict { Change, Verdict, allows_for }
 
@@ -249,16 +250,11 @@ fn weighted_mean(points: [Comparison], value: fn(Comparison) -> F64) -> F64 {
   kept_among(mean, points.map(value))
 }
 
-// Only the errors of measurement average out, and only between points that don't lean on the same
-// node of the first campaign.
+// Of the budget's parts, only measurement averages out.
 fn noise_of_mean(points: [Comparison]) -> F64 {
-  var by_node = Map<Size, F64>()
-  for point in points {
-    by_node.get_or_insert(point.expected.main_node(), 0.0) += weight(point)
-      * point.budget.measurement
-  }
-
-  verdict.combine(by_node.values()) / points.sum(point => weight(point))
+  errors =
+    points.map(point => (noise.main_node(point.expected), weight(point) * point.budget.measurement))
+  verdict.combine(noise.sum_by_node(errors)) / points.sum(point => weight(point))
 }
 
 // The resolution keeps the weight finite, however small an uncertainty the formulas give.

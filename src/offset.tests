@@ -174,3 +174,9 @@ test "an operating point gives the mean of its middle two readings, with the ± 
   expect offset_of(repeats).difference.is_near(sign * 0.4, 1e-9)
   expect offset_of(repeats).budget == offset_of(repeats[1..2]).budget
 }
+
+test "a later point that's a hair nearer another node doesn't share the first one's noise" {
+  // For a duty point, this would be a tie, and go to the first node.
+  found = offset_of([reading(0.0, 0.0, 90.0), reading(0.125_000_01, 0.0, 90.0)])
+  expect found.budget.measurement.is_near(0.1, 1e-9)
+}

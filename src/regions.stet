@@ -4,6 +4,7 @@ part proofs/regions
 import ./analysis { Finding }
 import ./clusters { Cluster }
 import ./comparison { Comparison, Outcome }
+import ./noise
 import ./offset { Offset }
 import ./plane { Range }
 import ./surface { Surface }
@@ -93,15 +94,14 @@ fn describe(cluster: Cluster, all: [Finding], earlier: Surface) -> Region {
   claim result.is_made_of(cluster, all)
 
   findings = cluster.members.map(member => all[member])
-  node_sets = findings.filter_map(finding => finding.outcome.comparison).map(found => {
-    found.expected.shares.filter(share => share.1 > 0.0).map(share => share.0)
+  estimates = findings.filter_map(finding => finding.outcome.comparison?.expected)
+  node_sets = estimates.map(found => {
+    found.shares.filter(share => share.1 > 0.0).map(share => share.0)
   })
 
   // Of several nodes that all of its points use, name the one that they use most.
   shared = node_sets[0].filter(node => node_sets.all(nodes => nodes.has(node)))
-  main = shared.max_by(
-    node => findings.count(finding => finding.outcome.comparison?.expected.main_node() == node)
-  )
+  main = shared.max_by(node => estimates.count(found => noise.main_node(found) == node))
   Region {
     direction: cluster.direction,
     findings,

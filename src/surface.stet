@@ -48,11 +48,6 @@ pub data Estimate {
   knows_curvature: Bool,
 }
 
-// The node that has the largest share.
-pub fn Estimate.main_node(self) -> Size {
-  (@shares.max_by(share => share.1) else panic("there are three")).0
-}
-
 pub fn build(readings: [Reading], max_gap: F64? = none) -> Surface {
   require not readings.is_empty()
 

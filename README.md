@@ -1,14 +1,23 @@
 # hilldiff
 
-Compares a model turbine's efficiency in two test campaigns that were run at different operating
-points. It reports the overall offset, the regions that changed beyond it, a verdict for each later
-point, and the points that are worth measuring again. Given the plant's duty, it also reports the
-weighted average efficiency.
+hilldiff tells a laboratory whether a modification changed a model turbine's efficiency, and where. You
+give it two test campaigns, one from before the modification and one from after, which needn't have been run
+at the same speeds and flows. It separates a change that's the same everywhere from local ones, and only
+calls a difference a change if it's beyond its uncertainty.
+
+Start with [a first run](#a-first-run) and [the inputs](#the-inputs). Before you plan a campaign, look up
+[the limits](#limits). The page ends with [what's proved and what's tested](#whats-proved-and-whats-tested),
+and [where the code is](#where-the-code-is).
+
+## A first run
+
+The folder example/ has two campaigns on a made-up turbine, and the formulas that turn their columns into
+speed, flow and efficiency. Run this from the top of the project:
 
     stet build
     tmp/main example/francis.formulas example/before.csv example/after.csv
 
-Its report on that made-up turbine includes:
+The report opens with what was read, and goes on like this:
 
     Overall offset: +0.399 ± 0.186, better
       Shared by 71 of 91 operating points
@@ -23,20 +32,29 @@ Its report on that made-up turbine includes:
     Regions of local change: 1
       1. 19 points above the offset, by +0.520 on average and +0.930 ± 0.168 at the peak
          Speed 0.14772 to 0.18279, flow 0.16573 to 0.20588
+         With the offset included: 19 better
+         Points: A63, A64, A74, A75, A76, A77, A78, A86, A87, A88, A89, A90, A91, A98, A99 and 4 more
 
-- `--duty FILE` also compares the campaigns [where the plant runs](#the-plants-duty).
-- `--skip-before NAMES` and `--skip-after NAMES` [leave out bad readings](#skipping-a-bad-reading).
-- `--points FILE` also writes every later point to a CSV file, with its verdict, its region and any
-  reason to measure it again. The report's lists of points in a region or worth measuring again stop
-  at 15.
-- `--max-gap FRACTION` sets the longest side that a triangle of the mesh may have, as a fraction of
-  the first campaign's range. `--max-gap 2` keeps the whole convex hull. With `--duty`, it applies to
-  the later campaign's mesh too, as a fraction of that one's range.
+    Worth measuring again: 21
+      point    speed      flow      difference  why
+      A31    0.18280   0.12585  -0.453 ± 0.217  stands out, but its neighbors don't confirm it
+      A12    0.21764  0.096593                  outside the measured region: move inside it
 
-It exits with 0 after a report, 1 for a mistake in an input, 2 for a wrong command line or a file
-that can't be read, and 3 if the output can't be written.
+Differences are after minus before, in percentage points, and each ± is an uncertainty at 95%.
+
+- **The offset** is the difference that most operating points share. An *operating point* is one speed and
+  flow, which may have been read several times. This turbine gained about 0.4 overall.
+- **Each later point,** which is a row of the later campaign, gets one verdict. It's better or worse if its
+  whole difference, with the offset in it, is beyond its ±. It's not comparable if it's outside the
+  *measured region*, the area that the first campaign covers.
+- **A region of local change** is a group of neighboring points that are all above the offset, or all below
+  it. This turbine gained about 0.5 more at low speed and high flow.
+- **The points worth measuring again** come with a reason each, the most pressing first.
+- **Cautions** come last, if there are any. They say what the campaigns couldn't show.
 
 ## The inputs
+
+The command takes three files: the formulas, the first campaign and the later one.
 
 **The formulas** are lines of `name = formula`, as in [the example](example/francis.formulas).
 
@@ -45,15 +63,21 @@ that can't be read, and 3 if the output can't be written.
 | `speed`, `flow` | The rescaled operating point, such as n_ED and Q_ED |
 | `efficiency` | In percent |
 | `uncertainty` | The random uncertainty of one reading, in percentage points at 95% |
-| `calibration` | Optional: the uncertainty that all of a campaign's readings share, likewise |
+| `calibration` | Optional: the uncertainty that all of a campaign's readings share, likewise. The largest counts |
 
 A formula can use columns, earlier names, `pi`, `+ - * / ^`, and `sqrt abs ln log10 exp min max`.
 Put quotes around a column such as `"Q [l/s]"`. A line such as `after.D = 0.351` is for one campaign
 only, and so is one with `before.`. A `#` starts a comment. If a campaign's formulas use the constant
 `pi`, a file with a column of that name is refused.
 
-**The campaigns** are UTF-8 CSV files with a header. With semicolons or tabs, they may have decimal
-commas. Three optional columns have a meaning of their own:
+**The campaigns** are UTF-8 CSV files with a header, and a row for each *reading*. The example's begin
+like this:
+
+    id,time,n,Q,H,T,temp,reference
+    B1,2026-09-14 08:00,336.57,0.205259,12.0476,639.994,14.4,BEP
+    B2,2026-09-14 08:04,270.36,0.141379,11.9869,507.378,15.0,
+
+With semicolons or tabs, they may have decimal commas. Three optional columns have a meaning of their own:
 
 | Column | Meaning |
 |-|-|
@@ -61,10 +85,27 @@ commas. Three optional columns have a meaning of their own:
 | `time` | A number, `2026-11-03 09:15` or `03.11.2026 09:15`. Without it, rows are evenly spaced |
 | `reference` | A label that the repeats of one reference point share. It's blank on other rows |
 
+A *reference point* is one that you come back to during a campaign, and its readings are its *repeats*. The
+turbine doesn't change between them, so they show how the rig *drifts* over time, and that's corrected.
+
+## Options and exit codes
+
+- `--duty FILE` also compares the campaigns [where the plant runs](#the-plants-duty).
+- `--skip-before NAMES` and `--skip-after NAMES` [leave out bad readings](#skipping-a-bad-reading).
+- `--points FILE` also writes every later point to a CSV file, with its verdict, its region and any
+  reason to measure it again. The report's lists of points in a region or worth measuring again stop
+  at 15.
+- `--max-gap FRACTION` sets the widest gap that's interpolated across. It's the longest side that a triangle
+  of [the mesh](#the-method) may have, as a fraction of the first campaign's range. `--max-gap 2` keeps the
+  whole convex hull. With `--duty`, it applies to the later campaign's mesh too, by that one's own range.
+
+The command exits with 0 after a report, 1 for a mistake in an input, 2 for a wrong command line or a file
+that can't be read, and 3 if the output can't be written.
+
 ## The plant's duty
 
-A modification is judged where the plant runs, and a gain in the offset can be a loss there. List those
-points in a CSV file, with a campaign's rules for separators, decimal commas and blank rows:
+A modification is judged where the plant runs, and a gain in the offset can be a loss there. Those points
+are its *duty*. List them in a CSV file, with a campaign's rules for separators, decimal commas and blank rows:
 
     id,speed,flow,weight
     part load,0.178,0.135,1500
@@ -134,21 +175,30 @@ The report then says so, and the average's ± falls from 0.314:
 
 ## The method
 
+Efficiency over speed and flow forms a *hill*. Most campaigns measure it in *sweeps*, which are rows of
+points along one line or curve, such as the speeds at one guide vane opening. A rig *wobbles*, which is to
+say that it misses the speeds and flows that it was set to by a little.
+
 1. Each campaign is corrected back to its start, by a straight line through its reference readings.
    That takes a reference point whose readings span at least a tenth of the campaign's time. Otherwise
    nothing is corrected, and the report gives a caution.
-2. The first campaign's points are joined into Delaunay triangles, without those that span a gap.
+2. Readings within 0.5% of the first campaign's range are one operating point. Each of that campaign's
+   becomes a *node*, at the mean place of its readings. The nodes are joined into a *mesh* of Delaunay
+   triangles, without those that span a gap, and that's the measured region.
 3. A later point is compared with its triangle, corrected for the curvature of the hill. The combined
    uncertainty is the root sum of squares of measurement, drift, calibration and interpolation.
    Interpolation's part is that correction, plus an allowance where the earlier readings nearby don't
-   follow one smooth curve, as at a dip, a hump or an odd reading. It's zero at an earlier point.
+   follow one smooth curve, as at a dip, a hump or an odd reading. It's zero at a node.
 4. The offset is the weighted mean of the operating points that agree with their median difference.
+   Each counts once, however often it was read.
    [A few precise points](#a-few-precise-points-among-vague-ones) can't make it a change by themselves.
 5. A region is three or more neighboring readings that differ from the offset, on the same side and
    beyond their uncertainty. Calibration has no part in that, since it moves all points alike. If they
    rest mainly on only a few earlier points, one also has to exceed twice its measurement uncertainty.
 
 [NOTES.md](NOTES.md) has the finer rules.
+
+## Limits
 
 ### A few precise points among vague ones
 

@@ -63,7 +63,7 @@ The command takes three files: the formulas, the first campaign and the later on
 | `speed`, `flow` | The rescaled operating point, such as n_ED and Q_ED |
 | `efficiency` | In percent |
 | `uncertainty` | The random uncertainty of one reading, in percentage points at 95% |
-| `calibration` | Optional: the uncertainty that all of a campaign's readings share, likewise. The largest counts |
+| `calibration` | Optional: the uncertainty that all of a campaign's readings share, likewise. If rows differ, it's their largest |
 
 A formula can use columns, earlier names, `pi`, `+ - * / ^`, and `sqrt abs ln log10 exp min max`.
 Put quotes around a column such as `"Q [l/s]"`. A line such as `after.D = 0.351` is for one campaign
@@ -140,13 +140,7 @@ That adds this to the report, with a row for every duty point:
 - **Beyond the offset** is the average's difference minus the offset, and its ± leaves out calibration.
   The line is omitted if the offset has no verdict.
 
-**With `--duty`, both campaigns are interpolated, so interpolation's limits apply to both.** All that's
-said below of a thin first campaign, and of what the first campaign can't show, then holds for the later
-one too.
-
-The average can be a little too certain if the duty rings one operating point, just over halfway to each
-of its neighbors. With six such points on a level hill and no `calibration`, an unchanged turbine gets a
-verdict in about 9% of runs.
+[A duty has limits of its own.](#with-a-duty)
 
 ## Skipping a bad reading
 
@@ -182,17 +176,20 @@ say that it misses the speeds and flows that it was set to by a little.
 1. Each campaign is corrected back to its start, by a straight line through its reference readings.
    That takes a reference point whose readings span at least a tenth of the campaign's time. Otherwise
    nothing is corrected, and the report gives a caution.
-2. Readings within 0.5% of the first campaign's range are one operating point. Each of that campaign's
-   becomes a *node*, at the mean place of its readings. The nodes are joined into a *mesh* of Delaunay
-   triangles, without those that span a gap, and that's the measured region.
+2. Readings within 0.5% of the first campaign's range are one operating point. In the first campaign,
+   each operating point becomes a *node*, at the mean place of its readings. The nodes are joined into a
+   *mesh* of Delaunay triangles, without those that span a gap, and that's the measured region.
 3. A later point is compared with its triangle, corrected for the curvature of the hill. The combined
    uncertainty is the root sum of squares of measurement, drift, calibration and interpolation.
    Interpolation's part is that correction, plus an allowance where the earlier readings nearby don't
    follow one smooth curve, as at a dip, a hump or an odd reading. It's zero at a node.
 4. The offset is the weighted mean of the operating points that agree with their median difference.
    Each counts once, however often it was read.
-   [A few precise points](#a-few-precise-points-among-vague-ones) can't make it a change by themselves.
-5. A region is three or more neighboring readings that differ from the offset, on the same side and
+5. If the offset is beyond its ±, calibration apart, it's taken again without any *precise minority*, since a
+   point with a wide ± agrees with almost any offset. For that, the points that share it are counted off from
+   the narrowest ± until they're over half of all, and those that are over 2.5 times as precise as the last
+   are left out. This goes by measurement and interpolation, and those points still count in "Shared by".
+6. A region is three or more neighboring readings that differ from the offset, on the same side and
    beyond their uncertainty. Calibration has no part in that, since it moves all points alike. If they
    rest mainly on only a few earlier points, one also has to exceed twice its measurement uncertainty.
 
@@ -200,64 +197,65 @@ say that it misses the speeds and flows that it was set to by a little.
 
 ## Limits
 
-### A few precise points among vague ones
+The safest first campaign is three or more sweeps side by side, with three or more points across any dip that
+you expect. In each campaign, repeat a reference point from start to end. For anything else, look here:
 
-A point with a wide ± agrees with almost any offset. So if the offset is beyond its ±, calibration apart,
-**it's taken again without any precise minority.** The points that share it are counted off from the
-narrowest ± until they're over half of all, and those that are over 2.5 times as precise as the last are
-left out. This goes by measurement and interpolation, and those points still count in "Shared by".
+| If your test plan has | The risk is | See |
+|-|-|-|
+| Under six points, or one sweep | Nothing between the points is compared | [A thin campaign](#a-thin-campaign) |
+| Two sweeps, a U or a ring | A wide ±, or a false change inside | [A sparse campaign](#a-sparse-campaign) |
+| A narrow dip or hump | A false change there | [Dips and humps](#dips-and-humps) |
+| A dense patch, or later points on the rim | Points aren't comparable | [Gaps and the rim](#gaps-and-the-rim) |
+| A coarse mesh, or uneven uncertainties | The offset is hidden | [A precise minority](#a-precise-minority) |
+| A small or narrow change to find | It's missed, or joins the offset | [Small changes](#small-changes) |
+| Points that are read several times | A hidden gain, or a shifted offset | [Several readings of a point](#several-readings-of-a-point) |
+| A warm-up, a pause or a step in the rig | Drift passes for a change | [Drift and the files](#drift-and-the-files) |
+| A duty | The same limits, in both campaigns | [With a duty](#with-a-duty) |
 
-The limit is that the readings can't tell whether the vague points changed too:
+### A thin campaign
 
-- A uniform change that only the precise minority can show gets the vague points' wide ±. The offset may
-  then be indistinguishable, and hide a region. Each point keeps its own verdict. On a coarse mesh, that can
-  hide a real offset: the example's turbine, measured at only 4 openings and 7 speeds, gives +0.416 ± 0.416.
-  With drawn offsets and local changes on coarse meshes, it costs about 8% of the true regions.
-- A local change that just cancels the offset at the precise points can make the offset look like zero.
+The first campaign is *thin* if it has **fewer than six set points**, or if they all lie **along one curve**,
+as a single sweep does, whichever way it runs or bends. Then a later point is only compared if it's exactly at
+an earlier reading or a node, and the report ends with a caution.
 
-### A thin first campaign
+A *set point* is a speed and flow that the rig was set to, and is wider than an operating point, though the
+caution uses that word. Readings are of one set point if they have the same `reference`, or are within 1.8% of
+the largest speed and flow from the slowest of them. In a small campaign, they have to be within a tenth of
+its longer range too.
 
-The first campaign is thin if it has **fewer than six operating points**, or if they all lie **along one
-curve**, as a single sweep does, whichever way it runs or bends. Then a later point is only compared if
-it's exactly at one of them, and the report ends with a caution.
-
-**Repeats count as one operating point for this.** Those are readings with the same `reference`, and also
-any that are within 1.8% of the largest speed and flow from the slowest of them. In a small campaign, they
-have to be within a tenth of its longer range too.
-
-The limit is that this goes by where the points are:
-
-- Repeats without a label can count as several points if the rig misses by well over 0.3%. Points or sweeps
-  that really are under 1.8% apart can count as one.
+- Three to five points exactly in line have no measured region, so nothing is compared, not even at their own
+  readings. The same goes for such set points whose readings stray enough to make six or more nodes.
+- An exactly straight sweep of six or more points has none either, and gets no caution.
+- Readings without a label can count as several set points if the rig misses by well over 0.3%. Points or
+  sweeps that really are under 1.8% apart can count as one.
 - One sweep can pass for scattered points if it wobbles by over about a tenth of its spacing, or has a
   point or two beside it. It's then interpolated, and a dip or a hump can give false verdicts.
-- An exactly straight sweep of six or more points gets no caution. It has no triangle, so nothing at all is
-  compared with it.
-- Three to five points exactly in line have no measured region, even if each is read several times and the
-  readings stray a little. Nothing is compared, not even at those readings.
-- A sweep that turns a sharp corner counts as two sweeps, whose limit is below.
 - Two staggered sweeps can pass for one if they're much closer than their own points. Six scattered
   points pass for one curve about two times in five.
+- A sweep that turns a sharp corner counts as two sweeps.
 
-### A sparse first campaign
+### A sparse campaign
 
 Two sweeps can't show how the hill bends from one to the other. A point between them is still compared,
 but its ± allows for a bend four times as sharp as the sweeps show, and the report cautions that the
-campaign is too sparse.
+campaign is too *sparse*.
 
-**A campaign is two sweeps if its points are within 0.5% of two lines,** in root mean square, as a fraction
-of the largest speed and flow. That allows for a rig that misses its places by about 0.3%. The limit is that
-sweeps that bend, or that wobble by a tenth of the distance between them, can go without the caution and the
-wider ±. A third sweep that's very near another, or a single extra point, may not count.
+A campaign is two sweeps if its points are within 0.5% of two lines, in root mean square, as a fraction of the
+largest speed and flow. That allows for a wobble of about 0.3%. Any triangle that reaches right across the
+campaign gets the same ± and caution, as inside three sweeps in a U. It does if one of its sides has no
+earlier point beyond either end, by over a tenth of its length.
 
-**The same goes for any triangle that reaches right across the campaign,** as inside three sweeps in a U. It
-does if one of its sides has no earlier point beyond either end, by over a tenth of its length.
+- This ± can be many percentage points, so a real change there goes unseen. A sweep through the middle
+  mends that.
+- The inside of a U is compared, and its ± holds on a smooth hill. A dip through it can exceed the 5% of false
+  findings that's otherwise allowed: some Us then give up to 10% false verdicts, and a false region in up to a
+  fifth of runs.
+- A hill that bends over four times as sharply across two sweeps as along them can give a false change.
+- Sweeps that bend, or that wobble by a tenth of the distance between them, can go without the caution and the
+  wider ±. A third sweep that's very near another, or a single extra point, may not count.
+- The inside of a ring of sweeps counts as measured, though a hump or a dip there can pass for a change.
 
-The limit is that this ± can be many percentage points, so a real change there goes unseen. A sweep through
-the middle mends that. A dip through the inside of a U can exceed even this ±: some Us then give up to 10%
-false verdicts, and a false region in up to a fifth of runs.
-
-### What the first campaign can't show
+### Dips and humps
 
 A dip or a hump is allowed for if the first campaign shows it at three or more successive points.
 **A narrower one can fall between the earlier points, and then an unchanged turbine can be called
@@ -267,21 +265,30 @@ better or worse there, or be given a region.** The data can't settle that. The s
   sweep to the next;
 - a dip that passes through a hole among scattered earlier points, if the hole is wider than the dip;
 - a dip that spans the whole range in three to five points, and looks there just like a parabola;
-- a dip that runs through the inside of a U, or of a bent sweep;
-- a hill that bends over four times as sharply across two sweeps as along them, if there are only two.
+- a dip that runs through the inside of a U, or of a bent sweep.
 
-Where you expect such a feature, measure the first campaign more closely, or repeat its points.
+Where you expect such a feature, measure the first campaign more closely, or measure its points again in the
+later one.
 
-If about three quarters of the first campaign's points are in one dense patch, the coarser rest is left
-out as gaps. The report says how many triangles that is, and `--max-gap` brings them back. Sweeps that
-wobble and have close points can need it too.
+### Gaps and the rim
 
-The inside of a ring of sweeps counts as measured, though a hump or a dip there can pass for a change.
+- If about three quarters of the first campaign's points are in one dense patch, the coarser rest is left
+  out as gaps. The report says how many triangles that is, and `--max-gap` brings them back. Sweeps that
+  wobble and have close points can need it too.
+- The rim is strict. If the rig wobbles a little, running the same grid again leaves about 15% of the points
+  just outside, and not comparable.
 
-The rim is strict. If the rig misses its places a little, running the same grid again leaves about 15% of
-the points just outside, and not comparable.
+### A precise minority
 
-### What a small change can't show
+Where a few points are far more precise than the rest, the readings can't tell whether the rest changed too.
+
+- **A coarse mesh can hide a real offset.** A uniform change that only the precise minority can show gets the
+  other points' wide ±, so the offset may be indistinguishable, and hide a region. Each point keeps its own
+  verdict. The example's turbine, measured at only 4 openings and 7 speeds, gives +0.416 ± 0.416. With drawn
+  offsets and local changes on coarse meshes, this costs about 8% of the true regions.
+- A local change that just cancels the offset at the precise points can make the offset look like zero.
+
+### Small changes
 
 - **A point can be better, and still make no region.** To stand out from the offset, it also has to
   clear the offset's own ±, calibration apart, and a dip anywhere on the hill widens that. On one
@@ -292,19 +299,30 @@ the points just outside, and not comparable.
   times a point's ±, some of the changed points pass for unchanged ones. Where each ± is 0.14, a gain
   of 0.1 at two fifths of the points gives an offset of +0.04. Without a `calibration`, that's
   called better.
-- **Very uneven uncertainties make the offset a little too certain.** Where a few readings are ten times
-  as certain as the rest, an unchanged turbine's offset gets a verdict in about 8% of runs.
-
-### Other limits
-
-- **A wandering reference point can outvote the others for the offset.** There, later readings that are over
-  0.5% of the range apart count as different operating points, even with the same `reference`.
 - **A slanted line of changed points can make no region,** since the mesh needn't join them. Each still has
   its verdict.
+
+### Several readings of a point
+
+- **A later point at an earlier reading is interpolated if that reading shares its node with another,** as a
+  repeat does, since the node is then between them. The wider ± can hide a small gain.
+- **A wandering reference point can outvote the others for the offset.** There, later readings that are over
+  0.5% of the range apart count as different operating points, even with the same `reference`.
+
+### Drift and the files
+
 - **Only steady drift is corrected.** A step, a warm-up or references that are logged in bursts can pass for
   a change.
 - **Only a column called `time` gives times.** One such as `time [h]` is ignored, with no caution.
 - **A file that's cut inside its last number is accepted,** with what's left of that number.
+
+### With a duty
+
+- **Both campaigns are interpolated.** So at a duty point, all that's said of the first campaign's measured
+  region, interpolation and limits holds for the later one too, by its own ranges.
+- The average can be a little too certain if the duty rings one operating point, just over halfway to each
+  of its neighbors. With six such points on a level hill and no `calibration`, an unchanged turbine gets a
+  verdict in about 9% of runs.
 
 ## What's proved, and what's tested
 
@@ -317,17 +335,15 @@ they're about the readings that are used. They share three gaps, which are only 
   or the efficiency and its uncertainties between measured points, so they don't rule out a false verdict.
 - **What's printed or written,** except as "Counting" says.
 
-A *node* is a corner of the mesh. It's at the mean place of some earlier readings, all within 0.5% of the
-range from one of them.
-
-- **No extrapolation.** A later point is compared only if it's in a triangle of nodes. So in no direction
+- **No extrapolation.** A later point is compared only if it's in a triangle of nodes, each at the mean
+  place of some earlier readings that are within 0.5% of the range from one of them. So in no direction
   is it further out than all the earlier readings, apart from rounding speeds and flows to a billionth of
   their ranges. Unless the first campaign is thin, every point in a triangle of the mesh is compared.
   Choosing the triangles, and so what counts as a gap, is only tested, as is the rounding of a range
   that's too wide for a float.
 - **A thin first campaign.** It's thin if it has fewer than six nodes, or fewer than six readings once those
   with the same `reference` count as one. In a thin campaign, a point is compared if and only if it's both
-  in a triangle and exactly at an earlier reading or a node. Finding repeats that have no label is only
+  in a triangle and exactly at an earlier reading or a node. Finding set points without a label is only
   tested, as are telling whether points lie along one curve, and that a full campaign isn't called thin.
 - **A point's verdict.** A compared point is better or worse if and only if its difference exceeds its
   combined uncertainty by over 0.001. That uncertainty is at least each of its parts: measurement, drift
@@ -346,7 +362,7 @@ range from one of them.
     its own ± plus 0.001, the offset is still in the band, and just that many share it.
 
   Only tested are the weights in the mean, leaving out a precise minority, that every compared point is
-  considered, and that a point's repeats count once, by their median.
+  considered, and that a point's readings count once, by their median.
 - **Regions.** Each has three or more readings, all on the same side of the offset. Each reading is further
   from the offset than its own ±, and than the offset's, calibration apart. No reading is in two regions.
   That they're neighbors, and that a real change makes a region, are only tested.
@@ -377,8 +393,8 @@ with extreme and damaged input look for one.
 Also only tested: the formulas, the advice, and that drift or a bend isn't taken for a change. Trials on
 noisy, drifting campaigns with a known truth check that false verdicts, false regions and offsets that
 miss each stay within 5%. Trials with dips and humps of drawn size, place and direction check the same
-of verdicts and regions, and that a small gain is still found away from the bend and at the earlier
-points. In 95% of their runs, a local gain has to make a region: 0.3 on a smooth hill or at the earlier
+of false verdicts, regions and offsets, and that a small gain is still found away from the bend and at the
+earlier points. In 95% of their runs, a local gain has to make a region: 0.3 on a smooth hill or at the earlier
 points, and 0.5 away from a dip. Other trials cover references that wander, first campaigns of one or
 two sweeps or a handful of points, repeated later points, and readings of unequal uncertainty. With a
 duty of 16 points in the middle of the hill, false verdicts stay within 5% at its points and on average.
@@ -386,5 +402,26 @@ So they do with three sweeps in a U, two sweeps or a few repeated points as eith
 misses its places by 0.3%. Drawn changes at a precise minority of the points mustn't become the offset.
 
 Nothing has been checked against a real laboratory's data. Two campaigns of 100,000 readings take four
-to ten seconds, depending on the machine, and half a second more per 1,000 different reference labels. A
+to fifteen seconds, depending on the machine, and half a second more per 1,000 different reference labels. A
 duty of 8,760 points adds about two seconds to that.
+
+## Where the code is
+
+A run goes through these modules of src/, in order. Each begins with a comment on what it does.
+
+| Step | Modules |
+|-|-|
+| Read the files | main, rescaling, formula, campaign, duty, skipping |
+| Correct for drift | drift |
+| Make a campaign into a surface | surface, with plane, scale, mesh, layout, curvature, roughness and sparse |
+| Compare the later points | analysis, with comparison, verdict, offset, noise, clusters, regions and advice |
+| Compare the duty | duty_analysis, with duty_comparison and duty_average |
+| Write the results | report, sheet |
+
+The claims are at the top of the functions that they're about, and their lemmas are in src/proofs/ and
+src/hull.stet. A module's tests are beside it, and those of the whole command are in src/command/, by subject.
+src/trials.tests says what a trial may demand, and noisy.tests, bends.tests, thin.tests and sparse.tests have
+most of the trials. The scripts in test/ run the built program. To check everything, run:
+
+    stet prove --thorough
+    stet test --thorough --scripts

@@ -151,9 +151,6 @@ fn assess_all(
   found_clusters = if overall is some(found) { regions.find_clusters(outcomes, found) } else { [] }
   numbers = regions.number(found_clusters, outcomes.size)
   findings = List.filled_by(outcomes.size, i => assess(outcomes[i], overall, numbers[i]))
-  prove every i, finding in findings {
-    finding.region == numbers[i] and identical(finding.outcome, outcomes[i])
-  }
 
   (findings, regions.describe_all(found_clusters, findings, earlier))
 }

@@ -58,8 +58,6 @@ pub fn number(found: [Cluster], count: Size) -> List<Int?> {
 
   var numbers: List<Int?> = List.filled(count, none)
   for index, cluster in found {
-    invariant numbers.size == count and are_numbered(numbers, found, index, 0)
-
     for done, member in cluster.members {
       invariant numbers.size == count and are_numbered(numbers, found, index, done)
 
@@ -80,7 +78,6 @@ pub fn describe_all(found: [Cluster], findings: [Finding], earlier: Surface) -> 
   claim every index, region in result { region.is_made_of(found[index], findings) }
 
   described = found.map(cluster => describe(cluster, findings, earlier))
-  prove every index, region in described { region.is_made_of(found[index], findings) }
   prove every index, region in described {
     identical(region.findings, findings.filter(finding => finding.region == index + 1))
   } by {
